@@ -1,0 +1,51 @@
+// What the hobbyist wants to make: a board, and the chords of each color.
+import ./board { Board, NailId }
+
+// The straight stretch between two nails, whichever way it's wound.
+pub data Span { low: NailId, high: NailId } where low <= high
+
+pub fn Span.between(a: NailId, b: NailId) -> Span {
+  claim (result.low, result.high) == (a, b) or (result.low, result.high) == (b, a)
+
+  Span { low: min(a, b), high: max(a, b) }
+}
+
+// 0xRRGGBB.
+pub type Color = Int where 0 <= it <= 0xffffff
+
+pub type Thread {
+  pub readonly name: Text,
+  pub readonly color: Color,
+  pub readonly chords: Set<Span>,
+  pub readonly duplicate_count: Size,
+}
+  claim every chord in @chords { chord.low != chord.high }
+
+pub fn Thread.new(name: Str, color: Color) -> Thread {
+  claim result.chords.is_empty()
+
+  Thread { name, color, chords: Set(), duplicate_count: 0 }
+}
+
+// Asks for a chord. Returns false if that would join a nail to itself, which takes no thread.
+pub fn Thread.join(edit self, a: NailId, b: NailId) -> Bool {
+  claim result == (a != b)
+
+  // The chord is there afterward, whichever way round it's named, and no other comes or goes.
+  claim every span: Span {
+    is_asked_for = a != b and ((span.low, span.high) == (a, b) or (span.low, span.high) == (b, a))
+    @chords.has(span) == (is_asked_for or (old @chords).has(span))
+  }
+
+  if a == b { return false }
+
+  chord = Span.between(a, b)
+  if @chords.has(chord) { @duplicate_count += 1 } else { @chords.add(chord) }
+
+  true
+}
+
+pub data Design {
+  board: Board,
+  threads: List<Thread> = [],  // The bottom layer comes first.
+}

@@ -1,0 +1,215 @@
+// Reads a design file, which has one statement on each line. README.md lists them.
+import scan { Scanner }
+import vectors { vec2 }
+import ./board { Board, NailCount, Point, Shape }
+import ./design { Color, Design, Thread }
+import ./formula { Formula }
+
+pub data Mistake { line: Int, column: Int, message: Text }
+
+const name_bytes = ascii_set_where(c => c is 'a'..='z' | 'A'..='Z' | '0'..='9' | '_' | '-')
+const letters = ascii_set_where(c => c is 'a'..='z' | 'A'..='Z')
+const digits = ascii_set("0123456789")
+
+// No board is a kilometer wide, and this keeps all the geometry finite and accurate.
+const largest_measure = 1_000_000.0
+
+pub fn read_design(text: Str) -> Design {
+  var design = Design { board: Board.new() }
+  lines = text.trim_prefix("\u{feff}").lines()
+  for index, line in lines {
+    var input = scan.new(line, scan.Comments { line: "//" })
+    if input.skip_to_token() is none { continue }
+
+    read_statement(edit input, edit design) catch e {
+      fail Mistake { line: index + 1, column: e.column, message: e.message }
+    }
+  }
+
+  if design.board.rows.is_empty() {
+    fail Mistake { line: lines.size + 1, column: 1, message: "expected a ring or a line of nails" }
+  }
+
+  design
+}
+
+fn read_statement(edit input: Scanner, edit design: Design) {
+  start = next_offset(edit input)
+  match input.eat_word(name_bytes) {
+    "ring" => read_row(edit input, edit design.board, read_ring)
+    "line" => read_row(edit input, edit design.board, read_line)
+    "thread" => read_thread(edit input, edit design.threads)
+    "join" => {
+      if design.threads.is_empty() { fail input.error_at(start, "a join needs a thread above it") }
+      read_rule(edit input, design.board, edit design.threads[design.threads.size - 1])
+    }
+    else => fail input.error_at(start, "expected ring, line, thread or join")
+  }
+
+  expect_line_end(edit input)
+}
+
+// NAME COUNT SHAPE
+fn read_row(
+  edit input: Scanner,
+  edit board: Board,
+  read_shape: fn(edit Scanner) -> Shape fails scan.ParseError,
+) {
+  start = next_offset(edit input)
+  name = read_name(edit input)
+  count: NailCount = read_at_least(edit input, 2)
+  shape = read_shape(edit input)
+  board.add_row(name, shape, count) catch e { fail input.error_at(start, e.message) }
+}
+
+// radius R [at X,Y] [turn DEGREES]
+fn read_ring(edit input: Scanner) -> Shape {
+  expect_keyword(edit input, "radius")
+  radius = read_length(edit input)
+  center = if eat_keyword(edit input, "at") { read_point(edit input) } else { Point.zero() }
+  turn = if eat_keyword(edit input, "turn") { read_measure(edit input) } else { 0.0 }
+  :ring(center, radius, turn)
+}
+
+// from X,Y to X,Y
+fn read_line(edit input: Scanner) -> Shape {
+  expect_keyword(edit input, "from")
+  from = read_point(edit input)
+  expect_keyword(edit input, "to")
+  :line(from, read_point(edit input))
+}
+
+// NAME #RRGGBB
+fn read_thread(edit input: Scanner, edit threads: List<Thread>) {
+  start = next_offset(edit input)
+  name = read_name(edit input)
+  if threads.any(thread => thread.name == name) {
+    fail input.error_at(start, "there's already a thread named {name}, so put its joins together")
+  }
+
+  threads.push(Thread.new(name, read_color(edit input)))
+}
+
+// One side of a rule, such as rim[2n]. `offset` is where it's written.
+data Side { row: Size, formula: Formula, offset: Size }
+
+// SIDE to SIDE [for FIRST..LAST [by STEP]]
+fn read_rule(edit input: Scanner, board: Board, edit thread: Thread) {
+  from = read_side(edit input, board)
+  expect_keyword(edit input, "to")
+  to = read_side(edit input, board)
+
+  var first = 0, last = board.rows[from.row].nails.size - 1, step = 1
+  if eat_keyword(edit input, "for") {
+    first = read_whole(edit input)
+    input.expect_token("..")
+    last = read_at_least(edit input, first)
+    if eat_keyword(edit input, "by") { step = read_at_least(edit input, 1) }
+  }
+
+  expect_line_end(edit input)
+
+  var gives_chord = false
+  for n in first..=last by step {
+    ends = (from.nail(n, board, input), to.nail(n, board, input))
+    if ends is (some(a), some(b)) and thread.join(a, b) { gives_chord = true }
+  }
+
+  if not gives_chord {
+    fail input.error_at(from.offset, "this rule gives no chords")
+  }
+}
+
+fn read_side(edit input: Scanner, board: Board) -> Side {
+  offset = next_offset(edit input)
+  row = read_row_name(edit input, board)
+  input.expect_token("[")
+  side = Side { row, formula: formula.parse(edit input), offset }
+  input.expect_token("]")
+  side
+}
+
+fn Side.nail(self, n: Int, board: Board, input: Scanner) -> board.NailId? {
+  number = @formula.at(n) catch e { fail input.error_at(@offset, "{e.message} when n is {n}") }
+  board.rows[@row].nail(number)
+}
+
+fn read_row_name(edit input: Scanner, board: Board) -> Size {
+  start = next_offset(edit input)
+  name = read_name(edit input)
+  board.find_row(name) else fail input.error_at(start, "there's no row named {name} above")
+}
+
+fn read_name(edit input: Scanner) -> Text {
+  if not (input.skip_to_token() is some(first) and letters.has(first)) {
+    fail input.error("expected a name that begins with a letter")
+  }
+
+  input.eat_while(name_bytes)
+}
+
+fn read_color(edit input: Scanner) -> Color {
+  start = next_offset(edit input)
+  written = if input.eat("#") { input.eat_while(name_bytes) } else { "" }
+  if written.size == 6 and written.parse_digits(16) is some(value) { return Color(value) }
+
+  fail input.error_at(start, "expected a color such as #e8b84a")
+}
+
+fn read_whole(edit input: Scanner) -> Int {
+  start = next_offset(edit input)
+  _ = input.eat("-")
+  if input.eat_while(digits).is_empty() { fail input.error_at(start, "expected a whole number") }
+
+  input.text_since(start).to_int() else fail input.error_at(start, "the number is too large")
+}
+
+fn read_at_least(edit input: Scanner, least: Int) -> Int {
+  start = next_offset(edit input)
+  number = read_whole(edit input)
+  if number < least { fail input.error_at(start, "expected {least} or more") }
+
+  number
+}
+
+// Reads a coordinate or an angle.
+fn read_measure(edit input: Scanner) -> F64 {
+  start = next_offset(edit input)
+  _ = input.eat("-")
+  input.skip_while(digits)
+  if input.eat(".") { input.skip_while(digits) }
+
+  number = input.text_since(start).to_float() else fail input.error_at(start, "expected a number")
+  if number.abs() > largest_measure { fail input.error_at(start, "the number is over a million") }
+
+  number
+}
+
+fn read_length(edit input: Scanner) -> F64 {
+  start = next_offset(edit input)
+  length = read_measure(edit input)
+  if length < 0 { fail input.error_at(start, "a length can't be negative") }
+
+  length
+}
+
+fn read_point(edit input: Scanner) -> Point {
+  x = read_measure(edit input)
+  input.expect_token(",")
+  vec2(x, read_measure(edit input))
+}
+
+fn next_offset(edit input: Scanner) -> Size {
+  _ = input.skip_to_token()
+  input.offset()
+}
+
+fn eat_keyword(edit input: Scanner, word: Str) -> Bool { input.eat_keyword(word, name_bytes) }
+
+fn expect_keyword(edit input: Scanner, word: Str) {
+  if not eat_keyword(edit input, word) { fail input.error("expected \"{word}\"") }
+}
+
+fn expect_line_end(edit input: Scanner) {
+  if input.skip_to_token() is not none { fail input.error("expected the end of the line") }
+}

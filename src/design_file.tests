@@ -1,0 +1,82 @@
+const rows = """
+  ring r 6 radius 100
+  line a 4 from 0,0 to 30,0
+  line b 4 from 0,0 to 0,30
+  thread red #ff0000
+
+  """
+
+fn chords_of(rules: Str) -> Text {
+  Design { board, threads, .. } = read_design(rows + rules)
+  names =
+    threads[0].chords.map(chord => "{board.nail_name(chord.low)}-{board.nail_name(chord.high)}")
+  names.join(" ")
+}
+
+fn mistake_in(text: Str) -> Text {
+  _ = read_design(text) catch e { return "{e.line}:{e.column} {e.message}" }
+  "none"
+}
+
+test "a design with every kind of statement" {
+  design = read_design("""
+    // A comment, and a blank line.
+
+    ring rim 4 radius 50 at 10,-2.5 turn 90  // Another comment.
+    line spoke-1 3 from -5,0 to 5.5,0
+    thread gold #E8b84a
+      join rim[n] to spoke-1[2(n - 1) % 3] for -1..3 by 2
+    thread teal #008080
+      join rim[n] to rim[n + 1]
+    """)
+  expect design.board.rows.map(row => row.shape)
+    == [:ring(vec2(10.0, -2.5), 50, 90), :line(vec2(-5.0, 0.0), vec2(5.5, 0.0))]
+  expect design.threads.map(thread => (thread.color, thread.chords.size))
+    == [(0xe8b84a, 3), (0x008080, 4)]
+}
+
+test "doubling goes around a ring, skips the nail that's its own double, and merges duplicates" {
+  expect chords_of("join r[n] to r[2n]") == "r.1-r.2 r.2-r.4 r.0-r.3 r.4-r.5"
+  expect read_design(rows + "join r[n] to r[2n]").threads[0].duplicate_count == 1
+}
+
+test "a chord that would fall off a line is skipped" {
+  expect chords_of("join a[n] to b[2n]") == "a.1-b.2"
+}
+
+test "duplicates merge across rules, and across a shared nail's names" {
+  expect chords_of("join a[0] to r[1]\njoin r[1] to b[0]") == "r.1-a.0"
+}
+
+test "a range includes its last number" {
+  expect chords_of("join r[n] to a[1] for 1..5 by 2") == "r.1-a.1 r.3-a.1 r.5-a.1"
+  expect chords_of("join r[n] to a[1] for 9223372036854775807..9223372036854775807") == "r.1-a.1"
+}
+
+test "each mistake is reported where it is" {
+  (line, expected) = each(
+    ("ring s 1 radius 5", "5:8 expected 2 or more"),
+    ("ring s 100 radius 5", "5:6 these nails would be less than 1 mm apart"),
+    ("ring r 3 radius 5", "5:6 there's already a row with this name"),
+    ("ring s 3 radius -5", "5:17 a length can't be negative"),
+    ("ring s 3 radius 1000001", "5:17 the number is over a million"),
+    ("ring s 3 radius 5cm", "5:18 expected the end of the line"),
+    ("ring 3 radius 5", "5:6 expected a name that begins with a letter"),
+    ("line s 3 from 0,0 9,9", "5:19 expected \"to\""),
+    ("line s 3 from 0,x", "5:17 expected a number"),
+    ("thread red #00ff00", "5:8 there's already a thread named red, so put its joins together"),
+    ("thread tan #00ff0", "5:12 expected a color such as #e8b84a"),
+    ("join r[n] to s[n]", "5:14 there's no row named s above"),
+    ("join r[n] to r[6 / n]", "5:14 this divides by zero when n is 0"),
+    ("join r[n] to r[n + 6]", "5:6 this rule gives no chords"),
+    ("join r[n] to r[2n] for 3..1", "5:27 expected 3 or more"),
+    ("join r[n] to r[2n] for 1..3 by 0", "5:32 expected 1 or more"),
+  )
+  expect mistake_in(rows + line) == expected
+}
+
+test "a design needs nails, and a rule needs a thread" {
+  expect mistake_in("") == "1:1 expected a ring or a line of nails"
+  expect mistake_in("ring r 6 radius 9\njoin r[n] to r[2n]") == "2:1 a join needs a thread above it"
+  expect mistake_in("rign r 6").starts_with("1:1 expected ring, line, ")
+}
