@@ -1,0 +1,83 @@
+// Links chords into continuous windings.
+import ./board { NailId }
+import ./design { Span }
+
+pub data Step { to: NailId }
+
+// One piece of thread. It's tied on at `start`, and tied off after the last step.
+pub data Winding { start: NailId, steps: List<Step> }
+
+// Lists the nails in the order that the thread meets them.
+pub fn Winding.nails(self) -> List<NailId> { [@start] + @steps.map(step => step.to) }
+
+// A graph whose edges are used up as they're walked.
+type Web { edges: List<Span> = [], is_walked: List<Bool> = [], edges_at: List<List<Size>> }
+
+// The node that a walk reaches, and the edge that it came by.
+data Arrival { node: Size, edge: Size }
+
+fn Web.add(edit self, a: Size, b: Size) {
+  @edges_at[a].push(@edges.size)
+  @edges_at[b].push(@edges.size)
+  @edges.push(Span.between(a, b))
+  @is_walked.push(false)
+}
+
+fn Web.leave(edit self, node: Size) -> Arrival? {
+  loop {
+    edge = try @edges_at[node].pop()
+    if replace(edit @is_walked[edge], true) { continue }
+
+    ends = @edges[edge]
+    return Arrival { node: if node == ends.low { ends.high } else { ends.low }, edge }
+  }
+}
+
+// Walks every edge that can be reached from `start`, and ends there again. This is Hierholzer's
+// algorithm, which needs an even number of edges at each node.
+fn Web.circuit(edit self, start: Size) -> List<Arrival> {
+  var trail = List<Arrival>(), circuit = List<Arrival>()
+  loop {
+    if @leave(trail.last()?.node else start) is some(next) {
+      trail.push(next)
+    } else {
+      circuit.push(trail.pop() else break)
+    }
+  }
+
+  circuit.reverse()
+  circuit
+}
+
+// Returns the fewest windings that take in each chord once.
+pub fn link(nail_count: Size, chords: Set<Span>) -> List<Winding> {
+  // A winding has to end at each nail that has an odd number of chords. Joining those nails to an
+  // imaginary one lets a single circuit take in all such windings, with a visit to it between each.
+  spool = nail_count
+  var web = Web { edges_at: List.filled(nail_count + 1, []) }
+  for chord in chords { web.add(chord.low, chord.high) }
+  for nail in 0..nail_count {
+    if web.edges_at[nail].size % 2 == 1 { web.add(nail, spool) }
+  }
+
+  // Edges are taken from the end of each list, and this keeps windings close to the rules' order.
+  for edit edges in web.edges_at { edges.reverse() }
+
+  var windings = List<Winding>()
+  open = web.circuit(spool)
+  for run in open.split_where(arrival => arrival.node == spool) {
+    if run.first() is some(first) { windings.push(winding_along(first.node, run[1..])) }
+  }
+
+  // What's left is closed loops.
+  for nail in 0..nail_count {
+    circuit = web.circuit(nail)
+    if not circuit.is_empty() { windings.push(winding_along(nail, circuit)) }
+  }
+
+  windings
+}
+
+fn winding_along(start: NailId, arrivals: [Arrival]) -> Winding {
+  Winding { start, steps: arrivals.map(arrival => Step { to: arrival.node }) }
+}
