@@ -45,7 +45,11 @@ pub fn Thread.join(edit self, a: NailId, b: NailId) -> Bool {
   true
 }
 
+// The thread that's used besides the straight stretches, in millimeters.
+pub data Allowance { per_wrap: F64 = 5, per_knot: F64 = 100 }
+
 pub data Design {
   board: Board,
   threads: List<Thread> = [],  // The bottom layer comes first.
+  allowance: Allowance = Allowance {},
 }

@@ -2,7 +2,7 @@
 import scan { Scanner }
 import vectors { vec2 }
 import ./board { Board, NailCount, Point, Shape }
-import ./design { Color, Design, Thread }
+import ./design { Allowance, Color, Design, Thread }
 import ./formula { Formula }
 
 pub data Mistake { line: Int, column: Int, message: Text }
@@ -43,7 +43,8 @@ fn read_statement(edit input: Scanner, edit design: Design) {
       if design.threads.is_empty() { fail input.error_at(start, "a join needs a thread above it") }
       read_rule(edit input, design.board, edit design.threads[design.threads.size - 1])
     }
-    else => fail input.error_at(start, "expected ring, line, thread or join")
+    "allow" => read_allowance(edit input, edit design.allowance)
+    else => fail input.error_at(start, "expected ring, line, thread, join or allow")
   }
 
   expect_line_end(edit input)
@@ -88,6 +89,18 @@ fn read_thread(edit input: Scanner, edit threads: List<Thread>) {
   }
 
   threads.push(Thread.new(name, read_color(edit input)))
+}
+
+// LENGTH per wrap, or LENGTH per knot
+fn read_allowance(edit input: Scanner, edit allowance: Allowance) {
+  length = read_length(edit input)
+  expect_keyword(edit input, "per")
+  start = next_offset(edit input)
+  match input.eat_word(name_bytes) {
+    "wrap" => allowance.per_wrap = length
+    "knot" => allowance.per_knot = length
+    else => fail input.error_at(start, "expected wrap or knot")
+  }
 }
 
 // One side of a rule, such as rim[2n]. `offset` is where it's written.

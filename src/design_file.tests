@@ -24,6 +24,8 @@ test "a design with every kind of statement" {
 
     ring rim 4 radius 50 at 10,-2.5 turn 90  // Another comment.
     line spoke-1 3 from -5,0 to 5.5,0
+    allow 2.5 per wrap
+    allow 80 per knot
     thread gold #E8b84a
       join rim[n] to spoke-1[2(n - 1) % 3] for -1..3 by 2
     thread teal #008080
@@ -33,6 +35,7 @@ test "a design with every kind of statement" {
     == [:ring(vec2(10.0, -2.5), 50, 90), :line(vec2(-5.0, 0.0), vec2(5.5, 0.0))]
   expect design.threads.map(thread => (thread.color, thread.chords.size))
     == [(0xe8b84a, 3), (0x008080, 4)]
+  expect design.allowance == Allowance { per_wrap: 2.5, per_knot: 80 }
 }
 
 test "doubling goes around a ring, skips the nail that's its own double, and merges duplicates" {
@@ -66,6 +69,7 @@ test "each mistake is reported where it is" {
     ("line s 3 from 0,x", "5:17 expected a number"),
     ("thread red #00ff00", "5:8 there's already a thread named red, so put its joins together"),
     ("thread tan #00ff0", "5:12 expected a color such as #e8b84a"),
+    ("allow 5 per nail", "5:13 expected wrap or knot"),
     ("join r[n] to s[n]", "5:14 there's no row named s above"),
     ("join r[n] to r[6 / n]", "5:14 this divides by zero when n is 0"),
     ("join r[n] to r[n + 6]", "5:6 this rule gives no chords"),

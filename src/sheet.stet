@@ -1,0 +1,74 @@
+// Writes the instructions: how much thread each color takes, and the nails to wind it around.
+import unicode
+import ./board { Board }
+import ./design { Design, Thread }
+import ./plan { Layer, Plan }
+import ./winding { Winding }
+
+const nails_per_line = 10
+
+pub fn instructions(design: Design, plan: Plan) -> Text {
+  var sections: List<Text> = [summary(design, plan), shared_nails(design.board)]
+  for index, layer in plan.layers {
+    for number, winding in layer.windings {
+      title = "{design.threads[index].name}, winding {number + 1} of {layer.windings.size}"
+      length = meters(centimeters_to_cut(design, winding))
+      sections.push("{title}: cut {length}\n{sequence(design.board, winding)}")
+    }
+  }
+
+  sections.filter(section => not section.is_empty()).join("\n")
+}
+
+// Rounds up, so that the thread is never short.
+fn centimeters_to_cut(design: Design, winding: Winding) -> Int {
+  nails = winding.nails()
+  var length = 2 * design.allowance.per_knot + F64(nails.size) * design.allowance.per_wrap
+  for i in 1..nails.size { length += design.board.distance(nails[i - 1], nails[i]) }
+
+  (length / 10).ceil().to_int() else panic("a board's measures are bounded")
+}
+
+fn meters(centimeters: Int) -> Text { "{centimeters / 100}.{(centimeters % 100).zero_pad(2)} m" }
+
+fn summary(design: Design, plan: Plan) -> Text {
+  var rows: List<List<Text>> = [["color", "length", "chords", "merged", "knots"]]
+  for index, layer in plan.layers { rows.push(summary_row(design, design.threads[index], layer)) }
+
+  unicode.format_table(rows, [:left, :right, :right, :right, :right])
+}
+
+fn summary_row(design: Design, thread: Thread, layer: Layer) -> List<Text> {
+  [
+    thread.name,
+    meters(layer.windings.sum(winding => centimeters_to_cut(design, winding))),
+    "{thread.chords.size}",
+    "{thread.duplicate_count}",
+    "{2 * layer.windings.size}",
+  ]
+}
+
+fn shared_nails(board: Board) -> Text {
+  var text = ""
+  for nail in board.nails {
+    if nail.places.size == 1 { continue }
+
+    names = nail.places.map(place => board.place_name(place))
+    text.add("Nail {names[0]} is also {names[1..].join(", ")}.\n")
+  }
+
+  text
+}
+
+// Each line begins with the count of its first nail, for keeping your place.
+fn sequence(board: Board, winding: Winding) -> Text {
+  names = winding.nails().map(nail => board.nail_name(nail))
+  var rows = List<List<Text>>()
+  for line in names.chunks(nails_per_line) {
+    var row: List<Text> = ["{rows.size * nails_per_line + 1}:".pad_start(6)]
+    row.extend(line)
+    rows.push(row)
+  }
+
+  unicode.format_table(rows, [:right])
+}
