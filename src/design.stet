@@ -52,4 +52,5 @@ pub data Design {
   board: Board,
   threads: List<Thread> = [],  // The bottom layer comes first.
   allowance: Allowance = Allowance {},
+  background: Color = 0x14141c,
 }

@@ -44,7 +44,8 @@ fn read_statement(edit input: Scanner, edit design: Design) {
       read_rule(edit input, design.board, edit design.threads[design.threads.size - 1])
     }
     "allow" => read_allowance(edit input, edit design.allowance)
-    else => fail input.error_at(start, "expected ring, line, thread, join or allow")
+    "board" => design.background = read_color(edit input)
+    else => fail input.error_at(start, "expected ring, line, thread, join, allow or board")
   }
 
   expect_line_end(edit input)

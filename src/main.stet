@@ -1,22 +1,24 @@
-// rosette DESIGN
+// rosette DESIGN [--svg FILE]
 //
-// Reads a design for string art, and prints the instructions for winding it.
+// Reads a design for string art, prints the instructions for winding it, and can save a preview.
 import cli
 import io
 import system
 import ./design_file
 import ./plan
+import ./preview
 import ./sheet
 
 // Turns counting rules on rows of nails into a winding order that needs few knots.
 data Options {
   design: cli.FileOrDash,  // the design file, or - for standard input
+  svg: cli.File?,          // save a preview there
 }
 
 Options is cli.Cli { design as "DESIGN" }
 
 // The ways that a run can fail. Each one holds the message for the user.
-type Failure = bad_design(Text) | read_failed(Text) | write_failed(Text)
+type Failure = bad_design(Text) | read_failed(Text) | bad_option(Text) | write_failed(Text)
 
 fn run(options: Options) {
   bytes = io.reader_or_stdin(options.design.path()).read_all() catch e {
@@ -29,8 +31,24 @@ fn run(options: Options) {
   }
 
   plan = plan.make_plan(design)
+  if options.svg is some(svg) {
+    save_preview(svg, options.design, preview.draw(design, plan))
+  }
+
   io.with_stdout(add => add(sheet.instructions(design, plan))) catch e {
     fail Failure.write_failed("the instructions are incomplete: {e}")
+  }
+}
+
+fn save_preview(file: cli.File, design_file: cli.FileOrDash, svg: Str) {
+  {
+    if design_file.path() is some(source) and io.is_same_file(source, file.path()) {
+      fail Failure.bad_option("the preview would replace the design")
+    }
+
+    io.save_or_print(file.path(), add => add(svg))
+  } catch io.Error(e) {
+    fail Failure.write_failed("the preview wasn't saved: {e}")
   }
 }
 
@@ -43,7 +61,7 @@ fn main() -> u8 {
   run(options) catch failure {
     return match failure {
       :bad_design(message) => report_error(1, message)
-      :read_failed(message) => report_error(2, message)
+      :read_failed(message) | :bad_option(message) => report_error(2, message)
       :write_failed(message) => report_error(3, message)
     }
   }

@@ -1,5 +1,5 @@
 // These tests run the real main on a simulated machine.
-import server/scenarios { CommandResult, run_command }
+import server/scenarios { CommandResult, read_file, run_command }
 
 const corner = """
   line a 4 from 0,0 to 120,0
@@ -58,5 +58,17 @@ test "a mistake, a missing file and help" with scenarios {
     expect run_command("x")
       == CommandResult { exit_code: 2, stderr: "rosette: \"x\": no such file or folder\n" }
     expect run_command("--help").stdout.contains("usage")
+  })
+}
+
+test "saves a preview, but never over the design" with scenarios {
+  with_tool(() => {
+    expect run_command("corner --svg out.svg") == CommandResult { stdout: corner_instructions }
+    expect read_file("out.svg") is some(svg) and svg.count("<line") == 6
+
+    expect run_command("corner --svg ./corner")
+      == CommandResult { exit_code: 2, stderr: "rosette: the preview would replace the design\n" }
+    expect read_file("corner") == corner
+    expect run_command("corner --svg nowhere/out.svg").exit_code == 3
   })
 }

@@ -1,0 +1,44 @@
+import ./design_file
+
+const cross = """
+  ring rim 4 radius 50
+  thread red #cc2233
+    join rim[0] to rim[2]
+  thread blue #0033cc
+    join rim[1] to rim[3]
+
+  """
+
+fn preview_of(text: Str) -> Text {
+  design = design_file.read_design(text)
+  draw(design, plan.make_plan(design))
+}
+
+test "the preview is at full size, with a margin" {
+  expect preview_of(cross).contains(`width="112mm" height="112mm" viewBox="-56 -56 112 112"`)
+}
+
+test "later colors lie on top of earlier ones" {
+  (under, some(over)) = preview_of(cross).cut_text(`stroke="#0033cc"`) else panic("there's no blue")
+  expect under.contains(`stroke="#cc2233"`)
+  expect under.count("<line") == 1 and under.contains(`<line x1="0" y1="-50" x2="0" y2="50"/>`)
+  expect over.count("<line") == 1 and over.contains(`<line x1="50" y1="0" x2="-50" y2="0"/>`)
+}
+
+test "every nail and knot is drawn" { expect preview_of(cross).count("<circle") == 4 + 4 }
+
+test "nails stand out from the board" {
+  expect preview_of(cross).contains(`<g fill="#c9c7c0">`)
+  light = preview_of(cross + "board #f4ecd8")
+  expect light.contains(`fill="#f4ecd8"/>`) and light.contains(`<g fill="#3a3835">`)
+}
+
+test "a crowded row has only its round numbers" {
+  svg = preview_of("ring rim 200 radius 100")
+  expect svg.count("<text") == 40 and svg.contains(">rim.0<") and svg.contains(">195<")
+}
+
+test "a ring's last number doesn't run into its first" {
+  svg = preview_of("ring rim 216 radius 100")
+  expect svg.contains(">210<") and not svg.contains(">215<")
+}
