@@ -20,12 +20,16 @@ pub type Shape =
 
 pub type NailCount = Int where it >= 2
 
-pub data Row { name: Text, shape: Shape, nails: List<NailId> } where nails.size >= 2
+// The most wraps that a nail should take.
+pub type WrapLimit = Int where it >= 0
+
+pub data Row { name: Text, shape: Shape, nails: List<NailId>, limit: WrapLimit? }
+  where nails.size >= 2
 
 // One of a nail's numbers. A nail where rows meet has a number in each.
 pub data Place { row: Size, number: Size }
 
-pub data Nail { at: Point, places: List<Place> }
+pub data Nail { at: Point, places: List<Place>, own_limit: WrapLimit? = none }
 
 pub type Board {
   pub readonly rows: List<Row> = [],
@@ -63,7 +67,13 @@ pub fn Row.nail(self, number: Int) -> NailId? {
 
 pub fn Board.find_row(self, name: Str) -> Size? { @rows.find_where(row => row.name == name) }
 
-pub fn Board.add_row(edit self, name: Str, shape: Shape, count: NailCount) {
+pub fn Board.add_row(
+  edit self,
+  name: Str,
+  shape: Shape,
+  count: NailCount,
+  limit: WrapLimit? = none,
+) {
   if @find_row(name) is not none { fail RowError.name_taken }
 
   // The margin keeps a rounding error from refusing a spacing of exactly 1 mm.
@@ -77,7 +87,7 @@ pub fn Board.add_row(edit self, name: Str, shape: Shape, count: NailCount) {
     nails.push(nail)
   }
 
-  @rows.push(Row { name, shape, nails })
+  @rows.push(Row { name, shape, nails, limit })
 }
 
 // Which square millimeter a coordinate is in.
@@ -97,6 +107,15 @@ fn Board.find_or_add_nail(edit self, at: Point) -> NailId {
   @nails.push(Nail { at, places: [] })
   @nails_by_cell.get_or_insert((cell(at.x), cell(at.y)), []).push(nail)
   nail
+}
+
+pub fn Board.limit_nail(edit self, nail: NailId, limit: WrapLimit) {
+  @nails[nail].own_limit = limit
+}
+
+// A nail's own limit comes before its rows', and otherwise the lowest of those holds.
+pub fn Board.wrap_limit(self, nail: NailId) -> WrapLimit? {
+  @nails[nail].own_limit else @nails[nail].places.filter_map(place => @rows[place.row].limit).min()
 }
 
 pub fn Board.distance(self, a: NailId, b: NailId) -> F64 { (@nails[a].at - @nails[b].at).length() }

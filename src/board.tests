@@ -46,3 +46,14 @@ test "a row needs its own name, and room for its nails" {
   expect board.add_row("b", line(0, 5, 10, 5), 12) fails :crowded
   expect board.add_row("b", :ring(vec2(0.0, 0.0), 200, 0), Int.max_value()) fails :crowded
 }
+
+test "a shared nail has its rows' lowest limit, unless it has its own" {
+  var board = Board.new()
+  board.add_row("a", line(0, 0, 20, 0), 2, limit: 5)
+  board.add_row("b", line(0, 0, 0, 20), 2, limit: 3)
+  board.add_row("c", line(0, 0, 20, 20), 2)
+  expect [0, 1, 2, 3].map(nail => board.wrap_limit(nail)) == [3, 5, 3, none]
+
+  board.limit_nail(0, 9)
+  expect board.wrap_limit(0) == 9
+}

@@ -38,6 +38,7 @@ fn read_statement(edit input: Scanner, edit design: Design) {
   match input.eat_word(name_bytes) {
     "ring" => read_row(edit input, edit design.board, read_ring)
     "line" => read_row(edit input, edit design.board, read_line)
+    "nail" => read_nail_limit(edit input, edit design.board)
     "thread" => read_thread(edit input, edit design.threads)
     "join" => {
       if design.threads.is_empty() { fail input.error_at(start, "a join needs a thread above it") }
@@ -45,13 +46,13 @@ fn read_statement(edit input: Scanner, edit design: Design) {
     }
     "allow" => read_allowance(edit input, edit design.allowance)
     "board" => design.background = read_color(edit input)
-    else => fail input.error_at(start, "expected ring, line, thread, join, allow or board")
+    else => fail input.error_at(start, "expected ring, line, nail, thread, join, allow or board")
   }
 
   expect_line_end(edit input)
 }
 
-// NAME COUNT SHAPE
+// NAME COUNT SHAPE [wraps LIMIT]
 fn read_row(
   edit input: Scanner,
   edit board: Board,
@@ -61,7 +62,8 @@ fn read_row(
   name = read_name(edit input)
   count: NailCount = read_at_least(edit input, 2)
   shape = read_shape(edit input)
-  board.add_row(name, shape, count) catch e { fail input.error_at(start, e.message) }
+  limit = if eat_keyword(edit input, "wraps") { some(read_at_least(edit input, 0)) } else { none }
+  board.add_row(name, shape, count, limit) catch e { fail input.error_at(start, e.message) }
 }
 
 // radius R [at X,Y] [turn DEGREES]
@@ -79,6 +81,18 @@ fn read_line(edit input: Scanner) -> Shape {
   from = read_point(edit input)
   expect_keyword(edit input, "to")
   :line(from, read_point(edit input))
+}
+
+// ROW[NUMBER] wraps LIMIT
+fn read_nail_limit(edit input: Scanner, edit board: Board) {
+  row = read_row_name(edit input, board)
+  input.expect_token("[")
+  start = next_offset(edit input)
+  number = read_whole(edit input)
+  nail = board.rows[row].nails.get(number) else fail input.error_at(start, "there's no such nail")
+  input.expect_token("]")
+  expect_keyword(edit input, "wraps")
+  board.limit_nail(nail, read_at_least(edit input, 0))
 }
 
 // NAME #RRGGBB

@@ -22,8 +22,10 @@ test "a design with every kind of statement" {
   design = read_design("""
     // A comment, and a blank line.
 
-    ring rim 4 radius 50 at 10,-2.5 turn 90  // Another comment.
+    ring rim 4 radius 50 at 10,-2.5 turn 90 wraps 6  // Another comment.
     line spoke-1 3 from -5,0 to 5.5,0
+    nail rim[1] wraps 2
+    board #ffffff
     allow 2.5 per wrap
     allow 80 per knot
     thread gold #E8b84a
@@ -35,6 +37,7 @@ test "a design with every kind of statement" {
     == [:ring(vec2(10.0, -2.5), 50, 90), :line(vec2(-5.0, 0.0), vec2(5.5, 0.0))]
   expect design.threads.map(thread => (thread.color, thread.chords.size))
     == [(0xe8b84a, 3), (0x008080, 4)]
+  expect [0, 1, 4].map(nail => design.board.wrap_limit(nail)) == [6, 2, none]
   expect design.allowance == Allowance { per_wrap: 2.5, per_knot: 80 }
 }
 
@@ -69,6 +72,8 @@ test "each mistake is reported where it is" {
     ("line s 3 from 0,x", "5:17 expected a number"),
     ("thread red #00ff00", "5:8 there's already a thread named red, so put its joins together"),
     ("thread tan #00ff0", "5:12 expected a color such as #e8b84a"),
+    ("ring s 3 radius 5 wraps -1", "5:25 expected 0 or more"),
+    ("nail r[6] wraps 2", "5:8 there's no such nail"),
     ("allow 5 per nail", "5:13 expected wrap or knot"),
     ("join r[n] to s[n]", "5:14 there's no row named s above"),
     ("join r[n] to r[6 / n]", "5:14 this divides by zero when n is 0"),

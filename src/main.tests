@@ -72,3 +72,11 @@ test "saves a preview, but never over the design" with scenarios {
     expect run_command("corner --svg nowhere/out.svg").exit_code == 3
   })
 }
+
+test "chords that overload a nail are still wound, with a warning" with scenarios {
+  warning = "Warning: chords put 2 wraps on a.3, whose limit is 1.\n"
+  with_tool(() => {
+    expect run_command("-", input: corner + "\nnail a[3] wraps 1\nnail b[3] wraps 2").stdout
+      == corner_instructions.replace("Nail a.0", "{warning}\nNail a.0")
+  })
+}

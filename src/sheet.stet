@@ -8,7 +8,11 @@ import ./winding { Winding }
 const nails_per_line = 10
 
 pub fn instructions(design: Design, plan: Plan) -> Text {
-  var sections: List<Text> = [summary(design, plan), shared_nails(design.board)]
+  var sections: List<Text> = [
+    summary(design, plan),
+    overloaded_nails(design.board, plan),
+    shared_nails(design.board),
+  ]
   for index, layer in plan.layers {
     for number, winding in layer.windings {
       title = "{design.threads[index].name}, winding {number + 1} of {layer.windings.size}"
@@ -46,6 +50,18 @@ fn summary_row(design: Design, thread: Thread, layer: Layer) -> List<Text> {
     "{thread.duplicate_count}",
     "{2 * layer.windings.size}",
   ]
+}
+
+fn overloaded_nails(board: Board, plan: Plan) -> Text {
+  var text = ""
+  for nail, count in plan.wrap_counts(board.nails.size) {
+    if board.wrap_limit(nail) is some(limit) and count > limit {
+      wraps = count.with_noun("wrap", "wraps")
+      text.add("Warning: chords put {wraps} on {board.nail_name(nail)}, whose limit is {limit}.\n")
+    }
+  }
+
+  text
 }
 
 fn shared_nails(board: Board) -> Text {

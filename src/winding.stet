@@ -49,8 +49,9 @@ fn Web.circuit(edit self, start: Size) -> List<Arrival> {
   circuit
 }
 
-// Returns the fewest windings that take in each chord once.
-pub fn link(nail_count: Size, chords: Set<Span>) -> List<Winding> {
+// Returns the fewest windings that take in each chord once. A closed loop starts at its nail in
+// `ties`, if it has one.
+pub fn link(nail_count: Size, chords: Set<Span>, ties: [NailId]) -> List<Winding> {
   // A winding has to end at each nail that has an odd number of chords. Joining those nails to an
   // imaginary one lets a single circuit take in all such windings, with a visit to it between each.
   spool = nail_count
@@ -70,7 +71,7 @@ pub fn link(nail_count: Size, chords: Set<Span>) -> List<Winding> {
   }
 
   // What's left is closed loops.
-  for nail in 0..nail_count {
+  for nail in ties + List.filled_by(nail_count, nail => nail) {
     circuit = web.circuit(nail)
     if not circuit.is_empty() { windings.push(winding_along(nail, circuit)) }
   }

@@ -1,0 +1,19 @@
+// Counts the wraps on each nail, over all colors. A nail has one for each time that a winding
+// meets it, so a knot is a wrap too.
+import ./board { Board, NailId }
+
+pub type Wraps { counts: List<Int>, limits: List<Int?> }
+
+pub fn Wraps.new(board: Board) -> Wraps {
+  Wraps {
+    counts: List.filled(board.nails.size, 0),
+    limits: List.filled_by(board.nails.size, nail => board.wrap_limit(nail)),
+  }
+}
+
+// How many more wraps a nail can take. It's negative if the nail is already over its limit.
+pub fn Wraps.room(self, nail: NailId) -> Int {
+  if @limits[nail] is some(limit) { limit - @counts[nail] } else { Int.max_value() }
+}
+
+pub fn Wraps.add(edit self, nail: NailId, count: Int) { @counts[nail] += count }
