@@ -44,9 +44,11 @@ fn read_statement(edit input: Scanner, edit design: Design) {
       if design.threads.is_empty() { fail input.error_at(start, "a join needs a thread above it") }
       read_rule(edit input, design.board, edit design.threads[design.threads.size - 1])
     }
+    "hops" => design.reach = read_at_least(edit input, 0)
     "allow" => read_allowance(edit input, edit design.allowance)
     "board" => design.background = read_color(edit input)
-    else => fail input.error_at(start, "expected ring, line, nail, thread, join, allow or board")
+    else =>
+      fail input.error_at(start, "expected ring, line, nail, thread, join, hops, allow or board")
   }
 
   expect_line_end(edit input)

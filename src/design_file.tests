@@ -26,6 +26,7 @@ test "a design with every kind of statement" {
     line spoke-1 3 from -5,0 to 5.5,0
     nail rim[1] wraps 2
     board #ffffff
+    hops 2
     allow 2.5 per wrap
     allow 80 per knot
     thread gold #E8b84a
@@ -38,6 +39,7 @@ test "a design with every kind of statement" {
   expect design.threads.map(thread => (thread.color, thread.chords.size))
     == [(0xe8b84a, 3), (0x008080, 4)]
   expect [0, 1, 4].map(nail => design.board.wrap_limit(nail)) == [6, 2, none]
+  expect design.reach == 2 and design.background == 0xffffff
   expect design.allowance == Allowance { per_wrap: 2.5, per_knot: 80 }
 }
 

@@ -10,10 +10,23 @@ import ./wraps { Wraps }
 
 pub data Loop { nails: List<NailId>, tie: NailId }
 
+// The ways in which a detour between two nails saves a winding. `passes` is how often the thread
+// runs along it. Joining two loops ranks last, because it makes two loose ends that may never be
+// paired, while a loop that's joined to any other figure makes none.
+pub table Purpose | rank: Int | passes: Size {
+  pair_ends       | 0         | 1  // from a loose end to another
+  end_in_loop     | 1         | 1  // from a loose end to a loop, where the end then is
+  visit_loop      | 1         | 2  // from the middle of a winding to a loop, around it, and back
+  join_loops      | 2         | 1  // from a loop to another
+}
+
 pub type Figures {
   degrees: List<Int>,
   connected: UnionFind,
-  loops: Map<Size, Loop> = Map(),  // by the figure's root in `connected`
+
+  // Each figure is in one of these, by its root in `connected`.
+  loops: Map<Size, Loop> = Map(),
+  loose_end_counts: Map<Size, Int> = Map(),
 }
 
 pub fn Figures.new(nail_count: Size, chords: Set<Span>) -> Figures {
@@ -32,8 +45,9 @@ pub fn Figures.new(nail_count: Size, chords: Set<Span>) -> Figures {
   }
 
   for root, nails in members {
-    if not nails.any(nail => figures.is_loose(nail)) {
-      figures.loops[root] = Loop { nails, tie: nails[0] }
+    match nails.count(nail => figures.is_loose(nail)) {
+      0 => figures.loops[root] = Loop { nails, tie: nails[0] }
+      count => figures.loose_end_counts[root] = count
     }
   }
 
@@ -62,3 +76,62 @@ pub fn Figures.tie_loops(edit self, edit wraps: Wraps) {
 }
 
 pub fn Figures.ties(self) -> List<NailId> { @loops.map((_, figure) => figure.tie) }
+
+pub fn Figures.winding_count(self) -> Int { @loops.size + @loose_end_counts.values().sum() / 2 }
+
+// Returns how a detour between these nails would save a winding, or none if it wouldn't.
+pub fn Figures.purpose(edit self, a: NailId, b: NailId) -> Purpose? {
+  if not (@has(a) and @has(b)) { return none }
+
+  (root_a, root_b) = (@connected.find(a), @connected.find(b))
+  if @is_loose(a) and @is_loose(b) {
+    // Pairing a figure's last two ends would only close it into a loop.
+    return if root_a == root_b and @loose_end_counts.get(root_a) == 2 { none } else { :pair_ends }
+  }
+
+  if root_a == root_b { return none }
+
+  match (@loops.has(root_a), @loops.has(root_b)) {
+    (false, false) => none
+    (true, true) => :join_loops
+    else => if @is_loose(a) or @is_loose(b) { :end_in_loop } else { :visit_loop }
+  }
+}
+
+// Where there was going to be a knot, the detour uses its wrap. Anywhere else it needs a new one.
+pub fn Figures.can_end_detour(edit self, nail: NailId, wraps: Wraps) -> Bool {
+  root = @connected.find(nail)
+  has_knot = @is_loose(nail) or @loops.get(root)?.tie == nail
+  wraps.room(nail) >= if has_knot { 0 } else { 1 }
+}
+
+// Joins the figures at the ends of `path`, and counts the wraps that this adds and frees. Returns
+// the nails that may now have a better detour than before.
+pub fn Figures.add_detour(
+  edit self,
+  path: [NailId],
+  purpose: Purpose,
+  edit wraps: Wraps,
+) -> List<NailId> {
+  (first, last) = (path[0], path[path.size - 1])
+  var changed: List<NailId> = [first, last], loose_ends = 0
+  for end in [first, last] {
+    root = @connected.find(end)
+    if @loose_end_counts.swap_remove(root) is some(count) { loose_ends += count }
+    if @loops.swap_remove(root) is some(opened) {
+      wraps.add(opened.tie, -1)
+      changed.extend(opened.nails)
+    }
+
+    if @is_loose(end) { loose_ends -= 1 } else { wraps.add(end, 1) }
+    @degrees[end] += purpose.passes
+    if @is_loose(end) { loose_ends += 1 }
+  }
+
+  for nail in path[1..path.size - 1] { wraps.add(nail, purpose.passes) }
+
+  _ = @connected.union(first, last)
+  root = @connected.find(first)
+  @loose_end_counts[root] = loose_ends
+  changed
+}

@@ -17,23 +17,20 @@ fn with_tool(scene: fn()) {
 
 // Blue is a triangle of 90, 120 and 150 mm, with four wraps of 5 mm and two knots of 100 mm.
 const corner_instructions = """
-  color  length  chords  merged  knots
-  red    0.96 m       3       0      6
-  blue   0.58 m       3       1      2
+  color  length  chords  merged  hops  knots  knots saved
+  red    0.63 m       3       0     2      2            4
+  blue   0.58 m       3       1     0      2            0
 
   Nail a.0 is also b.0.
 
-  red, winding 1 of 3: cut 0.31 m
-      1:  a.1  b.3
+  Tie on at the first nail of each winding, wrap the others in order, and tie off at the last.
+  A ~ marks a hop: reach that nail along the row, from its neighbor.
 
-  red, winding 2 of 3: cut 0.31 m
-      1:  a.2  b.2
-
-  red, winding 3 of 3: cut 0.34 m
-      1:  a.3  b.1
+  red, winding 1 of 1: cut 0.63 m
+      1:   a.3   b.1  ~b.2   a.2  ~a.1   b.3
 
   blue, winding 1 of 1: cut 0.58 m
-      1:  a.0  b.3  a.3  a.0
+      1:   a.0   b.3   a.3   a.0
 
   """
 
@@ -64,7 +61,7 @@ test "a mistake, a missing file and help" with scenarios {
 test "saves a preview, but never over the design" with scenarios {
   with_tool(() => {
     expect run_command("corner --svg out.svg") == CommandResult { stdout: corner_instructions }
-    expect read_file("out.svg") is some(svg) and svg.count("<line") == 6
+    expect read_file("out.svg") is some(svg) and svg.count("<line") == 8
 
     expect run_command("corner --svg ./corner")
       == CommandResult { exit_code: 2, stderr: "rosette: the preview would replace the design\n" }

@@ -1,11 +1,12 @@
 // Works out how to wind a whole design.
 import ./design { Design }
 import ./figures { Figures }
+import ./hops
 import ./winding { Winding }
 import ./wraps { Wraps }
 
 // The windings of one color.
-pub data Layer { windings: List<Winding> }
+pub data Layer { windings: List<Winding>, knots_saved: Int }
 
 // There's a layer for each of the design's threads, in the same order.
 pub data Plan { layers: List<Layer> }
@@ -21,7 +22,11 @@ pub fn make_plan(design: Design) -> Plan {
 
   var layers = List<Layer>()
   for index, thread in design.threads {
-    layers.push(Layer { windings: winding.link(nail_count, thread.chords, colors[index].ties()) })
+    edit figures = colors[index]
+    count_without_hops = figures.winding_count()
+    detours = hops.choose(design.board, thread.chords, design.reach, edit figures, edit wraps)
+    windings = winding.link(nail_count, thread.chords, detours, figures.ties())
+    layers.push(Layer { windings, knots_saved: 2 * (count_without_hops - windings.size) })
   }
 
   Plan { layers }

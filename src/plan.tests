@@ -6,7 +6,16 @@ fn wound(text: Str) -> Text {
   plan.layers.flat_map(layer => layer.windings.map(written)).join(" | ")
 }
 
-fn written(winding: Winding) -> Text { winding.nails().map(nail => "{nail}").join(" ") }
+fn written(winding: Winding) -> Text {
+  steps = winding.steps.map(step => if step.is_hop { " ~{step.to}" } else { " {step.to}" })
+  "{winding.start}{steps.join("")}"
+}
+
+// A design with a line of nails from 0 to 19, and these chords in red.
+fn on_a_line(chords: [(Int, Int)]) -> Text {
+  joins = chords.map(((a, b)) => "join r[{a}] to r[{b}]\n").join("")
+  "line r 20 from 0,0 to 190,0\nthread red #ff0000\n{joins}"
+}
 
 test "a loop is tied where there's room, counting later colors" {
   expect wound("""
@@ -17,4 +26,56 @@ test "a loop is tied where there's room, counting later colors" {
       join r[0] to r[1]
     """)
     == "2 1 0 2 | 0 1"
+}
+
+test "a detour goes from nail to nail, and no farther than it may" {
+  design = on_a_line([(0, 5), (8, 15)])
+  expect wound(design) == "0 5 ~6 ~7 ~8 15"
+  expect wound(design + "hops 2") == "0 5 | 8 15"
+}
+
+test "a ring's last nail is next to its first, and a line's isn't" {
+  expect wound(on_a_line([(0, 5), (12, 19)])) == "0 5 | 12 19"
+  expect wound(
+    on_a_line([(0, 5), (12, 19)]).replace("line", "ring").replace("from 0,0 to 190,0", "radius 50")
+  ) == "5 0 ~19 12"
+}
+
+test "there's no hop where it saves nothing" {
+  expect wound(on_a_line([(0, 9), (9, 1)])) == "0 9 1"
+}
+
+test "a hop never runs along a chord of its own color" {
+  design = on_a_line([(0, 5), (8, 12), (19, 6)])
+  expect wound(design + "join r[6] to r[16]").contains("~7")
+  expect not wound(design + "join r[6] to r[7]\njoin r[7] to r[16]").contains("~7")
+}
+
+test "a hop is refused at a full nail, even if it's a later color that fills it" {
+  design = on_a_line([(0, 5), (7, 15)]) + "thread blue #0000ff\njoin r[6] to r[19]\n"
+  expect wound(design + "nail r[6] wraps 2") == "0 5 ~6 ~7 15 | 6 19"
+  expect wound(design + "nail r[6] wraps 1") == "0 5 | 7 15 | 6 19"
+}
+
+test "one color's hops leave less room for the next one's" {
+  blue = "thread blue #0000ff\njoin r[0] to r[5]\njoin r[7] to r[15]\n"
+  expect wound(on_a_line([(0, 5), (7, 15)]) + blue + "nail r[6] wraps 1")
+    == "0 5 ~6 ~7 15 | 0 5 | 7 15"
+}
+
+test "a hop can take a knot's wrap, but not on a nail that's over its limit" {
+  design = on_a_line([(0, 5), (6, 15)])
+  expect wound(design + "nail r[5] wraps 1") == "0 5 ~6 15"
+  expect wound(design + "nail r[5] wraps 0") == "0 5 | 6 15"
+}
+
+test "loops are chained by one hop each" {
+  expect wound("ring r 9 radius 50 wraps 2\nthread red #ff0000\njoin r[n] to r[n + 3]")
+    == "1 4 7 1 ~0 3 6 0 ~8 5 2 8"
+}
+
+test "a winding goes out to a loop and back, if there's room for both passes" {
+  design = on_a_line([(0, 8), (8, 4), (10, 14), (14, 19), (19, 10)]) + "hops 2\n"
+  expect wound(design + "nail r[9] wraps 2") == "0 8 ~9 ~10 14 19 10 ~9 ~8 4"
+  expect wound(design + "nail r[9] wraps 1") == "0 8 4 | 10 14 19 10"
 }

@@ -47,15 +47,15 @@ fn frame_around(board: Board) -> Frame {
 }
 
 // Each stretch is a slightly transparent line of its own, so that the color builds up where threads
-// crowd together along an envelope.
+// crowd together along an envelope. Hops are dashed, and knots are small rings.
 fn draw_layer(board: Board, thread: Thread, layer: Layer, unit: F64) -> Html {
-  var lines = List<Html>(), knots = List<Html>()
+  var chords = List<Html>(), hops = List<Html>(), knots = List<Html>()
   for winding in layer.windings {
     var from = board.nails[winding.start].at
     knots.push(circle(from, 6 * unit))
     for step in winding.steps {
       to = board.nails[step.to].at
-      lines.push(line(from, to))
+      if step.is_hop { hops.push(line(from, to)) } else { chords.push(line(from, to)) }
       from = to
     }
 
@@ -65,7 +65,9 @@ fn draw_layer(board: Board, thread: Thread, layer: Layer, unit: F64) -> Html {
   """
     <g stroke="{hex(thread.color)}" stroke-width="{number(1.1 * unit)}" stroke-opacity="0.75" fill="none">
     <title>{thread.name}</title>
-    {lines}<g stroke-width="{number(2 * unit)}" stroke-opacity="1">
+    {chords}<g stroke-dasharray="{number(3 * unit)} {number(2 * unit)}">
+    {hops}</g>
+    <g stroke-width="{number(2 * unit)}" stroke-opacity="1">
     {knots}</g>
     </g>
 

@@ -42,3 +42,9 @@ test "a ring's last number doesn't run into its first" {
   svg = preview_of("ring rim 216 radius 100")
   expect svg.contains(">210<") and not svg.contains(">215<")
 }
+
+test "hops are dashed" {
+  svg = preview_of("ring rim 4 radius 50\nthread red #cc2233\njoin rim[n] to rim[n + 2]")
+  (solid, some(dashed)) = svg.cut_text("stroke-dasharray") else panic("nothing is dashed")
+  expect solid.count("<line") == 2 and dashed.count("<line") == 1
+}

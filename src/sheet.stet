@@ -7,11 +7,18 @@ import ./winding { Winding }
 
 const nails_per_line = 10
 
+const key = """
+  Tie on at the first nail of each winding, wrap the others in order, and tie off at the last.
+  A ~ marks a hop: reach that nail along the row, from its neighbor.
+
+  """
+
 pub fn instructions(design: Design, plan: Plan) -> Text {
   var sections: List<Text> = [
     summary(design, plan),
     overloaded_nails(design.board, plan),
     shared_nails(design.board),
+    key,
   ]
   for index, layer in plan.layers {
     for number, winding in layer.windings {
@@ -36,10 +43,12 @@ fn centimeters_to_cut(design: Design, winding: Winding) -> Int {
 fn meters(centimeters: Int) -> Text { "{centimeters / 100}.{(centimeters % 100).zero_pad(2)} m" }
 
 fn summary(design: Design, plan: Plan) -> Text {
-  var rows: List<List<Text>> = [["color", "length", "chords", "merged", "knots"]]
+  var rows: List<List<Text>> = [
+    ["color", "length", "chords", "merged", "hops", "knots", "knots saved"],
+  ]
   for index, layer in plan.layers { rows.push(summary_row(design, design.threads[index], layer)) }
 
-  unicode.format_table(rows, [:left, :right, :right, :right, :right])
+  unicode.format_table(rows, [:left, :right, :right, :right, :right, :right, :right])
 }
 
 fn summary_row(design: Design, thread: Thread, layer: Layer) -> List<Text> {
@@ -48,7 +57,9 @@ fn summary_row(design: Design, thread: Thread, layer: Layer) -> List<Text> {
     meters(layer.windings.sum(winding => centimeters_to_cut(design, winding))),
     "{thread.chords.size}",
     "{thread.duplicate_count}",
+    "{layer.windings.sum(winding => winding.steps.count(step => step.is_hop))}",
     "{2 * layer.windings.size}",
+    "{layer.knots_saved}",
   ]
 }
 
@@ -78,7 +89,11 @@ fn shared_nails(board: Board) -> Text {
 
 // Each line begins with the count of its first nail, for keeping your place.
 fn sequence(board: Board, winding: Winding) -> Text {
-  names = winding.nails().map(nail => board.nail_name(nail))
+  var names: List<Text> = [" {board.nail_name(winding.start)}"]
+  for step in winding.steps {
+    names.push("{if step.is_hop { '~' } else { ' ' }}{board.nail_name(step.to)}")
+  }
+
   var rows = List<List<Text>>()
   for line in names.chunks(nails_per_line) {
     var row: List<Text> = ["{rows.size * nails_per_line + 1}:".pad_start(6)]

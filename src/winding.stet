@@ -1,8 +1,8 @@
-// Links chords into continuous windings.
+// Links chords and detours into continuous windings.
 import ./board { NailId }
 import ./design { Span }
 
-pub data Step { to: NailId }
+pub data Step { to: NailId, is_hop: Bool }
 
 // One piece of thread. It's tied on at `start`, and tied off after the last step.
 pub data Winding { start: NailId, steps: List<Step> }
@@ -49,13 +49,21 @@ fn Web.circuit(edit self, start: Size) -> List<Arrival> {
   circuit
 }
 
-// Returns the fewest windings that take in each chord once. A closed loop starts at its nail in
-// `ties`, if it has one.
-pub fn link(nail_count: Size, chords: Set<Span>, ties: [NailId]) -> List<Winding> {
-  // A winding has to end at each nail that has an odd number of chords. Joining those nails to an
+// Returns the fewest windings that take in each chord and each detour once. A closed loop starts at
+// its nail in `ties`, if it has one.
+pub fn link(
+  nail_count: Size,
+  chords: Set<Span>,
+  detours: [List<NailId>],
+  ties: [NailId],
+) -> List<Winding> {
+  // A winding has to end at each nail that has an odd number of those. Joining those nails to an
   // imaginary one lets a single circuit take in all such windings, with a visit to it between each.
   spool = nail_count
   var web = Web { edges_at: List.filled(nail_count + 1, []) }
+
+  // The detours come first, so that each one's edge has the same index as it does.
+  for path in detours { web.add(path[0], path[path.size - 1]) }
   for chord in chords { web.add(chord.low, chord.high) }
   for nail in 0..nail_count {
     if web.edges_at[nail].size % 2 == 1 { web.add(nail, spool) }
@@ -67,18 +75,28 @@ pub fn link(nail_count: Size, chords: Set<Span>, ties: [NailId]) -> List<Winding
   var windings = List<Winding>()
   open = web.circuit(spool)
   for run in open.split_where(arrival => arrival.node == spool) {
-    if run.first() is some(first) { windings.push(winding_along(first.node, run[1..])) }
+    if run.first() is some(first) { windings.push(winding_along(first.node, run[1..], detours)) }
   }
 
   // What's left is closed loops.
   for nail in ties + List.filled_by(nail_count, nail => nail) {
     circuit = web.circuit(nail)
-    if not circuit.is_empty() { windings.push(winding_along(nail, circuit)) }
+    if not circuit.is_empty() { windings.push(winding_along(nail, circuit, detours)) }
   }
 
   windings
 }
 
-fn winding_along(start: NailId, arrivals: [Arrival]) -> Winding {
-  Winding { start, steps: arrivals.map(arrival => Step { to: arrival.node }) }
+fn winding_along(start: NailId, arrivals: [Arrival], detours: [List<NailId>]) -> Winding {
+  var steps = List<Step>()
+  for arrival in arrivals {
+    if detours.get(arrival.edge) is some(path) {
+      nails = if path[0] == arrival.node { path.reversed() } else { copy path }
+      for nail in nails[1..] { steps.push(Step { to: nail, is_hop: true }) }
+    } else {
+      steps.push(Step { to: arrival.node, is_hop: false })
+    }
+  }
+
+  Winding { start, steps }
 }

@@ -24,7 +24,7 @@ thread gold #e8b84a
   join rim[n] to rim[n + 2]
 END
 expect_exit 0 "$PROGRAM" star
-expect_text out 'rim.0  rim.2  rim.4  rim.1  rim.3  rim.0'
+expect_text out 'rim.0   rim.2   rim.4   rim.1   rim.3   rim.0'
 
 expect_exit 2 "$PROGRAM" missing
 expect_text err 'no such file or folder'
