@@ -1,5 +1,7 @@
 // Works out how to wind a whole design.
-import ./design { Design }
+import ./audit
+import ./board { NailId }
+import ./design { Design, Span }
 import ./figures { Figures }
 import ./hops
 import ./winding { Winding }
@@ -11,7 +13,19 @@ pub data Layer { windings: List<Winding>, knots_saved: Int }
 // There's a layer for each of the design's threads, in the same order.
 pub data Plan { layers: List<Layer> }
 
+// The thread from one nail to the next.
+pub data Stretch { span: Span, is_hop: Bool }
+
 pub fn make_plan(design: Design) -> Plan {
+  claim audit.is_sound(design, result)
+
+  plan = propose(design)
+  if not audit.is_sound(design, plan) { panic("the plan breaks a rule of winding") }
+
+  plan
+}
+
+fn propose(design: Design) -> Plan {
   nail_count = design.board.nails.size
   var colors = design.threads.map(thread => Figures.new(nail_count, thread.chords))
 
@@ -32,14 +46,23 @@ pub fn make_plan(design: Design) -> Plan {
   Plan { layers }
 }
 
-// Counts how often the windings meet each nail.
-pub fn Plan.wrap_counts(self, nail_count: Size) -> List<Int> {
-  var counts = List.filled(nail_count, 0)
-  for layer in @layers {
-    for winding in layer.windings {
-      for nail in winding.nails() { counts[nail] += 1 }
-    }
+pub fn Layer.stretches(self) -> List<Stretch> { @windings.flat_map(stretches_of) }
+
+fn stretches_of(winding: Winding) -> List<Stretch> {
+  claim result.size == winding.steps.size
+  claim every index, step in winding.steps {
+    from = if index == 0 { winding.start } else { winding.steps[index - 1].to }
+    result[index] == Stretch { span: Span.between(from, step.to), is_hop: step.is_hop }
   }
 
-  counts
+  nails = winding.nails()
+  List.filled_by(winding.steps.size, index => Stretch {
+    span: Span.between(nails[index], nails[index + 1]),
+    is_hop: winding.steps[index].is_hop,
+  })
+}
+
+// Lists a nail once for each time that a winding meets it.
+pub fn Plan.wrapped_nails(self) -> List<NailId> {
+  @layers.flat_map(layer => layer.windings.flat_map(winding => winding.nails()))
 }

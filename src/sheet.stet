@@ -1,5 +1,6 @@
 // Writes the instructions: how much thread each color takes, and the nails to wind it around.
 import unicode
+import ./audit
 import ./board { Board }
 import ./design { Design, Thread }
 import ./plan { Layer, Plan }
@@ -65,7 +66,9 @@ fn summary_row(design: Design, thread: Thread, layer: Layer) -> List<Text> {
 
 fn overloaded_nails(board: Board, plan: Plan) -> Text {
   var text = ""
-  for nail, count in plan.wrap_counts(board.nails.size) {
+  counts = audit.count_each(plan.wrapped_nails())
+  for nail in 0..board.nails.size {
+    count = counts.get(nail) else continue
     if board.wrap_limit(nail) is some(limit) and count > limit {
       wraps = count.with_noun("wrap", "wraps")
       text.add("Warning: chords put {wraps} on {board.nail_name(nail)}, whose limit is {limit}.\n")
