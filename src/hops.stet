@@ -3,6 +3,7 @@
 import ./board { Board, NailId, Place }
 import ./design { Span }
 import ./figures { Figures, Purpose }
+import ./pairing
 import ./wraps { Wraps }
 
 // Where the thread can go.
@@ -26,22 +27,72 @@ pub fn choose(
 ) -> List<List<NailId>> {
   ground = Ground { board, chords, reach }
   var paths = List<List<NailId>>()
+  for row in 0..board.rows.size {
+    paths.append(ground.pair_along(row, edit figures, edit wraps))
+  }
+
+  paths + ground.take_cheapest(edit figures, edit wraps)
+}
+
+// Pairs as many of a row's loose ends as it can, each with the next.
+fn Ground.pair_along(
+  self,
+  row: Size,
+  edit figures: Figures,
+  edit wraps: Wraps,
+) -> List<List<NailId>> {
+  var ends = List<Place>()
+  for number, nail in @board.rows[row].nails {
+    if figures.is_loose(nail) { ends.push(Place { row, number }) }
+  }
+
+  var gaps = List<Size?>()
+  for end in ends { gaps.push(@pairing_from(end, edit figures, wraps)?.length) }
+
+  var paths = List<List<NailId>>()
+  for index in pairing.gaps_to_cross(gaps)
+      .sorted_by(index => gaps[index] else panic("a gap that is crossed is open")) {
+    // After the pairs before it, this one might only close a loop.
+    detour = @pairing_from(ends[index], edit figures, wraps) else continue
+    path = @path(detour)
+    _ = figures.add_detour(path, detour.purpose, edit wraps)
+    paths.push(path)
+  }
+
+  paths
+}
+
+// Returns the detour from a loose end to the next one along its row, if that's open and saves a
+// winding.
+fn Ground.pairing_from(self, end: Place, edit figures: Figures, wraps: Wraps) -> Detour? {
+  detour = try @best_along(end, 1, edit figures, wraps)
+  between = @path(detour)[1..detour.length]
+  if detour.purpose is :pair_ends and not between.any(nail => figures.is_loose(nail)) {
+    detour
+  } else {
+    none
+  }
+}
+
+// Takes the cheapest detour anywhere on the board, until none is left.
+fn Ground.take_cheapest(self, edit figures: Figures, edit wraps: Wraps) -> List<List<NailId>> {
+  var paths = List<List<NailId>>()
 
   // A nail waits at the cost that its best detour last had, and is looked at again when it's due.
   unknown: Cost = (0, 0)
   var queue = Heap<(Cost, NailId)>()
-  for nail in 0..board.nails.size {
+  for nail in 0..@board.nails.size {
     if figures.has(nail) { queue.push((unknown, nail), (a, b) => a < b) }
   }
 
   while queue.pop((a, b) => a < b) is some((cost, nail)) {
-    detour = ground.best_detour(nail, edit figures, wraps) else continue
+    detour = @best_detour(nail, edit figures, wraps) else continue
     if detour.cost() > cost {
       queue.push((detour.cost(), nail), (a, b) => a < b)
       continue
     }
 
-    path = ground.path(detour)
+    path = @path(detour)
     for changed in figures.add_detour(path, detour.purpose, edit wraps) {
       queue.push((unknown, changed), (a, b) => a < b)
     }

@@ -79,3 +79,7 @@ test "a winding goes out to a loop and back, if there's room for both passes" {
   expect wound(design + "nail r[9] wraps 2") == "0 8 ~9 ~10 14 19 10 ~9 ~8 4"
   expect wound(design + "nail r[9] wraps 1") == "0 8 4 | 10 14 19 10"
 }
+
+test "a near pair of ends doesn't strand the ones beside it" {
+  expect wound(on_a_line([(0, 12), (3, 7), (4, 19)])) == "12 0 ~1 ~2 ~3 7 ~6 ~5 ~4 19"
+}
