@@ -26,12 +26,25 @@ pub fn choose(
   edit wraps: Wraps,
 ) -> List<List<NailId>> {
   ground = Ground { board, chords, reach }
-  var paths = List<List<NailId>>()
+
+  // Pairing whole rows first usually leaves fewer knots, but sometimes it only takes more hops.
+  var paired_figures = figures, paired_wraps = wraps, paired = List<List<NailId>>()
   for row in 0..board.rows.size {
-    paths.append(ground.pair_along(row, edit figures, edit wraps))
+    paired.append(ground.pair_along(row, edit paired_figures, edit paired_wraps))
   }
 
-  paths + ground.take_cheapest(edit figures, edit wraps)
+  paired.append(ground.take_cheapest(edit paired_figures, edit paired_wraps))
+  cheapest = ground.take_cheapest(edit figures, edit wraps)
+  if effort(figures, cheapest) <= effort(paired_figures, paired) { return cheapest }
+
+  figures = paired_figures
+  wraps = paired_wraps
+  paired
+}
+
+// Windings count first, and then hops.
+fn effort(figures: Figures, paths: [List<NailId>]) -> (Int, Int) {
+  (figures.winding_count(), paths.sum(path => path.size - 1))
 }
 
 // Pairs as many of a row's loose ends as it can, each with the next.

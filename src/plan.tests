@@ -83,3 +83,8 @@ test "a winding goes out to a loop and back, if there's room for both passes" {
 test "a near pair of ends doesn't strand the ones beside it" {
   expect wound(on_a_line([(0, 12), (3, 7), (4, 19)])) == "12 0 ~1 ~2 ~3 7 ~6 ~5 ~4 19"
 }
+
+test "pairing whole rows isn't used where it only adds hops" {
+  windings = wound("ring r 180 radius 200\nthread red #ff0000\njoin r[n] to r[3n]")
+  expect not windings.contains("|") and windings.count("~") == 60
+}
