@@ -2,6 +2,9 @@
 ring rim 216 radius 240
 ring hub 108 radius 84
 
+// Indigo has loose ends that are nine nails apart.
+hops 9
+
 thread indigo #6a6cf0
   join rim[n] to rim[7n + 108]
 

@@ -1,5 +1,5 @@
 // These tests run the real main on a simulated machine.
-import server/scenarios { CommandResult, read_file, run_command }
+import server/scenarios { CommandResult, read_file, run_command, write_file }
 
 const corner = """
   line a 4 from 0,0 to 120,0
@@ -75,5 +75,19 @@ test "chords that overload a nail are still wound, with a warning" with scenario
   with_tool(() => {
     expect run_command("-", input: corner + "\nnail a[3] wraps 1\nnail b[3] wraps 2").stdout
       == corner_instructions.replace("Nail a.0", "{warning}\nNail a.0")
+  })
+}
+
+const cardioid: [u8] = embed "../examples/cardioid.nails"
+const rosette: [u8] = embed "../examples/rosette.nails"
+const star: [u8] = embed "../examples/star.nails"
+
+test "the examples need few knots" with scenarios {
+  with_tool(() => {
+    for (design, knots) in [(cardioid, "2 2"), (rosette, "6 2 6"), (star, "2 2")] {
+      write_file("design", design)
+      summary = run_command("design --svg out.svg").stdout.cut_text("\n\n").0
+      expect summary.lines()[1..].map(line => line.words().list()[6]).join(" ") == knots
+    }
   })
 }

@@ -1,0 +1,17 @@
+#!/bin/sh
+# Runs a board of 100,000 nails through the built program, $PROGRAM.
+set -eu
+
+cat > large.nails <<'END'
+ring rim 100000 radius 100000 wraps 6
+thread red #ff0000
+  join rim[n] to rim[2n]
+thread blue #0000ff
+  join rim[n] to rim[n + 20000]
+END
+"$PROGRAM" large.nails --svg large.svg > out
+
+# Red has a loose end at every nail, and blue is 20,000 pentagons. Each needs just one winding.
+awk '$1 == "red" || $1 == "blue" { print $1, $4, $6, $7 }' out > totals
+printf 'red 99999 49999 2\nblue 100000 19999 2\n' | diff - totals
+test "$(grep -c '<line' large.svg)" = $((99999 + 49999 + 100000 + 19999))
