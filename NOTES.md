@@ -12,3 +12,15 @@
 4. I'm only asked to hop where it saves me tying off.
 5. If I cut the length that's printed, I don't run out of thread.
 6. The preview shows the same threads that the instructions have me wind.
+
+## Other rules
+- A color is known by its name, and a name can begin only one thread. Two threads with different names may wind the same chord, even in the same shade.
+- Nails less than 0.5 mm apart are one nail. It goes by its name in the first of its rows, even in a hop along another, and the instructions list its other names. It has the lowest of its rows' limits.
+- A row has at least two nails, at least 1 mm apart. A coordinate, length or angle is at most a million, either way from zero.
+- A rule that would join a nail to itself gives no chord there. A rule that gives no chords at all is a mistake.
+- `for FIRST..LAST` includes LAST, and division rounds down.
+- If `hops`, `allow`, `board` or a nail's own limit is given twice, the last one holds for the whole design.
+- Every color's chords get their room on the nails before any hop does. After that, earlier colors have first choice.
+- A run of hops stays on one row. It may go out to a loop and come back the same way, and two runs may follow each other, so the sequence can have more hops together than `hops` says.
+- A winding's length is its straight stretches, plus the allowance for each nail listed and for two knots, rounded up to a centimeter. A color's length is the sum of its windings'.
+- The preview is never saved over the design. If it can't be saved, no instructions are printed.
