@@ -133,7 +133,12 @@ fn read_rule(edit input: Scanner, board: Board, edit thread: Thread) {
   if eat_keyword(edit input, "for") {
     first = read_whole(edit input)
     input.expect_token("..")
+    start = next_offset(edit input)
     last = read_at_least(edit input, first)
+    if i128(last) - i128(first) >= i128(Int.max_value()) {
+      fail input.error_at(start, "the range is too long to count")
+    }
+
     if eat_keyword(edit input, "by") { step = read_at_least(edit input, 1) }
   }
 
