@@ -23,4 +23,4 @@
 - Every color's chords get their room on the nails before any hop does. After that, earlier colors have first choice.
 - A run of hops stays on one row. It may go out to a loop and come back the same way, and two runs may follow each other, so the sequence can have more hops together than `hops` says.
 - A winding's length is its straight stretches, plus the allowance for each nail listed and for two knots, rounded up to a centimeter. A color's length is the sum of its windings'.
-- The preview is never saved over the design. If it can't be saved, no instructions are printed.
+- The preview is never saved over the design file that the command names. If it can't be saved, no instructions are printed.

@@ -44,13 +44,13 @@ A formula uses n, whole numbers, `+ - * / %` and parentheses, as in `2n + 1` or 
 
 ## What's proved, and what's tested
 
-These rules are checked on every run, before anything is printed or saved. It's proved that no plan skips the check, and that a plan that passes keeps them:
+These rules are checked on every run, before anything is printed or saved. It's proved that the planner gives out no plan that hasn't passed the check, and that a plan that passes keeps them:
 - Each of a color's chords is wound exactly once, and anything else that's wound is a hop.
 - A hop joins two neighboring nails of a row.
 - No hop touches a nail that ends up over its limit, counting every color.
 
 It's also proved that asking for a chord again, from either end, adds no second one and loses no other.
 
-The rest is only tested: reading a design, working out its chords and each nail's limit, that the planner always finds a plan that passes, that each run of hops saves two knots, the lengths, and that the instructions and the preview show the plan. Most of these are compared with a separate model on generated designs.
+The rest is only tested: reading a design, working out its chords and each nail's limit, gathering the windings for the check, that the planner always finds a plan that passes, that each run of hops saves two knots, the lengths, and that the instructions and the preview show the plan. Most of these are compared with a separate model on generated designs.
 
 With `hops 0`, the tests find the fewest knots possible. With hops, the search leaves few knots, but not always the fewest.

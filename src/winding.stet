@@ -8,7 +8,12 @@ pub data Step { to: NailId, is_hop: Bool }
 pub data Winding { start: NailId, steps: List<Step> }
 
 // Lists the nails in the order that the thread meets them.
-pub fn Winding.nails(self) -> List<NailId> { [@start] + @steps.map(step => step.to) }
+pub fn Winding.nails(self) -> List<NailId> {
+  claim result.size == @steps.size + 1 and result[0] == @start
+  claim every index, step in @steps { result[index + 1] == step.to }
+
+  [@start] + @steps.map(step => step.to)
+}
 
 // A graph whose edges are used up as they're walked.
 type Web { edges: List<Span> = [], is_walked: List<Bool> = [], edges_at: List<List<Size>> }
