@@ -88,3 +88,11 @@ test "pairing whole rows isn't used where it only adds hops" {
   windings = wound("ring r 180 radius 200\nthread red #ff0000\njoin r[n] to r[3n]")
   expect not windings.contains("|") and windings.count("~") == 60
 }
+
+// Two chords whose ends are two hops apart, and a loop through the nail between them.
+fn loop_on_the_way() -> Text { on_a_line([(0, 5), (7, 19), (6, 12), (12, 14), (14, 6)]) }
+
+test "a loop that the hops pass through is wound on the way" {
+  expect wound(loop_on_the_way() + "nail r[6] wraps 2") == "0 5 ~6 12 14 6 ~7 19"
+  expect wound(loop_on_the_way() + "nail r[6] wraps 1") == "0 5 | 7 19 | 12 6 14 12"
+}
