@@ -1,0 +1,77 @@
+// Counts knots on drawn designs, against a model that sees only the stretches that are wound. The
+// designs are small and sparse, with loops, crossing rows and full nails, so that hops meet.
+import random
+import ./design { Design }
+import ./design_file
+import ./plan { Stretch }
+
+fn draw_designs(seed: u32) -> List<Design> {
+  var rng = random.new(seed), designs = List<Design>()
+  for _ in 0..20 { designs.push(design_file.read_design(draw_design(edit rng))) }
+  designs
+}
+
+fn draw_design(edit rng: random.Rng) -> Text {
+  size = 7 + rng.below(18)
+  far = 10 * (size - 1)
+  rows: List<Text> = match rng.below(3) {
+    0 => ["line r0 {size} from 0,0 to {far},0"]
+    1 => ["ring r0 {size} radius 100"]
+    else => [
+      "line r0 {size} from 0,20 to {far},20",
+      "line r1 {size} from 20,0 to 20,{far}",
+      "line r2 {size} from 0,40 to {far},40",
+      "line r3 {size} from 40,0 to 40,{far}",
+    ]
+  }
+
+  limit = if rng.below(4) == 0 { "" } else { " wraps {2 + rng.below(3)}" }
+  var text = "hops {1 + rng.below(8)}\n" + rows.map(row => "{row}{limit}\n").join("")
+  for color in 0..=rng.below(3) {
+    text.add("thread c{color} #ffffff\n")
+    for _ in 0..=rng.below(6) { text.add(draw_figure(edit rng, rows.size, size)) }
+  }
+
+  text
+}
+
+// A chord or a triangle. Rows cross at their nails 2 and 4, so to keep its nails distinct, it takes
+// those numbers from the first row alone.
+fn draw_figure(edit rng: random.Rng, row_count: Int, size: Int) -> Text {
+  var numbers = List.filled_by(size, number => number)
+  rng.shuffle(edit numbers)
+  var nails = List<Text>()
+  for number in numbers[..2 + rng.below(2)] {
+    row = if number is 2 | 4 { 0 } else { rng.below(row_count) }
+    nails.push("r{row}[{number}]")
+  }
+
+  List.filled_by(nails.size, i => "join {nails[i]} to {nails[(i + 1) % nails.size]}\n").join("")
+}
+
+// By Euler, each connected figure takes a winding for every two odd nails, and at least one.
+fn fewest_windings(stretches: [Stretch]) -> Int {
+  var figure_of = Map<Size, Size>(), degrees = Map<Size, Int>()
+  for Stretch { span, .. } in stretches {
+    degrees.increment(span.low)
+    degrees.increment(span.high)
+    kept = figure_of.get_or_insert(span.low, span.low)
+    merged = figure_of.get_or_insert(span.high, span.high)
+    for _, edit figure in figure_of {
+      if figure == merged { figure = kept }
+    }
+  }
+
+  var odd_counts = Map<Size, Int>()
+  for nail, figure in figure_of { odd_counts.get_or_insert(figure, 0) += degrees[nail] % 2 }
+
+  odd_counts.values().sum(odd_count => max(odd_count / 2, 1))
+}
+
+test "a color has the fewest windings that its chords and hops allow" (seed: u32) {
+  for design in draw_designs(seed) {
+    for layer in plan.make_plan(design).layers {
+      expect layer.windings.size == fewest_windings(layer.stretches())
+    }
+  }
+}
