@@ -10,8 +10,9 @@
 2. A hop only goes to the next nail along a row, and it's marked as a hop.
 3. No hop touches a nail that ends up over its limit, counting all of my colors.
 4. I'm only asked to hop where it saves me tying off.
-5. If I cut the length that's printed, I don't run out of thread.
-6. The preview shows the same threads that the instructions have me wind.
+5. I never tie off where the same chords and hops could be wound on without it.
+6. If I cut the length that's printed, I don't run out of thread.
+7. The preview shows the same threads that the instructions have me wind.
 
 ## Other rules
 - A color is known by its name, and a name can begin only one thread. Two threads with different names may wind the same chord, even in the same shade.
@@ -21,6 +22,6 @@
 - `for FIRST..LAST` includes LAST, and division rounds down.
 - If `hops`, `allow`, `board` or a nail's own limit is given twice, the last one holds for the whole design.
 - Every color's chords get their room on the nails before any hop does. After that, earlier colors have first choice.
-- A run of hops stays on one row. It may go out to a loop and come back the same way, and two runs may follow each other, so the sequence can have more hops together than `hops` says.
+- A run of hops is chosen along one row, though the thread may leave it midway, for a chord or for a run that crosses it. It may go out to a loop and come back the same way, and two runs may follow each other, so the sequence can have more hops together than `hops` says.
 - A winding's length is its straight stretches, plus the allowance for each nail listed and for two knots, rounded up to a centimeter. A color's length is the sum of its windings'.
 - The preview is never saved over the design file that the command names. If it can't be saved, no instructions are printed.

@@ -21,8 +21,8 @@ pub table Purpose | rank: Int | passes: Size {
 }
 
 pub type Figures {
-  degrees: List<Int>,
-  connected: UnionFind,
+  pub readonly degrees: List<Int>,
+  pub readonly connected: UnionFind,
 
   // Each figure is in one of these, by its root in `connected`.
   loops: Map<Size, Loop> = Map(),

@@ -4,6 +4,7 @@ import ./board { NailId }
 import ./design { Design, Span }
 import ./figures { Figures }
 import ./hops
+import ./junctions
 import ./winding { Winding }
 import ./wraps { Wraps }
 
@@ -36,10 +37,11 @@ fn propose(design: Design) -> Plan {
 
   var layers = List<Layer>()
   for index, thread in design.threads {
-    edit figures = colors[index]
+    var figures = copy colors[index]
     count_without_hops = figures.winding_count()
     detours = hops.choose(design.board, thread.chords, design.reach, edit figures, edit wraps)
-    windings = winding.link(nail_count, thread.chords, detours, figures.ties())
+    pieces = junctions.split(colors[index], detours)
+    windings = winding.link(nail_count, thread.chords, pieces, figures.ties())
     layers.push(Layer { windings, knots_saved: 2 * (count_without_hops - windings.size) })
   }
 

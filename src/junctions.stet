@@ -1,0 +1,47 @@
+// A detour is wound in one go, past the nails between its ends. Where one of those nails is the way
+// into a loop, the thread has to turn off there, or the loop would take a winding of its own.
+import ./board { NailId }
+import ./figures { Figures }
+
+// Cuts the detours at such nails, and nowhere else. `figures` has just the chords.
+pub fn split(figures: Figures, detours: [List<NailId>]) -> List<List<NailId>> {
+  junctions = find_junctions(figures, detours)
+  var pieces = List<List<NailId>>()
+  for path in detours {
+    var start = 0
+    for end in 1..path.size {
+      if end == path.size - 1 or junctions.has(path[end]) {
+        pieces.push(copy path[start..=end])
+        start = end
+      }
+    }
+  }
+
+  pieces
+}
+
+fn find_junctions(figures: Figures, detours: [List<NailId>]) -> Set<NailId> {
+  var connected = figures.connected, degrees = figures.degrees
+  for path in detours {
+    (first, last) = (path[0], path[path.size - 1])
+    _ = connected.union(first, last)
+    degrees[first] += 1
+    degrees[last] += 1
+  }
+
+  // Joining two figures that both have loose ends saves nothing, so they count as joined already.
+  spool = degrees.size
+  for nail, degree in degrees {
+    if degree % 2 == 1 { _ = connected.union(nail, spool) }
+  }
+
+  var junctions = Set<NailId>()
+  for path in detours {
+    for nail in path[1..path.size - 1] {
+      if connected.union(path[0], nail) and degrees[nail] > 0 { junctions.add(nail) }
+      degrees[nail] += 2
+    }
+  }
+
+  junctions
+}
