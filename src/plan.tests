@@ -96,3 +96,12 @@ test "a loop that the hops pass through is wound on the way" {
   expect wound(loop_on_the_way() + "nail r[6] wraps 2") == "0 5 ~6 12 14 6 ~7 19"
   expect wound(loop_on_the_way() + "nail r[6] wraps 1") == "0 5 | 7 19 | 12 6 14 12"
 }
+
+test "hops that the later ones make needless are left out" {
+  expect wound("ring r 18 radius 100\nthread gold #e8b84a\njoin r[n] to r[5n]")
+    == "12 6 ~5 1 11 13 17 7 5 ~4 2 10 14 16 8 4 ~3 15"
+}
+
+test "a gap isn't crossed three times where once is enough" {
+  expect wound(loop_on_the_way()) == "0 5 ~6 12 14 6 ~7 19"
+}
