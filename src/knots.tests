@@ -3,7 +3,7 @@
 import random
 import ./design { Design }
 import ./design_file
-import ./plan { Stretch }
+import ./plan { Layer, Stretch }
 
 fn draw_designs(seed: u32) -> List<Design> {
   var rng = random.new(seed), designs = List<Design>()
@@ -74,4 +74,30 @@ test "a color has the fewest windings that its chords and hops allow" (seed: u32
       expect layer.windings.size == fewest_windings(layer.stretches())
     }
   }
+}
+
+// Checks that the color would need more windings without any one hop, or two across the same gap.
+fn expect_every_hop_saves_a_knot(layer: Layer) {
+  stretches = layer.stretches()
+  for hop in stretches.filter(stretch => stretch.is_hop) {
+    var rest = copy stretches
+    for _ in 0..2 {
+      _ = rest.swap_remove(rest.find(hop) else break)
+      expect fewest_windings(rest) > layer.windings.size
+    }
+  }
+}
+
+test "every hop saves a knot" (seed: u32) {
+  for design in draw_designs(seed) {
+    for layer in plan.make_plan(design).layers { expect_every_hop_saves_a_knot(layer) }
+  }
+}
+
+type RingSize = Int where 13 <= it <= 60
+type Factor = Int where 2 <= it <= 12
+
+test "every hop in a times table saves a knot" (size: RingSize, factor: Factor) {
+  text = "ring r {size} radius 100\nthread red #ff0000\njoin r[n] to r[{factor}n]"
+  expect_every_hop_saves_a_knot(plan.make_plan(design_file.read_design(text)).layers[0])
 }
