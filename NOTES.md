@@ -9,7 +9,7 @@
 1. Every chord that my rules give is wound exactly once in its color, and I'm given no chord that I didn't ask for.
 2. A hop only goes to the next nail along a row, and it's marked as a hop.
 3. No hop touches a nail that ends up over its limit, counting all of my colors.
-4. I'm only asked to hop where it saves me tying off.
+4. Every hop that I'm asked to make saves me tying off. Without any one hop, or two across the same gap, its color would need more windings, in any order.
 5. I never tie off where the same chords and hops could be wound on without it.
 6. If I cut the length that's printed, I don't run out of thread.
 7. The preview shows the same threads that the instructions have me wind.

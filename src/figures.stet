@@ -65,14 +65,44 @@ pub fn Figures.count_wraps(self, edit wraps: Wraps) {
 }
 
 // A loop comes back to its first nail for one more wrap, so this picks the one with the most room.
+fn Loop.choose_tie(edit self, wraps: Wraps) {
+  for nail in @nails {
+    if wraps.room(nail) > wraps.room(@tie) { @tie = nail }
+  }
+}
+
 pub fn Figures.tie_loops(edit self, edit wraps: Wraps) {
   for _, edit figure in @loops {
-    for nail in figure.nails {
-      if wraps.room(nail) > wraps.room(figure.tie) { figure.tie = nail }
-    }
-
+    figure.choose_tie(wraps)
     wraps.add(figure.tie, 1)
   }
+}
+
+// Returns the ties of the loops that no detour meets. Those among `ties` stay where they are, and
+// come first.
+pub fn Figures.retie_loops(
+  edit self,
+  ties: [NailId],
+  detours: [List<NailId>],
+  wraps: Wraps,
+) -> List<NailId> {
+  var is_settled = List.filled(@degrees.size, false), kept = List<NailId>()
+  for path in detours {
+    for nail in path { is_settled[@connected.find(nail)] = true }
+  }
+
+  for tie in ties {
+    if not replace(edit is_settled[@connected.find(tie)], true) { kept.push(tie) }
+  }
+
+  for root, edit figure in @loops {
+    if is_settled[root] { continue }
+
+    figure.choose_tie(wraps)
+    kept.push(figure.tie)
+  }
+
+  kept
 }
 
 pub fn Figures.ties(self) -> List<NailId> { @loops.map((_, figure) => figure.tie) }

@@ -1,9 +1,14 @@
 // Counts knots on drawn designs, against a model that sees only the stretches that are wound. The
 // designs are small and sparse, with loops, crossing rows and full nails, so that hops meet.
 import random
+import ./board { Board, NailId }
 import ./design { Design }
 import ./design_file
+import ./figures { Figures }
+import ./junctions
 import ./plan { Layer, Stretch }
+import ./pruning
+import ./winding
 
 fn draw_designs(seed: u32) -> List<Design> {
   var rng = random.new(seed), designs = List<Design>()
@@ -100,4 +105,46 @@ type Factor = Int where 2 <= it <= 12
 test "every hop in a times table saves a knot" (size: RingSize, factor: Factor) {
   text = "ring r {size} radius 100\nthread red #ff0000\njoin r[n] to r[{factor}n]"
   expect_every_hop_saves_a_knot(plan.make_plan(design_file.read_design(text)).layers[0])
+}
+
+// Runs along the rows from anywhere, some of them there and back. They tangle far more than the
+// planner's do.
+fn draw_detours(edit rng: random.Rng, board: Board) -> List<List<NailId>> {
+  var detours = List<List<NailId>>()
+  for _ in 0..rng.below(16) {
+    row = board.rows[rng.below(board.rows.size)]
+    start = rng.below(row.nails.size - 1)
+    path = List.filled_by(2 + rng.below(6), steps => start + steps).filter_map(n => row.nail(n))
+    detours.grow_by(1 + rng.below(2), path)
+  }
+
+  detours
+}
+
+fn link(design: Design, detours: [List<NailId>]) -> Layer {
+  windings = winding.link(design.board.nails.size, design.threads[0].chords, detours, ties: [])
+  Layer { windings, knots_saved: 0 }
+}
+
+test "any hops are cut down to ones that each save a knot, and no knot is added" (seed: u32) {
+  var rng = random.new(seed)
+  for design in draw_designs(seed) {
+    figures = Figures.new(design.board.nails.size, design.threads[0].chords)
+    detours = draw_detours(edit rng, design.board)
+    needed = pruning.needed_parts(design.board, figures, detours)
+    (before, after) = (link(design, detours), link(design, junctions.split(figures, needed)))
+
+    expect_every_hop_saves_a_knot(after)
+    expect after.windings.size == fewest_windings(after.stretches())
+    expect after.windings.size <= fewest_windings(before.stretches())
+
+    var unused = before.stretches()
+    for stretch in after.stretches() {
+      _ = unused.swap_remove(unused.find(stretch) else panic("this stretch is new"))
+    }
+
+    // Hops that are all needed, and wound in the fewest windings, stay just as they are.
+    expect pruning.needed_parts(design.board, figures, needed) == needed
+    if unused.is_empty() and after.windings.size == before.windings.size { expect after == before }
+  }
 }

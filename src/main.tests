@@ -78,6 +78,33 @@ test "chords that overload a nail are still wound, with a warning" with scenario
   })
 }
 
+const five_times = """
+  ring rim 18 radius 100
+  thread gold #e8b84a
+    join rim[n] to rim[5n]
+  """
+
+const five_times_instructions = """
+  color  length  chords  merged  hops  knots  knots saved
+  gold   2.32 m      14       2     3      2            6
+
+  Tie on at the first nail of each winding, wrap the others in order, and tie off at the last.
+  A ~ marks a hop: reach that nail along the row, from its neighbor.
+
+  gold, winding 1 of 1: cut 2.32 m
+      1:   rim.12   rim.6   ~rim.5    rim.1    rim.11   rim.13   rim.17   rim.7    rim.5  ~rim.4
+     11:   rim.2    rim.10   rim.14   rim.16   rim.8    rim.4   ~rim.3    rim.15
+
+  """
+
+test "the totals, the lengths and the preview leave out needless hops" with scenarios {
+  with_tool(() => {
+    expect run_command("- --svg out.svg", input: five_times)
+      == CommandResult { stdout: five_times_instructions }
+    expect read_file("out.svg") is some(svg) and svg.count("<line") == 14 + 3
+  })
+}
+
 const cardioid: [u8] = embed "../examples/cardioid.nails"
 const rosette: [u8] = embed "../examples/rosette.nails"
 const star: [u8] = embed "../examples/star.nails"
@@ -89,5 +116,12 @@ test "the examples need few knots" with scenarios {
       summary = run_command("design --svg out.svg").stdout.cut_text("\n\n").0
       expect summary.lines()[1..].map(line => line.words().list()[6]).join(" ") == knots
     }
+  })
+}
+
+test "the rosette's indigo has only the hops that it needs" with scenarios {
+  with_tool(() => {
+    write_file("design", rosette)
+    expect run_command("design").stdout.lines()[1].words().list()[5] == "66"
   })
 }

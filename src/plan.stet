@@ -3,8 +3,7 @@ import ./audit
 import ./board { NailId }
 import ./design { Design, Span }
 import ./figures { Figures }
-import ./hops
-import ./junctions
+import ./route { Route }
 import ./winding { Winding }
 import ./wraps { Wraps }
 
@@ -28,24 +27,24 @@ pub fn make_plan(design: Design) -> Plan {
 
 fn propose(design: Design) -> Plan {
   nail_count = design.board.nails.size
-  var colors = design.threads.map(thread => Figures.new(nail_count, thread.chords))
+  colors = design.threads.map(thread => Figures.new(nail_count, thread.chords))
 
   // Every color's chords get their room on the nails first, since they can't be refused.
-  var wraps = Wraps.new(design.board)
+  var wraps = Wraps.new(design.board), routes = List<Route>()
   for figures in colors { figures.count_wraps(edit wraps) }
-  for edit figures in colors { figures.tie_loops(edit wraps) }
-
-  var layers = List<Layer>()
-  for index, thread in design.threads {
-    var figures = copy colors[index]
-    count_without_hops = figures.winding_count()
-    detours = hops.choose(design.board, thread.chords, design.reach, edit figures, edit wraps)
-    pieces = junctions.split(colors[index], detours)
-    windings = winding.link(nail_count, thread.chords, pieces, figures.ties())
-    layers.push(Layer { windings, knots_saved: 2 * (count_without_hops - windings.size) })
+  for index, figures in take colors {
+    routes.push(Route.new(design.threads[index].chords, figures, edit wraps))
   }
 
-  Plan { layers }
+  for edit route in routes { route.choose_hops(design, edit wraps) }
+  for edit route in routes { route.drop_needless_hops(design.board, edit wraps) }
+
+  Plan { layers: routes.map(layer_of) }
+}
+
+fn layer_of(route: Route) -> Layer {
+  windings = route.windings()
+  Layer { windings, knots_saved: 2 * (route.winding_count_without_hops() - windings.size) }
 }
 
 pub fn Layer.stretches(self) -> List<Stretch> { @windings.flat_map(stretches_of) }

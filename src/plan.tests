@@ -100,6 +100,9 @@ test "a loop that the hops pass through is wound on the way" {
 test "hops that the later ones make needless are left out" {
   expect wound("ring r 18 radius 100\nthread gold #e8b84a\njoin r[n] to r[5n]")
     == "12 6 ~5 1 11 13 17 7 5 ~4 2 10 14 16 8 4 ~3 15"
+
+  windings = wound("ring r 240 radius 100\nthread gold #e8b84a\njoin r[n] to r[11n]")
+  expect windings.count("~") == 105 and windings.count("|") == 4
 }
 
 test "a gap isn't crossed three times where once is enough" {

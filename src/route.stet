@@ -1,0 +1,67 @@
+// One color's hops and the ties of its loops, which is all that it puts on the nails besides its
+// chords. Whatever changes a route keeps the count of wraps in step with it.
+import ./board { Board, NailId }
+import ./design { Design, Span }
+import ./figures { Figures }
+import ./hops
+import ./junctions
+import ./pruning
+import ./winding { Winding }
+import ./wraps { Wraps }
+
+pub type Route {
+  chords: read Set<Span>,
+  figures: Figures,  // just the chords
+  detours: List<List<NailId>> = [],
+  ties: List<NailId>,
+}
+
+// Starts with no hops, and ties every loop. The chords' own wraps are counted already.
+pub fn Route.new(chords: Set<Span>, take figures: Figures, edit wraps: Wraps) -> Route {
+  figures.tie_loops(edit wraps)
+  ties = figures.ties()
+  Route { chords, figures, ties }
+}
+
+// Chooses the hops afresh, with the room that the other colors leave.
+pub fn Route.choose_hops(edit self, design: Design, edit wraps: Wraps) {
+  require @detours.is_empty()
+
+  var joined = copy @figures
+  @detours = hops.choose(design.board, @chords, design.reach, edit joined, edit wraps)
+  @ties = joined.ties()
+}
+
+pub fn Route.drop_needless_hops(edit self, board: Board, edit wraps: Wraps) {
+  @keep_only(pruning.needed_parts(board, @figures, @detours), edit wraps)
+}
+
+// `detours` has some of the route's hops. A loop that they meet loses its tie. One that they no
+// longer meet is tied again, and has room for that where a hop was.
+fn Route.keep_only(edit self, take detours: List<List<NailId>>, edit wraps: Wraps) {
+  @count_wraps(-1, edit wraps)
+  @detours = detours
+  @ties = @figures.retie_loops(@ties, @detours, wraps)
+  @count_wraps(1, edit wraps)
+}
+
+// `sign` is 1 to add the route's wraps, or -1 to take them off.
+fn Route.count_wraps(self, sign: Int, edit wraps: Wraps) {
+  for tie in @ties { wraps.add(tie, sign) }
+
+  // A detour that ends at a loose end uses the wrap of its knot.
+  var degrees = copy @figures.degrees
+  for path in @detours {
+    for nail in path[1..path.size - 1] { wraps.add(nail, sign) }
+    for end in [path[0], path[path.size - 1]] {
+      if degrees[end] % 2 == 0 { wraps.add(end, sign) }
+      degrees[end] += 1
+    }
+  }
+}
+
+pub fn Route.windings(self) -> List<Winding> {
+  winding.link(@figures.degrees.size, @chords, junctions.split(@figures, @detours), @ties)
+}
+
+pub fn Route.winding_count_without_hops(self) -> Int { @figures.winding_count() }
