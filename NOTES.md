@@ -1,9 +1,7 @@
 # Notes
 
 ## Open questions
-- **What if the chords alone put a nail over its limit?** The spec wants every chord wound, and refuses only hops. So the chords are wound, the instructions warn of the nail, and no hop touches it.
-- **Does a knot count as a wrap?** It takes room on the nail, so it does. A nail has one wrap for each time that it's listed in the instructions, in any color.
-- **May a hop run along a chord of its own color?** That chord would then be wound twice, so it may not, even where this costs a knot.
+- **May a color use freed room, if it also needs a nail that a later color's hops have filled?** Earlier colors have first choice, but then losing a needless hop could cost the later color a knot. So it may not.
 
 ## Rules that must always hold
 1. Every chord that my rules give is wound exactly once in its color, and I'm given no chord that I didn't ask for.
@@ -15,6 +13,9 @@
 7. The preview shows the same threads that the instructions have me wind.
 
 ## Other rules
+- Chords that alone put a nail over its limit are still wound. The instructions warn of the nail, and no hop touches it.
+- A knot is a wrap. A nail has one wrap for each time that it's listed in the instructions, in any color.
+- No hop runs along a chord of its own color, even where this costs a knot.
 - A color is known by its name, and a name can begin only one thread. Two threads with different names may wind the same chord, even in the same shade.
 - Nails less than 0.5 mm apart are one nail. It goes by its name in the first of its rows, even in a hop along another, and the instructions list its other names. It has the lowest of its rows' limits.
 - A row has at least two nails, at least 1 mm apart. A coordinate, length or angle is at most a million, either way from zero.
@@ -22,6 +23,7 @@
 - `for FIRST..LAST` includes LAST, and division rounds down.
 - If `hops`, `allow`, `board` or a nail's own limit is given twice, the last one holds for the whole design.
 - Every color's chords get their room on the nails before any hop does. After that, earlier colors have first choice.
+- Room that's freed by leaving out a needless hop or knot is offered to the later colors, in order. One takes it only where that saves it a knot, and never pushes out another color's hops.
 - A run of hops is chosen along one row, though the thread may leave it midway, for a chord or for a run that crosses it. It may go out to a loop and come back the same way, and two runs may follow each other, so the sequence can have more hops together than `hops` says.
 - A winding's length is its straight stretches, plus the allowance for each nail listed and for two knots, rounded up to a centimeter. A color's length is the sum of its windings'.
 - The preview is never saved over the design file that the command names. If it can't be saved, no instructions are printed.

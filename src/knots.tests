@@ -8,7 +8,9 @@ import ./figures { Figures }
 import ./junctions
 import ./plan { Layer, Stretch }
 import ./pruning
+import ./route { Route }
 import ./winding
+import ./wraps { Wraps }
 
 fn draw_designs(seed: u32) -> List<Design> {
   var rng = random.new(seed), designs = List<Design>()
@@ -105,6 +107,51 @@ type Factor = Int where 2 <= it <= 12
 test "every hop in a times table saves a knot" (size: RingSize, factor: Factor) {
   text = "ring r {size} radius 100\nthread red #ff0000\njoin r[n] to r[{factor}n]"
   expect_every_hop_saves_a_knot(plan.make_plan(design_file.read_design(text)).layers[0])
+}
+
+// Returns each color's route as it's first chosen, with any needless hops.
+fn first_choices(design: Design, edit wraps: Wraps) -> List<Route> {
+  colors = design.threads.map(thread => Figures.new(design.board.nails.size, thread.chords))
+  for figures in colors { figures.count_wraps(edit wraps) }
+
+  var routes = List<Route>()
+  for index, figures in colors {
+    routes.push(Route.new(design.threads[index].chords, figures, edit wraps))
+  }
+
+  for edit route in routes { route.choose_hops(design, edit wraps) }
+
+  routes
+}
+
+test "losing needless hops costs no color a knot" (seed: u32) {
+  for design in draw_designs(seed) {
+    var wraps = Wraps.new(design.board)
+    routes = first_choices(design, edit wraps)
+    for index, layer in plan.make_plan(design).layers {
+      expect layer.windings.size <= routes[index].windings().size
+    }
+  }
+}
+
+fn expect_wraps_as_wound(board: Board, routes: [Route], wraps: Wraps) {
+  var wound = Wraps.new(board)
+  for each in routes.flat_map(route => route.windings()) {
+    for nail in each.nails() { wound.add(nail, 1) }
+  }
+
+  expect wraps == wound
+}
+
+test "a hop or a knot that's left out takes no room" (seed: u32) {
+  for design in draw_designs(seed) {
+    var wraps = Wraps.new(design.board), routes = first_choices(design, edit wraps)
+    for edit route in routes { route.drop_needless_hops(design.board, edit wraps) }
+    expect_wraps_as_wound(design.board, routes, wraps)
+
+    for edit route in routes { route.try_other_hops(design, edit wraps) }
+    expect_wraps_as_wound(design.board, routes, wraps)
+  }
 }
 
 // Runs along the rows from anywhere, some of them there and back. They tangle far more than the

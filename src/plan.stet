@@ -37,7 +37,17 @@ fn propose(design: Design) -> Plan {
   }
 
   for edit route in routes { route.choose_hops(design, edit wraps) }
-  for edit route in routes { route.drop_needless_hops(design.board, edit wraps) }
+
+  // The room that one color frees is offered to the later ones. That waits until all have chosen,
+  // so that it can't leave any of them with more knots.
+  as_chosen = copy wraps
+  var offered = List<Size>()
+  for index, edit route in routes {
+    if wraps.has_eased_since(as_chosen) { offered.push(index) }
+    route.drop_needless_hops(design.board, edit wraps)
+  }
+
+  for index in offered { routes[index].try_other_hops(design, edit wraps) }
 
   Plan { layers: routes.map(layer_of) }
 }

@@ -108,3 +108,34 @@ test "hops that the later ones make needless are left out" {
 test "a gap isn't crossed three times where once is enough" {
   expect wound(loop_on_the_way()) == "0 5 ~6 12 14 6 ~7 19"
 }
+
+test "a later color can use the room that needless hops took" {
+  blue = "thread blue #2244cc\njoin r[1] to r[4]\njoin r[8] to r[17]\n"
+  expect wound(loop_on_the_way() + blue + "hops 4\nnail r[6] wraps 3")
+    == "0 5 ~6 12 14 6 ~7 19 | 1 4 ~5 ~6 ~7 ~8 17"
+}
+
+test "a later color can use the room of a knot that's saved" {
+  blue = "thread blue #2244cc\njoin r[1] to r[11]\njoin r[13] to r[17]\n"
+  limits = "nail r[6] wraps 2\nnail r[12] wraps 2\nnail r[14] wraps 1"
+  expect wound(loop_on_the_way() + blue + limits) == "0 5 ~6 12 14 6 ~7 19 | 1 11 ~12 ~13 17"
+}
+
+// Blue's search would end with three windings if it began with the room that red frees.
+test "more room doesn't cost a later color a knot" {
+  plan = make_plan(design_file.read_design("""
+    ring r 32 radius 100 wraps 4
+    thread red #ff0000
+      join r[n] to r[7n]
+    thread blue #0000ff
+      join r[n] to r[11n]
+    """))
+  expect plan.layers.map(layer => layer.windings.size) == [1, 2]
+}
+
+test "freed room lets a later color go out to a loop and back" {
+  blue = "thread blue #2244cc\njoin r[0] to r[4]\njoin r[4] to r[17]\n"
+    + "join r[8] to r[12]\njoin r[12] to r[11]\njoin r[11] to r[8]\n"
+  expect wound(loop_on_the_way() + blue + "hops 4\nnail r[6] wraps 4")
+    == "0 5 ~6 12 14 6 ~7 19 | 0 4 ~5 ~6 ~7 ~8 12 11 8 ~7 ~6 ~5 ~4 17"
+}

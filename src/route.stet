@@ -25,8 +25,7 @@ pub fn Route.new(chords: Set<Span>, take figures: Figures, edit wraps: Wraps) ->
 
 // Chooses the hops afresh, with the room that the other colors leave.
 pub fn Route.choose_hops(edit self, design: Design, edit wraps: Wraps) {
-  require @detours.is_empty()
-
+  @keep_only([], edit wraps)
   var joined = copy @figures
   @detours = hops.choose(design.board, @chords, design.reach, edit joined, edit wraps)
   @ties = joined.ties()
@@ -34,6 +33,21 @@ pub fn Route.choose_hops(edit self, design: Design, edit wraps: Wraps) {
 
 pub fn Route.drop_needless_hops(edit self, board: Board, edit wraps: Wraps) {
   @keep_only(pruning.needed_parts(board, @figures, @detours), edit wraps)
+}
+
+// Chooses again, and keeps the new hops only if they save a knot. The search is a heuristic, so it
+// can do worse with more room.
+pub fn Route.try_other_hops(edit self, design: Design, edit wraps: Wraps) {
+  count = @windings().size
+  if count <= 1 { return }
+
+  var other = self, other_wraps = wraps
+  other.choose_hops(design, edit other_wraps)
+  other.drop_needless_hops(design.board, edit other_wraps)
+  if other.windings().size < count {
+    self = other
+    wraps = other_wraps
+  }
 }
 
 // `detours` has some of the route's hops. A loop that they meet loses its tie. One that they no

@@ -16,4 +16,13 @@ pub fn Wraps.room(self, nail: NailId) -> Int {
   if @limits[nail] is some(limit) { limit - @counts[nail] } else { Int.max_value() }
 }
 
+// Whether there's more room now on a nail that was too full for a detour to pass there and back.
+pub fn Wraps.has_eased_since(self, before: Wraps) -> Bool {
+  for nail in 0..@counts.size {
+    if before.room(nail) < 2 and @room(nail) > before.room(nail) { return true }
+  }
+
+  false
+}
+
 pub fn Wraps.add(edit self, nail: NailId, count: Int) { @counts[nail] += count }
