@@ -6,8 +6,9 @@ import ./figures { Figures, Purpose }
 import ./pairing
 import ./wraps { Wraps }
 
-// Where the thread can go.
-data Ground { board: read Board, chords: read Set<Span>, reach: Int }
+// Where the thread can go. A hop along one of the color's chords would wind that chord twice, so
+// those gaps are closed.
+data Ground { board: read Board, closed_gaps: Set<Span>, reach: Int }
 
 // `direction` is 1 or -1.
 data Detour { from: Place, direction: Int, length: Size, purpose: Purpose }
@@ -25,7 +26,7 @@ pub fn choose(
   edit figures: Figures,
   edit wraps: Wraps,
 ) -> List<List<NailId>> {
-  ground = Ground { board, chords, reach }
+  ground = Ground { board, closed_gaps: chords_along_rows(board, chords), reach }
 
   // Pairing whole rows first usually leaves fewer knots, but sometimes it only takes more hops.
   var paired_figures = figures, paired_wraps = wraps, paired = List<List<NailId>>()
@@ -40,6 +41,19 @@ pub fn choose(
   figures = paired_figures
   wraps = paired_wraps
   paired
+}
+
+// There are seldom many, so it's much quicker to look among these than among all the chords.
+fn chords_along_rows(board: Board, chords: Set<Span>) -> Set<Span> {
+  var found = Set<Span>()
+  for row in board.rows {
+    for number, nail in row.nails {
+      gap = Span.between(nail, row.nail(number + 1) else break)
+      if chords.has(gap) { found.add(gap) }
+    }
+  }
+
+  found
 }
 
 // Windings count first, and then hops.
@@ -95,7 +109,9 @@ fn Ground.take_cheapest(self, edit figures: Figures, edit wraps: Wraps) -> List<
   unknown: Cost = (0, 0)
   var queue = Heap<(Cost, NailId)>()
   for nail in 0..@board.nails.size {
-    if figures.has(nail) { queue.push((unknown, nail), (a, b) => a < b) }
+    if figures.has(nail) and @best_detour(nail, edit figures, wraps) is some(detour) {
+      queue.push((detour.cost(), nail), (a, b) => a < b)
+    }
   }
 
   while queue.pop((a, b) => a < b) is some((cost, nail)) {
@@ -141,9 +157,7 @@ fn Ground.best_along(
   var best: Detour? = none, previous = start, room_between = Int.max_value()
   for length in 1..=min(@reach, row.nails.size - 1) {
     nail = row.nail(from.number + direction * length) else break
-
-    // A hop along one of the color's chords would wind that chord twice.
-    if room_between < 1 or @chords.has(Span.between(previous, nail)) { break }
+    if room_between < 1 or @closed_gaps.has(Span.between(previous, nail)) { break }
 
     if figures.purpose(start, nail) is some(purpose)
         and room_between >= purpose.passes
