@@ -51,6 +51,6 @@ These rules are checked on every run, before anything is printed or saved. It's 
 
 It's also proved that asking for a chord again, from either end, adds no second one and loses no other.
 
-The rest is only tested: reading a design, working out its chords and each nail's limit, gathering the windings for the check, that the planner always finds a plan that passes, that each run of hops saves two knots, the lengths, and that the instructions and the preview show the plan. Most of these are compared with a separate model on generated designs.
+The rest is only tested: reading a design, working out its chords and each nail's limit, gathering the windings for the check, that the planner always finds a plan that passes, that every hop saves a knot, that each color has the fewest windings that its chords and hops allow, that leaving out needless hops costs no color a knot and frees their room, the lengths, and that the instructions and the preview show the plan. Most of these are compared with a separate model on generated designs.
 
-With `hops 0`, the tests find the fewest knots possible. With hops, the search leaves few knots, but not always the fewest.
+With `hops 0`, the tests find the fewest knots possible. With hops, the search leaves few knots, but another choice of hops may leave fewer.

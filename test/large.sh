@@ -15,3 +15,16 @@ END
 awk '$1 == "red" || $1 == "blue" { print $1, $4, $6, $7 }' out > totals
 printf 'red 99999 49999 2\nblue 100000 19999 2\n' | diff - totals
 test "$(grep -c '<line' large.svg)" = $((99999 + 49999 + 100000 + 19999))
+
+# Each 25 nails hold two chords, and a loop between their ends. Two hops make that one winding.
+cat > needless.nails <<'END'
+ring rim 100000 radius 100000
+thread red #ff0000
+  join rim[n] to rim[n + 5] for 0..99999 by 25
+  join rim[n + 7] to rim[n + 19] for 0..99999 by 25
+  join rim[n + 6] to rim[n + 12] for 0..99999 by 25
+  join rim[n + 12] to rim[n + 14] for 0..99999 by 25
+  join rim[n + 14] to rim[n + 6] for 0..99999 by 25
+END
+"$PROGRAM" needless.nails > out
+test "$(awk '$1 == "red" { print $6, $7 }' out)" = '8000 8000'
