@@ -26,10 +26,12 @@ pub fn needed_parts(board: Board, figures: Figures, detours: [List<NailId>]) -> 
   var web = Web { board, figures, degrees: figures.degrees }
   for path in detours { web.add_path(path) }
 
-  var hop_count = 0
-  while replace(edit hop_count, web.hop_count()) != hop_count {
+  // Losing one hop can make another needless.
+  loop {
+    count_before = web.hop_count()
     web.drop_round_trips()
     web.trim_ends()
+    if web.hop_count() == count_before { break }
   }
 
   var parts = List<List<NailId>>()
