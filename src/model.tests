@@ -1,111 +1,63 @@
-// Runs generated designs, and reads what comes out as the hobbyist would. The model works from the
-// rules' own numbers, and calls none of the program's code.
-import math { tau }
+// Runs drawn designs, reads what comes out as the hobbyist would, and compares that with the model
+// in sketch.tests.
+import random
 import ./design_file
 import ./plan
 import ./preview
 import ./sheet
+import ./sketch { Name, Pair, Rule, Sketch, distance, draw_board, draw_rule, in_order }
 
-type Small = Int where 0 <= it <= 7
-type RingSize = Int where 3 <= it <= 24
-type LineSize = Int where 2 <= it <= 9
-type RowName = r | a
-type ColorName = red | green | blue
-
-// A nail's name in the instructions.
-type Name = (RowName, Int)
-
-// ROW[times * n + plus]
-data Side { row: RowName, times: Small, plus: Small }
-
-data Rule { color: ColorName, from: Side, to: Side }
-
-// A ring named r, and a line named a that hangs from its top nail.
-data Sketch {
-  ring_size: RingSize,
-  line_size: LineSize,
-  ring_limit: Small?,
-  line_limit: Small?,
-  reach: Small,
-  rules: List<Rule>,
+fn instructions_for(sketch: Sketch) -> Text {
+  design = design_file.read_design(sketch.text())
+  sheet.instructions(design, plan.make_plan(design))
 }
 
-fn Sketch.size(self, row: RowName) -> Int {
-  if row is :r { @ring_size } else { @line_size }
-}
-
-fn Sketch.nail(self, side: Side, n: Int) -> Name? {
-  number = side.times * n + side.plus
-  if side.row is :r { return (:r, number % @ring_size) }
-  if number == 0 { return (:r, 0) }
-  if number < @line_size { (:a, number) } else { none }
-}
-
-fn in_order(a: Name, b: Name) -> (Name, Name) {
-  if (Int(a.0), a.1) < (Int(b.0), b.1) { (a, b) } else { (b, a) }
-}
-
-fn Sketch.chords(self, rule: Rule) -> List<(Name, Name)> {
-  var chords = List<(Name, Name)>()
-  for n in 0..@size(rule.from.row) {
-    if (@nail(rule.from, n), @nail(rule.to, n)) is (some(a), some(b)) and a != b {
-      chords.push(in_order(a, b))
-    }
-  }
-
-  chords
-}
-
-fn Sketch.are_neighbors(self, a: Name, b: Name) -> Bool {
-  RowName.all.any(row => {
-    rule = Rule {
-      color: :red,
-      from: Side { row, times: 1, plus: 0 },
-      to: Side { row, times: 1, plus: 1 },
-    }
-
-    @chords(rule).has(in_order(a, b))
-  })
-}
-
-fn Sketch.has_room(self, nail: Name, wraps: Int) -> Bool {
-  (nail.0 is :a or wraps <= (@ring_limit else wraps))
-    and (nail.0 is :r and nail.1 > 0 or wraps <= (@line_limit else wraps))
-}
-
-fn Sketch.point(self, nail: Name) -> (F64, F64) {
-  if nail.0 is :a { return (0, -100 + 130 * F64(nail.1) / F64(@line_size - 1)) }
-
-  angle = tau * F64(nail.1) / F64(@ring_size)
-  (100 * angle.sin(), -100 * angle.cos())
-}
-
-fn Sketch.text(self) -> Text {
-  var text = "hops {@reach}\nring r {@ring_size} radius 100{limit_text(@ring_limit)}\n"
-  text.add("line a {@line_size} from 0,-100 to 0,30{limit_text(@line_limit)}\n")
-  for color in ColorName.all {
-    text.add("thread {color} #ffffff\n")
-    for rule in @rules {
-      // The program refuses a rule that gives no chords.
-      if rule.color == color and not @chords(rule).is_empty() {
-        text.add("join {side_text(rule.from)} to {side_text(rule.to)}\n")
+// A nail may be close to two others that aren't close to each other, and is then one with either.
+// So the model learns from the bare board's instructions which nails are shared, and a test below
+// checks those.
+fn draw_sketches(seed: u32) -> List<Sketch> {
+  var rng = random.new(seed), sketches = List<Sketch>()
+  for _ in 0..8 {
+    var sketch = draw_board(edit rng)
+    sketch.aliases = read_aliases(instructions_for(sketch))
+    for _ in 0..=rng.below(3) {
+      var rules = List<Rule>()
+      for _ in 0..rng.below(6) {
+        // The program refuses a rule that gives no chords.
+        rule = draw_rule(edit rng, sketch)
+        if not sketch.chords(rule).is_empty() { rules.push(rule) }
       }
+
+      sketch.colors.push(rules)
     }
+
+    sketches.push(sketch)
   }
 
-  text
+  sketches
 }
-
-fn limit_text(limit: Small?) -> Text {
-  if limit is some(wraps) { " wraps {wraps}" } else { "" }
-}
-
-fn side_text(side: Side) -> Text { "{side.row}[{side.times}n + {side.plus}]" }
 
 data Visit { nail: Name, is_marked: Bool }
-data Printed { color: Text, centimeters: Int, visits: List<Visit> }
+data Printed { color: Int, centimeters: Int, visits: List<Visit> }
 
-fn centimeters(meters: Str) -> Int { meters.replace(".", "").to_int() else panic("not a length") }
+fn read_number(text: Str) -> Int { text.to_int() else panic("not a number") }
+
+fn read_centimeters(meters: Str) -> Int { read_number(meters.replace(".", "")) }
+
+fn read_name(word: Str) -> Name {
+  (row, some(number)) = word.trim_chars(ascii_set("~r,.")).cut('.') else panic("not a nail")
+  (read_number(row), read_number(number))
+}
+
+fn read_aliases(instructions: Str) -> Map<Name, Name> {
+  var aliases = Map<Name, Name>()
+  for line in instructions.lines().filter(line => line.starts_with("Nail ")) {
+    words = line.words().list()
+    for word in words[4..] { aliases[read_name(word)] = read_name(words[1]) }
+  }
+
+  aliases
+}
 
 fn read_windings(instructions: Str) -> List<Printed> {
   var windings = List<Printed>()
@@ -113,109 +65,158 @@ fn read_windings(instructions: Str) -> List<Printed> {
     words = line.words().list()
     if words is [color, "winding", _, "of", _, "cut", meters, "m"] {
       windings.push(Printed {
-        color: color.trim_suffix(","),
-        centimeters: centimeters(meters),
+        color: read_number(color.trim_chars(ascii_set("c,"))),
+        centimeters: read_centimeters(meters),
         visits: [],
       })
     } else if line.starts_with(" ") {
-      for word in words[1..] { windings[windings.size - 1].visits.push(read_visit(word)) }
+      edit visits = windings[windings.size - 1].visits
+      expect words[0] == "{visits.size + 1}:"
+      for word in words[1..] {
+        visits.push(Visit { nail: read_name(word), is_marked: word.starts_with("~") })
+      }
     }
   }
 
   windings
 }
 
-fn read_visit(word: Str) -> Visit {
-  (row, some(number)) = word.trim_prefix("~").cut('.') else panic("not a nail")
-  nail =
-    (RowName.from_name(row) else panic("not a row"), number.to_int() else panic("not a number"))
-  Visit { nail, is_marked: word.starts_with("~") }
-}
-
-fn Sketch.instructions(self) -> Text {
-  design = design_file.read_design(@text())
-  sheet.instructions(design, plan.make_plan(design))
-}
-
-test "every chord is wound once in its color, and the rest is marked hops" (sketch: Sketch) {
-  windings = read_windings(sketch.instructions())
-  for color in ColorName.all {
-    rules = sketch.rules.filter(rule => rule.color == color)
-    asked_for = Set.of(rules.flat_map(rule => sketch.chords(rule)))
-
-    var wound = List<(Name, Name)>()
-    for Printed { visits, .. } in windings.filter(winding => winding.color == color.name) {
-      for i in 1..visits.size {
-        pair = in_order(visits[i - 1].nail, visits[i].nail)
-        if visits[i].is_marked {
-          expect sketch.are_neighbors(pair.0, pair.1) and not asked_for.has(pair)
-        } else {
-          wound.push(pair)
-        }
-      }
-    }
-
-    expect wound.size == asked_for.size and Set.of(wound) == asked_for
-  }
-}
-
-test "a nail that's over its limit has a warning, and no hop" (sketch: Sketch) {
-  instructions = sketch.instructions()
-  visits = read_windings(instructions).flat_map(winding => winding.visits)
-  for i, visit in visits {
-    has_room = sketch.has_room(visit.nail, visits.count(other => other.nail == visit.nail))
-    has_hop = visit.is_marked or visits.get(i + 1)?.is_marked == true
-    expect has_room or not has_hop
-    expect instructions.contains(" on {visit.nail.0}.{visit.nail.1}, whose limit") != has_room
-  }
-}
-
-test "each length is enough, by less than a centimeter, and the totals add up" (sketch: Sketch) {
-  instructions = sketch.instructions()
-  windings = read_windings(instructions)
-  for Printed { visits, centimeters: printed, .. } in windings {
-    var needed = 200 + 5 * F64(visits.size)
+// Lists one color's marked or unmarked stretches, each in the direction that it's wound.
+fn stretches(windings: [Printed], color: Int, is_marked: Bool) -> List<Pair> {
+  var pairs = List<Pair>()
+  for Printed { visits, .. } in windings.filter(winding => winding.color == color) {
     for i in 1..visits.size {
-      (a, b) = (sketch.point(visits[i - 1].nail), sketch.point(visits[i].nail))
-      needed += (a.0 - b.0).hypot(a.1 - b.1)
+      if visits[i].is_marked == is_marked { pairs.push((visits[i - 1].nail, visits[i].nail)) }
     }
-
-    expect -1e-6 < F64(10 * printed) - needed < 10 + 1e-6
   }
 
-  without_hops = read_windings(Sketch { ..sketch, reach: 0 }.instructions())
-  for line in instructions.lines()[1..4] {
-    [color, meters, "m", _, _, hops, knots, saved] = line.words().list() else panic("not a total")
-    own = windings.filter(winding => winding.color == color)
-    expect centimeters(meters) == own.sum(winding => winding.centimeters)
-    expect hops.to_int() == own.sum(winding => winding.visits.count(visit => visit.is_marked))
-    expect knots.to_int() == 2 * own.size
-    expect saved.to_int() == 2 * (without_hops.count(winding => winding.color == color) - own.size)
+  pairs
+}
+
+test "nails under 0.5 mm apart are one, which goes by its first name" (seed: u32) {
+  for sketch in draw_sketches(seed) {
+    expect read_aliases(instructions_for(sketch)) == sketch.aliases
+    for alias, name in sketch.aliases {
+      expect name.0 < alias.0 and not sketch.aliases.has(name)
+      expect distance(sketch.spot(name), sketch.spot(alias)) < 0.5 - 1e-10
+    }
+
+    spots = sketch.names().filter(name => not sketch.aliases.has(name)).map(n => sketch.spot(n))
+    for i, spot in spots {
+      expect spots[..i].all(other => distance(spot, other) > 0.5 - 1e-8)
+    }
   }
 }
 
-test "the preview has the same threads as the instructions" (sketch: Sketch) {
-  design = design_file.read_design(sketch.text())
-  svg = preview.draw(design, plan.make_plan(design))
-  windings = read_windings(sketch.instructions())
-  for layer in svg.split_text("<title>").list()[1..] {
-    color = layer.cut('<').0
-    var expected = List<List<F64>>()
-    for is_hop in [false, true] {
-      for Printed { visits, .. } in windings.filter(winding => winding.color == color) {
-        for i in 1..visits.size {
-          (a, b) = (sketch.point(visits[i - 1].nail), sketch.point(visits[i].nail))
-          if visits[i].is_marked == is_hop { expected.push([a.0, a.1, b.0, b.1]) }
-        }
+test "every chord is wound once in its color, and the rest is marked hops" (seed: u32) {
+  for sketch in draw_sketches(seed) {
+    windings = read_windings(instructions_for(sketch))
+    expect windings.all(winding => not winding.visits[0].is_marked)
+    for color, rules in sketch.colors {
+      asked_for = Set.of(rules.flat_map(rule => sketch.chords(rule)))
+      wound = stretches(windings, color, is_marked: false).map(((a, b)) => in_order(a, b))
+      expect wound.size == asked_for.size and Set.of(wound) == asked_for
+
+      for (a, b) in stretches(windings, color, is_marked: true) {
+        expect sketch.are_neighbors(a, b) and not asked_for.has(in_order(a, b))
+      }
+    }
+  }
+}
+
+test "a nail that's over its limit has a warning, and no hop" (seed: u32) {
+  for sketch in draw_sketches(seed) {
+    instructions = instructions_for(sketch)
+    visits = read_windings(instructions).flat_map(winding => winding.visits)
+    var warnings = List<Text>()
+    for nail in sketch.names() {
+      wraps = visits.count(visit => visit.nail == nail)
+      limit = sketch.limit(nail) else continue
+      if wraps <= limit { continue }
+
+      counted = wraps.with_noun("wrap", "wraps")
+      warnings.push("Warning: chords put {counted} on r{nail.0}.{nail.1}, whose limit is {limit}.")
+      for i, visit in visits {
+        if visit.is_marked { expect visit.nail != nail and visits[i - 1].nail != nail }
       }
     }
 
-    drawn = layer.split_text("<line")
-      .list()[1..]
-      .map(line => line.cut('>').0.split('"').filter_map(part => part.to_float()))
-    expect drawn.size == expected.size
-    for i, ends in expected {
-      for j, coordinate in ends { expect (drawn[i][j] - coordinate).abs() < 0.001 }
+    expect instructions.lines().filter(line => line.starts_with("Warning")).join("\n")
+      == warnings.join("\n")
+  }
+}
+
+test "each length is enough, by less than a centimeter" (seed: u32) {
+  for sketch in draw_sketches(seed) {
+    for Printed { visits, centimeters, .. } in read_windings(instructions_for(sketch)) {
+      var needed = 2 * (sketch.per_knot else 100.0) + F64(visits.size) * (sketch.per_wrap else 5.0)
+      for i in 1..visits.size {
+        needed += distance(sketch.spot(visits[i - 1].nail), sketch.spot(visits[i].nail))
+      }
+
+      expect -1e-6 < F64(10 * centimeters) - needed < 10 + 1e-6
+    }
+  }
+}
+
+test "the totals add up" (seed: u32) {
+  for sketch in draw_sketches(seed) {
+    instructions = instructions_for(sketch)
+    windings = read_windings(instructions)
+    without_hops = read_windings(instructions_for(Sketch { ..sketch, reach: 0 }))
+    for color, rules in sketch.colors {
+      [name, meters, "m", chords, merged, hops, knots, saved] =
+        instructions.lines()[1 + color].words().list() else panic("not a total")
+      own = windings.filter(winding => winding.color == color)
+      asked_for = rules.flat_map(rule => sketch.chords(rule))
+      expect name == "c{color}"
+      expect read_centimeters(meters) == own.sum(winding => winding.centimeters)
+      expect read_number(chords) == Set.of(asked_for).size
+      expect read_number(merged) == asked_for.size - Set.of(asked_for).size
+      expect read_number(hops) == stretches(windings, color, is_marked: true).size
+      expect read_number(knots) == 2 * own.size
+      expect read_number(saved) == 2 * (without_hops.count(each => each.color == color) - own.size)
+    }
+  }
+}
+
+// Checks that the elements of one kind begin with these numbers, in this order.
+fn expect_drawn(svg: Str, tag: Str, expected: [List<F64>]) {
+  drawn = svg.split_text(tag)
+    .list()[1..]
+    .map(element => element.cut('>').0.split('"').filter_map(part => part.to_float()))
+  expect drawn.size == expected.size
+  for i, numbers in expected {
+    for j, number in numbers { expect (drawn[i][j] - number).abs() < 0.001 }
+  }
+}
+
+fn coordinates(sketch: Sketch, nails: [Name]) -> List<F64> {
+  nails.flat_map(nail => [sketch.spot(nail).0, sketch.spot(nail).1])
+}
+
+test "the preview has the same threads and knots as the instructions" (seed: u32) {
+  for sketch in draw_sketches(seed) {
+    design = design_file.read_design(sketch.text())
+    layers = preview.draw(design, plan.make_plan(design)).split_text("<g stroke=").list()[1..]
+    windings = read_windings(instructions_for(sketch))
+    expect layers.size == sketch.colors.size
+    for color, layer in layers {
+      expect layer.starts_with("\"#{(0x1a2b3c * (color + 1)).hex(6)}\"")
+      expect layer.contains("<title>c{color}</title>")
+
+      (solid, some(rest)) = layer.cut_text("<g stroke-dasharray") else panic("nothing is dashed")
+      parts = rest.split_text("</g>").list()
+      for (part, is_marked) in [(solid, false), (parts[0], true)] {
+        pairs = stretches(windings, color, is_marked)
+        expect_drawn(part, "<line", pairs.map(((a, b)) => coordinates(sketch, [a, b])))
+      }
+
+      knots = windings
+        .filter(winding => winding.color == color)
+        .flat_map(winding => [winding.visits[0].nail, winding.visits[winding.visits.size - 1].nail])
+      expect_drawn(parts[1], "<circle", knots.map(nail => coordinates(sketch, [nail])))
+      expect parts[1..].all(part => not part.contains("<line"))
     }
   }
 }

@@ -1,0 +1,191 @@
+// A model of a design, which works from README's words and calls none of the program's code.
+import math { tau }
+import random
+
+pub type Spot = (F64, F64)
+
+pub fn distance(a: Spot, b: Spot) -> F64 { (a.0 - b.0).hypot(a.1 - b.1) }
+
+// A row's index and a number in it. It's written as r1.7.
+pub type Name = (Int, Int)
+
+pub type Pair = (Name, Name)
+
+pub fn in_order(a: Name, b: Name) -> Pair {
+  if a < b { (a, b) } else { (b, a) }
+}
+
+type Layout = line(from: Spot, to: Spot) | ring(radius: F64, at: Spot?, turn: F64?)
+
+data Row { layout: Layout, size: Int, limit: Int? }
+
+// ROW[times * n + plus]
+data Side { row: Int, times: Int, plus: Int }
+
+pub data Rule { from: Side, to: Side }
+
+pub data Sketch {
+  rows: List<Row>,
+  own_limits: List<(Name, Int)> = [],
+  reach: Int? = none,
+  per_wrap: F64? = none,
+  per_knot: F64? = none,
+  colors: List<List<Rule>> = [],
+
+  // A shared nail's other names, each with the one that it goes by.
+  aliases: Map<Name, Name> = Map(),
+}
+
+// Lists every name, in the order of the rows.
+pub fn Sketch.names(self) -> List<Name> {
+  var names = List<Name>()
+  for index, row in @rows {
+    for number in 0..row.size { names.push((index, number)) }
+  }
+
+  names
+}
+
+pub fn Sketch.spot(self, name: Name) -> Spot {
+  (row, number) = (@rows[name.0], F64(name.1))
+  match row.layout {
+    :line(from, to) => {
+      part = number / F64(row.size - 1)
+      (from.0 + part * (to.0 - from.0), from.1 + part * (to.1 - from.1))
+    }
+    :ring(radius, at, turn) => {
+      (x, y) = at else (0.0, 0.0)
+      angle = tau * ((turn else 0.0) / 360 + number / F64(row.size))
+      (x + radius * angle.sin(), y - radius * angle.cos())
+    }
+  }
+}
+
+fn Sketch.nail(self, row: Int, number: Int) -> Name? {
+  size = @rows[row].size
+  if @rows[row].layout is :line(_, _) and not (0 <= number < size) { return none }
+
+  name = (row, (number % size + size) % size)
+  @aliases.get(name) else name
+}
+
+pub fn Sketch.are_neighbors(self, a: Name, b: Name) -> Bool {
+  @names().any(((row, number)) => {
+    ends = (@nail(row, number), @nail(row, number + 1))
+    ends == (some(a), some(b)) or ends == (some(b), some(a))
+  })
+}
+
+pub fn Sketch.limit(self, nail: Name) -> Int? {
+  if @own_limits.last_where(((name, _)) => @nail(name.0, name.1) == nail) is some((_, limit)) {
+    return limit
+  }
+
+  names = @names().filter(((row, number)) => @nail(row, number) == nail)
+  names.filter_map(((row, _)) => @rows[row].limit).min()
+}
+
+// Lists a chord once for each time that the rule asks for it.
+pub fn Sketch.chords(self, rule: Rule) -> List<Pair> {
+  var chords = List<Pair>()
+  for n in 0..@rows[rule.from.row].size {
+    from = @nail(rule.from.row, rule.from.times * n + rule.from.plus)
+    to = @nail(rule.to.row, rule.to.times * n + rule.to.plus)
+    if (from, to) is (some(a), some(b)) and a != b { chords.push(in_order(a, b)) }
+  }
+
+  chords
+}
+
+// The settings come last, since they hold for the whole design wherever they are.
+pub fn Sketch.text(self) -> Text {
+  var text = ""
+  for index, row in @rows { text.add("{row.text(index)}\n") }
+  for index, rules in @colors {
+    text.add("thread c{index} #{(0x1a2b3c * (index + 1)).hex(6)}\n")
+    for rule in rules { text.add("{rule.text()}\n") }
+  }
+
+  for ((row, number), limit) in @own_limits { text.add("nail r{row}[{number}] wraps {limit}\n") }
+  if @reach is some(reach) { text.add("hops {reach}\n") }
+  if @per_wrap is some(length) { text.add("allow {length} per wrap\n") }
+  if @per_knot is some(length) { text.add("allow {length} per knot\n") }
+
+  text
+}
+
+fn Row.text(self, index: Int) -> Text {
+  var text = ""
+  match @layout {
+    :line(from, to) => text.add("line r{index} {@size} from {from.0},{from.1} to {to.0},{to.1}")
+    :ring(radius, at, turn) => {
+      text.add("ring r{index} {@size} radius {radius}")
+      if at is some((x, y)) { text.add(" at {x},{y}") }
+      if turn is some(degrees) { text.add(" turn {degrees}") }
+    }
+  }
+
+  if @limit is some(limit) { text.add(" wraps {limit}") }
+
+  text
+}
+
+pub fn Rule.text(self) -> Text { "join {@from.text()} to {@to.text()}" }
+
+fn Side.text(self) -> Text { "r{@row}[{@times}n + {@plus}]" }
+
+fn pick<T: Copy>(edit rng: random.Rng, choices: [T]) -> T { choices[rng.below(choices.size)] }
+
+// Draws up to four rows, with their limits and the settings. It has no colors yet.
+pub fn draw_board(edit rng: random.Rng) -> Sketch {
+  var sketch = Sketch { rows: [] }
+  for _ in 0..=rng.below(4) { sketch.rows.push(draw_row(edit rng, sketch)) }
+
+  names = sketch.names()
+  for _ in 0..rng.below(6) {
+    name = pick(edit rng, names)
+    for _ in 0..=rng.below(2) { sketch.own_limits.push((name, rng.below(8))) }
+  }
+
+  if rng.chance(0.8) { sketch.reach = rng.below(8) }
+  if rng.chance(0.5) { sketch.per_wrap = F64(rng.below(200)) / 10 }
+  if rng.chance(0.5) { sketch.per_knot = F64(rng.below(2000)) / 10 }
+
+  sketch
+}
+
+// Rows often meet, cross or run along each other, since they're laid out on a coarse grid.
+fn draw_row(edit rng: random.Rng, earlier: Sketch) -> Row {
+  limit = if rng.chance(0.6) { some(rng.below(8)) } else { none }
+  if rng.chance(0.5) {
+    radius = pick(edit rng, [20.0, 40.0, 62.5, 100.0])
+    at = if rng.chance(0.5) { some(draw_spot(edit rng, earlier)) } else { none }
+    turn = if rng.chance(0.5) { some(7.5 * F64(rng.between(-60, 60))) } else { none }
+    return Row { layout: :ring(radius, at, turn), size: rng.between(2, 24), limit }
+  }
+
+  size = rng.between(2, 9)
+  from = draw_spot(edit rng, earlier)
+  (right, down) = pick(edit rng, [(1.0, 0.0), (0.0, 1.0), (-1.0, 0.0), (0.0, -1.0), (1.0, -2.0)])
+  length = pick(edit rng, [130.0, 20 * F64(size - 1), 10 * F64(size - 1), F64(size - 1)])
+  Row { layout: :line(from, (from.0 + right * length, from.1 + down * length)), size, limit }
+}
+
+// A point of the grid, or one that's on or near an earlier nail.
+fn draw_spot(edit rng: random.Rng, earlier: Sketch) -> Spot {
+  if earlier.rows.is_empty() or rng.chance(0.4) {
+    return (20 * F64(rng.between(-2, 2)), 20 * F64(rng.between(-2, 2)))
+  }
+
+  (x, y) = earlier.spot(pick(edit rng, earlier.names()))
+  offsets = [0.0, 0.0, 0.0, 0.25, -0.375, 0.5, -0.75]
+  ((x * 8).round() / 8 + pick(edit rng, offsets), (y * 8).round() / 8 + pick(edit rng, offsets))
+}
+
+pub fn draw_rule(edit rng: random.Rng, sketch: Sketch) -> Rule {
+  Rule { from: draw_side(edit rng, sketch), to: draw_side(edit rng, sketch) }
+}
+
+fn draw_side(edit rng: random.Rng, sketch: Sketch) -> Side {
+  Side { row: rng.below(sketch.rows.size), times: rng.below(8), plus: rng.below(8) }
+}
