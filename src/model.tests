@@ -23,7 +23,7 @@ fn draw_sketches(seed: u32) -> List<Sketch> {
     for _ in 0..=rng.below(3) {
       var rules = List<Rule>()
       for _ in 0..rng.below(6) {
-        // The program refuses a rule that gives no chords.
+        // The program refuses a rule that gives no chords, as a test below checks.
         rule = draw_rule(edit rng, sketch)
         if not sketch.chords(rule).is_empty() { rules.push(rule) }
       }
@@ -104,6 +104,22 @@ test "nails under 0.5 mm apart are one, which goes by its first name" (seed: u32
     spots = sketch.names().filter(name => not sketch.aliases.has(name)).map(n => sketch.spot(n))
     for i, spot in spots {
       expect spots[..i].all(other => distance(spot, other) > 0.5 - 1e-8)
+    }
+  }
+}
+
+test "a rule is refused just when it gives no chords, or divides by zero" (seed: u32) {
+  var rng = random.new(seed)
+  for sketch in draw_sketches(seed) {
+    for _ in 0..10 {
+      rule = draw_rule(edit rng, sketch)
+      text = Sketch { ..sketch, colors: [[rule]] }.text()
+      if sketch.chords(rule).is_empty() {
+        expect design_file.read_design(text) fails mistake
+          and text.lines()[mistake.line - 1] == rule.text()
+      } else {
+        expect design_file.read_design(text) succeeds
+      }
     }
   }
 }

@@ -19,10 +19,26 @@ type Layout = line(from: Spot, to: Spot) | ring(radius: F64, at: Spot?, turn: F6
 
 data Row { layout: Layout, size: Int, limit: Int? }
 
-// ROW[times * n + plus]
-data Side { row: Int, times: Int, plus: Int }
+table Operator | sign: Str | binding: Int {
+  plus         | "+"       | 1
+  minus        | "-"       | 1
+  times        | "*"       | 2
+  over         | "/"       | 2
+  remainder    | "%"       | 2
+}
 
-pub data Rule { from: Side, to: Side }
+type Formula =
+  | number(Int)
+  | n
+  | negative(Formula)
+  | multiple(Int, Formula)  // as in 2n or 2(n + 1)
+  | operation(Formula, Operator, Formula)
+
+data Side { row: Int, formula: Formula }
+
+data Range { first: Int, last: Int, step: Int? }
+
+pub data Rule { from: Side, to: Side, range: Range? }
 
 pub data Sketch {
   rows: List<Row>,
@@ -85,13 +101,37 @@ pub fn Sketch.limit(self, nail: Name) -> Int? {
   names.filter_map(((row, _)) => @rows[row].limit).min()
 }
 
-// Lists a chord once for each time that the rule asks for it.
+// Returns none if it divides by zero.
+fn Formula.at(self, n: Int) -> Int? {
+  match self {
+    :number(number) => number
+    :n => n
+    :negative(inner) => -(try inner.at(n))
+    :multiple(times, inner) => times * (try inner.at(n))
+    :operation(left, operator, right) => {
+      (a, b) = (try left.at(n), try right.at(n))
+      match operator {
+        :plus => a + b
+        :minus => a - b
+        :times => a * b
+        :over => try rounded_down(a, b)
+        :remainder => a - b * (try rounded_down(a, b))
+      }
+    }
+  }
+}
+
+fn rounded_down(a: Int, b: Int) -> Int? { (F64(a) / F64(b)).floor().to_int() }
+
+// Lists a chord once for each time that the rule asks for it. A rule that divides by zero has none.
 pub fn Sketch.chords(self, rule: Rule) -> List<Pair> {
-  var chords = List<Pair>()
-  for n in 0..@rows[rule.from.row].size {
-    from = @nail(rule.from.row, rule.from.times * n + rule.from.plus)
-    to = @nail(rule.to.row, rule.to.times * n + rule.to.plus)
+  range = rule.range else Range { first: 0, last: @rows[rule.from.row].size - 1, step: none }
+  var chords = List<Pair>(), n = range.first
+  while n <= range.last {
+    from = @nail(rule.from.row, rule.from.formula.at(n) else return [])
+    to = @nail(rule.to.row, rule.to.formula.at(n) else return [])
     if (from, to) is (some(a), some(b)) and a != b { chords.push(in_order(a, b)) }
+    n += range.step else 1
   }
 
   chords
@@ -130,9 +170,31 @@ fn Row.text(self, index: Int) -> Text {
   text
 }
 
-pub fn Rule.text(self) -> Text { "join {@from.text()} to {@to.text()}" }
+pub fn Rule.text(self) -> Text {
+  var text = "join {@from.text()} to {@to.text()}"
+  if @range is some(range) {
+    text.add(" for {range.first}..{range.last}")
+    if range.step is some(step) { text.add(" by {step}") }
+  }
 
-fn Side.text(self) -> Text { "r{@row}[{@times}n + {@plus}]" }
+  text
+}
+
+fn Side.text(self) -> Text { "r{@row}[{@formula.text(0)}]" }
+
+// Has parentheses only if its operator binds less tightly than `binding`.
+fn Formula.text(self, binding: Int) -> Text {
+  match self {
+    :number(number) => "{number}"
+    :n => "n"
+    :negative(inner) => "-{inner.text(3)}"
+    :multiple(times, inner) => if inner is :n { "{times}n" } else { "{times}({inner.text(0)})" }
+    :operation(left, operator, right) => {
+      text = "{left.text(operator.binding)} {operator.sign} {right.text(operator.binding + 1)}"
+      if operator.binding < binding { "({text})" } else { text }
+    }
+  }
+}
 
 fn pick<T: Copy>(edit rng: random.Rng, choices: [T]) -> T { choices[rng.below(choices.size)] }
 
@@ -183,9 +245,32 @@ fn draw_spot(edit rng: random.Rng, earlier: Sketch) -> Spot {
 }
 
 pub fn draw_rule(edit rng: random.Rng, sketch: Sketch) -> Rule {
-  Rule { from: draw_side(edit rng, sketch), to: draw_side(edit rng, sketch) }
+  first = rng.between(-12, 12)
+  step = if rng.chance(0.5) { some(rng.between(1, 5)) } else { none }
+  range = Range { first, last: first + rng.below(25), step }
+  Rule {
+    from: draw_side(edit rng, sketch),
+    to: draw_side(edit rng, sketch),
+    range: if rng.chance(0.5) { some(range) } else { none },
+  }
 }
 
+// Half are like 2n + 1, as most real rules are.
 fn draw_side(edit rng: random.Rng, sketch: Sketch) -> Side {
-  Side { row: rng.below(sketch.rows.size), times: rng.below(8), plus: rng.below(8) }
+  usual: Formula = :operation(:multiple(rng.below(8), :n), :plus, :number(rng.below(8)))
+  formula = if rng.chance(0.5) { usual } else { draw_formula(edit rng, depth: 3) }
+  Side { row: rng.below(sketch.rows.size), formula }
+}
+
+fn draw_formula(edit rng: random.Rng, depth: Int) -> Formula {
+  match rng.below(if depth == 0 { 2 } else { 8 }) {
+    0 => :n
+    1 => :number(rng.below(12))
+    2 => :negative(draw_formula(edit rng, depth - 1))
+    3 => :multiple(rng.below(6), draw_formula(edit rng, depth - 1))
+    else => {
+      left = draw_formula(edit rng, depth - 1)
+      :operation(left, pick(edit rng, Operator.all), draw_formula(edit rng, depth - 1))
+    }
+  }
 }
