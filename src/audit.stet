@@ -30,8 +30,7 @@ pub spec fn hops_only_to_neighbors(board: Board, stretches: [Stretch]) -> Bool {
 
 // `wrapped` lists a nail once for each of its wraps, in any color.
 spec fn is_within_limit(board: Board, wrapped: [NailId], nail: NailId) -> Bool {
-  nail < board.nails.size
-    and (board.wrap_limit(nail) is not some(limit) or wrapped.count(each => each == nail) <= limit)
+  board.allows(nail, wrapped.count(each => each == nail))
 }
 
 pub spec fn hops_overload_no_nail(board: Board, wrapped: [NailId], stretches: [Stretch]) -> Bool {

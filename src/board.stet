@@ -36,6 +36,39 @@ pub type Board {
   pub readonly nails: List<Nail> = [],
   nails_by_cell: Map<(Int, Int), List<NailId>> = Map(),
 }
+  claim places_match_rows(@rows, @nails)
+  claim every row in @rows { stands_in_order(row, @nails) }
+  claim @rows.all_distinct(row => row.name)
+
+// A nail's places are just those where the rows list it.
+spec fn places_match_rows(rows: [Row], nails: [Nail]) -> Bool {
+  (every index, row in rows {
+    every number, nail in row.nails {
+      nail < nails.size and nails[nail].places.has(Place { row: index, number })
+    }
+  })
+    and every id, nail in nails {
+      every place in nail.places { is_at(rows, place, id) }
+    }
+}
+
+pub spec fn is_at(rows: [Row], place: Place, nail: NailId) -> Bool {
+  place.row < rows.size
+    and place.number < rows[place.row].nails.size
+    and rows[place.row].nails[place.number] == nail
+}
+
+// Each of a row's nails stands where the row's shape puts its number. So nails that are next to
+// each other in the list are neighbors on the board.
+spec fn stands_in_order(row: Row, nails: [Nail]) -> Bool {
+  every number, nail in row.nails {
+    nail < nails.size and stands_at(nails[nail].at, row.shape.point(number, row.nails.size))
+  }
+}
+
+spec fn stands_at(nail: Point, point: Point) -> Bool {
+  identical(nail, point) or (nail - point).length() < 0.5
+}
 
 pub table RowError | message: Str {
   name_taken       | "there's already a row with this name"
@@ -58,6 +91,7 @@ fn Shape.point(self, number: Int, count: NailCount) -> Point {
 pub fn Row.nail(self, number: Int) -> NailId? {
   claim if 0 <= number < @nails.size { result == @nails[number] }
   claim (result is none) == (@shape is :line(_, _) and not (0 <= number < @nails.size))
+  claim if @shape is :ring(_, _, _) { result == @nails[number.floor_mod(@nails.size)] }
 
   match @shape {
     :line(_, _) => @nails.get(number)
@@ -74,6 +108,17 @@ pub fn Board.add_row(
   count: NailCount,
   limit: WrapLimit? = none,
 ) {
+  claim if succeeds {
+    row = @rows[@rows.size - 1]
+    @rows.size == (old @rows).size + 1
+      and identical(@rows[..@rows.size - 1], old @rows)
+      and (row.name == name and identical(row.shape, shape))
+      and (row.nails.size == count and row.limit == limit)
+  }
+
+  // No nail moves, or gains or loses a limit of its own.
+  claim keeps_nails(old @nails, @nails)
+
   if @find_row(name) is not none { fail RowError.name_taken }
 
   // The margin keeps a rounding error from refusing a spacing of exactly 1 mm.
@@ -82,7 +127,22 @@ pub fn Board.add_row(
 
   var nails = List<NailId>()
   for number in 0..count {
-    nail = @find_or_add_nail(shape.point(number, count))
+    invariant nails.size == number and keeps_nails(old @nails, @nails)
+    invariant every i, nail in nails {
+      nail < @nails.size
+        and @nails[nail].places.has(Place { row: @rows.size, number: i })
+        and stands_at(@nails[nail].at, shape.point(i, count))
+    }
+
+    invariant every id, nail in old @nails { nail.places.is_prefix_of(@nails[id].places) }
+    invariant every id, nail in @nails {
+      every place in nail.places {
+        is_at(@rows, place, id)
+          or (place.row == @rows.size and place.number < number and nails[place.number] == id)
+      }
+    }
+
+    nail = find_or_add_nail(edit @nails, edit @nails_by_cell, shape.point(number, count))
     @nails[nail].places.push(Place { row: @rows.size, number })
     nails.push(nail)
   }
@@ -90,31 +150,67 @@ pub fn Board.add_row(
   @rows.push(Row { name, shape, nails, limit })
 }
 
+spec fn keeps_nails(before: [Nail], after: [Nail]) -> Bool {
+  before.size <= after.size
+    and (every id, nail in before {
+      identical(after[id].at, nail.at) and after[id].own_limit == nail.own_limit
+    })
+    and every id in before.size..after.size { after[id].own_limit is none }
+}
+
 // Which square millimeter a coordinate is in.
 fn cell(coordinate: F64) -> Int { coordinate.floor().to_int() else panic("off the board") }
 
-fn Board.find_or_add_nail(edit self, at: Point) -> NailId {
+fn find_or_add_nail(
+  edit nails: List<Nail>,
+  edit nails_by_cell: Map<(Int, Int), List<NailId>>,
+  at: Point,
+) -> NailId {
+  claim result < nails.size and stands_at(nails[result].at, at)
+  claim identical(nails, old nails)
+    or (result == (old nails).size and identical(nails, old nails + [Nail { at, places: [] }]))
+
   for x in cell(at.x - same_hole)..=cell(at.x + same_hole) {
     for y in cell(at.y - same_hole)..=cell(at.y + same_hole) {
-      nearby = @nails_by_cell.get((x, y)) else continue
+      nearby = nails_by_cell.get((x, y)) else continue
       for nail in nearby {
-        if (@nails[nail].at - at).length() < same_hole - 1e-9 { return nail }
+        if (nails[nail].at - at).length() < same_hole - 1e-9 { return nail }
       }
     }
   }
 
-  nail = @nails.size
-  @nails.push(Nail { at, places: [] })
-  @nails_by_cell.get_or_insert((cell(at.x), cell(at.y)), []).push(nail)
+  nail = nails.size
+  nails.push(Nail { at, places: [] })
+  nails_by_cell.get_or_insert((cell(at.x), cell(at.y)), []).push(nail)
   nail
 }
 
 pub fn Board.limit_nail(edit self, nail: NailId, limit: WrapLimit) {
+  claim identical(@rows, old @rows)
+  claim identical(@nails, (old @nails).with_item_at(nail, Nail {
+    ..(old @nails)[nail],
+    own_limit: limit,
+  }))
+
   @nails[nail].own_limit = limit
 }
 
-// A nail's own limit comes before its rows', and otherwise the lowest of those holds.
+// Whether a nail can take this many wraps. Its own limit comes before its rows', and otherwise all
+// of those hold.
+pub spec fn Board.allows(self, nail: NailId, wraps: Int) -> Bool {
+  if nail >= @nails.size { return false }
+  if @nails[nail].own_limit is some(limit) { return wraps <= limit }
+
+  every row in @rows {
+    if row.nails.has(nail) and row.limit is some(limit) { wraps <= limit }
+  }
+}
+
 pub fn Board.wrap_limit(self, nail: NailId) -> WrapLimit? {
+  claim every wraps: Int {
+    @allows(nail, wraps) == (result is not some(limit) or wraps <= limit)
+  }
+
   @nails[nail].own_limit else @nails[nail].places.filter_map(place => @rows[place.row].limit).min()
 }
 
