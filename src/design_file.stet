@@ -3,7 +3,8 @@ import scan { Scanner }
 import vectors { vec2 }
 import ./board { Board, NailCount, Point, Shape }
 import ./design { Allowance, Color, Design, Thread }
-import ./formula { Formula }
+import ./formula
+import ./rule { Rule, Side }
 
 pub data Mistake { line: Int, column: Int, message: Text }
 
@@ -15,6 +16,9 @@ const digits = ascii_set("0123456789")
 const largest_measure = 1_000_000.0
 
 pub fn read_design(text: Str) -> Design {
+  // Chords come from rules alone.
+  claim never uses Thread.join except [Rule.add_chords]
+
   var design = Design { board: Board.new() }
   lines = text.trim_prefix("\u{feff}").lines()
   for index, line in lines {
@@ -120,13 +124,12 @@ fn read_allowance(edit input: Scanner, edit allowance: Allowance) {
   }
 }
 
-// One side of a rule, such as rim[2n]. `offset` is where it's written.
-data Side { row: Size, formula: Formula, offset: Size }
-
 // SIDE to SIDE [for FIRST..LAST [by STEP]]
 fn read_rule(edit input: Scanner, board: Board, edit thread: Thread) {
+  from_offset = next_offset(edit input)
   from = read_side(edit input, board)
   expect_keyword(edit input, "to")
+  to_offset = next_offset(edit input)
   to = read_side(edit input, board)
 
   var first = 0, last = board.rows[from.row].nails.size - 1, step = 1
@@ -144,29 +147,23 @@ fn read_rule(edit input: Scanner, board: Board, edit thread: Thread) {
 
   expect_line_end(edit input)
 
-  var gives_chord = false
-  for n in first..=last by step {
-    ends = (from.nail(n, board, input), to.nail(n, board, input))
-    if ends is (some(a), some(b)) and thread.join(a, b) { gives_chord = true }
+  rule = Rule { from, to, first, last, step }
+  gives_chord = rule.add_chords(board, edit thread) catch e {
+    offset = if e.is_from { from_offset } else { to_offset }
+    fail input.error_at(offset, "{e.reason.message} when n is {e.n}")
   }
 
   if not gives_chord {
-    fail input.error_at(from.offset, "this rule gives no chords")
+    fail input.error_at(from_offset, "this rule gives no chords")
   }
 }
 
 fn read_side(edit input: Scanner, board: Board) -> Side {
-  offset = next_offset(edit input)
   row = read_row_name(edit input, board)
   input.expect_token("[")
-  side = Side { row, formula: formula.parse(edit input), offset }
+  side = Side { row, formula: formula.parse(edit input) }
   input.expect_token("]")
   side
-}
-
-fn Side.nail(self, n: Int, board: Board, input: Scanner) -> board.NailId? {
-  number = @formula.at(n) catch e { fail input.error_at(@offset, "{e.message} when n is {n}") }
-  board.rows[@row].nail(number)
 }
 
 fn read_row_name(edit input: Scanner, board: Board) -> Size {

@@ -79,6 +79,7 @@ test "each mistake is reported where it is" {
     ("allow 5 per nail", "5:13 expected wrap or knot"),
     ("join r[n] to s[n]", "5:14 there's no row named s above"),
     ("join r[n] to r[6 / n]", "5:14 this divides by zero when n is 0"),
+    ("join r[6 % (n - 2)] to r[n]", "5:6 this divides by zero when n is 2"),
     ("join r[n] to r[n + 6]", "5:6 this rule gives no chords"),
     ("join r[n] to r[2n] for 3..1", "5:27 expected 3 or more"),
     ("join r[n] to r[1] for -1..9223372036854775807", "5:27 the range is too long to count"),

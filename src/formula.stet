@@ -80,8 +80,46 @@ fn parse_factor(edit input: Scanner, edit terms: List<Term>) {
   }
 }
 
-// Division rounds down, so that a pattern goes on evenly through zero.
+// The answer in exact arithmetic. Division rounds down, so that a pattern goes on evenly through
+// zero.
+spec fn Operator.value(self, a: Int, b: Int) -> Int {
+  claim if self is :divide and b > 0 { result * b <= a < (result + 1) * b }
+  claim if self is :divide and b < 0 { result * b >= a > (result + 1) * b }
+
+  match self {
+    :add => a + b
+    :subtract => a - b
+    :multiply => a * b
+    :divide => if b == 0 { 0 } else { a.floor_div(b) }
+    :remainder => if b == 0 { 0 } else { a - b * a.floor_div(b) }
+  }
+}
+
+// The values that are waiting for an operator, after these terms.
+spec fn operands(terms: [Term], n: Int) -> [Int] {
+  last = terms.last() else return []
+  before = operands(terms[..terms.size - 1], n)
+  match last {
+    :number(value) => before + [value]
+    :n => before + [n]
+    :apply(operator) => {
+      left = before.size - 2
+      if left < 0 {
+        []
+      } else {
+        before[..left] + [operator.value(before[left], before[left + 1])]
+      }
+    }
+  }
+}
+
+pub spec fn Formula.value(self, n: Int) -> Int { operands(@terms, n).first() else 0 }
+
 fn Operator.apply(self, a: Int, b: Int) -> Int {
+  spec is_by_zero = self is :divide | :remainder and b == 0
+  claim succeeds == (not is_by_zero and Int.min_value() <= @value(a, b) <= Int.max_value())
+  claim if succeeds { result == @value(a, b) }
+
   if self is :divide | :remainder and b == 0 { fail FormulaError.division_by_zero }
 
   answer = match self {
@@ -96,8 +134,12 @@ fn Operator.apply(self, a: Int, b: Int) -> Int {
 }
 
 pub fn Formula.at(self, n: Int) -> Int {
+  claim if succeeds { result == @value(n) }
+
   var stack = List<Int>()
-  for term in @terms {
+  for done, term in @terms {
+    invariant stack == operands(@terms[..done], n)
+
     match term {
       :number(value) => stack.push(value)
       :n => stack.push(n)
