@@ -2,7 +2,7 @@
 // the finished windings, so they share none of the planner's bookkeeping.
 import ./board { Board, NailId, Row }
 import ./design { Design, Span }
-import ./plan { Plan, Stretch }
+import ./plan { Plan, Stretch, wound }
 
 // Each chord is wound once and isn't marked as a hop, and whatever else is wound is marked as one.
 pub spec fn winds_each_chord_once(chords: Set<Span>, stretches: [Stretch]) -> Bool {
@@ -28,29 +28,26 @@ pub spec fn hops_only_to_neighbors(board: Board, stretches: [Stretch]) -> Bool {
   }
 }
 
-// `wrapped` lists a nail once for each of its wraps, in any color.
-spec fn is_within_limit(board: Board, wrapped: [NailId], nail: NailId) -> Bool {
-  board.allows(nail, wrapped.count(each => each == nail))
-}
-
-pub spec fn hops_overload_no_nail(board: Board, wrapped: [NailId], stretches: [Stretch]) -> Bool {
+pub spec fn hops_overload_no_nail(board: Board, plan: Plan, stretches: [Stretch]) -> Bool {
   every stretch in stretches {
     if stretch.is_hop {
-      is_within_limit(board, wrapped, stretch.span.low)
-        and is_within_limit(board, wrapped, stretch.span.high)
+      board.allows(stretch.span.low, plan.wraps_on(stretch.span.low))
+        and board.allows(stretch.span.high, plan.wraps_on(stretch.span.high))
     }
+  }
+}
+
+pub spec fn keeps_rules(design: Design, plan: Plan) -> Bool {
+  plan.layers.size == design.threads.size and every index, layer in plan.layers {
+    stretches = wound(layer.windings)
+    winds_each_chord_once(design.threads[index].chords, stretches)
+      and hops_only_to_neighbors(design.board, stretches)
+      and hops_overload_no_nail(design.board, plan, stretches)
   }
 }
 
 pub fn is_sound(design: Design, plan: Plan) -> Bool {
-  claim if result { plan.layers.size == design.threads.size }
-  claim if result {
-    every index, layer in plan.layers {
-      winds_each_chord_once(design.threads[index].chords, layer.stretches())
-        and hops_only_to_neighbors(design.board, layer.stretches())
-        and hops_overload_no_nail(design.board, plan.wrapped_nails(), layer.stretches())
-    }
-  }
+  claim if result { keeps_rules(design, plan) }
 
   if plan.layers.size != design.threads.size { return false }
 

@@ -17,7 +17,7 @@ pub data Plan { layers: List<Layer> }
 pub data Stretch { span: Span, is_hop: Bool }
 
 pub fn make_plan(design: Design) -> Plan {
-  claim audit.is_sound(design, result)
+  claim audit.keeps_rules(design, result)
 
   plan = propose(design)
   if not audit.is_sound(design, plan) { panic("the plan breaks a rule of winding") }
@@ -57,14 +57,33 @@ fn layer_of(route: Route) -> Layer {
   Layer { windings, knots_saved: 2 * (route.winding_count_without_hops() - windings.size) }
 }
 
-pub fn Layer.stretches(self) -> List<Stretch> { @windings.flat_map(stretches_of) }
+// The stretch that a winding's step winds.
+pub spec fn stretch_at(winding: Winding, index: Int) -> Stretch {
+  require 0 <= index < winding.steps.size
+
+  step = winding.steps[index]
+  from = if index == 0 { winding.start } else { winding.steps[index - 1].to }
+  Stretch { span: Span { low: min(from, step.to), high: max(from, step.to) }, is_hop: step.is_hop }
+}
+
+pub spec fn wound_by(winding: Winding) -> [Stretch] {
+  claim result.size == winding.steps.size
+  claim every index, stretch in result { stretch == stretch_at(winding, index) }
+
+  range_list(0, winding.steps.size).map(index => stretch_at(winding, index))
+}
+
+// A stretch for each step of these windings.
+pub spec fn wound(windings: [Winding]) -> [Stretch] { windings.flat_map(wound_by) }
+
+pub fn Layer.stretches(self) -> List<Stretch> {
+  claim result == wound(@windings)
+
+  @windings.flat_map(stretches_of)
+}
 
 fn stretches_of(winding: Winding) -> List<Stretch> {
-  claim result.size == winding.steps.size
-  claim every index, step in winding.steps {
-    from = if index == 0 { winding.start } else { winding.steps[index - 1].to }
-    result[index] == Stretch { span: Span.between(from, step.to), is_hop: step.is_hop }
-  }
+  claim result == wound_by(winding)
 
   nails = winding.nails()
   List.filled_by(winding.steps.size, index => Stretch {
@@ -73,7 +92,22 @@ fn stretches_of(winding: Winding) -> List<Stretch> {
   })
 }
 
+// A nail has a wrap for each time that a winding of any color starts there or steps to it.
+pub spec fn Plan.wraps_on(self, nail: NailId) -> Int {
+  @layers.sum(layer => layer.windings.sum(winding => winding.wraps_on(nail)))
+}
+
 // Lists a nail once for each time that a winding meets it.
 pub fn Plan.wrapped_nails(self) -> List<NailId> {
-  @layers.flat_map(layer => layer.windings.flat_map(winding => winding.nails()))
+  claim every nail: NailId { result.count(each => each == nail) == @wraps_on(nail) }
+
+  @layers.flat_map(layer => layer.wrapped_nails())
+}
+
+fn Layer.wrapped_nails(self) -> List<NailId> {
+  claim every nail: NailId {
+    result.count(each => each == nail) == @windings.sum(winding => winding.wraps_on(nail))
+  }
+
+  @windings.flat_map(winding => winding.nails())
 }

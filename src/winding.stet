@@ -7,10 +7,15 @@ pub data Step { to: NailId, is_hop: Bool }
 // One piece of thread. It's tied on at `start`, and tied off after the last step.
 pub data Winding { start: NailId, steps: List<Step> }
 
+pub spec fn Winding.wraps_on(self, nail: NailId) -> Int {
+  Int(@start == nail) + @steps.count(step => step.to == nail)
+}
+
 // Lists the nails in the order that the thread meets them.
 pub fn Winding.nails(self) -> List<NailId> {
   claim result.size == @steps.size + 1 and result[0] == @start
   claim every index, step in @steps { result[index + 1] == step.to }
+  claim every nail: NailId { result.count(each => each == nail) == @wraps_on(nail) }
 
   [@start] + @steps.map(step => step.to)
 }
