@@ -3,6 +3,7 @@
 import ./board { Board, NailId, Row }
 import ./design { Design, Span }
 import ./plan { Plan, Stretch, wound }
+import ./thrift
 
 // Each chord is wound once and isn't marked as a hop, and whatever else is wound is marked as one.
 pub spec fn winds_each_chord_once(chords: Set<Span>, stretches: [Stretch]) -> Bool {
@@ -37,7 +38,7 @@ pub spec fn hops_overload_no_nail(board: Board, plan: Plan, stretches: [Stretch]
   }
 }
 
-pub spec fn keeps_rules(design: Design, plan: Plan) -> Bool {
+pub spec fn winds_the_design(design: Design, plan: Plan) -> Bool {
   plan.layers.size == design.threads.size and every index, layer in plan.layers {
     stretches = wound(layer.windings)
     winds_each_chord_once(design.threads[index].chords, stretches)
@@ -46,8 +47,21 @@ pub spec fn keeps_rules(design: Design, plan: Plan) -> Bool {
   }
 }
 
-pub fn is_sound(design: Design, plan: Plan) -> Bool {
+pub spec fn keeps_rules(design: Design, plan: Plan) -> Bool {
+  winds_the_design(design, plan)
+    and every layer in plan.layers { thrift.has_no_needless_knot(layer.windings) }
+}
+
+pub fn approves(design: Design, plan: Plan) -> Bool {
   claim if result { keeps_rules(design, plan) }
+
+  is_sound(design, plan)
+    and plan.layers.all(layer => thrift.is_thrifty(layer, design.board.nails.size))
+}
+
+// Checks the chords and the hops, but not whether it could do with fewer knots or hops.
+fn is_sound(design: Design, plan: Plan) -> Bool {
+  claim if result { winds_the_design(design, plan) }
 
   if plan.layers.size != design.threads.size { return false }
 

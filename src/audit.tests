@@ -1,6 +1,5 @@
 import ./design_file
-import ./plan { Layer }
-import ./winding { Step, Winding }
+import ./helpers { read_layer }
 
 // The ring's nails are 0 to 7, and the line's are 8 to 10.
 const design_text = """
@@ -13,19 +12,9 @@ const design_text = """
 
   """
 
-// Reads windings such as "0 4 ~3 | 5 6", and checks them as the design's one color.
+// Checks these windings as the design's one color.
 fn passes(windings: Str, more: Str = "") -> Bool {
-  layer = Layer { windings: windings.split('|').map(read_winding), knots_saved: 0 }
-  is_sound(design_file.read_design(design_text + more), Plan { layers: [layer] })
-}
-
-fn read_winding(text: Str) -> Winding {
-  steps = text.words().map(word => Step {
-    to: word.trim_prefix("~").to_int() else panic("not a nail"),
-    is_hop: word.starts_with("~"),
-  })
-
-  Winding { start: steps[0].to, steps: copy steps[1..] }
+  is_sound(design_file.read_design(design_text + more), Plan { layers: [read_layer(windings)] })
 }
 
 test "good plans pass" {
@@ -57,4 +46,11 @@ test "a hop at an overloaded nail is caught, and a chord there isn't" {
 
 test "a missing color is caught" {
   expect not passes("0 4 | 2 7 | 8 9", "thread blue #0000ff\njoin r[1] to r[5]")
+}
+
+test "a plan is approved only if it's sound, and has no needless knot" {
+  design = design_file.read_design(design_text + "join r[4] to r[6]")
+  (windings, is_good) =
+    each(("0 4 6 | 2 7 | 8 9", true), ("0 4 6 | 2 7", false), ("0 4 | 4 6 | 2 7 | 8 9", false))
+  expect approves(design, Plan { layers: [read_layer(windings)] }) == is_good
 }

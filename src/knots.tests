@@ -5,8 +5,9 @@ import ./board { Board, NailId }
 import ./design { Design }
 import ./design_file
 import ./figures { Figures }
+import ./helpers { fewest_windings }
 import ./junctions
-import ./plan { Layer, Stretch }
+import ./plan { Layer }
 import ./pruning
 import ./route { Route }
 import ./winding
@@ -54,25 +55,6 @@ fn draw_figure(edit rng: random.Rng, row_count: Int, size: Int) -> Text {
   }
 
   List.filled_by(nails.size, i => "join {nails[i]} to {nails[(i + 1) % nails.size]}\n").join("")
-}
-
-// By Euler, each connected figure takes a winding for every two odd nails, and at least one.
-fn fewest_windings(stretches: [Stretch]) -> Int {
-  var figure_of = Map<Size, Size>(), degrees = Map<Size, Int>()
-  for Stretch { span, .. } in stretches {
-    degrees.increment(span.low)
-    degrees.increment(span.high)
-    kept = figure_of.get_or_insert(span.low, span.low)
-    merged = figure_of.get_or_insert(span.high, span.high)
-    for _, edit figure in figure_of {
-      if figure == merged { figure = kept }
-    }
-  }
-
-  var odd_counts = Map<Size, Int>()
-  for nail, figure in figure_of { odd_counts.get_or_insert(figure, 0) += degrees[nail] % 2 }
-
-  odd_counts.values().sum(odd_count => max(odd_count / 2, 1))
 }
 
 test "a color has the fewest windings that its chords and hops allow" (seed: u32) {

@@ -20,7 +20,7 @@ pub fn make_plan(design: Design) -> Plan {
   claim audit.keeps_rules(design, result)
 
   plan = propose(design)
-  if not audit.is_sound(design, plan) { panic("the plan breaks a rule of winding") }
+  if not audit.approves(design, plan) { panic("the plan breaks a rule of winding") }
 
   plan
 }

@@ -7,6 +7,8 @@ pub data Step { to: NailId, is_hop: Bool }
 // One piece of thread. It's tied on at `start`, and tied off after the last step.
 pub data Winding { start: NailId, steps: List<Step> }
 
+pub fn Winding.end(self) -> NailId { @steps.last()?.to else @start }
+
 pub spec fn Winding.wraps_on(self, nail: NailId) -> Int {
   Int(@start == nail) + @steps.count(step => step.to == nail)
 }
