@@ -48,8 +48,9 @@ pub spec fn winds_the_design(design: Design, plan: Plan) -> Bool {
 }
 
 pub spec fn keeps_rules(design: Design, plan: Plan) -> Bool {
-  winds_the_design(design, plan)
-    and every layer in plan.layers { thrift.has_no_needless_knot(layer.windings) }
+  winds_the_design(design, plan) and every layer in plan.layers {
+    thrift.has_no_needless_knot(layer.windings) and thrift.has_no_needless_hop(layer.windings)
+  }
 }
 
 pub fn approves(design: Design, plan: Plan) -> Bool {

@@ -48,7 +48,7 @@ test "a missing color is caught" {
   expect not passes("0 4 | 2 7 | 8 9", "thread blue #0000ff\njoin r[1] to r[5]")
 }
 
-test "a plan is approved only if it's sound, and has no needless knot" {
+test "a plan is approved only if it's sound, and has no needless knot or hop" {
   design = design_file.read_design(design_text + "join r[4] to r[6]")
   (windings, is_good) =
     each(("0 4 6 | 2 7 | 8 9", true), ("0 4 6 | 2 7", false), ("0 4 | 4 6 | 2 7 | 8 9", false))

@@ -33,3 +33,17 @@ pub fn fewest_windings(stretches: [Stretch]) -> Int {
 
   odd_counts.values().sum(odd_count => max(odd_count / 2, 1))
 }
+
+// Whether the color would need more windings without any one hop, or two across the same gap.
+pub fn every_hop_saves_a_knot(layer: Layer) -> Bool {
+  stretches = layer.stretches()
+  for hop in stretches.filter(stretch => stretch.is_hop) {
+    var rest = copy stretches
+    for _ in 0..2 {
+      _ = rest.swap_remove(rest.find(hop) else break)
+      if fewest_windings(rest) <= layer.windings.size { return false }
+    }
+  }
+
+  true
+}

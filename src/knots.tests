@@ -5,11 +5,12 @@ import ./board { Board, NailId }
 import ./design { Design }
 import ./design_file
 import ./figures { Figures }
-import ./helpers { fewest_windings }
+import ./helpers { every_hop_saves_a_knot, fewest_windings }
 import ./junctions
 import ./plan { Layer }
 import ./pruning
 import ./route { Route }
+import ./thrift
 import ./winding
 import ./wraps { Wraps }
 
@@ -65,21 +66,9 @@ test "a color has the fewest windings that its chords and hops allow" (seed: u32
   }
 }
 
-// Checks that the color would need more windings without any one hop, or two across the same gap.
-fn expect_every_hop_saves_a_knot(layer: Layer) {
-  stretches = layer.stretches()
-  for hop in stretches.filter(stretch => stretch.is_hop) {
-    var rest = copy stretches
-    for _ in 0..2 {
-      _ = rest.swap_remove(rest.find(hop) else break)
-      expect fewest_windings(rest) > layer.windings.size
-    }
-  }
-}
-
 test "every hop saves a knot" (seed: u32) {
   for design in draw_designs(seed) {
-    for layer in plan.make_plan(design).layers { expect_every_hop_saves_a_knot(layer) }
+    for layer in plan.make_plan(design).layers { expect every_hop_saves_a_knot(layer) }
   }
 }
 
@@ -88,7 +77,7 @@ type Factor = Int where 2 <= it <= 12
 
 test "every hop in a times table saves a knot" (size: RingSize, factor: Factor) {
   text = "ring r {size} radius 100\nthread red #ff0000\njoin r[n] to r[{factor}n]"
-  expect_every_hop_saves_a_knot(plan.make_plan(design_file.read_design(text)).layers[0])
+  expect every_hop_saves_a_knot(plan.make_plan(design_file.read_design(text)).layers[0])
 }
 
 // Returns each color's route as it's first chosen, with any needless hops.
@@ -163,9 +152,15 @@ test "any hops are cut down to ones that each save a knot, and no knot is added"
     needed = pruning.needed_parts(design.board, figures, detours)
     (before, after) = (link(design, detours), link(design, junctions.split(figures, needed)))
 
-    expect_every_hop_saves_a_knot(after)
+    expect every_hop_saves_a_knot(after)
     expect after.windings.size == fewest_windings(after.stretches())
     expect after.windings.size <= fewest_windings(before.stretches())
+
+    // The check on every run tells the tangles that need cutting down from those that don't.
+    expect thrift.is_thrifty(after, design.board.nails.size)
+    expect thrift.is_thrifty(before, design.board.nails.size)
+      == (before.windings.size == fewest_windings(before.stretches())
+        and every_hop_saves_a_knot(before))
 
     var unused = before.stretches()
     for stretch in after.stretches() {

@@ -34,11 +34,29 @@ spec fn Survey.encloses(self, gate: NailId, nail: NailId) -> Bool {
 
 // Apart from `exits`, the gate's stretches and all those between them stay behind it.
 spec fn Survey.seals(self, gate: NailId, exits: [Stretch]) -> Bool {
+  gate < @uses.size and @seals_before(gate, exits, @uses[gate].last + 1)
+}
+
+spec fn Survey.seals_before(self, gate: NailId, exits: [Stretch], end: Int) -> Bool {
   every index, stretch in @stretches {
-    if brackets(@uses, gate, index) and not exits.has(stretch) {
+    if index < end and brackets(@uses, gate, index) and not exits.has(stretch) {
       @encloses(gate, stretch.span.low) and @encloses(gate, stretch.span.high)
     }
   }
+}
+
+spec fn Survey.are_sealed(self, gates: Gates) -> Bool {
+  every index, gate in gates {
+    index < @stretches.size and @seals(gate, [@stretches[index]]) and @uses[gate].first == index
+  }
+}
+
+proof fn inner_gate_is_passed(survey: Survey, gate: NailId, exits: [Stretch], inner: NailId) {
+  require inner != gate, survey.encloses(gate, inner)
+  require survey.uses[inner].first < survey.stretches.size
+  require survey.seals(inner, [survey.stretches[survey.uses[inner].first]])
+  require survey.seals_before(gate, exits, survey.uses[inner].first + 1)
+  claim survey.seals_before(gate, exits, survey.uses[inner].last + 1)
 }
 
 spec fn Survey.forces_end(self, nail: NailId) -> Bool {
@@ -267,5 +285,184 @@ proof fn knots_are_needed(survey: Survey, windings: [Winding]) {
     }
 
     demands_are_met(survey, other, survey.ends)
+  }
+}
+
+spec fn Survey.ties_no_hop(self, nail: NailId) -> Bool {
+  @ends.count_of(nail) != 2
+    or every index, stretch in @stretches { not (stretch.is_hop and brackets(@uses, nail, index)) }
+}
+
+spec fn Survey.holds_loop(self, hop: Stretch, passes: Int, from: NailId, gate: NailId) -> Bool {
+  degree(@stretches, gate) > passes and not @encloses(gate, from) and @seals(gate, [hop])
+}
+
+// What the check finds out about a hop.
+spec fn Survey.needs(self, hop: Stretch) -> Bool {
+  (low, high) = (hop.span.low, hop.span.high)
+  if low == high { return false }
+
+  if @stretches.count_of(hop) == 1 {
+    return (@ends.count_of(low) == 0 or @holds_loop(hop, 1, high, low))
+      and (@ends.count_of(high) == 0 or @holds_loop(hop, 1, low, high))
+  }
+
+  @stretches.count_of(hop) == 2
+    and @ends.count_of(low) == 0
+    and @ends.count_of(high) == 0
+    and (@holds_loop(hop, 2, high, low) or @holds_loop(hop, 2, low, high))
+}
+
+proof fn hops_are_counted(stretches: [Stretch], hop: Stretch) {
+  require hop.is_hop, stretches.has(hop)
+  claim stretches.filter(stretch => stretch.is_hop).count(each => each == hop)
+    == stretches.count_of(hop)
+  claim stretches.count_of(hop) > 0
+
+  count_of_positive(stretches, hop)
+}
+
+// The hop is needed, and isn't in a winding that's a loop.
+spec fn Survey.depends_on(self, hop: Stretch) -> Bool {
+  @stretches.has(hop) and @needs(hop) and every end in @ends {
+    @ends.count_of(end) == 1 or not (@encloses(end, hop.span.low) or @encloses(end, hop.span.high))
+  }
+}
+
+// With all of a hop's passes left out, the loop that it held has to have two ends.
+proof fn loop_is_cut_off(
+  survey: Survey,
+  kept: [Stretch],
+  left_out: [Stretch],
+  hop: Stretch,
+  from: NailId,
+  gate: NailId,
+  added: [NailId],
+) {
+  require is_permutation(kept + left_out, survey.stretches)
+  require left_out.count_of(hop) == survey.stretches.count_of(hop)
+  require survey.holds_loop(hop, degree(left_out, gate), from, gate)
+  require (survey.ends + added).count_of(gate) == 2,
+    every end in added { end == gate or end == from }
+  claim survey.demands(kept, survey.ends + added, gate)
+
+  keeps_the_rest(kept, left_out, survey.stretches, gate)
+  permutation_count_of(kept + left_out, survey.stretches, hop)
+  count_of_positive(kept, hop)
+  prove not kept.has(hop)
+  sealed_is_island(survey, gate, [hop], kept)
+  encloses_no_end(survey, gate)
+}
+
+proof fn cut_makes_end(
+  survey: Survey,
+  windings: [Winding],
+  kept: [Stretch],
+  hop: Stretch,
+  from: NailId,
+  nail: NailId,
+) {
+  require survey.forces_ends_of(windings), survey.depends_on(hop)
+  require is_permutation(kept + [hop], survey.stretches)
+  require (hop.span.low, hop.span.high) == (from, nail)
+    or (hop.span.low, hop.span.high) == (nail, from)
+  claim survey.demands(kept, survey.ends + [hop.span.low, hop.span.high], nail)
+
+  added = [hop.span.low, hop.span.high]
+  prove from != nail and degree([hop], nail) == 1
+  prove (survey.ends + added).count_of(nail) == survey.ends.count_of(nail) + 1
+  if survey.ends.count_of(nail) == 0 {
+    keeps_the_rest(kept, [hop], survey.stretches, nail)
+    ends_are_odd(windings, nail)
+  } else {
+    count_of_positive(survey.ends, nail)
+    prove survey.ends.count_of(nail) == 1
+    loop_is_cut_off(survey, kept, [hop], hop, from, nail, added)
+  }
+}
+
+proof fn one_pass_is_needed(survey: Survey, windings: [Winding], hop: Stretch, other: [Winding]) {
+  require survey.forces_ends_of(windings), survey.depends_on(hop)
+  require is_permutation(wound(other) + [hop], survey.stretches)
+  claim other.size > windings.size
+
+  (low, high) = (hop.span.low, hop.span.high)
+  needed = survey.ends + [low, high]
+  cut_makes_end(survey, windings, wound(other), hop, low, high)
+  cut_makes_end(survey, windings, wound(other), hop, high, low)
+  prove every nail in survey.ends {
+    if nail != low and nail != high { survey.demands(wound(other), needed, nail) }
+  } by {
+    end_stays_forced(survey, windings, wound(other), [hop], [low, high], nail)
+  }
+
+  demands_are_met(survey, other, needed)
+  two_ends_each(windings)
+}
+
+proof fn two_passes_are_needed(
+  survey: Survey,
+  windings: [Winding],
+  hop: Stretch,
+  other: [Winding],
+) {
+  require survey.forces_ends_of(windings), survey.depends_on(hop)
+  require is_permutation(wound(other) + [hop, hop], survey.stretches)
+  claim other.size > windings.size
+
+  (low, high) = (hop.span.low, hop.span.high)
+  permutation_count_of(wound(other) + [hop, hop], survey.stretches, hop)
+  prove survey.stretches.count_of(hop) == 2
+  (from, gate) = if survey.holds_loop(hop, 2, low, high) { (low, high) } else { (high, low) }
+  needed = survey.ends + [gate, gate]
+  prove degree([hop, hop], gate) == 2
+  loop_is_cut_off(survey, wound(other), [hop, hop], hop, from, gate, [gate, gate])
+  count_of_positive(survey.ends, low)
+  count_of_positive(survey.ends, high)
+  prove every nail in survey.ends { survey.demands(wound(other), needed, nail) } by {
+    end_stays_forced(survey, windings, wound(other), [hop, hop], [gate, gate], nail)
+  }
+
+  demands_are_met(survey, other, needed)
+  two_ends_each(windings)
+}
+
+proof fn hop_is_needed(survey: Survey, windings: [Winding], hop: Stretch) {
+  require survey.forces_ends_of(windings), survey.depends_on(hop)
+  claim need_windings(wound(windings), [hop], windings.size + 1)
+  claim need_windings(wound(windings), [hop, hop], windings.size + 1)
+
+  prove every other: List<Winding> {
+    if is_permutation(wound(other) + [hop], survey.stretches) { other.size > windings.size }
+  } by {
+    one_pass_is_needed(survey, windings, hop, other)
+  }
+
+  prove every other: List<Winding> {
+    if is_permutation(wound(other) + [hop, hop], survey.stretches) { other.size > windings.size }
+  } by {
+    two_passes_are_needed(survey, windings, hop, other)
+  }
+}
+
+proof fn hops_are_needed(survey: Survey, windings: [Winding]) {
+  require survey.forces_ends_of(windings), every nail in survey.ends { survey.ties_no_hop(nail) }
+  require every hop in survey.stretches {
+    if hop.is_hop { survey.needs(hop) }
+  }
+
+  claim has_no_needless_hop(windings)
+
+  prove every hop in survey.stretches {
+    if hop.is_hop { survey.depends_on(hop) }
+  }
+
+  prove every hop in survey.stretches {
+    if hop.is_hop {
+      need_windings(wound(windings), [hop], windings.size + 1)
+        and need_windings(wound(windings), [hop, hop], windings.size + 1)
+    }
+  } by {
+    hop_is_needed(survey, windings, hop)
   }
 }
