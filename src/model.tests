@@ -170,7 +170,7 @@ test "each length is enough, by less than a centimeter" (seed: u32) {
         needed += distance(sketch.spot(visits[i - 1].nail), sketch.spot(visits[i].nail))
       }
 
-      expect -1e-6 < F64(10 * centimeters) - needed < 10 + 1e-6
+      expect -1e-6 < F64(10 * centimeters) - needed < 10 - 1e-11
     }
   }
 }

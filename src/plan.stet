@@ -82,7 +82,7 @@ pub fn Layer.stretches(self) -> List<Stretch> {
   @windings.flat_map(stretches_of)
 }
 
-fn stretches_of(winding: Winding) -> List<Stretch> {
+pub fn stretches_of(winding: Winding) -> List<Stretch> {
   claim result == wound_by(winding)
 
   nails = winding.nails()

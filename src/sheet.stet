@@ -3,6 +3,7 @@ import unicode
 import ./audit
 import ./board { Board }
 import ./design { Design, Thread }
+import ./length { centimeters_to_cut }
 import ./plan { Layer, Plan }
 import ./winding { Winding }
 
@@ -24,21 +25,12 @@ pub fn instructions(design: Design, plan: Plan) -> Text {
   for index, layer in plan.layers {
     for number, winding in layer.windings {
       title = "{design.threads[index].name}, winding {number + 1} of {layer.windings.size}"
-      length = meters(centimeters_to_cut(design, winding))
-      sections.push("{title}: cut {length}\n{sequence(design.board, winding)}")
+      cut = meters(centimeters_to_cut(design, winding))
+      sections.push("{title}: cut {cut}\n{sequence(design.board, winding)}")
     }
   }
 
   sections.filter(section => not section.is_empty()).join("\n")
-}
-
-// Rounds up, so that the thread is never short.
-fn centimeters_to_cut(design: Design, winding: Winding) -> Int {
-  nails = winding.nails()
-  var length = 2 * design.allowance.per_knot + F64(nails.size) * design.allowance.per_wrap
-  for i in 1..nails.size { length += design.board.distance(nails[i - 1], nails[i]) }
-
-  (length / 10).ceil().to_int() else panic("a board's measures are bounded")
 }
 
 fn meters(centimeters: Int) -> Text { "{centimeters / 100}.{(centimeters % 100).zero_pad(2)} m" }

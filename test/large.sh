@@ -28,3 +28,13 @@ thread red #ff0000
 END
 "$PROGRAM" needless.nails > out
 test "$(awk '$1 == "red" { print $6, $7 }' out)" = '8000 8000'
+
+# 1,000,003 equal chords, whose rounding errors would add up to 3 cm too little. With its wraps and
+# knots, this takes 1,902,127,234.019 m.
+cat > long.nails <<'END'
+ring rim 1000003 radius 1000000
+thread red #ff0000
+  join rim[n] to rim[n + 400003]
+END
+"$PROGRAM" long.nails > out
+grep -qx 'red, winding 1 of 1: cut 1902127234.02 m' out
