@@ -1,6 +1,7 @@
 // The board: rows of numbered nails, and where each nail stands. Lengths are in millimeters.
 import math { tau }
 import vectors { vec2 }
+import ./page { is_word }
 
 pub type Point = vectors.Vec2<F64>
 
@@ -23,7 +24,10 @@ pub type NailCount = Int where it >= 2
 // The most wraps that a nail should take.
 pub type WrapLimit = Int where it >= 0
 
-pub data Row { name: Text, shape: Shape, nails: List<NailId>, limit: WrapLimit? }
+// It has nothing that could be misread in a nail's name, such as ~rim.7.
+pub type RowName = Text where it.bytes.all(byte => not byte.is_space() and byte is not '.' | '~')
+
+pub data Row { name: RowName, shape: Shape, nails: List<NailId>, limit: WrapLimit? }
   where nails.size >= 2
 
 // One of a nail's numbers. A nail where rows meet has a number in each.
@@ -40,7 +44,7 @@ pub type Board {
   claim every row in @rows { stands_in_order(row, @nails) }
   claim @rows.all_distinct(row => row.name)
 
-// A nail's places are just those where the rows list it.
+// Every nail is in a row, and its places are just those where the rows list it.
 spec fn places_match_rows(rows: [Row], nails: [Nail]) -> Bool {
   (every index, row in rows {
     every number, nail in row.nails {
@@ -48,7 +52,7 @@ spec fn places_match_rows(rows: [Row], nails: [Nail]) -> Bool {
     }
   })
     and every id, nail in nails {
-      every place in nail.places { is_at(rows, place, id) }
+      nail.places.size > 0 and every place in nail.places { is_at(rows, place, id) }
     }
 }
 
@@ -136,7 +140,7 @@ pub fn Board.add_row(
 
     invariant every id, nail in old @nails { nail.places.is_prefix_of(@nails[id].places) }
     invariant every id, nail in @nails {
-      every place in nail.places {
+      nail.places.size > 0 and every place in nail.places {
         is_at(@rows, place, id)
           or (place.row == @rows.size and place.number < number and nails[place.number] == id)
       }
@@ -216,7 +220,53 @@ pub fn Board.wrap_limit(self, nail: NailId) -> WrapLimit? {
 
 pub fn Board.distance(self, a: NailId, b: NailId) -> F64 { (@nails[a].at - @nails[b].at).length() }
 
-pub fn Board.place_name(self, place: Place) -> Text { "{@rows[place.row].name}.{place.number}" }
+spec fn Board.spelled(self, place: Place) -> [u8] {
+  row = @rows.get(place.row) else return []
+  row.name.bytes + "." + signed_decimal(place.number)
+}
+
+pub fn Board.place_name(self, place: Place) -> Text {
+  claim place.row < @rows.size and result == @spelled(place)
+
+  "{@rows[place.row].name}.{place.number}"
+}
 
 // A nail that's in several rows is named after the first.
-pub fn Board.nail_name(self, nail: NailId) -> Text { @place_name(@nails[nail].places[0]) }
+pub spec fn Board.name_of(self, nail: NailId) -> [u8] {
+  if nail < @nails.size { @spelled(@nails[nail].places[0]) } else { [] }
+}
+
+pub fn Board.nail_name(self, nail: NailId) -> Text {
+  claim result == @name_of(nail)
+  claim is_word(result) and not result.bytes.has('~')
+
+  // Whichever row and number a reader takes this name for, they lead to this nail.
+  claim every index, row in @rows {
+    every number, each in row.nails {
+      if result == @spelled(Place { row: index, number }) { each == nail }
+    }
+  } by {
+    names_differ(self, @nails[nail].places[0])
+  }
+
+  @place_name(@nails[nail].places[0])
+}
+
+proof fn names_differ(board: Board, place: Place) {
+  require place.row < board.rows.size
+  claim every other: Place {
+    if board.spelled(other) == board.spelled(place) { other == place }
+  }
+
+  prove every other: Place {
+    if board.spelled(other) == board.spelled(place) { other == place }
+  } by {
+    (a, b) = (board.rows[place.row].name.bytes, board.rows[other.row].name.bytes)
+    prove board.spelled(place)[a.size] == '.' and board.spelled(other)[b.size] == '.'
+    prove a.size == b.size
+    prove a == board.spelled(place)[..a.size] and b == board.spelled(other)[..a.size]
+    prove signed_decimal(place.number) == board.spelled(place)[a.size + 1..]
+    prove signed_decimal(other.number) == board.spelled(other)[a.size + 1..]
+    distinct_ints_print_differently(place.number, other.number)
+  }
+}

@@ -26,9 +26,15 @@ pub spec fn thread_used(design: Design, winding: Winding) -> Int {
     + 2 * whole_picometers(design.allowance.per_knot)
 }
 
-pub fn centimeters_to_cut(design: Design, winding: Winding) -> Int {
+pub spec fn enough_centimeters(design: Design, winding: Winding) -> Int {
   // The thread never runs out, and less than a centimeter is left over.
   claim 0 <= result * 10_000_000_000 - thread_used(design, winding) < 10_000_000_000
+
+  thread_used(design, winding).ceil_div(10_000_000_000)
+}
+
+pub fn centimeters_to_cut(design: Design, winding: Winding) -> Int {
+  claim result == enough_centimeters(design, winding)
 
   var length = i128(winding.steps.size + 1) * picometers(design.allowance.per_wrap)
     + 2 * picometers(design.allowance.per_knot)

@@ -1,6 +1,7 @@
 // Runs drawn designs, reads what comes out as the hobbyist would, and compares that with the model
 // in sketch.tests.
 import random
+import unicode
 import ./design_file
 import ./plan
 import ./preview
@@ -136,6 +137,27 @@ test "every chord is wound once in its color, and the rest is marked hops" (seed
       for (a, b) in stretches(windings, color, is_marked: true) {
         expect sketch.are_neighbors(a, b) and not asked_for.has(in_order(a, b))
       }
+    }
+  }
+}
+
+test "each winding's nails line up in a table" (seed: u32) {
+  for sketch in draw_sketches(seed) {
+    for section in instructions_for(sketch).split_text("\n\n") {
+      (title, some(lines)) = section.cut('\n') else continue
+      if not title.contains(": cut ") { continue }
+
+      rows = lines.lines().map(line => line.words().map(word => {
+        if word.ends_with(":") {
+          word.pad_start(6)
+        } else if word.starts_with("~") {
+          copy word
+        } else {
+          " {word}"
+        }
+      }))
+
+      expect lines.trim_end() == unicode.format_table(rows, [:right]).trim_end()
     }
   }
 }

@@ -38,3 +38,7 @@ thread red #ff0000
 END
 "$PROGRAM" long.nails > out
 grep -qx 'red, winding 1 of 1: cut 1902127234.02 m' out
+
+# The first column is as wide as the last count.
+grep -q '^      1:   rim.0  ' out
+tail -n 1 out | grep -q '^1000001:   rim'
