@@ -1,29 +1,90 @@
 // Draws the finished board as an SVG, at full size, so that it also serves as a nail template.
 import markup
 import vectors { vec2 }
-import ./board { Board, Point, Row }
+import ./board { Board, NailId, Point, Row }
 import ./design { Color, Design, Thread }
 import ./plan { Layer, Plan }
+import ./winding { Winding }
 
 // The part of the board that's shown. Sizes are multiples of `unit`, so that a small board and a
 // large one look alike on a screen.
 data Frame { corner: Point, size: Point, unit: F64 }
 
+// A coordinate as it's written, to a thousandth of a millimeter.
+spec fn written(x: F64) -> [u8] { "{(x * 1000).round() / 1000 + 0}".bytes.html_escaped() }
+
+spec fn line_between(board: Board, from: NailId, to: NailId) -> [u8] {
+  opaque
+
+  (some(a), some(b)) = (board.nails.get(from), board.nails.get(to)) else return []
+  `<line x1="`
+    + written(a.at.x)
+    + `" y1="`
+    + written(a.at.y)
+    + `" x2="`
+    + written(b.at.x)
+    + `" y2="`
+    + written(b.at.y)
+    + "\"/>\n"
+}
+
+// A line for this step of a winding if it's of this kind, from the nail before it to its own.
+spec fn step_line(board: Board, winding: Winding, index: Int, is_hop: Bool) -> [u8] {
+  step = winding.steps.get(index) else return []
+  if step.is_hop != is_hop { return [] }
+
+  line_between(board, winding.steps.get(index - 1)?.to else winding.start, step.to)
+}
+
+spec fn winding_lines(board: Board, winding: Winding, is_hop: Bool) -> [u8] {
+  range_list(0, winding.steps.size).flat_map(index => step_line(board, winding, index, is_hop))
+}
+
+spec fn lines(board: Board, layer: Layer, is_hop: Bool) -> [u8] {
+  layer.windings.flat_map(winding => winding_lines(board, winding, is_hop))
+}
+
+spec fn source(parts: [Html]) -> [u8] { parts.flat_map(part => part.text().bytes) }
+
 pub fn draw(design: Design, plan: Plan) -> Text {
+  // Only the layers depend on the plan.
+  spec whole = frame_around(design.board)
+  claim result
+    == draw_backdrop(design, whole).text().bytes
+      + source(draw_layers(design, plan, whole.unit))
+      + draw_template(design, whole).text().bytes
+
   frame = frame_around(design.board)
+  picture(
+    draw_backdrop(design, frame),
+    draw_layers(design, plan, frame.unit),
+    draw_template(design, frame),
+  )
+}
+
+fn picture(backdrop: Html, layers: [Html], template: Html) -> Text {
+  claim result == backdrop.text().bytes + source(layers) + template.text().bytes
+
+  svg: Html = "{backdrop}{layers}{template}"
+  svg.into_text()
+}
+
+// Opens the picture.
+fn draw_backdrop(design: Design, frame: Frame) -> Html {
   (x, y) = (number(frame.corner.x), number(frame.corner.y))
   (width, height) = (number(frame.size.x), number(frame.size.y))
-  ink = hex(if is_dark(design.background) { 0xc9c7c0 } else { 0x3a3835 })
-
-  var layers = List<Html>()
-  for index, layer in plan.layers {
-    layers.push(draw_layer(design.board, design.threads[index], layer, frame.unit))
-  }
-
-  svg: Html = """
+  """
     <svg xmlns="http://www.w3.org/2000/svg" width="{width}mm" height="{height}mm" viewBox="{x} {y} {width} {height}">
     <rect x="{x}" y="{y}" width="{width}" height="{height}" fill="{hex(design.background)}"/>
-    {layers}<g fill="{ink}">
+
+    """
+}
+
+// Draws the nails and their numbers, and closes the picture.
+fn draw_template(design: Design, frame: Frame) -> Html {
+  ink = hex(if is_dark(design.background) { 0xc9c7c0 } else { 0x3a3835 })
+  """
+    <g fill="{ink}">
     {draw_nails(design.board, frame.unit)}</g>
     <g fill="{ink}" font-family="sans-serif" font-size="{number(14 * frame.unit)}" text-anchor="middle" dominant-baseline="central"
       stroke="{hex(design.background)}" stroke-width="{number(3 * frame.unit)}" stroke-linejoin="round" paint-order="stroke">
@@ -31,7 +92,6 @@ pub fn draw(design: Design, plan: Plan) -> Text {
     </svg>
 
     """
-  svg.into_text()
 }
 
 fn frame_around(board: Board) -> Frame {
@@ -46,30 +106,90 @@ fn frame_around(board: Board) -> Frame {
   Frame { corner: low - margin, size: high - low + margin.scale(2), unit }
 }
 
-// Each stretch is a slightly transparent line of its own, so that the color builds up where threads
-// crowd together along an envelope. Hops are dashed, and knots are small rings.
-fn draw_layer(board: Board, thread: Thread, layer: Layer, unit: F64) -> Html {
-  var chords = List<Html>(), hops = List<Html>(), knots = List<Html>()
-  for winding in layer.windings {
-    var from = board.nails[winding.start].at
-    knots.push(circle(from, 6 * unit))
-    for step in winding.steps {
-      to = board.nails[step.to].at
-      if step.is_hop { hops.push(line(from, to)) } else { chords.push(line(from, to)) }
-      from = to
-    }
-
-    knots.push(circle(from, 6 * unit))
+fn draw_layers(design: Design, plan: Plan, unit: F64) -> List<Html> {
+  claim result.size == plan.layers.size <= design.threads.size
+  claim every index, layer in plan.layers {
+    identical(result[index], draw_layer(design.board, design.threads[index], layer, unit))
   }
 
+  var groups = List<Html>()
+  for index, layer in plan.layers {
+    groups.push(draw_layer(design.board, design.threads[index], layer, unit))
+  }
+
+  groups
+}
+
+fn draw_layer(board: Board, thread: Thread, layer: Layer, unit: F64) -> Html {
+  // A color's group has a solid line for each of its chords, and a dashed one for each hop.
+  claim result.text()
+    == open_color(thread, unit).text().bytes
+      + lines(board, layer, is_hop: false)
+      + open_dashes(unit).text().bytes
+      + lines(board, layer, is_hop: true)
+      + "</g>\n"
+      + draw_knots(board, layer, unit).text().bytes
+      + "</g>\n"
+
+  chords = draw_lines(board, layer, is_hop: false)
+  hops = draw_lines(board, layer, is_hop: true)
+  group(open_color(thread, unit), chords, open_dashes(unit), hops, draw_knots(board, layer, unit))
+}
+
+fn group(color: Html, chords: [Html], dashes: Html, hops: [Html], knots: Html) -> Html {
+  claim result.text()
+    == color.text().bytes
+      + source(chords)
+      + dashes.text().bytes
+      + source(hops)
+      + "</g>\n"
+      + knots.text().bytes
+      + "</g>\n"
+
+  "{color}{chords}{dashes}{hops}</g>\n{knots}</g>\n"
+}
+
+// Each stretch is a slightly transparent line of its own, so that the color builds up where threads
+// crowd together along an envelope.
+fn open_color(thread: Thread, unit: F64) -> Html {
   """
     <g stroke="{hex(thread.color)}" stroke-width="{number(1.1 * unit)}" stroke-opacity="0.75" fill="none">
     <title>{thread.name}</title>
-    {chords}<g stroke-dasharray="{number(3 * unit)} {number(2 * unit)}">
-    {hops}</g>
+
+    """
+}
+
+fn open_dashes(unit: F64) -> Html {
+  "<g stroke-dasharray=\"{number(3 * unit)} {number(2 * unit)}\">\n"
+}
+
+fn draw_lines(board: Board, layer: Layer, is_hop: Bool) -> List<Html> {
+  claim source(result) == lines(board, layer, is_hop)
+
+  var drawn = List<Html>()
+  for done, winding in layer.windings {
+    invariant source(drawn)
+      == layer.windings[..done].flat_map(each => winding_lines(board, each, is_hop))
+
+    spec before = source(drawn)
+    nails = winding.nails()
+    for index, step in winding.steps {
+      invariant source(drawn)
+        == before + range_list(0, index).flat_map(each => step_line(board, winding, each, is_hop))
+
+      if step.is_hop == is_hop { drawn.push(line(board, nails[index], step.to)) }
+    }
+  }
+
+  drawn
+}
+
+// Knots are small rings.
+fn draw_knots(board: Board, layer: Layer, unit: F64) -> Html {
+  ends = layer.windings.flat_map(winding => [winding.start, winding.end()])
+  """
     <g stroke-width="{number(2 * unit)}" stroke-opacity="1">
-    {knots}</g>
-    </g>
+    {ends.map(nail => circle(board.nails[nail].at, 6 * unit))}</g>
 
     """
 }
@@ -128,8 +248,11 @@ fn outward(row: Row, at: Point, frame: Frame) -> Point {
   }
 }
 
-fn line(from: Point, to: Point) -> Html {
-  "<line x1=\"{number(from.x)}\" y1=\"{number(from.y)}\" x2=\"{number(to.x)}\" y2=\"{number(to.y)}\"/>\n"
+fn line(board: Board, from: NailId, to: NailId) -> Html {
+  claim result.text() == line_between(board, from, to)
+
+  (a, b) = (board.nails[from].at, board.nails[to].at)
+  "<line x1=\"{number(a.x)}\" y1=\"{number(a.y)}\" x2=\"{number(b.x)}\" y2=\"{number(b.y)}\"/>\n"
 }
 
 fn circle(at: Point, radius: F64) -> Html {
