@@ -21,6 +21,33 @@ Options is cli.Cli { design as "DESIGN" }
 type Failure = bad_design(Text) | read_failed(Text) | bad_option(Text) | write_failed(Text)
 
 fn run(options: Options) {
+  // What's printed and what's saved both come from one checked plan, for the design that was read.
+  claim plan.make_plan.calls.size <= 1
+  claim before plan.make_plan(given) {
+    last design_file.read_design(_) returned design and identical(design, given)
+  }
+
+  claim before sheet.instructions(given, shown) {
+    last plan.make_plan(design) returned made and identical(design, given) and made == shown
+  }
+
+  claim before preview.draw(given, shown) {
+    last plan.make_plan(design) returned made and identical(design, given) and made == shown
+  }
+
+  claim before print_instructions(text) { last sheet.instructions returned text }
+  claim before save_preview(_, _, svg) { last preview.draw returned svg }
+  claim if succeeds {
+    print_instructions.calls.size == 1 and print_instructions returned _
+  }
+
+  // Nothing else is written to standard output, or to a file.
+  claim never uses Stdout except [print_instructions, save_preview]
+  claim never uses files except [files.read, save_preview]
+
+  // If the preview can't be saved, no instructions are printed.
+  claim before print_instructions(_) { options.svg is none or save_preview returned _ }
+
   bytes = io.reader_or_stdin(options.design.path()).read_all() catch e {
     fail Failure.read_failed("{e}")
   }
@@ -35,7 +62,13 @@ fn run(options: Options) {
     save_preview(svg, options.design, preview.draw(design, plan))
   }
 
-  io.with_stdout(add => add(sheet.instructions(design, plan))) catch e {
+  print_instructions(sheet.instructions(design, plan))
+}
+
+fn print_instructions(text: Str) {
+  claim if succeeds { io.printed() == text.bytes }
+
+  io.with_stdout(add => add(text)) catch e {
     fail Failure.write_failed("the instructions are incomplete: {e}")
   }
 }

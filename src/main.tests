@@ -63,6 +63,9 @@ test "saves a preview, but never over the design" with scenarios {
     expect run_command("corner --svg out.svg") == CommandResult { stdout: corner_instructions }
     expect read_file("out.svg") is some(svg) and svg.count("<line") == 8
 
+    design = design_file.read_design(corner)
+    expect read_file("out.svg") == preview.draw(design, plan.make_plan(design))
+
     expect run_command("corner --svg ./corner")
       == CommandResult { exit_code: 2, stderr: "rosette: the preview would replace the design\n" }
     expect read_file("corner") == corner
