@@ -138,14 +138,6 @@ pub fn Board.add_row(
         and stands_at(@nails[nail].at, shape.point(i, count))
     }
 
-    invariant every id, nail in old @nails { nail.places.is_prefix_of(@nails[id].places) }
-    invariant every id, nail in @nails {
-      nail.places.size > 0 and every place in nail.places {
-        is_at(@rows, place, id)
-          or (place.row == @rows.size and place.number < number and nails[place.number] == id)
-      }
-    }
-
     nail = find_or_add_nail(edit @nails, edit @nails_by_cell, shape.point(number, count))
     @nails[nail].places.push(Place { row: @rows.size, number })
     nails.push(nail)
@@ -245,28 +237,7 @@ pub fn Board.nail_name(self, nail: NailId) -> Text {
     every number, each in row.nails {
       if result == @spelled(Place { row: index, number }) { each == nail }
     }
-  } by {
-    names_differ(self, @nails[nail].places[0])
   }
 
   @place_name(@nails[nail].places[0])
-}
-
-proof fn names_differ(board: Board, place: Place) {
-  require place.row < board.rows.size
-  claim every other: Place {
-    if board.spelled(other) == board.spelled(place) { other == place }
-  }
-
-  prove every other: Place {
-    if board.spelled(other) == board.spelled(place) { other == place }
-  } by {
-    (a, b) = (board.rows[place.row].name.bytes, board.rows[other.row].name.bytes)
-    prove board.spelled(place)[a.size] == '.' and board.spelled(other)[b.size] == '.'
-    prove a.size == b.size
-    prove a == board.spelled(place)[..a.size] and b == board.spelled(other)[..a.size]
-    prove signed_decimal(place.number) == board.spelled(place)[a.size + 1..]
-    prove signed_decimal(other.number) == board.spelled(other)[a.size + 1..]
-    distinct_ints_print_differently(place.number, other.number)
-  }
 }

@@ -38,12 +38,8 @@ pub fn centimeters_to_cut(design: Design, winding: Winding) -> Int {
 
   var length = i128(winding.steps.size + 1) * picometers(design.allowance.per_wrap)
     + 2 * picometers(design.allowance.per_knot)
-  spec allowed = length
   stretches = stretches_of(winding)
-  for done, stretch in stretches {
-    invariant length
-      == allowed + stretches[..done].sum(each => straight_length(design.board, each.span))
-
+  for stretch in stretches {
     length += picometers(design.board.distance(stretch.span.low, stretch.span.high))
   }
 

@@ -22,8 +22,6 @@ pub fn Page.new() -> Page {
 pub fn Page.add_line(edit self, line: Str) {
   claim @words() == (old self).words() + line.bytes.word_list()
 
-  proof words_join(@text, line.bytes + "\n")
-  proof words_join(line, "\n")
   @text.add(line)
   @text.push('\n')
 }
@@ -34,8 +32,6 @@ pub fn Page.add_word(edit self, indent: Int, word: Str, gap: Int) {
   claim @words() == (old self).words() + [word.bytes]
 
   @add_spaces(indent)
-  proof words_join(@text, word.bytes + " ")
-  proof one_word(word, ' ')
   @text.add(word)
   @text.push(' ')
   @add_spaces(gap - 1)
@@ -47,48 +43,11 @@ pub fn Page.add_last_word(edit self, indent: Int, word: Str) {
   claim @words() == (old self).words() + [word.bytes]
 
   @add_spaces(indent)
-  proof one_word(word, ' ')
   @add_line(word)
 }
 
 fn Page.add_spaces(edit self, count: Int) {
   claim @words() == (old self).words()
 
-  for _ in 0..count {
-    invariant ends_in_space(@text) and @text.bytes.word_list() == (old self).words()
-
-    proof words_join(@text, " ")
-    @text.push(' ')
-  }
-}
-
-proof fn one_word(word: [u8], space: u8) {
-  require is_word(word), space.is_space()
-  claim word.word_list() == [word] and (word + [space]).word_list() == [word]
-
-  prove word.word_start(0) == 0 and word.word_end(1) == word.size
-
-  words_join(word, [space])
-}
-
-proof fn words_join(a: [u8], b: [u8]) {
-  require ends_in_space(a) or b.size == 0 or b[0].is_space()
-  decreases a.size
-  claim (a + b).word_list() == a.word_list() + b.word_list()
-
-  start = a.word_start(0)
-  if start == a.size {
-    prove (a + b).word_start(0) == a.size + b.word_start(0)
-    if b.word_start(0) < b.size {
-      end = b.word_end(b.word_start(0) + 1)
-      prove (a + b).word_end(a.size + b.word_start(0) + 1) == a.size + end
-      prove (a + b)[a.size + end..] == b[end..]
-    }
-  } else {
-    end = a.word_end(start + 1)
-    prove (a + b).word_start(0) == start
-    prove (a + b).word_end(start + 1) == end
-    prove (a + b)[end..] == a[end..] + b
-    words_join(a[end..], b)
-  }
+  for _ in 0..count { @text.push(' ') }
 }

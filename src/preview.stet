@@ -167,10 +167,7 @@ fn draw_lines(board: Board, layer: Layer, is_hop: Bool) -> List<Html> {
   claim source(result) == lines(board, layer, is_hop)
 
   var drawn = List<Html>()
-  for done, winding in layer.windings {
-    invariant source(drawn)
-      == layer.windings[..done].flat_map(each => winding_lines(board, each, is_hop))
-
+  for winding in layer.windings {
     spec before = source(drawn)
     nails = winding.nails()
     for index, step in winding.steps {

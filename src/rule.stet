@@ -44,8 +44,6 @@ proof fn one_more_step(rule: Rule, board: Board, n: Int) {
     rule.gives_below(board, n + rule.step, chord) == is_given
       and if n + rule.step > rule.last { rule.gives(board, chord) == is_given }
   }
-
-  prove every other in rule.first..=rule.last by rule.step { other <= n or other >= n + rule.step }
 }
 
 // Returns false if the rule gives no chords.

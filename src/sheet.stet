@@ -84,13 +84,7 @@ fn add_layer(edit page: Page, design: Design, plan: Plan, index: Size) {
   claim page.words() == (old page).words() + layer_words(design, plan, index)
 
   (name, windings) = (design.threads[index].name, plan.layers[index].windings)
-  for number in 0..windings.size {
-    invariant page.words()
-      == (old page).words()
-        + range_list(0, number).flat_map(done => winding_words(design, name.bytes, windings, done))
-
-    add_winding(edit page, design, name, windings, number)
-  }
+  for number in 0..windings.size { add_winding(edit page, design, name, windings, number) }
 }
 
 fn add_winding(edit page: Page, design: Design, name: Str, windings: [Winding], index: Size) {

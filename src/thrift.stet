@@ -72,11 +72,6 @@ fn Survey.new(layer: Layer, nail_count: Size) -> Survey {
   stretches = layer.stretches()
   var uses = List.filled(nail_count, Use { first: stretches.size, last: 0 })
   for index, stretch in stretches {
-    invariant uses.size == nail_count
-    invariant every done, each in stretches[..index] {
-      brackets(uses, each.span.low, done) and brackets(uses, each.span.high, done)
-    }
-
     invariant every nail, use in uses {
       use.degree == degree(stretches[..index], nail) and use.end_count == 0 and use.last <= index
     }
@@ -88,9 +83,6 @@ fn Survey.new(layer: Layer, nail_count: Size) -> Survey {
   ends = layer.windings.flat_map(winding => [winding.start, winding.end()])
   for index, end in ends {
     invariant every nail in ends[..index] { nail < uses.size }
-    invariant every done, each in stretches {
-      brackets(uses, each.span.low, done) and brackets(uses, each.span.high, done)
-    }
 
     invariant every nail, use in uses {
       use.degree == degree(stretches, nail) and use.end_count == ends[..index].count_of(nail)
@@ -142,7 +134,6 @@ fn Survey.is_cut_off(self, gate: NailId, exits: [Stretch], known: Gates) -> Bool
     if not (stays or exits.has(stretch)) { return false }
 
     if known.get(index) is some(inner) and inner != gate and @is_behind(gate, inner) {
-      proof inner_gate_is_passed(self, gate, exits, inner)
       index = @uses[inner].last + 1
     } else {
       index += 1
@@ -173,14 +164,11 @@ fn Survey.needs_every_hop(self) -> Bool {
     if hop.is_hop {
       passes.get(hop) == @stretches.count_of(hop) and hops.has(hop)
     }
-  } by {
-    hops_are_counted(@stretches, hop)
   }
 
   // The last come first, so that a loop is known before the one that it's nested in.
   var known = Gates()
   for done, hop in reverse hops {
-    invariant @are_sealed(known)
     invariant every each in hops[done..] {
       if passes.get(each) == @stretches.count_of(each) { @needs(each) }
     }

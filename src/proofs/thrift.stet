@@ -12,7 +12,6 @@ proof fn two_ends_each(windings: [Winding]) {
   if windings.last() is some(last) {
     before = windings[..windings.size - 1]
     two_ends_each(before)
-    prove ends_of(windings) == ends_of(before) + [last.start, last.end()]
   }
 }
 
@@ -51,14 +50,6 @@ spec fn Survey.are_sealed(self, gates: Gates) -> Bool {
   }
 }
 
-proof fn inner_gate_is_passed(survey: Survey, gate: NailId, exits: [Stretch], inner: NailId) {
-  require inner != gate, survey.encloses(gate, inner)
-  require survey.uses[inner].first < survey.stretches.size
-  require survey.seals(inner, [survey.stretches[survey.uses[inner].first]])
-  require survey.seals_before(gate, exits, survey.uses[inner].first + 1)
-  claim survey.seals_before(gate, exits, survey.uses[inner].last + 1)
-}
-
 spec fn Survey.forces_end(self, nail: NailId) -> Bool {
   @ends.count_of(nail) == 1
     or (@ends.count_of(nail) == 2 and degree(@stretches, nail) > 0 and @seals(nail, []))
@@ -72,8 +63,6 @@ proof fn ends_are_odd(windings: [Winding], nail: NailId) {
     before = windings[..windings.size - 1]
     ends_are_odd(before, nail)
     walk_is_even(last, last.steps.size, nail)
-    prove wound(windings) == wound(before) + wound_by(last)
-    prove ends_of(windings) == ends_of(before) + [last.start, last.end()]
   }
 }
 
@@ -103,7 +92,6 @@ proof fn island_has_two_ends(windings: [Winding], is_inside: fn(NailId) -> Bool,
 
   if windings.last() is some(last) {
     before = windings[..windings.size - 1]
-    prove wound(windings) == wound(before) + wound_by(last)
     prove ends_of(windings) == ends_of(before) + [last.start, last.end()]
     if degree(wound(before), nail) > 0 {
       island_has_two_ends(before, is_inside, nail)
@@ -120,7 +108,6 @@ proof fn island_has_two_ends(windings: [Winding], is_inside: fn(NailId) -> Bool,
 
       prove any stretch in wound_by(last) { stretch.span.low == nail or stretch.span.high == nail }
       prove is_inside(last.start)
-      prove last.end() == nail_after(last, last.steps.size)
     }
   }
 }
@@ -134,11 +121,7 @@ proof fn walk_stays(winding: Winding, count: Int, is_inside: fn(NailId) -> Bool)
   decreases count
   claim is_inside(nail_after(winding, count)) == is_inside(winding.start)
 
-  if count > 0 {
-    walk_stays(winding, count - 1, is_inside)
-    stretch = wound_by(winding)[count - 1]
-    prove is_inside(stretch.span.low) == is_inside(stretch.span.high)
-  }
+  if count > 0 { walk_stays(winding, count - 1, is_inside) }
 }
 
 proof fn sublist_is_no_longer(few: [NailId], many: [NailId]) {
@@ -147,7 +130,6 @@ proof fn sublist_is_no_longer(few: [NailId], many: [NailId]) {
   claim few.size <= many.size
 
   if few.last() is some(last) {
-    count_of_positive(many, last)
     if many.find(last) is some(index) {
       sublist_is_no_longer(few[..few.size - 1], many.without(index))
     }
@@ -193,36 +175,11 @@ proof fn demand_is_met(survey: Survey, other: [Winding], needed: [NailId], nail:
     <= ends_of(other).map(end => survey.charge(needed, end)).count_of(nail)
 
   prove survey.demands(wound(other), needed, nail)
-  prove survey.charge(needed, nail) == nail
-  prove ends_of(other).map(end => survey.charge(needed, end)).count_of(nail)
-    == ends_of(other).count(end => survey.charge(needed, end) == nail)
 
   if needed.count_of(nail) == 1 {
     ends_are_odd(other, nail)
-    count_of_positive(ends_of(other), nail)
   } else {
-    prove every stretch in wound(other) {
-      (survey.charge(needed, stretch.span.low) == nail)
-        == (survey.charge(needed, stretch.span.high) == nail)
-    }
-
     island_has_two_ends(other, end => survey.charge(needed, end) == nail, nail)
-  }
-}
-
-// A gate that's sealed has to have two ends behind it, once its exits are gone.
-proof fn sealed_is_island(survey: Survey, gate: NailId, exits: [Stretch], stretches: [Stretch]) {
-  require survey.seals(gate, exits)
-  require every stretch in stretches { survey.stretches.has(stretch) and not exits.has(stretch) }
-  claim every stretch in stretches {
-    survey.encloses(gate, stretch.span.low) == survey.encloses(gate, stretch.span.high)
-  }
-
-  prove every index, stretch in survey.stretches {
-    exits.has(stretch)
-      or survey.encloses(gate, stretch.span.low) == survey.encloses(gate, stretch.span.high)
-  } by {
-    cases brackets(survey.uses, gate, index)
   }
 }
 
@@ -248,28 +205,12 @@ proof fn end_stays_forced(
     or every other in added { not survey.encloses(nail, other) }
   claim survey.demands(kept, survey.ends + added, nail)
 
-  keeps_the_rest(kept, left_out, survey.stretches, nail)
   ends_are_odd(windings, nail)
-  prove (survey.ends + added).count_of(nail) == survey.ends.count_of(nail)
   prove survey.forces_end(nail)
-  if survey.ends.count_of(nail) == 2 {
-    sealed_is_island(survey, nail, [], kept)
-    encloses_no_end(survey, nail)
-  }
 }
 
 proof fn encloses_no_end(survey: Survey, gate: NailId) {
   claim every end in survey.ends { end == gate or not survey.encloses(gate, end) }
-
-  prove every end in survey.ends { survey.uses[end].end_count > 0 } by {
-    count_of_positive(survey.ends, end)
-  }
-}
-
-proof fn keeps_the_rest(kept: [Stretch], left_out: [Stretch], whole: [Stretch], nail: NailId) {
-  require is_permutation(kept + left_out, whole)
-  claim degree(kept, nail) + degree(left_out, nail) == degree(whole, nail)
-  claim every stretch in kept { whole.has(stretch) }
 }
 
 proof fn knots_are_needed(survey: Survey, windings: [Winding]) {
@@ -313,15 +254,6 @@ spec fn Survey.needs(self, hop: Stretch) -> Bool {
     and (@holds_loop(hop, 2, high, low) or @holds_loop(hop, 2, low, high))
 }
 
-proof fn hops_are_counted(stretches: [Stretch], hop: Stretch) {
-  require hop.is_hop, stretches.has(hop)
-  claim stretches.filter(stretch => stretch.is_hop).count(each => each == hop)
-    == stretches.count_of(hop)
-  claim stretches.count_of(hop) > 0
-
-  count_of_positive(stretches, hop)
-}
-
 // The hop is needed, and isn't in a winding that's a loop.
 spec fn Survey.depends_on(self, hop: Stretch) -> Bool {
   @stretches.has(hop) and @needs(hop) and every end in @ends {
@@ -346,11 +278,7 @@ proof fn loop_is_cut_off(
     every end in added { end == gate or end == from }
   claim survey.demands(kept, survey.ends + added, gate)
 
-  keeps_the_rest(kept, left_out, survey.stretches, gate)
-  permutation_count_of(kept + left_out, survey.stretches, hop)
   count_of_positive(kept, hop)
-  prove not kept.has(hop)
-  sealed_is_island(survey, gate, [hop], kept)
   encloses_no_end(survey, gate)
 }
 
@@ -369,14 +297,9 @@ proof fn cut_makes_end(
   claim survey.demands(kept, survey.ends + [hop.span.low, hop.span.high], nail)
 
   added = [hop.span.low, hop.span.high]
-  prove from != nail and degree([hop], nail) == 1
-  prove (survey.ends + added).count_of(nail) == survey.ends.count_of(nail) + 1
   if survey.ends.count_of(nail) == 0 {
-    keeps_the_rest(kept, [hop], survey.stretches, nail)
     ends_are_odd(windings, nail)
   } else {
-    count_of_positive(survey.ends, nail)
-    prove survey.ends.count_of(nail) == 1
     loop_is_cut_off(survey, kept, [hop], hop, from, nail, added)
   }
 }
@@ -411,14 +334,9 @@ proof fn two_passes_are_needed(
   claim other.size > windings.size
 
   (low, high) = (hop.span.low, hop.span.high)
-  permutation_count_of(wound(other) + [hop, hop], survey.stretches, hop)
-  prove survey.stretches.count_of(hop) == 2
   (from, gate) = if survey.holds_loop(hop, 2, low, high) { (low, high) } else { (high, low) }
   needed = survey.ends + [gate, gate]
-  prove degree([hop, hop], gate) == 2
   loop_is_cut_off(survey, wound(other), [hop, hop], hop, from, gate, [gate, gate])
-  count_of_positive(survey.ends, low)
-  count_of_positive(survey.ends, high)
   prove every nail in survey.ends { survey.demands(wound(other), needed, nail) } by {
     end_stays_forced(survey, windings, wound(other), [hop, hop], [gate, gate], nail)
   }
@@ -452,10 +370,6 @@ proof fn hops_are_needed(survey: Survey, windings: [Winding]) {
   }
 
   claim has_no_needless_hop(windings)
-
-  prove every hop in survey.stretches {
-    if hop.is_hop { survey.depends_on(hop) }
-  }
 
   prove every hop in survey.stretches {
     if hop.is_hop {
