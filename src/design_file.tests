@@ -43,6 +43,13 @@ test "a design with every kind of statement" {
   expect design.allowance == Allowance { per_wrap: 2.5, per_knot: 80 }
 }
 
+test "of a setting that's given twice, the last holds" {
+  first = "hops 5\nallow 9 per wrap\nallow 9 per knot\nboard #111111\n"
+  design = read_design(first + rows + "hops 4\nallow 7 per wrap\nallow 70 per knot\nboard #222222")
+  expect design.reach == 4 and design.background == 0x222222
+  expect design.allowance == Allowance { per_wrap: 7, per_knot: 70 }
+}
+
 test "doubling goes around a ring, skips the nail that's its own double, and merges duplicates" {
   expect chords_of("join r[n] to r[2n]") == "r.1-r.2 r.2-r.4 r.0-r.3 r.4-r.5"
   expect read_design(rows + "join r[n] to r[2n]").threads[0].duplicate_count == 1

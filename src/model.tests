@@ -3,6 +3,7 @@
 import random
 import unicode
 import ./design_file
+import ./helpers { every_hop_saves_a_knot, fewest_windings, read_layer }
 import ./plan
 import ./preview
 import ./sheet
@@ -184,6 +185,21 @@ test "a nail that's over its limit has a warning, and no hop" (seed: u32) {
   }
 }
 
+test "the instructions have no needless knot or hop" (seed: u32) {
+  for sketch in draw_sketches(seed) {
+    (windings, names) = (read_windings(instructions_for(sketch)), sketch.names())
+    for _, own in windings.group_by(winding => winding.color) {
+      numbered = own.map(winding => winding.visits.map(visit => {
+        "{if visit.is_marked { "~" } else { "" }}{names.find(visit.nail) else panic("not a nail")}"
+      }))
+
+      layer = read_layer(numbered.map(nails => nails.join(" ")).join("|"))
+      expect own.size == fewest_windings(layer.stretches())
+      expect every_hop_saves_a_knot(layer)
+    }
+  }
+}
+
 test "each length is enough, by less than a centimeter" (seed: u32) {
   for sketch in draw_sketches(seed) {
     for Printed { visits, centimeters, .. } in read_windings(instructions_for(sketch)) {
@@ -255,6 +271,27 @@ test "the preview has the same threads and knots as the instructions" (seed: u32
         .flat_map(winding => [winding.visits[0].nail, winding.visits[winding.visits.size - 1].nail])
       expect_drawn(parts[1], "<circle", knots.map(nail => coordinates(sketch, [nail])))
       expect parts[1..].all(part => not part.contains("<line"))
+    }
+  }
+}
+
+test "the preview shows every nail in its place, and no thread outside the colors" (seed: u32) {
+  for sketch in draw_sketches(seed) {
+    design = design_file.read_design(sketch.text())
+    svg = preview.draw(design, plan.make_plan(design))
+    (threads, some(template)) = svg.cut_text("<g fill=") else panic("there are no nails")
+    expect not threads.cut_text("<g ").0.contains("<line") and not template.contains("<line")
+
+    nails = sketch.names().filter(name => not sketch.aliases.has(name))
+    expect_drawn(template, "<circle", nails.map(nail => coordinates(sketch, [nail])))
+
+    [left, top, width, height] = svg.split('"')
+        .list()[7]
+        .words()
+        .filter_map(word => word.to_float())
+      else panic("not a viewBox")
+    for (x, y) in nails.map(nail => sketch.spot(nail)) {
+      expect left < x < left + width and top < y < top + height
     }
   }
 }
