@@ -44,13 +44,30 @@ A formula uses n, whole numbers, `+ - * / %` and parentheses, as in `2n + 1` or 
 
 ## What's proved, and what's tested
 
-These rules are checked on every run, before anything is printed or saved. It's proved that the planner gives out no plan that hasn't passed the check, and that a plan that passes keeps them:
+### Checked on every run
+The search for hops and windings isn't proved. Its plan is checked before anything is printed or saved, and if that fails, the program stops with a panic. It's proved that no plan gets by without the check, and that one that passes keeps these rules:
 - Each of a color's chords is wound exactly once, and anything else that's wound is a hop.
 - A hop joins two neighboring nails of a row.
 - No hop touches a nail that ends up over its limit, counting every color.
+- Without any one hop, or two across the same gap, a color would need more windings, in any order.
+- No order of a color's chords and hops has fewer windings.
 
-It's also proved that asking for a chord again, from either end, adds no second one and loses no other.
+That the search always finds a plan that passes is only tested.
 
-The rest is only tested: reading a design, working out its chords and each nail's limit, gathering the windings for the check, that the planner always finds a plan that passes, that every hop saves a knot, that each color has the fewest windings that its chords and hops allow, that leaving out needless hops costs no color a knot and frees their room, the lengths, and that the instructions and the preview show the plan. Most of these are compared with a separate model on generated designs.
+### Proved, and where each proof stops
+| What's proved | What it leaves to tests |
+|-|-|
+| A rule that's accepted adds just the chords that its formulas give for its range, in exact arithmetic, and loses none. Asking for a chord again, from either end, adds no second one. | Reading the design's text into rows, limits, allowances, colors and formulas, and refusing only what's a mistake |
+| A nail's limit is its own, or else the lowest of the rows that it's in. | Which rows share a nail |
+| A row lists its nails in the order of their numbers, and each stands within 0.5 mm of where the row's shape puts that number. | Where a ring or a line puts each number |
+| After the key, the instructions list each winding of the plan and nothing else: its color, its length, and its nails in order, with a ~ on just those that a hop reaches. A nail's name fits no other nail. | What comes before the windings, which is the totals, the warnings and the shared nails, and how the words are laid out in lines and columns |
+| The length printed for a winding covers its straight stretches and its allowances, with less than a centimeter over. Each of those is worked out in floating point, and counted in whole picometers. | A color's total length |
+| Each color's group in the preview has a line for each of its chords and then for each of its hops, between the right nails, to a thousandth of a millimeter. | The lines' colors and dashes, and the rest of the picture: the frame, the knots, the nails and their numbers |
+| The instructions and the preview come from the same checked plan. A run that succeeds has printed all of the instructions, and none are printed unless a preview that was asked for is saved. | That the saved file holds the preview, and never replaces the design |
+
+### Only tested
+Most of the right-hand column is compared with a separate model, by reading back the instructions and the preview of generated designs. Those have up to four rings and lines that may meet or overlap, and use every operator, `for`, `by`, `at`, `turn`, limits and allowances.
+
+It's also only tested that hops keep within `hops N`, that leaving out needless hops costs no color a knot and frees their room, and that the check refuses no good plan.
 
 With `hops 0`, the tests find the fewest knots possible. With hops, the search leaves few knots, but another choice of hops may leave fewer.
