@@ -31,3 +31,9 @@ expect_text err 'no such file or folder'
 
 expect_exit 0 "$PROGRAM" --help
 expect_text out usage
+
+# The fake machine has no `< file`.
+cp star kept
+expect_exit 2 "$PROGRAM" - --svg star < star
+expect_text err 'the preview would replace the design'
+cmp star kept
