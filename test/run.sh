@@ -32,8 +32,19 @@ expect_text err 'no such file or folder'
 expect_exit 0 "$PROGRAM" --help
 expect_text out usage
 
-# The fake machine has no `< file`.
+# No route to the design's file lets the preview replace it. The fake machine has no `< file`.
 cp star kept
-expect_exit 2 "$PROGRAM" - --svg star < star
-expect_text err 'the preview would replace the design'
-cmp star kept
+ln -s star soft
+ln star hard
+for design in star ./star soft hard - /dev/stdin; do
+  for preview in star ./star soft hard; do
+    expect_exit 2 "$PROGRAM" "$design" --svg "$preview" < star
+    expect_text err 'the preview would replace the design'
+    cmp "$preview" kept
+  done
+
+  # Any other file may be replaced, even a copy of the design.
+  cp star other
+  expect_exit 0 "$PROGRAM" "$design" --svg other < star
+  expect_text other '<svg'
+done
