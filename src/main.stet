@@ -3,7 +3,7 @@
 // Reads a design for string art, prints the instructions for winding it, and can save a preview.
 import cli
 import io
-import system
+import system { Stdin }
 import ./design_file
 import ./plan
 import ./preview
@@ -19,6 +19,9 @@ Options is cli.Cli { design as "DESIGN" }
 
 // The ways that a run can fail. Each one holds the message for the user.
 type Failure = bad_design(Text) | read_failed(Text) | bad_option(Text) | write_failed(Text)
+
+// A design's text, and the file that it's in, if it didn't come down a pipe.
+data Source { bytes: List<u8>, file: io.Stat? }
 
 fn run(options: Options) {
   // What's printed and what's saved both come from one checked plan, for the design that was read.
@@ -48,21 +51,30 @@ fn run(options: Options) {
   // If the preview can't be saved, no instructions are printed.
   claim before print_instructions(_) { options.svg is none or save_preview returned _ }
 
-  bytes = io.reader_or_stdin(options.design.path()).read_all() catch e {
-    fail Failure.read_failed("{e}")
-  }
+  source = read_source(options.design) catch e { fail Failure.read_failed("{e}") }
 
   // Names are ASCII, so a stray byte is either in a comment or reported as a mistake.
-  design = design_file.read_design(bytes.utf8_lossy()) catch e {
+  design = design_file.read_design(source.bytes.utf8_lossy()) catch e {
     fail Failure.bad_design("{options.design.text()}:{e.line}:{e.column}: {e.message}")
   }
 
   plan = plan.make_plan(design)
-  if options.svg is some(svg) {
-    save_preview(svg, options.design, preview.draw(design, plan))
-  }
+  if options.svg is some(svg) { save_preview(svg, source, preview.draw(design, plan)) }
 
   print_instructions(sheet.instructions(design, plan))
+}
+
+fn read_source(design: cli.FileOrDash) -> Source {
+  // Standard input only tells which file it's redirected from until it has been read.
+  file = if design.path() is some(path) {
+    io.stat(path)
+  } else if Stdin.stat_file() is :ok(redirected) {
+    some(redirected)
+  } else {
+    none
+  }
+
+  Source { bytes: io.reader_or_stdin(design.path()).read_all(), file }
 }
 
 fn print_instructions(text: Str) {
@@ -73,9 +85,10 @@ fn print_instructions(text: Str) {
   }
 }
 
-fn save_preview(file: cli.File, design_file: cli.FileOrDash, svg: Str) {
+fn save_preview(file: cli.File, source: Source, svg: Str) {
   {
-    if design_file.path() is some(source) and io.is_same_file(source, file.path()) {
+    if (source.file, io.stat(file.path())) is (some(design), some(target))
+        and design.is_same_file(target) {
       fail Failure.bad_option("the preview would replace the design")
     }
 
