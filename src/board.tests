@@ -57,3 +57,12 @@ test "a shared nail has its rows' lowest limit, unless it has its own" {
   board.limit_nail(0, 9)
   expect board.wrap_limit(0) == 9
 }
+
+test "rows that meet at one spot share a nail, though it's close to two others" {
+  var board = Board.new()
+  board.add_row("a", line(-0.3, 0, 0, 50), 2)
+  board.add_row("b", line(-0.7, 0, 50, 50), 2)
+  board.add_row("c", line(-1.1, 0, -50, 50), 2)
+  board.add_row("d", line(-0.7, 0, 0, -50), 2)
+  expect board.rows.map(row => board.nail_name(row.nails[0])) == ["a.0", "a.0", "c.0", "a.0"]
+}
