@@ -110,6 +110,22 @@ test "nails under 0.5 mm apart are one, which goes by its first name" (seed: u32
   }
 }
 
+test "rows that meet at one spot share a nail, wherever the design is moved to" (seed: u32) {
+  var rng = random.new(seed)
+  starts = List.filled_by(12, _ => (F64(rng.below(6)) / 4, F64(rng.below(3)) / 4))
+  aliases = read_aliases(instructions_for(Sketch.fan(starts)))
+  nails = List.filled_by(starts.size, row => aliases.get((row, 0)) else (row, 0))
+  for row, start in starts {
+    for other in 0..row {
+      if starts[other] == start { expect nails[other] == nails[row] }
+    }
+  }
+
+  (right, down) = (F64(rng.between(-40, 40)) / 8, F64(rng.between(-40, 40)) / 8)
+  moved = Sketch.fan(starts.map(((x, y)) => (x + right, y + down)))
+  expect read_aliases(instructions_for(moved)) == aliases
+}
+
 test "a rule is refused just when it gives no chords, or divides by zero" (seed: u32) {
   var rng = random.new(seed)
   for sketch in draw_sketches(seed) {

@@ -52,6 +52,17 @@ pub data Sketch {
   aliases: Map<Name, Name> = Map(),
 }
 
+// Lines that spread out from these spots, and meet nowhere else.
+pub fn Sketch.fan(starts: [Spot]) -> Sketch {
+  Sketch {
+    rows: List.filled_by(starts.size, index => Row {
+      layout: :line(starts[index], (10 * F64(index), 100.0)),
+      size: 2,
+      limit: none,
+    }),
+  }
+}
+
 // Lists every name, in the order of the rows.
 pub fn Sketch.names(self) -> List<Name> {
   var names = List<Name>()
