@@ -17,7 +17,7 @@
 - A knot is a wrap. A nail has one wrap for each time that it's listed in the instructions, in any color.
 - No hop runs along a chord of its own color, even where this costs a knot.
 - A color is known by its name, and a name can begin only one thread. Two threads with different names may wind the same chord, even in the same shade.
-- Nails less than 0.5 mm apart are one nail. It goes by its name in the first of its rows, even in a hop along another, and the instructions list its other names. It has the lowest of its rows' limits. A nail that's this close to two earlier nails is one with just one of them.
+- Nails less than 0.5 mm apart are one nail. It goes by its name in the first of its rows, even in a hop along another, and the instructions list its other names. It has the lowest of its rows' limits. A nail that's this close to two earlier nails is one with the first of them, and those two stay separate.
 - A row has at least two nails, at least 1 mm apart. A coordinate, length or angle is at most a million, either way from zero.
 - A rule that would join a nail to itself gives no chord there. A rule that gives no chords at all is a mistake.
 - `for FIRST..LAST` includes LAST, and division rounds down.

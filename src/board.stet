@@ -157,6 +157,28 @@ spec fn keeps_nails(before: [Nail], after: [Nail]) -> Bool {
 // Which square millimeter a coordinate is in.
 fn cell(coordinate: F64) -> Int { coordinate.floor().to_int() else panic("off the board") }
 
+// A spot can be close to several nails. It takes the earliest, since later rows can't change which
+// that is, and so every row that comes to this spot gets the same nail.
+fn first_nail_near(
+  nails: [Nail],
+  nails_by_cell: Map<(Int, Int), List<NailId>>,
+  at: Point,
+) -> NailId? {
+  claim if result is some(nail) { nail < nails.size and stands_at(nails[nail].at, at) }
+
+  var first: NailId? = none
+  for x in cell(at.x - same_hole)..=cell(at.x + same_hole) {
+    for y in cell(at.y - same_hole)..=cell(at.y + same_hole) {
+      nearby = nails_by_cell.get((x, y)) else continue
+      for nail in nearby {
+        if (nails[nail].at - at).length() < same_hole - 1e-9 { first = min(first else nail, nail) }
+      }
+    }
+  }
+
+  first
+}
+
 fn find_or_add_nail(
   edit nails: List<Nail>,
   edit nails_by_cell: Map<(Int, Int), List<NailId>>,
@@ -166,14 +188,7 @@ fn find_or_add_nail(
   claim identical(nails, old nails)
     or (result == (old nails).size and identical(nails, old nails + [Nail { at, places: [] }]))
 
-  for x in cell(at.x - same_hole)..=cell(at.x + same_hole) {
-    for y in cell(at.y - same_hole)..=cell(at.y + same_hole) {
-      nearby = nails_by_cell.get((x, y)) else continue
-      for nail in nearby {
-        if (nails[nail].at - at).length() < same_hole - 1e-9 { return nail }
-      }
-    }
-  }
+  if first_nail_near(nails, nails_by_cell, at) is some(found) { return found }
 
   nail = nails.size
   nails.push(Nail { at, places: [] })

@@ -14,14 +14,10 @@ fn instructions_for(sketch: Sketch) -> Text {
   sheet.instructions(design, plan.make_plan(design))
 }
 
-// A nail may be close to two others that aren't close to each other, and is then one with either.
-// So the model learns from the bare board's instructions which nails are shared, and a test below
-// checks those.
 fn draw_sketches(seed: u32) -> List<Sketch> {
   var rng = random.new(seed), sketches = List<Sketch>()
   for _ in 0..8 {
     var sketch = draw_board(edit rng)
-    sketch.aliases = read_aliases(instructions_for(sketch))
     for _ in 0..=rng.below(3) {
       var rules = List<Rule>()
       for _ in 0..rng.below(6) {

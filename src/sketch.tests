@@ -88,6 +88,20 @@ pub fn Sketch.spot(self, name: Name) -> Spot {
   }
 }
 
+// The margin keeps a rounding error from merging nails that are exactly 0.5 mm apart.
+fn Sketch.find_aliases(self) -> Map<Name, Name> {
+  var aliases = Map<Name, Name>(), nails = List<Name>()
+  for name in @names() {
+    if nails.first_where(nail => distance(@spot(nail), @spot(name)) < 0.5 - 1e-9) is some(nail) {
+      aliases[name] = nail
+    } else {
+      nails.push(name)
+    }
+  }
+
+  aliases
+}
+
 fn Sketch.nail(self, row: Int, number: Int) -> Name? {
   size = @rows[row].size
   if @rows[row].layout is :line(_, _) and not (0 <= number < size) { return none }
@@ -213,6 +227,7 @@ fn pick<T: Copy>(edit rng: random.Rng, choices: [T]) -> T { choices[rng.below(ch
 pub fn draw_board(edit rng: random.Rng) -> Sketch {
   var sketch = Sketch { rows: [] }
   for _ in 0..=rng.below(4) { sketch.rows.push(draw_row(edit rng, sketch)) }
+  sketch.aliases = sketch.find_aliases()
 
   names = sketch.names()
   for _ in 0..rng.below(6) {
