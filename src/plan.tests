@@ -139,3 +139,16 @@ test "freed room lets a later color go out to a loop and back" {
   expect wound(loop_on_the_way() + blue + "hops 4\nnail r[6] wraps 4")
     == "0 5 ~6 12 14 6 ~7 19 | 0 4 ~5 ~6 ~7 ~8 12 11 8 ~7 ~6 ~5 ~4 17"
 }
+
+// Rounding leaves r.236 and r.237 a hair under 1 mm apart, and a.0 is midway between them.
+test "two of a row's nails don't share a hole, even at the least spacing" {
+  design = design_file.read_design("""
+    line a 2 from -9360.587192129486,-1890.6479202225682 to 0,0
+    ring r 60002 radius 9549.61477703161 turn 1000000
+    thread red #ff0000
+      join r[235] to r[9000] for 0..0
+      join r[238] to r[19000] for 0..0
+    """)
+  expect make_plan(design).layers[0].windings.map(winding => winding.steps.size) == [5]
+  expect Set.of(design.board.rows[1].nails).size == 60002
+}
