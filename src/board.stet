@@ -42,6 +42,7 @@ pub type Board {
 }
   claim places_match_rows(@rows, @nails)
   claim every row in @rows { stands_in_order(row, @nails) }
+  claim every row in @rows { row.nails.all_distinct(nail => nail) }
   claim @rows.all_distinct(row => row.name)
 
 // Every nail is in a row, and its places are just those where the rows list it.
