@@ -11,7 +11,7 @@ pub type NailId = Size
 // Nails that are closer than this would be in the same hole, so they're one nail.
 const same_hole = 0.5
 
-// A row's nails are at least this far apart, so that no two of them can share a hole.
+// A row's nails are at least this far apart, so that no two of them are close to the same hole.
 const least_spacing = 2 * same_hole
 
 pub type Shape =
@@ -34,6 +34,8 @@ pub data Row { name: RowName, shape: Shape, nails: List<NailId>, limit: WrapLimi
 pub data Place { row: Size, number: Size }
 
 pub data Nail { at: Point, places: List<Place>, own_limit: WrapLimit? = none }
+
+fn Nail.is_in(self, row: Size) -> Bool { @places.any(place => place.row == row) }
 
 pub type Board {
   pub readonly rows: List<Row> = [],
@@ -133,13 +135,15 @@ pub fn Board.add_row(
   var nails = List<NailId>()
   for number in 0..count {
     invariant nails.size == number and keeps_nails(old @nails, @nails)
+    invariant nails.all_distinct(nail => nail)
     invariant every i, nail in nails {
       nail < @nails.size
         and @nails[nail].places.has(Place { row: @rows.size, number: i })
         and stands_at(@nails[nail].at, shape.point(i, count))
     }
 
-    nail = find_or_add_nail(edit @nails, edit @nails_by_cell, shape.point(number, count))
+    nail =
+      find_or_add_nail(edit @nails, edit @nails_by_cell, shape.point(number, count), @rows.size)
     @nails[nail].places.push(Place { row: @rows.size, number })
     nails.push(nail)
   }
@@ -159,20 +163,25 @@ spec fn keeps_nails(before: [Nail], after: [Nail]) -> Bool {
 fn cell(coordinate: F64) -> Int { coordinate.floor().to_int() else panic("off the board") }
 
 // A spot can be close to several nails. It takes the earliest, since later rows can't change which
-// that is, and so every row that comes to this spot gets the same nail.
+// that is, and so every row that comes to this spot gets the same nail. It passes over those that
+// `row` has already, which a rounding error can bring this close.
 fn first_nail_near(
   nails: [Nail],
   nails_by_cell: Map<(Int, Int), List<NailId>>,
   at: Point,
+  row: Size,
 ) -> NailId? {
-  claim if result is some(nail) { nail < nails.size and stands_at(nails[nail].at, at) }
+  claim if result is some(nail) {
+    nail < nails.size and stands_at(nails[nail].at, at) and not nails[nail].is_in(row)
+  }
 
   var first: NailId? = none
   for x in cell(at.x - same_hole)..=cell(at.x + same_hole) {
     for y in cell(at.y - same_hole)..=cell(at.y + same_hole) {
       nearby = nails_by_cell.get((x, y)) else continue
       for nail in nearby {
-        if (nails[nail].at - at).length() < same_hole - 1e-9 { first = min(first else nail, nail) }
+        is_close = (nails[nail].at - at).length() < same_hole - 1e-9
+        if is_close and not nails[nail].is_in(row) { first = min(first else nail, nail) }
       }
     }
   }
@@ -184,12 +193,13 @@ fn find_or_add_nail(
   edit nails: List<Nail>,
   edit nails_by_cell: Map<(Int, Int), List<NailId>>,
   at: Point,
+  row: Size,
 ) -> NailId {
-  claim result < nails.size and stands_at(nails[result].at, at)
+  claim result < nails.size and stands_at(nails[result].at, at) and not nails[result].is_in(row)
   claim identical(nails, old nails)
     or (result == (old nails).size and identical(nails, old nails + [Nail { at, places: [] }]))
 
-  if first_nail_near(nails, nails_by_cell, at) is some(found) { return found }
+  if first_nail_near(nails, nails_by_cell, at, row) is some(found) { return found }
 
   nail = nails.size
   nails.push(Nail { at, places: [] })
