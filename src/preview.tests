@@ -48,3 +48,19 @@ test "hops are dashed" {
   (solid, some(dashed)) = svg.cut_text("stroke-dasharray") else panic("nothing is dashed")
   expect solid.count("<line") == 2 and dashed.count("<line") == 1
 }
+
+test "a hop there and back has its dashes in the same places both ways" {
+  svg = preview_of("""
+    ring r 25 radius 100
+    thread red #cc2233
+      join r[8] to r[0]
+      join r[8] to r[16]
+      join r[10] to r[12]
+      join r[12] to r[20]
+      join r[20] to r[10]
+    hops 2
+    """)
+  (_, some(dashed)) = svg.cut_text("stroke-dasharray") else panic("nothing is dashed")
+  hops = dashed.lines().filter(line => line.starts_with("<line"))
+  expect hops.size == 4 and hops == hops.reversed()
+}
