@@ -246,11 +246,15 @@ test "the totals add up" (seed: u32) {
   }
 }
 
-// Checks that the elements of one kind begin with these numbers, in this order.
-fn expect_drawn(svg: Str, tag: Str, expected: [List<F64>]) {
-  drawn = svg.split_text(tag)
+fn read_elements(svg: Str, tag: Str) -> List<List<F64>> {
+  svg.split_text(tag)
     .list()[1..]
     .map(element => element.cut('>').0.split('"').filter_map(part => part.to_float()))
+}
+
+// Checks that the elements of one kind begin with these numbers, in this order.
+fn expect_drawn(svg: Str, tag: Str, expected: [List<F64>]) {
+  drawn = read_elements(svg, tag)
   expect drawn.size == expected.size
   for i, numbers in expected {
     for j, number in numbers { expect (drawn[i][j] - number).abs() < 0.001 }
@@ -283,6 +287,26 @@ test "the preview has the same threads and knots as the instructions" (seed: u32
         .flat_map(winding => [winding.visits[0].nail, winding.visits[winding.visits.size - 1].nail])
       expect_drawn(parts[1], "<circle", knots.map(nail => coordinates(sketch, [nail])))
       expect parts[1..].all(part => not part.contains("<line"))
+    }
+  }
+}
+
+test "a hop's spaces show, however often the thread crosses that gap" (seed: u32) {
+  for sketch in draw_sketches(seed) {
+    design = design_file.read_design(sketch.text())
+    svg = preview.draw(design, plan.make_plan(design))
+    for group in svg.split_text("stroke-dasharray=\"").list()[1..] {
+      [dash, space] = group.cut('"').0.words().filter_map(word => word.to_float())
+        else panic("not a dash pattern")
+      hops = read_elements(group.cut_text("</g>").0, "<line")
+        .map(numbers => ((numbers[0], numbers[1]), (numbers[2], numbers[3])))
+      for (from, to) in hops {
+        // A line's pattern begins at its first end, so only one from the far end can differ.
+        to_first_space = distance(from, to) - (dash + space / 2)
+        if to_first_space > 0 and hops.has((to, from)) {
+          expect to_first_space % (dash + space) > dash
+        }
+      }
     }
   }
 }
