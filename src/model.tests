@@ -278,7 +278,7 @@ test "the preview has the same threads and knots as the instructions" (seed: u32
       (solid, some(rest)) = layer.cut_text("<g stroke-dasharray") else panic("nothing is dashed")
       parts = rest.split_text("</g>").list()
       for (part, is_marked) in [(solid, false), (parts[0], true)] {
-        pairs = stretches(windings, color, is_marked)
+        pairs = stretches(windings, color, is_marked).map(((a, b)) => in_order(a, b))
         expect_drawn(part, "<line", pairs.map(((a, b)) => coordinates(sketch, [a, b])))
       }
 
@@ -301,10 +301,13 @@ test "a hop's spaces show, however often the thread crosses that gap" (seed: u32
       hops = read_elements(group.cut_text("</g>").0, "<line")
         .map(numbers => ((numbers[0], numbers[1]), (numbers[2], numbers[3])))
       for (from, to) in hops {
-        // A line's pattern begins at its first end, so only one from the far end can differ.
-        to_first_space = distance(from, to) - (dash + space / 2)
-        if to_first_space > 0 and hops.has((to, from)) {
-          expect to_first_space % (dash + space) > dash
+        // A line's pattern begins at its first end.
+        first_space = dash + space / 2
+        if first_space > distance(from, to) { continue }
+
+        for (start, _) in hops.filter(hop => hop == (from, to) or hop == (to, from)) {
+          along = if start == from { first_space } else { distance(from, to) - first_space }
+          expect along % (dash + space) > dash
         }
       }
     }

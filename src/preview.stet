@@ -16,7 +16,8 @@ spec fn written(x: F64) -> [u8] { "{(x * 1000).round() / 1000 + 0}".bytes.html_e
 spec fn line_between(board: Board, from: NailId, to: NailId) -> [u8] {
   opaque
 
-  (some(a), some(b)) = (board.nails.get(from), board.nails.get(to)) else return []
+  (some(a), some(b)) =
+    (board.nails.get(min(from, to)), board.nails.get(max(from, to))) else return []
   `<line x1="`
     + written(a.at.x)
     + `" y1="`
@@ -28,7 +29,7 @@ spec fn line_between(board: Board, from: NailId, to: NailId) -> [u8] {
     + "\"/>\n"
 }
 
-// A line for this step of a winding if it's of this kind, from the nail before it to its own.
+// A line for this step of a winding if it's of this kind, between its nail and the one before.
 spec fn step_line(board: Board, winding: Winding, index: Int, is_hop: Bool) -> [u8] {
   step = winding.steps.get(index) else return []
   if step.is_hop != is_hop { return [] }
@@ -245,10 +246,12 @@ fn outward(row: Row, at: Point, frame: Frame) -> Point {
   }
 }
 
+// It starts at the same nail whichever way it's wound. Otherwise a hop there and back would fill
+// its own spaces with dashes, and look like a chord.
 fn line(board: Board, from: NailId, to: NailId) -> Html {
   claim result.text() == line_between(board, from, to)
 
-  (a, b) = (board.nails[from].at, board.nails[to].at)
+  (a, b) = (board.nails[min(from, to)].at, board.nails[max(from, to)].at)
   "<line x1=\"{number(a.x)}\" y1=\"{number(a.y)}\" x2=\"{number(b.x)}\" y2=\"{number(b.y)}\"/>\n"
 }
 
