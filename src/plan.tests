@@ -152,3 +152,20 @@ test "two of a row's nails don't share a hole, even at the least spacing" {
   expect make_plan(design).layers[0].windings.map(winding => winding.steps.size) == [5]
   expect Set.of(design.board.rows[1].nails).size == 60002
 }
+
+// Blue only has room for its knot on nail 0, and red could as well be tied on 1 or 2.
+test "a loop's knot makes way for another that has nowhere else to go" {
+  expect wound("""
+    ring r 5 radius 50 wraps 2
+    nail r[0] wraps 3
+    nail r[3] wraps 1
+    nail r[4] wraps 1
+    hops 0
+    thread red #ff0000
+      join r[n] to r[(n + 1) % 3] for 0..2
+    thread blue #0000ff
+      join r[0] to r[n] for 3..4
+      join r[3] to r[4]
+    """)
+    == "1 0 2 1 | 0 3 4 0"
+}
