@@ -14,6 +14,7 @@
 
 ## Other rules
 - Chords that alone put a nail over its limit are still wound. The instructions warn of the nail, and no hop touches it.
+- A loop is tied on a nail that has room, even if other colors' knots have to move for it. Its knot only goes over a limit where no choice of knots would leave fewer wraps over the limits. This comes before any hop, even one that would save a knot.
 - A knot is a wrap. A nail has one wrap for each time that it's listed in the instructions, in any color.
 - No hop runs along a chord of its own color, even where this costs a knot.
 - A color is known by its name, and a name can begin only one thread. Two threads with different names may wind the same chord, even in the same shade.

@@ -105,6 +105,18 @@ pub fn Figures.retie_loops(
   kept
 }
 
+// The nails of the loop that this nail is in.
+pub fn Figures.loop_nails(edit self, nail: NailId) -> List<NailId> {
+  root = @connected.find(nail)
+  @loops[root].nails
+}
+
+// Moves the tie of this nail's loop to it.
+pub fn Figures.tie_at(edit self, nail: NailId) {
+  root = @connected.find(nail)
+  @loops[root].tie = nail
+}
+
 pub fn Figures.ties(self) -> List<NailId> { @loops.map((_, figure) => figure.tie) }
 
 pub fn Figures.winding_count(self) -> Int { @loops.size + @loose_end_counts.values().sum() / 2 }

@@ -11,6 +11,7 @@ import ./plan { Layer }
 import ./pruning
 import ./route { Route }
 import ./thrift
+import ./ties
 import ./winding
 import ./wraps { Wraps }
 
@@ -90,6 +91,7 @@ fn first_choices(design: Design, edit wraps: Wraps) -> List<Route> {
     routes.push(Route.new(design.threads[index].chords, figures, edit wraps))
   }
 
+  ties.make_room(edit routes, edit wraps)
   for edit route in routes { route.choose_hops(design, edit wraps) }
 
   routes

@@ -4,6 +4,7 @@ import ./board { NailId }
 import ./design { Design, Span }
 import ./figures { Figures }
 import ./route { Route }
+import ./ties
 import ./winding { Winding }
 import ./wraps { Wraps }
 
@@ -36,6 +37,7 @@ fn propose(design: Design) -> Plan {
     routes.push(Route.new(design.threads[index].chords, figures, edit wraps))
   }
 
+  ties.make_room(edit routes, edit wraps)
   for edit route in routes { route.choose_hops(design, edit wraps) }
 
   // The room that one color frees is offered to the later ones. That waits until all have chosen,

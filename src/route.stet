@@ -13,7 +13,7 @@ pub type Route {
   chords: read Set<Span>,
   figures: Figures,  // just the chords
   detours: List<List<NailId>> = [],
-  ties: List<NailId>,
+  pub readonly ties: List<NailId>,
 }
 
 // Starts with no hops, and ties every loop. The chords' own wraps are counted already.
@@ -48,6 +48,18 @@ pub fn Route.try_other_hops(edit self, design: Design, edit wraps: Wraps) {
     self = other
     wraps = other_wraps
   }
+}
+
+// The nails of the loop that has this index in `ties`.
+pub fn Route.loop_nails(edit self, index: Size) -> List<NailId> {
+  @figures.loop_nails(@ties[index])
+}
+
+// Ties that loop on another of its nails.
+pub fn Route.move_tie(edit self, index: Size, to: NailId, edit wraps: Wraps) {
+  wraps.add(replace(edit @ties[index], to), -1)
+  wraps.add(to, 1)
+  @figures.tie_at(to)
 }
 
 // `detours` has some of the route's hops. A loop that they meet loses its tie. One that they no
