@@ -2,6 +2,11 @@
 
 ## Open questions
 - **May a color use freed room, if it also needs a nail that a later color's hops have filled?** Earlier colors have first choice, but then losing a needless hop could cost the later color a knot. So it may not.
+- **Should `hops N` limit the hops that follow each other in the sequence?** It only limits each run that's chosen, and runs may be wound back to back. A ring of 145 with `join r[n] to r[12n]` has nine in a row at `hops 3`. A strict limit would cost knots in some designs.
+- **Is a closed circuit of hops needless, if each hop in it passes rule 4?** Where rows overlap, hops can go along one and back along the other, and all of them together save no knot. With `hops 6`, rings a and b of 33 and 66 nails on one circle, and `join b[n] to b[9n + 9]`, three such hops join a.25, b.51 and a.26. They stay. Leaving them out would take a wider rule 4.
+- **Should the search go on until no one run of hops could save a knot?** It overlooks that a run also joins the figures that it passes. With `hops 2`, a ring of 10 with `join r[n] to r[3n + 2]` and `join r[n] to r[3n + 4]` gets two windings, though `r.0 ~r.1 ~r.2` would make them one. Looking for these would change the sequence of such designs.
+- **Should a nail be refused if it's within 0.5 mm of two separate nails?** It's taken as the earlier one, and only the list of shared nails shows that.
+- **Should the preview number a nail that's in several rows?** It doesn't, since the numbers would run into each other. So a row that lies wholly on another has none, though the instructions may use its name.
 
 ## Rules that must always hold
 1. Every chord that my rules give is wound exactly once in its color, and I'm given no chord that I didn't ask for.
@@ -16,12 +21,12 @@
 - Chords that alone put a nail over its limit are still wound. The instructions warn of the nail, and no hop touches it.
 - A loop is tied on a nail that has room, even if other colors' knots have to move for it. Its knot only goes over a limit where no choice of knots would leave fewer wraps over the limits. This comes before any hop, even one that would save a knot.
 - A knot is a wrap. A nail has one wrap for each time that it's listed in the instructions, in any color.
-- No hop runs along a chord of its own color, even where this costs a knot.
+- No hop joins the same two nails as a chord of its own color, even where this costs a knot.
 - A color is known by its name, and a name can begin only one thread. Two threads with different names may wind the same chord, even in the same shade.
 - Nails less than 0.5 mm apart are one nail. It goes by its name in the first of its rows, even in a hop along another, and the instructions list its other names. It has the lowest of its rows' limits. A nail that's this close to two earlier nails is one with the first of them, and those two stay separate.
 - A row has at least two nails, at least 1 mm apart. A coordinate, length or angle is at most a million, either way from zero.
 - A rule that would join a nail to itself gives no chord there. A rule that gives no chords at all is a mistake.
-- `for FIRST..LAST` includes LAST, and division rounds down.
+- `for FIRST..LAST` includes LAST, and division rounds down. A product with no `*` binds first, so `12/2n` is `12/(2n)`.
 - If `hops`, `allow`, `board` or a nail's own limit is given twice, the last one holds for the whole design.
 - Every color's chords get their room on the nails before any hop does. After that, earlier colors have first choice.
 - Room that's freed by leaving out a needless hop or knot is offered to the later colors, in order. One takes it only where that saves it a knot, and never pushes out another color's hops.

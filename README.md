@@ -36,7 +36,7 @@ Each is on its own line, and `//` begins a comment. Lengths are in millimeters, 
 | `nail ROW[NUMBER] wraps LIMIT` | One nail's own limit, in place of its row's. A nail has no limit unless you give one. |
 | `thread NAME #RRGGBB` | Begins a color, which lies on top of the earlier ones. |
 | `join ROW[FORMULA] to ROW[FORMULA] [for FIRST..LAST [by STEP]]` | A chord in that color for each n. Without `for`, n takes each number of the first row. |
-| `hops N` | How many nails along a row the thread may hop to reach its next chord. It's 3 unless you say, and 0 turns hops off. |
+| `hops N` | How many nails along a row one run of hops may go. Runs may follow each other, so more hops can come together. It's 3 unless you say, and 0 turns hops off. |
 | `allow LENGTH per wrap`, `allow LENGTH per knot` | Extra thread, which is 5 and 100 unless you say. |
 | `board #RRGGBB` | The preview's background. |
 
@@ -52,14 +52,14 @@ The search for hops and windings isn't proved. Its plan is checked before anythi
 - Without any one hop, or two across the same gap, a color would need more windings, in any order.
 - No order of a color's chords and hops has fewer windings.
 
-That the search always finds a plan that passes is only tested.
+That the search always finds a plan that passes is only tested. The check doesn't ask that a hop is made wherever one would save a knot, or whether three or more hops could be left out together.
 
 ### Proved, and where each proof stops
 | What's proved | What it leaves to tests |
 |-|-|
 | A rule that's accepted adds just the chords that its formulas give for its range, in exact arithmetic, and loses none. Asking for a chord again, from either end, adds no second one. | Reading the design's text into rows, limits, allowances, colors and formulas, and refusing only what's a mistake |
 | A nail's limit is its own, or else the lowest of the rows that it's in. | Which rows share a nail |
-| A row lists its nails in the order of their numbers, and each stands within 0.5 mm of where the row's shape puts that number. | Where a ring or a line puts each number |
+| A row lists its nails once each, in the order of their numbers, and each stands within 0.5 mm of where the row's shape puts that number. | Where a ring or a line puts each number |
 | After the key, the instructions list each winding of the plan and nothing else: its color, its length, and its nails in order, with a ~ on just those that a hop reaches. A nail's name fits no other nail. | What comes before the windings, which is the totals, the warnings and the shared nails, and how the words are laid out in lines and columns |
 | The length printed for a winding covers its straight stretches and its allowances, with less than a centimeter over. Each of those is worked out in floating point, and counted in whole picometers. | A color's total length |
 | Each color's group in the preview has a line for each of its chords and then for each of its hops, between the right nails, to a thousandth of a millimeter. | The lines' colors and dashes, and the rest of the picture: the frame, the knots, the nails and their numbers |
@@ -68,6 +68,6 @@ That the search always finds a plan that passes is only tested.
 ### Only tested
 Most of the right-hand column is compared with a separate model, by reading back the instructions and the preview of generated designs. Those have up to four rings and lines that may meet or overlap, and use every operator, `for`, `by`, `at`, `turn`, limits and allowances.
 
-It's also only tested that hops keep within `hops N`, that leaving out needless hops costs no color a knot and frees their room, and that the check refuses no good plan.
+It's also only tested that each run of hops keeps within `hops N`, that no other choice of loops' knots puts fewer wraps over the limits, that leaving out needless hops costs no color a knot and frees their room, and that the check refuses no good plan.
 
-With `hops 0`, the tests find the fewest knots possible. With hops, the search leaves few knots, but another choice of hops may leave fewer.
+With `hops 0`, the tests find the fewest knots possible. With hops, the search leaves few knots, but another choice of hops, or one more run, may leave fewer. Its time grows with the number of nails times `hops N`.
