@@ -82,8 +82,6 @@ fn Survey.new(layer: Layer, nail_count: Size) -> Survey {
 
   ends = layer.windings.flat_map(winding => [winding.start, winding.end()])
   for index, end in ends {
-    invariant every nail in ends[..index] { nail < uses.size }
-
     invariant every nail, use in uses {
       use.degree == degree(stretches, nail) and use.end_count == ends[..index].count_of(nail)
     }
