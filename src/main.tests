@@ -128,3 +128,13 @@ test "the rosette's indigo has only the hops that it needs" with scenarios {
     expect run_command("design").stdout.lines()[1].words().list()[5] == "66"
   })
 }
+
+test "a range of more than ten million values is a mistake" with scenarios {
+  design = "ring rim 4 radius 101\nthread red #cc2233\n  join rim[n] to rim[n + 2] for "
+  with_tool(() => {
+    expect run_command("-", input: design + "0..20000000 by 2\n") == CommandResult {
+      exit_code: 1,
+      stderr: "rosette: -:3:36: the range gives n more than ten million values\n",
+    }
+  })
+}
