@@ -68,6 +68,20 @@ test "a range includes its last number" {
   expect chords_of("join r[n] to a[1] for 9223372036854775807..9223372036854775807") == "r.1-a.1"
 }
 
+type Step = Int where 1 <= it <= 1_000_000
+
+// The formula has no answer for the first n, which shows that counting began, and ends it there.
+test "a range is only counted if it gives at most ten million values" (first: i32, step: Step) {
+  count = each(1, 9_999_999, 10_000_000, 10_000_001, 99_999_999_999)
+  last = Int(first) + (count - 1) * step + each(0, step - 1)
+  mistake = mistake_in(rows + "join r[1 / 0] to r[1] for {first}..{last} by {step}")
+  if count <= 10_000_000 {
+    expect mistake == "5:6 this divides by zero when n is {first}"
+  } else {
+    expect mistake.starts_with("5:") and mistake.contains("range")
+  }
+}
+
 test "each mistake is reported where it is" {
   (line, expected) = each(
     ("ring s 1 radius 5", "5:8 expected 2 or more"),
