@@ -15,6 +15,9 @@ const digits = ascii_set("0123456789")
 // No board is a kilometer wide, and this keeps all the geometry finite and accurate.
 const largest_measure = 1_000_000.0
 
+// A longer `for` is taken for a slip, since stepping through it would look like a hang.
+const most_range_values = 10_000_000
+
 pub fn read_design(text: Str) -> Design {
   // Chords come from rules alone.
   claim never uses Thread.join except [Rule.add_chords]
@@ -143,6 +146,9 @@ fn read_rule(edit input: Scanner, board: Board, edit thread: Thread) {
     }
 
     if eat_keyword(edit input, "by") { step = read_at_least(edit input, 1) }
+    if (last - first) / step >= most_range_values {
+      fail input.error_at(start, "the range gives n more than ten million values")
+    }
   }
 
   expect_line_end(edit input)

@@ -42,3 +42,12 @@ grep -qx 'red, winding 1 of 1: cut 1902127234.02 m' out
 # The first column is as wide as the last count.
 grep -q '^      1:   rim.0  ' out
 tail -n 1 out | grep -q '^1000001:   rim'
+
+# The longest range that's allowed gives n ten million values.
+cat > range.nails <<'END'
+ring rim 4 radius 101
+thread red #cc2233
+  join rim[n] to rim[n + 2] for 0..19999999 by 2
+END
+"$PROGRAM" range.nails > out
+grep -qx 'red    0.42 m       1  9999999     0      2            0' out
