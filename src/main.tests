@@ -138,3 +138,85 @@ test "a range of more than ten million values is a mistake" with scenarios {
     }
   })
 }
+
+// The ends of one winding are two hops apart, and another winding turns at the nail between them.
+const passing_red = """
+  thread red #cc2233
+    join row[0] to row[5] for 0..0
+    join row[5] to row[10] for 0..0
+    join row[4] to row[15] for 0..0
+    join row[15] to row[6] for 0..0
+
+  """
+
+const key = """
+  Tie on at the first nail of each winding, wrap the others in order, and tie off at the last.
+  A ~ marks a hop: reach that nail along the row, from its neighbor.
+  """
+
+test "a run joins the winding that it passes, if its nails have just enough room" with scenarios {
+  limits = each("", " wraps 1\nnail row[5] wraps 2")
+  with_tool(() => {
+    design = "line row 20 from 0,0 to 200,0{limits}\n{passing_red}"
+    expect run_command("-", input: design) == CommandResult {
+      stdout: """
+        color  length  chords  merged  hops  knots  knots saved
+        red    0.58 m       4       0     2      2            2
+
+        {key}
+
+        red, winding 1 of 1: cut 0.58 m
+            1:   row.0   row.5  ~row.4   row.15   row.6  ~row.5   row.10
+
+        """,
+    }
+  })
+}
+
+const red_in_two = """
+  red, winding 1 of 2: cut 0.33 m
+      1:   row.0   row.5   row.10
+
+  red, winding 2 of 2: cut 0.43 m
+      1:   row.4   row.15   row.6
+  """
+
+test "a run isn't made through a full nail, or out of reach" with scenarios {
+  setting = each("nail row[5] wraps 1", "hops 1")
+  with_tool(() => {
+    design = "line row 20 from 0,0 to 200,0\n{setting}\n{passing_red}"
+    expect run_command("-", input: design) == CommandResult {
+      stdout: """
+        color  length  chords  merged  hops  knots  knots saved
+        red    0.76 m       4       0     0      4            0
+
+        {key}
+
+        {red_in_two}
+
+        """,
+    }
+  })
+}
+
+test "a further run doesn't push out a later color's hops" with scenarios {
+  blue = "thread blue #2244cc\njoin row[0] to row[4] for 0..0\njoin row[6] to row[12] for 0..0\n"
+  with_tool(() => {
+    design = "line row 20 from 0,0 to 200,0\nnail row[5] wraps 2\n{passing_red}{blue}"
+    expect run_command("-", input: design) == CommandResult {
+      stdout: """
+        color  length  chords  merged  hops  knots  knots saved
+        red    0.76 m       4       0     0      4            0
+        blue   0.36 m       2       0     2      2            2
+
+        {key}
+
+        {red_in_two}
+
+        blue, winding 1 of 1: cut 0.36 m
+            1:   row.0   row.4  ~row.5  ~row.6   row.12
+
+        """,
+    }
+  })
+}

@@ -169,3 +169,8 @@ test "a loop's knot makes way for another that has nowhere else to go" {
     """)
     == "1 0 2 1 | 0 3 4 0"
 }
+
+test "a run that passes a winding on its way saves a knot" {
+  windings = wound("ring r 18 radius 200\nthread t #ff0000\njoin r[n] to r[5n + 1]")
+  expect windings.count("|") == 1
+}
