@@ -1,4 +1,6 @@
-import ./plan { Layer, Stretch }
+import ./board { NailId }
+import ./design { Design, Span }
+import ./plan { Layer, Plan, Stretch }
 import ./winding { Step, Winding }
 
 // Reads windings such as "0 4 ~3 | 5 6".
@@ -46,4 +48,52 @@ pub fn every_hop_saves_a_knot(layer: Layer) -> Bool {
   }
 
   true
+}
+
+// Lists the nails of each run of hops along one row, from one nail of these chords to another, that
+// is within `hops N` and lies along none of the chords.
+fn runs_between(design: Design, chords: Set<Span>) -> List<List<NailId>> {
+  ends = Set.of(chords.map(chord => chord.low) + chords.map(chord => chord.high))
+  var runs = List<List<NailId>>()
+  for row in design.board.rows {
+    for number, start in row.nails {
+      var run: List<NailId> = [start]
+      while run.size <= design.reach and row.nail(number + run.size) is some(next) {
+        if next == start or chords.has(Span.between(run[run.size - 1], next)) { break }
+
+        run.push(next)
+        if ends.has(start) and ends.has(next) { runs.push(run) }
+      }
+    }
+  }
+
+  runs
+}
+
+// Tries every run, once and there and back, and lists the open ones that would leave this color
+// with fewer windings.
+pub fn runs_that_would_save(design: Design, plan: Plan, color: Size) -> List<List<NailId>> {
+  layer = plan.layers[color]
+  others = Plan { layers: plan.layers[..color] + plan.layers[color + 1..] }.wrapped_nails()
+  runs_between(design, design.threads[color].chords).filter(run => [1, 2].any(passes => {
+    var stretches = layer.stretches()
+    for i in 1..run.size {
+      stretches.grow_by(passes, Stretch { span: Span.between(run[i - 1], run[i]), is_hop: true })
+    }
+
+    // A wrap takes in two stretches, or one and a knot.
+    has_room = run.all(nail => {
+      own = stretches.count(each => each.span.low == nail or each.span.high == nail).ceil_div(2)
+      design.board.wrap_limit(nail) is not some(limit)
+        or own + others.count(each => each == nail) <= limit
+    })
+
+    has_room and fewest_windings(stretches) < layer.windings.size
+  }))
+}
+
+pub fn expect_no_run_would_save(design: Design, plan: Plan) {
+  for color, layer in plan.layers {
+    if layer.windings.size > 1 { expect runs_that_would_save(design, plan, color) == [] }
+  }
 }

@@ -5,7 +5,7 @@ import ./board { Board, NailId }
 import ./design { Design }
 import ./design_file
 import ./figures { Figures }
-import ./helpers { every_hop_saves_a_knot, fewest_windings }
+import ./helpers { every_hop_saves_a_knot, expect_no_run_would_save, fewest_windings }
 import ./junctions
 import ./plan { Layer }
 import ./pruning
@@ -73,12 +73,27 @@ test "every hop saves a knot" (seed: u32) {
   }
 }
 
+test "no open run would save a knot" (seed: u32) {
+  for design in draw_designs(seed) { expect_no_run_would_save(design, plan.make_plan(design)) }
+}
+
 type RingSize = Int where 13 <= it <= 60
 type Factor = Int where 2 <= it <= 12
 
 test "every hop in a times table saves a knot" (size: RingSize, factor: Factor) {
   text = "ring r {size} radius 100\nthread red #ff0000\njoin r[n] to r[{factor}n]"
   expect every_hop_saves_a_knot(plan.make_plan(design_file.read_design(text)).layers[0])
+}
+
+test "no open run would save a knot in layered times tables" (size: RingSize, seed: u32) {
+  var rng = random.new(seed)
+  var text = "hops {1 + rng.below(5)}\nring r {size} radius 100 wraps {2 + rng.below(8)}\n"
+  for color in 0..=rng.below(4) {
+    text.add("thread c{color} #ffffff\njoin r[n] to r[{2 + rng.below(11)}n + {rng.below(4)}]\n")
+  }
+
+  design = design_file.read_design(text)
+  expect_no_run_would_save(design, plan.make_plan(design))
 }
 
 // Returns each color's route as it's first chosen, with any needless hops.

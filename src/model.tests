@@ -3,7 +3,7 @@
 import random
 import unicode
 import ./design_file
-import ./helpers { every_hop_saves_a_knot, fewest_windings, read_layer }
+import ./helpers { every_hop_saves_a_knot, expect_no_run_would_save, fewest_windings, read_layer }
 import ./plan
 import ./preview
 import ./sheet
@@ -209,6 +209,13 @@ test "the instructions have no needless knot or hop" (seed: u32) {
       expect own.size == fewest_windings(layer.stretches())
       expect every_hop_saves_a_knot(layer)
     }
+  }
+}
+
+test "no open run would save a knot where rows meet or overlap" (seed: u32) {
+  for sketch in draw_sketches(seed) {
+    design = design_file.read_design(sketch.text())
+    expect_no_run_would_save(design, plan.make_plan(design))
   }
 }
 
