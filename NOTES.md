@@ -1,11 +1,6 @@
 # Notes
 
 ## Open questions
-- **May a color use freed room, if it also needs a nail that a later color's hops have filled?** Earlier colors have first choice, but then losing a needless hop could cost the later color a knot. So it may not.
-- **Should `hops N` limit the hops that follow each other in the sequence?** It only limits each run that's chosen, and runs may be wound back to back. A ring of 145 with `join r[n] to r[12n]` has nine in a row at `hops 3`. A strict limit would cost knots in some designs.
-- **Is a closed circuit of hops needless, if each hop in it passes rule 4?** Where rows overlap, hops can go along one and back along the other, and all of them together save no knot. With `hops 6`, rings a and b of 33 and 66 nails on one circle, and `join b[n] to b[9n + 9]`, three such hops join a.25, b.51 and a.26. They stay. Leaving them out would take a wider rule 4.
-- **Should the search go on until no one run of hops could save a knot?** It overlooks that a run also joins the figures that it passes. With `hops 2`, a ring of 10 with `join r[n] to r[3n + 2]` and `join r[n] to r[3n + 4]` gets two windings, though `r.0 ~r.1 ~r.2` would make them one. Looking for these would change the sequence of such designs.
-- **Should a nail be refused if it's within 0.5 mm of two separate nails?** It's taken as the earlier one, and only the list of shared nails shows that.
 - **Should the preview number a nail that's in several rows?** It doesn't, since the numbers would run into each other. So a row that lies wholly on another has none, though the instructions may use its name.
 
 ## Rules that must always hold
@@ -16,6 +11,7 @@
 5. I never tie off where the same chords and hops could be wound on without it.
 6. If I cut the length that's printed, I don't run out of thread.
 7. The preview shows the same threads that the instructions have me wind.
+8. I never tie off where one more open run of hops would save it, made once or there and back. README.md says what's open.
 
 ## Other rules
 - Chords that alone put a nail over its limit are still wound. The instructions warn of the nail, and no hop touches it.
@@ -30,6 +26,8 @@
 - If `hops`, `allow`, `board` or a nail's own limit is given twice, the last one holds for the whole design.
 - Every color's chords get their room on the nails before any hop does. After that, earlier colors have first choice.
 - Room that's freed by leaving out a needless hop or knot is offered to the later colors, in order. One takes it only where that saves it a knot, and never pushes out another color's hops.
+- The runs that rule 8 calls for are added last, in the room that's left, and a design with none to add is wound as the first search left it. They move no other color's hops or knots. A color only takes one when no earlier color has one, and room that they free is offered from the first color on.
+- A closed circuit of hops may stay, if each hop in it passes rule 4.
 - A run of hops is chosen along one row, though the thread may leave it midway, for a chord or for a run that crosses it. It may go out to a loop and come back the same way, and two runs may follow each other, so the sequence can have more hops together than `hops` says.
 - A winding's length is its straight stretches, plus the allowance for each nail listed and for two knots, each in whole picometers, and the sum is rounded up to a centimeter. A color's length is the sum of its windings'.
 - The preview is never saved over the design's file, whether the command names it or reads it with `- < FILE`. It can't tell where a pipe's text came from. If the preview can't be saved, no instructions are printed.

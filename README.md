@@ -42,6 +42,8 @@ Each is on its own line, and `//` begins a comment. Lengths are in millimeters, 
 
 A formula uses n, whole numbers, `+ - * / %` and parentheses, as in `2n + 1` or `30 - n/2`. Counting goes on around a ring, and a chord that would fall off the end of a line is skipped. Rows that meet share a nail.
 
+The search goes on until no open run of hops, made once or there and back, would leave a color with fewer windings. A run is open if it goes along one row, from one nail of that color's chords to another, within `hops N` and along none of those chords, and each of its nails has room for the wraps that it would add.
+
 ## What's proved, and what's tested
 
 ### Checked on every run
@@ -70,4 +72,4 @@ Most of the right-hand column is compared with a separate model, by reading back
 
 It's also only tested that each run of hops keeps within `hops N`, that no other choice of loops' knots puts fewer wraps over the limits, that leaving out needless hops costs no color a knot and frees their room, and that the check refuses no good plan.
 
-With `hops 0`, the tests find the fewest knots possible. With hops, the search leaves few knots, but another choice of hops, or one more run, may leave fewer. Its time grows with the number of nails times `hops N`.
+With `hops 0`, the tests find the fewest knots possible. With hops, they try every open run on generated designs, and find none that would save a knot. Another choice of hops, or two more runs together, may still leave fewer. That earlier colors have first choice of the room is tested on examples. The search's time grows with the number of nails times `hops N`.

@@ -44,7 +44,7 @@ pub fn choose(
 }
 
 // There are seldom many, so it's much quicker to look among these than among all the chords.
-fn chords_along_rows(board: Board, chords: Set<Span>) -> Set<Span> {
+pub fn chords_along_rows(board: Board, chords: Set<Span>) -> Set<Span> {
   var found = Set<Span>()
   for row in board.rows {
     for number, nail in row.nails {

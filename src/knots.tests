@@ -1,13 +1,15 @@
 // Counts knots on drawn designs, against a model that sees only the stretches that are wound. The
 // designs are small and sparse, with loops, crossing rows and full nails, so that hops meet.
 import random
+import ./audit
 import ./board { Board, NailId }
 import ./design { Design }
 import ./design_file
 import ./figures { Figures }
+import ./further
 import ./helpers { every_hop_saves_a_knot, expect_no_run_would_save, fewest_windings }
 import ./junctions
-import ./plan { Layer }
+import ./plan { Layer, Plan }
 import ./pruning
 import ./route { Route }
 import ./thrift
@@ -139,6 +141,34 @@ test "a hop or a knot that's left out takes no room" (seed: u32) {
 
     for edit route in routes { route.try_other_hops(design, edit wraps) }
     expect_wraps_as_wound(design.board, routes, wraps)
+  }
+}
+
+// Some colors start with no hops, so that many runs are left to add.
+test "further runs keep the rules, and only change a color to save it a knot" (seed: u32) {
+  var rng = random.new(seed)
+  for design in draw_designs(seed) {
+    var wraps = Wraps.new(design.board)
+    var routes = first_choices(Design { ..design, reach: 0 }, edit wraps)
+    for edit route in routes {
+      if rng.chance(0.5) { route.choose_hops(design, edit wraps) }
+      route.drop_needless_hops(design.board, edit wraps)
+    }
+
+    before = routes.map(route => route.windings())
+    further.add_runs(design, edit routes, edit wraps)
+    expect_wraps_as_wound(design.board, routes, wraps)
+
+    after = Plan {
+      layers: routes.map(route => Layer { windings: route.windings(), knots_saved: 0 }),
+    }
+
+    expect audit.approves(design, after)
+    expect_no_run_would_save(design, after)
+    for index, layer in after.layers {
+      expect layer.windings == before[index] or layer.windings.size < before[index].size
+      expect routes[index].detours.all(path => path.size - 1 <= design.reach)
+    }
   }
 }
 

@@ -3,6 +3,7 @@ import ./audit
 import ./board { NailId }
 import ./design { Design, Span }
 import ./figures { Figures }
+import ./further
 import ./route { Route }
 import ./ties
 import ./winding { Winding }
@@ -45,11 +46,12 @@ fn propose(design: Design) -> Plan {
   as_chosen = copy wraps
   var offered = List<Size>()
   for index, edit route in routes {
-    if wraps.has_eased_since(as_chosen) { offered.push(index) }
+    if not wraps.eased_since(as_chosen).is_empty() { offered.push(index) }
     route.drop_needless_hops(design.board, edit wraps)
   }
 
   for index in offered { routes[index].try_other_hops(design, edit wraps) }
+  further.add_runs(design, edit routes, edit wraps)
 
   Plan { layers: routes.map(layer_of) }
 }

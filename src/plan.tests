@@ -11,10 +11,14 @@ fn written(winding: Winding) -> Text {
   "{winding.start}{steps.join("")}"
 }
 
+// A color with these chords in row r.
+fn thread_of(name: Str, chords: [(Int, Int)]) -> Text {
+  "thread {name} #ffffff\n" + chords.map(((a, b)) => "join r[{a}] to r[{b}]\n").join("")
+}
+
 // A design with a line of nails from 0 to 19, and these chords in red.
 fn on_a_line(chords: [(Int, Int)]) -> Text {
-  joins = chords.map(((a, b)) => "join r[{a}] to r[{b}]\n").join("")
-  "line r 20 from 0,0 to 190,0\nthread red #ff0000\n{joins}"
+  "line r 20 from 0,0 to 190,0\n" + thread_of("red", chords)
 }
 
 test "a loop is tied where there's room, counting later colors" {
@@ -173,4 +177,26 @@ test "a loop's knot makes way for another that has nowhere else to go" {
 test "a run that passes a winding on its way saves a knot" {
   windings = wound("ring r 18 radius 200\nthread t #ff0000\njoin r[n] to r[5n + 1]")
   expect windings.count("|") == 1
+}
+
+// One winding's ends are on either side of nail 5, where another turns.
+const passing = [(0, 5), (5, 10), (4, 15), (15, 6)]
+
+test "an earlier color has first choice of the room for a further run" {
+  design = on_a_line(passing) + thread_of("blue", passing) + "nail r[5] wraps 3"
+  expect wound(design) == "0 5 ~4 15 6 ~5 10 | 0 5 10 | 4 15 6"
+}
+
+// Colors a and c both want nail 5, where b's loop is tied. The way into that loop is through nail
+// 21, where d's loop is tied until d has its hop.
+test "room that a further run frees is offered from the first color on" {
+  limits = [(5, 4), (20, 2), (21, 2), (30, 2), (35, 1), (38, 1)]
+  design = "line r 40 from 0,0 to 390,0\nhops 2\n"
+    + limits.map(((nail, limit)) => "nail r[{nail}] wraps {limit}\n").join("")
+    + thread_of("a", passing)
+    + thread_of("b", [(5, 20), (20, 38), (38, 5), (22, 26)])
+    + thread_of("c", passing)
+    + thread_of("d", [(21, 30), (30, 35), (35, 21), (31, 39)])
+  expect make_plan(design_file.read_design(design)).layers.map(layer => layer.windings.size)
+    == [1, 1, 2, 1]
 }

@@ -10,9 +10,9 @@ import ./winding { Winding }
 import ./wraps { Wraps }
 
 pub type Route {
-  chords: read Set<Span>,
-  figures: Figures,  // just the chords
-  detours: List<List<NailId>> = [],
+  pub readonly chords: read Set<Span>,
+  pub readonly figures: Figures,  // just the chords
+  pub readonly detours: List<List<NailId>> = [],
   pub readonly ties: List<NailId>,
 }
 
@@ -48,6 +48,14 @@ pub fn Route.try_other_hops(edit self, design: Design, edit wraps: Wraps) {
     self = other
     wraps = other_wraps
   }
+}
+
+// Takes in detours whose wraps are counted already, as are the knots that they save, and leaves out
+// the hops that they make needless.
+pub fn Route.add_detours(edit self, board: Board, detours: [List<NailId>], edit wraps: Wraps) {
+  @detours.extend(detours)
+  @ties = @figures.retie_loops(@ties, @detours, wraps)
+  @drop_needless_hops(board, edit wraps)
 }
 
 // The nails of the loop that has this index in `ties`.

@@ -2,6 +2,9 @@
 // meets it, so a knot is a wrap too.
 import ./board { Board, NailId }
 
+// A detour passes a nail at most twice, so room beyond this opens no other.
+pub const most_passes = 2
+
 pub type Wraps { counts: List<Int>, limits: List<Int?> }
 
 pub fn Wraps.new(board: Board) -> Wraps {
@@ -16,13 +19,14 @@ pub fn Wraps.room(self, nail: NailId) -> Int {
   if @limits[nail] is some(limit) { limit - @counts[nail] } else { Int.max_value() }
 }
 
-// Whether there's more room now on a nail that was too full for a detour to pass there and back.
-pub fn Wraps.has_eased_since(self, before: Wraps) -> Bool {
+// The nails that have more room now, and were too full for a detour to pass there and back.
+pub fn Wraps.eased_since(self, before: Wraps) -> List<NailId> {
+  var eased = List<NailId>()
   for nail in 0..@counts.size {
-    if before.room(nail) < 2 and @room(nail) > before.room(nail) { return true }
+    if before.room(nail) < most_passes and @room(nail) > before.room(nail) { eased.push(nail) }
   }
 
-  false
+  eased
 }
 
 pub fn Wraps.add(edit self, nail: NailId, count: Int) { @counts[nail] += count }

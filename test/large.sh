@@ -29,6 +29,27 @@ END
 "$PROGRAM" needless.nails > out
 test "$(awk '$1 == "red" { print $6, $7 }' out)" = '8000 8000'
 
+# Each ten nails hold a loop and a chord of each color. The way into each loop is blocked by the knot
+# of the next, so the 20,000 runs open one at a time. A pass over the board for each takes minutes.
+cat > chain.nails <<'END'
+line r 100010 from 0,0 to 200000,0 wraps 2
+line far 100000 from 0,100 to 200000,100 wraps 0
+hops 2
+thread red #ff0000
+  join r[n + 1] to r[n + 5] for 0..99999 by 10
+  join r[n + 5] to far[n] for 0..99999 by 10
+  join far[n] to r[n + 1] for 0..99999 by 10
+  join r[n + 7] to far[n + 1] for 0..99999 by 10
+thread blue #0000ff
+  join r[n + 6] to r[n + 10] for 0..99999 by 10
+  join r[n + 10] to far[n + 2] for 0..99999 by 10
+  join far[n + 2] to r[n + 6] for 0..99999 by 10
+  join r[n + 12] to far[n + 3] for 0..99999 by 10
+END
+timeout 60 "$PROGRAM" chain.nails > out
+awk '$1 == "red" || $1 == "blue" { print $1, $6, $7 }' out > totals
+printf 'red 20000 20000\nblue 20000 20000\n' | diff - totals
+
 # 1,000,003 equal chords, whose rounding errors would add up to 3 cm too little. With its wraps and
 # knots, this takes 1,902,127,234.019 m.
 cat > long.nails <<'END'

@@ -1,0 +1,226 @@
+// Adds further runs of hops, until no open run would save any color a winding. The first search
+// judges a detour by the figures at its ends. This one counts every figure that a run meets, since
+// the thread can turn off into any of them, and it takes a color's hops as part of its figures.
+import graph { UnionFind }
+import ./board { NailId, Place }
+import ./design { Design, Span }
+import ./hops
+import ./route { Route }
+import ./wraps { Wraps, most_passes }
+
+// One color's threads, as runs are added.
+type Web {
+  closed_gaps: Set<Span>,
+  has_chord: List<Bool>,
+
+  // Of chords and hops together. A figure is known by its root in `connected`.
+  degrees: List<Int>,
+  connected: UnionFind,
+  loose_end_counts: List<Int>,
+  ties: Map<Size, NailId> = Map(),
+
+  due: Deque<Place> = Deque(),     // where a run that saves a winding may start
+  added: List<List<NailId>> = [],  // as in a route's detours
+}
+
+// The nails along a run, and how often the thread goes along it.
+data Run { path: List<NailId>, passes: Size }
+
+// The figures that a run meets. Only the first of each kind is kept, since a second settles it.
+type Met {
+  first_loop: Size? = none,
+  has_two_loops: Bool = false,
+  first_open: Size? = none,
+  has_four_ends: Bool = false,
+}
+
+// A run only takes room that's left, and a color only gets its turn when no earlier one has a run.
+// This ends, since each run saves a winding. The routes have no needless hops, before or after.
+pub fn add_runs(design: Design, edit routes: [Route], edit wraps: Wraps) {
+  var webs = List<Web>()
+  for newest in 0..routes.size {
+    webs.push(Web.new(design, routes[newest]))
+    loop {
+      take_due_runs(design, edit webs, edit wraps)
+
+      // Leaving out needless hops takes a pass over the board, so it waits until no run is due.
+      color = webs.find_where(web => not web.added.is_empty()) else break
+      before = copy wraps
+      routes[color].add_detours(design.board, webs[color].added, edit wraps)
+      webs[color] = Web.new(design, routes[color])
+      for nail in wraps.eased_since(before) {
+        for edit web in webs { web.look_again_at(design, nail, wraps) }
+      }
+    }
+  }
+}
+
+// A knot that's saved can make room for another color's run, and so on all along a row. So each run
+// only makes the starts near those knots due, or that would take quadratic time.
+fn take_due_runs(design: Design, edit webs: [Web], edit wraps: Wraps) {
+  while webs.find_where(web => not web.due.is_empty()) is some(color) {
+    run = webs[color].next_run(design, wraps) else continue
+    for nail in webs[color].add(run, edit wraps) {
+      for edit web in webs { web.look_again_at(design, nail, wraps) }
+    }
+  }
+}
+
+fn Web.new(design: Design, route: Route) -> Web {
+  degrees = route.figures.degrees
+  var web = Web {
+    closed_gaps: hops.chords_along_rows(design.board, route.chords),
+    has_chord: degrees.map(degree => degree > 0),
+    degrees,
+    connected: route.figures.connected,
+    loose_end_counts: List.filled(degrees.size, 0),
+  }
+
+  for nail in 0..degrees.size { web.count_loose_end(nail, 1) }
+  for path in route.detours { web.join_along(path) }
+  for tie in route.ties { web.ties[web.connected.find(tie)] = tie }
+
+  if web.ties.size + web.loose_end_counts.sum() / 2 > 1 {
+    for index, row in design.board.rows {
+      for number, nail in row.nails {
+        if web.has_chord[nail] { web.due.push_back(Place { row: index, number }) }
+      }
+    }
+  }
+
+  web
+}
+
+fn Web.is_loose(self, nail: NailId) -> Bool { @degrees[nail] % 2 == 1 }
+
+fn Web.count_loose_end(edit self, nail: NailId, sign: Int) {
+  if @is_loose(nail) { @loose_end_counts[@connected.find(nail)] += sign }
+}
+
+fn Web.join_along(edit self, path: [NailId]) {
+  ends = [path[0], path[path.size - 1]]
+  for end in ends { @count_loose_end(end, -1) }
+
+  var count = 0
+  for nail in path {
+    count += replace(edit @loose_end_counts[@connected.find(nail)], 0)
+    _ = @connected.union(path[0], nail)
+    @degrees[nail] += if ends.has(nail) { 1 } else { 2 }
+  }
+
+  @loose_end_counts[@connected.find(path[0])] = count
+  for end in ends { @count_loose_end(end, 1) }
+}
+
+// A run that comes to a loop's knot does away with it, and can use its wrap.
+fn Web.room(edit self, nail: NailId, wraps: Wraps) -> Int {
+  root = @connected.find(nail)
+  room = wraps.room(nail)
+  if room < most_passes and @ties.get(root) == nail { room + 1 } else { room }
+}
+
+// A run uses the wrap of the knot at a loose end. At any other end it adds one, even there and
+// back.
+fn Web.wraps_to_end_at(self, nail: NailId) -> Int {
+  if @is_loose(nail) { 0 } else { 1 }
+}
+
+fn Web.can_end_run(edit self, nail: NailId, wraps: Wraps) -> Bool {
+  @has_chord[nail] and @room(nail, wraps) >= @wraps_to_end_at(nail)
+}
+
+// Counts the wraps that the run adds and frees. Returns the knots that it saves on nails that were
+// too full for a run to pass there and back.
+fn Web.add(edit self, run: Run, edit wraps: Wraps) -> List<NailId> {
+  Run { path, passes } = run
+  var eased = List<NailId>()
+  for nail in path {
+    tie = @ties.swap_remove(@connected.find(nail)) else continue
+    if wraps.room(tie) < most_passes { eased.push(tie) }
+    wraps.add(tie, -1)
+  }
+
+  for _ in 0..passes {
+    for end in [path[0], path[path.size - 1]] { wraps.add(end, @wraps_to_end_at(end)) }
+    for nail in path[1..path.size - 1] { wraps.add(nail, 1) }
+    @join_along(path)
+    @added.push(path)
+  }
+
+  eased
+}
+
+// Makes every start due from which a run could come to this nail.
+fn Web.look_again_at(edit self, design: Design, nail: NailId, wraps: Wraps) {
+  for place in design.board.nails[nail].places {
+    row = design.board.rows[place.row]
+    for steps in 0..=min(design.reach, row.nails.size - 1) {
+      start = row.nail(place.number - steps) else break
+      @due.push_back(Place { ..place, number: (place.number - steps).floor_mod(row.nails.size) })
+      if steps > 0 and @room(start, wraps) < 1 { break }
+    }
+  }
+}
+
+// A start stays due for as long as it has a run.
+fn Web.next_run(edit self, design: Design, wraps: Wraps) -> Run? {
+  loop {
+    if @shortest_run(design, try @due.first(), wraps) is some(run) { return run }
+
+    _ = @due.pop_front()
+  }
+}
+
+// The shortest open run that saves a winding, from here toward the row's higher numbers. It never
+// closes a winding into a loop, which would need room for a knot: that saves nothing unless it
+// passes another loop, and then a shorter run ends there.
+fn Web.shortest_run(edit self, design: Design, from: Place, wraps: Wraps) -> Run? {
+  row = design.board.rows[from.row]
+  start = row.nails[from.number]
+  if not @can_end_run(start, wraps) { return none }
+
+  var met = Met {}, path: List<NailId> = [start], room_between = Int.max_value()
+  @meet(start, edit met)
+  for length in 1..=min(design.reach, row.nails.size - 1) {
+    nail = row.nail(from.number + length) else break
+    if room_between < 1 or @closed_gaps.has(Span.between(path[length - 1], nail)) { break }
+
+    path.push(nail)
+    @meet(nail, edit met)
+    if met.passes_to_save(@is_loose(start), @is_loose(nail)) is some(passes)
+        and room_between >= passes
+        and @can_end_run(nail, wraps) {
+      return Run { path, passes }
+    }
+
+    room_between = min(room_between, @room(nail, wraps))
+  }
+
+  none
+}
+
+fn Web.meet(edit self, nail: NailId, edit met: Met) {
+  if @degrees[nail] == 0 { return }
+
+  root = @connected.find(nail)
+  if @loose_end_counts[root] == 0 {
+    if met.first_loop is none { met.first_loop = root }
+    if met.first_loop != root { met.has_two_loops = true }
+  } else {
+    if met.first_open is none { met.first_open = root }
+    if met.first_open != root or @loose_end_counts[root] > 2 { met.has_four_ends = true }
+  }
+}
+
+// How often the thread has to go along a run to save a winding, or none if it can't. The figures
+// that it meets become one, which takes a winding for every two loose ends, so each loop saves its
+// own. One pass pairs the loose ends that it stops at and makes new ones elsewhere, and two move
+// none.
+fn Met.passes_to_save(self, is_first_loose: Bool, is_last_loose: Bool) -> Size? {
+  if @has_two_loops { return 1 }
+  if @first_loop is not none and @first_open is not none {
+    return if is_first_loose or is_last_loose { 1 } else { 2 }
+  }
+
+  if @has_four_ends and is_first_loose and is_last_loose { 1 } else { none }
+}
