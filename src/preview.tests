@@ -81,3 +81,16 @@ test "a ring is numbered clockwise on its outside, and a line from its start" {
     `<text x="40" y="-51.4">2</text>`,
   ]
 }
+
+fn names_in(text: Str) -> List<Text> {
+  labels_in(text).map(label => label.cut('>').1?.cut('<').0 else panic("not a label"))
+}
+
+test "a row that lies wholly on a later one is numbered" {
+  labels = labels_in("ring coarse 4 radius 100\nring fine 8 radius 100")
+  expect labels.has(`<text x="0" y="-104.8" transform="rotate(0 0 -104.8)">coarse.0</text>`)
+  expect labels.any(label => label.contains(">fine.1<"))
+
+  expect names_in("ring coarse 36 radius 150\nring fine 72 radius 150")
+    == List.filled_by(36, n => "coarse.{n}") + List.filled_by(7, n => "fine.{10 * n + 5}")
+}
