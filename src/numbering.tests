@@ -4,7 +4,7 @@ import random
 import ./design_file
 import ./plan
 import ./preview
-import ./sketch { Name, Sketch, Spot, distance, draw_board }
+import ./sketch { Name, Sketch, Spot, distance, draw_board, draw_overlay }
 
 // A number alone is taken to be of the row that was last named.
 data Label { nail: Name, has_name: Bool, at: Spot, font_size: F64 }
@@ -42,6 +42,7 @@ fn labels_of(sketch: Sketch) -> List<Label> {
 fn draw_boards(seed: u32) -> List<Sketch> {
   var rng = random.new(seed), boards = List<Sketch>()
   for _ in 0..8 { boards.push(draw_board(edit rng)) }
+  boards.push(draw_overlay(edit rng, row_count: 3))
   boards
 }
 
@@ -60,5 +61,27 @@ test "every label stands beside the nail that the instructions call by it" (seed
       expect nearest(sketch, nails_of(sketch).filter(each => each.0 == nail.0), at) == nail
       expect distance(sketch.spot(nail), at) < 2 * font_size
     }
+  }
+}
+
+test "every row that the instructions name has a label with its name" (seed: u32) {
+  for sketch in draw_boards(seed) {
+    named = labels_of(sketch).filter(label => label.has_name)
+    expect Set.of(named.map(label => label.nail.0)) == Set.of(nails_of(sketch).map(nail => nail.0))
+  }
+}
+
+test "a row keeps its numbers when a later row shares its nails" (seed: u32) {
+  var rng = random.new(seed)
+  sketch = draw_overlay(edit rng, row_count: 2)
+  expect Set.of(labels_of(sketch).map(label => label.nail).filter(nail => nail.0 == 0))
+    == Set.of(labels_of(sketch.first_row_alone()).map(label => label.nail))
+}
+
+test "where rows that lie along each other both have numbers, each says its row" (seed: u32) {
+  var rng = random.new(seed)
+  sketch = draw_overlay(edit rng, row_count: each(2, 3))
+  if nails_of(sketch).any(nail => nail.0 > 0) {
+    expect labels_of(sketch).all(label => label.has_name)
   }
 }

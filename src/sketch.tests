@@ -242,6 +242,28 @@ pub fn draw_board(edit rng: random.Rng) -> Sketch {
   sketch
 }
 
+// Draws rows that all lie on one circle or one line, with nails at its quarters and between them.
+pub fn draw_overlay(edit rng: random.Rng, row_count: Int) -> Sketch {
+  (is_ring, gaps) = (rng.chance(0.5), 4 * rng.between(1, 12))
+  end = pick(edit rng, [(400.0, 0.0), (0.0, -400.0), (300.0, 200.0)])
+  var sketch = Sketch { rows: [] }
+  for _ in 0..row_count {
+    size = gaps * rng.between(1, 4)
+    sketch.rows.push(
+      if is_ring {
+        Row { layout: :ring(150, none, none), size, limit: none }
+      } else {
+        Row { layout: :line((0.0, 0.0), end), size: size + 1, limit: none }
+      }
+    )
+  }
+
+  sketch.aliases = sketch.find_aliases()
+  sketch
+}
+
+pub fn Sketch.first_row_alone(self) -> Sketch { Sketch { rows: [@rows[0]] } }
+
 // Rows often meet, cross or run along each other, since they're laid out on a coarse grid.
 fn draw_row(edit rng: random.Rng, earlier: Sketch) -> Row {
   limit = if rng.chance(0.6) { some(rng.below(8)) } else { none }
