@@ -1,7 +1,7 @@
 # Notes
 
 ## Open questions
-- **Should the preview number a nail that's in several rows?** It doesn't, since the numbers would run into each other. So a row that lies wholly on another has none, though the instructions may use its name.
+- **Should labels make way on a board with no shared nail too?** Such a board looks as it always has, so where two of its rows are close, a label can hide another, or be nearer to the other row's nail than to its own.
 
 ## Rules that must always hold
 1. Every chord that my rules give is wound exactly once in its color, and I'm given no chord that I didn't ask for.
@@ -12,6 +12,7 @@
 6. If I cut the length that's printed, I don't run out of thread.
 7. The preview shows the same threads that the instructions have me wind.
 8. I never tie off where one more open run of hops would save it, made once or there and back. README.md says what's open.
+9. Every label in the preview stands beside the nail that the instructions call by it.
 
 ## Other rules
 - Chords that alone put a nail over its limit are still wound. The instructions warn of the nail, and no hop touches it.
@@ -30,4 +31,7 @@
 - A closed circuit of hops may stay, if each hop in it passes rule 4.
 - A run of hops is chosen along one row, though the thread may leave it midway, for a chord or for a run that crosses it. It may go out to a loop and come back the same way, and two runs may follow each other, so the sequence can have more hops together than `hops` says.
 - A winding's length is its straight stretches, plus the allowance for each nail listed and for two knots, each in whole picometers, and the sum is rounded up to a centimeter. A color's length is the sum of its windings'.
+- The preview numbers every nail of a row, or every 5th, 10th, 50th and so on, leaving out those that an earlier row names. If that leaves none, it numbers the next nails that are the row's own. A row that's first for no nail has no labels.
+- On a board with a shared nail, a label that would hide a nail or a label, leave the picture, or be nearer to another nail moves to its row's other side, or closer in, or else goes. A row keeps one label with its name even where that has to hide something.
+- On such a board, two rings or two lines that lie along each other, to within about a hundredth of the board's size, have the row's name on every label if both have labels. The later row is numbered on the other side.
 - The preview is never saved over the design's file, whether the command names it or reads it with `- < FILE`. It can't tell where a pipe's text came from. If the preview can't be saved, no instructions are printed.

@@ -5,7 +5,9 @@
     stet build -o tmp/rosette
     tmp/rosette examples/rosette.nails --svg tmp/rosette.svg
 
-The preview is at full size, so it also serves as a template for the nails. Its hops are dashed, and its knots are small rings. The exit code is 1 for a mistake in the design, 2 for a wrong option or a design that can't be read, and 3 for output that can't be written.
+The preview is at full size, so it also serves as a template for the nails. Its hops are dashed, and its knots are small rings. A nail is numbered in the first of its rows, as it is in the instructions. The preview and the instructions need different files: `--svg out > out` loses the instructions, with no warning.
+
+The exit code is 1 for a mistake in the design, 2 for a wrong option or a design that can't be read, and 3 for output that can't be written.
 
 ## A small design
 
@@ -69,6 +71,8 @@ That the search always finds a plan that passes is only tested. The check doesn'
 
 ### Only tested
 Most of the right-hand column is compared with a separate model, by reading back the instructions and the preview of generated designs. Those have up to four rings and lines that may meet or overlap, and use every operator, `for`, `by`, `at`, `turn`, limits and allowances.
+
+The preview's labels are read back too. It's only tested that each stands beside the nail that it names, that every row in the instructions is named, and that labels keep clear of each other and of the nails where rows share a nail. Their widths are estimated, since the viewer chooses the font.
 
 It's also only tested that each run of hops keeps within `hops N`, that no other choice of loops' knots puts fewer wraps over the limits, that leaving out needless hops costs no color a knot and frees their room, and that the check refuses no good plan.
 

@@ -9,7 +9,7 @@ pub type Point = vectors.Vec2<F64>
 pub type NailId = Size
 
 // Nails that are closer than this would be in the same hole, so they're one nail.
-const same_hole = 0.5
+pub const same_hole = 0.5
 
 // A row's nails are at least this far apart, so that no two of them are close to the same hole.
 const least_spacing = 2 * same_hole

@@ -6,6 +6,8 @@ import ./plan
 import ./preview
 import ./sketch { Name, Sketch, Spot, distance, draw_board, draw_overlay }
 
+data Written { text: Text, at: Spot, angle: F64, font_size: F64 }
+
 // A number alone is taken to be of the row that was last named.
 data Label { nail: Name, has_name: Bool, at: Spot, font_size: F64 }
 
@@ -19,20 +21,34 @@ fn read_measure(element: Str, name: Str) -> F64 {
 
 fn read_number(text: Str) -> Int { text.to_int() else panic("not a number") }
 
+fn preview_of(text: Str) -> Text {
+  design = design_file.read_design(text)
+  preview.draw(design, plan.make_plan(design))
+}
+
+fn read_labels(svg: Str) -> List<Written> {
+  svg.split_text("<text").list()[1..].map(element => {
+    (tag, some(rest)) = element.cut('>') else panic("not a label")
+    turn = read_attribute(tag, "transform") else "rotate(0"
+    degrees = turn.trim_prefix("rotate(").cut(' ').0.to_float() else panic("not an angle")
+    Written {
+      text: rest.cut('<').0,
+      at: (read_measure(tag, "x"), read_measure(tag, "y")),
+      angle: degrees.to_radians(),
+      font_size: read_measure(svg, "font-size"),
+    }
+  })
+}
+
 fn labels_of(sketch: Sketch) -> List<Label> {
-  design = design_file.read_design(sketch.text())
-  svg = preview.draw(design, plan.make_plan(design))
   var labels = List<Label>()
-  for element in svg.split_text("<text").list()[1..] {
-    text = element.cut('>').1?.cut('<').0 else panic("not a label")
+  for Written { text, at, font_size, .. } in read_labels(preview_of(sketch.text())) {
     (first, number) = text.trim_prefix("r").cut('.')
     nail = match number {
       some(digits) => (read_number(first), read_number(digits))
       none => (labels.last()?.nail.0 else panic("no row is named"), read_number(first))
     }
 
-    at = (read_measure(element, "x"), read_measure(element, "y"))
-    font_size = read_measure(svg, "font-size")
     labels.push(Label { nail, has_name: number is not none, at, font_size })
   }
 
@@ -83,5 +99,79 @@ test "where rows that lie along each other both have numbers, each says its row"
   sketch = draw_overlay(edit rng, row_count: each(2, 3))
   if nails_of(sketch).any(nail => nail.0 > 0) {
     expect labels_of(sketch).all(label => label.has_name)
+  }
+}
+
+test "where nails are shared, no other nail is nearer to a label than its own" (seed: u32) {
+  for sketch in draw_boards(seed).filter(sketch => not sketch.aliases.is_empty()) {
+    for Label { nail, at, .. } in labels_of(sketch) {
+      // The preview's coordinates are rounded to a thousandth.
+      gap = distance(sketch.spot(nail), at) - 0.002
+      expect nails_of(sketch).all(other => distance(sketch.spot(other), at) > gap)
+    }
+  }
+}
+
+// Whether a spot is on a label, whose letters are taken to be 0.6 of the font's size wide.
+fn Written.covers(self, spot: Spot, margin: F64) -> Bool {
+  (right, down) = (spot.0 - @at.0, spot.1 - @at.1)
+  (right * @angle.cos() + down * @angle.sin()).abs() < 0.3 * F64(@text.size) * @font_size + margin
+    and (down * @angle.cos() - right * @angle.sin()).abs() < @font_size / 2 + margin
+}
+
+// The corners of a label's letters.
+fn Written.corners(self) -> List<Spot> {
+  var corners = List<Spot>()
+  for index in 0..=@text.size {
+    along = 0.6 * (F64(index) - F64(@text.size) / 2) * @font_size
+    for across in [-@font_size / 2, @font_size / 2] {
+      corners.push(
+        (
+          @at.0 + along * @angle.cos() - across * @angle.sin(),
+          @at.1 + along * @angle.sin() + across * @angle.cos(),
+        )
+      )
+    }
+  }
+
+  corners
+}
+
+// Lists each label that hides a nail or another label, with the other's text or "a nail".
+fn hidden_in(design: Str) -> List<(Text, Text)> {
+  svg = preview_of(design)
+  nails = svg.split_text("<g fill=").list()[1].split_text("<circle").list()
+  labels = read_labels(svg)
+  var hidden = List<(Text, Text)>()
+  for label in labels {
+    for nail in nails[1..] {
+      spot = (read_measure(nail, "cx"), read_measure(nail, "cy"))
+      if label.covers(spot, margin: read_measure(nail, "r")) { hidden.push((label.text, "a nail")) }
+    }
+
+    for other in labels {
+      if other != label and other.corners().any(corner => label.covers(corner, margin: 0)) {
+        hidden.push((label.text, other.text))
+      }
+    }
+  }
+
+  hidden
+}
+
+const star: [u8] = embed "../examples/star.nails"
+
+test "no label hides another or a nail on the star, or on a ring that lies along another" {
+  expect hidden_in(star.utf8_lossy()) == []
+  expect hidden_in("ring coarse 36 radius 150\nring fine 72 radius 150") == []
+  expect hidden_in("ring a-very-long-name 36 radius 150\nring MMMMMMMM 72 radius 150") == []
+}
+
+test "where nails are shared, only a row's first label may hide anything" (seed: u32) {
+  for sketch in draw_boards(seed).filter(sketch => not sketch.aliases.is_empty()) {
+    var firsts = labels_of(sketch).map(label => label.nail)
+    firsts.dedup_by(nail => nail.0)
+    names = firsts.map(((row, number)) => "r{row}.{number}")
+    expect hidden_in(sketch.text()).all(((label, other)) => names.has(label) or names.has(other))
   }
 }

@@ -1,14 +1,19 @@
 // Draws the finished board as an SVG, at full size, so that it also serves as a nail template.
 import markup
 import vectors { vec2 }
-import ./board { Board, NailId, Point, Row }
+import ./board { Board, NailId, Point }
 import ./design { Color, Design, Thread }
+import ./labels { Label }
 import ./plan { Layer, Plan }
 import ./winding { Winding }
 
 // The part of the board that's shown. Sizes are multiples of `unit`, so that a small board and a
 // large one look alike on a screen.
-data Frame { corner: Point, size: Point, unit: F64 }
+pub data Frame { corner: Point, size: Point, unit: F64 }
+
+pub const font_size = 14.0
+pub const halo_width = 3.0  // of the outline that sets a label off from the threads
+pub const nail_radius = 2.2
 
 // A coordinate as it's written, to a thousandth of a millimeter.
 spec fn written(x: F64) -> [u8] { "{(x * 1000).round() / 1000 + 0}".bytes.html_escaped() }
@@ -87,9 +92,9 @@ fn draw_template(design: Design, frame: Frame) -> Html {
   """
     <g fill="{ink}">
     {draw_nails(design.board, frame.unit)}</g>
-    <g fill="{ink}" font-family="sans-serif" font-size="{number(14 * frame.unit)}" text-anchor="middle" dominant-baseline="central"
-      stroke="{hex(design.background)}" stroke-width="{number(3 * frame.unit)}" stroke-linejoin="round" paint-order="stroke">
-    {design.board.rows.flat_map(row => draw_numbers(design.board, row, frame))}</g>
+    <g fill="{ink}" font-family="sans-serif" font-size="{number(font_size * frame.unit)}" text-anchor="middle" dominant-baseline="central"
+      stroke="{hex(design.background)}" stroke-width="{number(halo_width * frame.unit)}" stroke-linejoin="round" paint-order="stroke">
+    {draw_numbers(design.board, frame)}</g>
     </svg>
 
     """
@@ -193,57 +198,26 @@ fn draw_knots(board: Board, layer: Layer, unit: F64) -> Html {
 }
 
 fn draw_nails(board: Board, unit: F64) -> List<Html> {
-  board.nails.map(nail => circle(nail.at, 2.2 * unit))
+  board.nails.map(nail => circle(nail.at, nail_radius * unit))
 }
 
-// Numbers as many of a row's nails as there's room for, on the side that faces the board's edge.
-// The first number has the row's name with it.
-fn draw_numbers(board: Board, row: Row, frame: Frame) -> List<Html> {
-  spacing = board.distance(row.nails[0], row.nails[1])
-  var every_nth = 1
-  while F64(every_nth) * spacing < 60 * frame.unit { every_nth = next_round_number(every_nth) }
+fn draw_numbers(board: Board, frame: Frame) -> List<Html> {
+  labels.choose(board, frame).map(label => draw_label(board, label, frame))
+}
 
-  // A ring's last number keeps its distance from 0.
-  end = if row.shape is :ring(_, _, _) { row.nails.size - every_nth + 1 } else { row.nails.size }
-  var labels = List<Html>()
-  for index in 0..max(end, 1) by every_nth {
-    nail = board.nails[row.nails[index]]
-    if nail.places.size > 1 { continue }  // Its rows' numbers would run into each other.
+fn draw_label(board: Board, label: Label, frame: Frame) -> Html {
+  (at, text) = (label.at(board, frame), label.text(board))
+  (x, y) = (number(at.x), number(at.y))
+  if not label.has_name { return "<text x=\"{x}\" y=\"{y}\">{text}</text>\n" }
 
-    side = outward(row, nail.at, frame)
-    at = nail.at + side.scale(24 * frame.unit)
-    (x, y) = (number(at.x), number(at.y))
-    if labels.is_empty() {
-      turn = "rotate({number(upright_angle(side))} {x} {y})"
-      labels.push("<text x=\"{x}\" y=\"{y}\" transform=\"{turn}\">{row.name}.{index}</text>\n")
-    } else {
-      labels.push("<text x=\"{x}\" y=\"{y}\">{index}</text>\n")
-    }
-  }
-
-  labels
+  turn = "rotate({number(upright_angle(label.side))} {x} {y})"
+  "<text x=\"{x}\" y=\"{y}\" transform=\"{turn}\">{text}</text>\n"
 }
 
 // The angle in degrees at which text on this side of a row runs along it, and isn't upside down.
 fn upright_angle(side: Point) -> F64 {
   up = if side.y > 0 { side.scale(-1) } else { side }
   up.x.atan2(-up.y).to_degrees()
-}
-
-// Counts 1, 5, 10, 50, 100 and so on.
-fn next_round_number(n: Int) -> Int {
-  if "{n}".starts_with("1") { n * 5 } else { n * 2 }
-}
-
-fn outward(row: Row, at: Point, frame: Frame) -> Point {
-  match row.shape {
-    :ring(center, _, _) => (at - center).normalize_or_zero()
-    :line(from, to) => {
-      side = (to - from).perpendicular().normalize_or_zero()
-      from_middle = from.mix(to, 0.5) - (frame.corner + frame.size.scale(0.5))
-      side.scale(if side.dot(from_middle) < -frame.unit { -1 } else { 1 })
-    }
-  }
 }
 
 // It starts at the same nail whichever way it's wound. Otherwise a hop there and back would fill

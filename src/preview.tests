@@ -94,3 +94,32 @@ test "a row that lies wholly on a later one is numbered" {
   expect names_in("ring coarse 36 radius 150\nring fine 72 radius 150")
     == List.filled_by(36, n => "coarse.{n}") + List.filled_by(7, n => "fine.{10 * n + 5}")
 }
+
+test "a row whose round numbers are all another's is numbered at its next nails" {
+  names = names_in("ring coarse 180 radius 150\nring fine 360 radius 150")
+  expect names.filter(name => name.starts_with("fine"))
+    == List.filled_by(36, n => "fine.{10 * n + 1}")
+}
+
+test "rows that only meet keep their plain numbers, and the nail that they share has one" {
+  expect names_in("line a 3 from 0,0 to 100,0\nline b 3 from 0,0 to 0,100")
+    == ["a.0", "1", "2", "b.1", "2"]
+  expect names_in("line a 3 from 0,0 to 100,0\nline b 3 from 100,0 to 200,0")
+    == ["a.0", "1", "2", "b.1", "2"]
+}
+
+test "lines that overlap are told apart, even if they share just one nail" {
+  expect names_in("line a 3 from 0,0 to 100,0\nline b 3 from 0,0 to 140,0")
+    == ["a.0", "a.1", "a.2", "b.1", "b.2"]
+}
+
+test "a row that's hemmed in is still named, beside its own nail" {
+  labels = labels_in("""
+    line a 1001 from 0,0 to 1000,0
+    line b 1001 from 0,20 to 1000,20
+    line c 2 from 500,0 to 500,10
+    """)
+  expect labels.last() is some(label)
+    and label.contains(`x="494" y="10"`)
+    and label.contains(">c.1<")
+}

@@ -1,0 +1,249 @@
+// Chooses which nails the preview numbers, and where their labels stand.
+import vectors { vec2 }
+import ./board { Board, NailId, Point, Row, Shape, same_hole }
+import ./preview { Frame, font_size, halo_width, nail_radius }
+
+// How far a label's middle is from its nail, in the frame's units, with the best place first. A
+// negative one is on the row's other side.
+const gaps = [24.0, -24.0, 16.0, -16.0]
+
+// A label's text and position both come from its nail, so the two can't disagree. One that has its
+// row's name runs along the row, and a number alone is level.
+pub data Label { nail: NailId, side: Point, gap: F64, has_name: Bool }
+
+pub fn Label.at(self, board: Board, frame: Frame) -> Point {
+  board.nails[@nail].at + @side.scale(@gap * frame.unit)
+}
+
+pub fn Label.text(self, board: Board) -> Text {
+  if @has_name { board.nail_name(@nail) } else { "{board.nails[@nail].places[0].number}" }
+}
+
+// A row that's the first of some nail's rows, and so gives that nail its name.
+type Numbering {
+  row: read Row,
+  nails: List<NailId>,   // the ones to number
+  spares: List<NailId>,  // others that may carry the row's name
+  names_all: Bool = false,
+  is_flipped: Bool = false,
+  labels: List<Label> = [],
+}
+
+// Numbers as many of each row's nails as there's room for. A row's first label has its name.
+pub fn choose(board: Board, frame: Frame) -> List<Label> {
+  var rows = List<Numbering>()
+  for index in 0..board.rows.size {
+    if Numbering.of(board, index, frame) is some(numbering) { rows.push(numbering) }
+  }
+
+  if board.nails.all(nail => nail.places.size == 1) {
+    return rows.flat_map(each => each.nails.map(nail => {
+      each.label(board, frame, nail, gaps[0], has_name: nail == each.nails[0])
+    }))
+  }
+
+  // Of two rows that lie along each other, the later is numbered on the other side.
+  for later in 0..rows.size {
+    for earlier in 0..later {
+      if lie_along(rows[earlier].row.shape, rows[later].row.shape, frame) {
+        rows[earlier].names_all = true
+        rows[later].names_all = true
+        rows[later].is_flipped = true
+      }
+    }
+  }
+
+  // The names go in first, so that no row's numbers crowd out another's name.
+  var space = Space.new(board, frame)
+  for edit each in rows { each.add(each.name_label(space), edit space) }
+  for gap in gaps {
+    for edit each in rows { each.add_numbers(gap, edit space) }
+  }
+
+  rows.flat_map(each => copy each.labels)
+}
+
+// A row's own nails are numbered at its round numbers. If other rows name all of those, it's
+// numbered at the next nails that are its own.
+fn Numbering.of(board: Board, row_index: Size, frame: Frame) -> Numbering? {
+  row = board.rows[row_index]
+  spacing = board.distance(row.nails[0], row.nails[1])
+  var every_nth = 1
+  while F64(every_nth) * spacing < 60 * frame.unit { every_nth = next_round_number(every_nth) }
+
+  // A ring's last number keeps its distance from 0.
+  end = if row.shape is :ring(_, _, _) { row.nails.size - every_nth + 1 } else { row.nails.size }
+  var nails = List<NailId>(), spares = List<NailId>()
+  for index in 0..row.nails.size by every_nth {
+    nearby = row.nails[index..].first_items(every_nth)
+    own = nearby.first_where(nail => board.nails[nail].places[0].row == row_index) else continue
+    if own == row.nails[index] and index < max(end, 1) { nails.push(own) } else { spares.push(own) }
+  }
+
+  if nails.is_empty() { swap(edit nails, edit spares) }
+  if nails.is_empty() { none } else { Numbering { row, nails, spares } }
+}
+
+// Counts 1, 5, 10, 50, 100 and so on.
+fn next_round_number(n: Int) -> Int {
+  if "{n}".starts_with("1") { n * 5 } else { n * 2 }
+}
+
+fn Numbering.label(
+  self,
+  board: Board,
+  frame: Frame,
+  nail: NailId,
+  gap: F64,
+  has_name: Bool,
+) -> Label {
+  side = outward(@row, board.nails[nail].at, frame)
+  Label { nail, side, gap: if @is_flipped { -gap } else { gap }, has_name }
+}
+
+fn Numbering.add(edit self, label: Label, edit space: Space) {
+  @labels.push(label)
+  space.taken.push(space.patch(label))
+}
+
+// A row is named even where every place would hide something. That label moves in until no other
+// nail is as near to it.
+fn Numbering.name_label(self, space: Space) -> Label {
+  for nail in @nails + @spares {
+    for gap in gaps {
+      label = @label(space.board, space.frame, nail, gap, has_name: true)
+      if space.has_room_for(label) { return label }
+    }
+  }
+
+  var label = @label(space.board, space.frame, @nails[0], gaps[0], has_name: true)
+  while not space.is_nearest_its_nail(label) { label.gap /= 2 }
+  label
+}
+
+fn Numbering.add_numbers(edit self, gap: F64, edit space: Space) {
+  for nail in copy @nails {
+    if @labels.any(label => label.nail == nail) { continue }
+
+    label = @label(space.board, space.frame, nail, gap, has_name: @names_all)
+    if space.has_room_for(label) { @add(label, edit space) }
+  }
+}
+
+// The side of a row that faces the board's edge.
+fn outward(row: Row, at: Point, frame: Frame) -> Point {
+  match row.shape {
+    :ring(center, _, _) => (at - center).normalize_or_zero()
+    :line(from, to) => {
+      side = (to - from).perpendicular().normalize_or_zero()
+      from_middle = from.mix(to, 0.5) - (frame.corner + frame.size.scale(0.5))
+      side.scale(if side.dot(from_middle) < -frame.unit { -1 } else { 1 })
+    }
+  }
+}
+
+// Whether two rows run so close together that a number alone could be of either. Lines do if the
+// ends of each that are on the other mark out a stretch, and not just a corner.
+fn lie_along(a: Shape, b: Shape, frame: Frame) -> Bool {
+  near = max(gaps[0] / 2 * frame.unit, same_hole)
+  match (a, b) {
+    (:ring(center_a, radius_a, _), :ring(center_b, radius_b, _)) =>
+      (center_a - center_b).length() + (radius_a - radius_b).abs() < near
+    (:line(from_a, to_a), :line(from_b, to_b)) => {
+      ends = [from_a, to_a].filter(end => distance_to_line(end, from_b, to_b) < near)
+        + [from_b, to_b].filter(end => distance_to_line(end, from_a, to_a) < near)
+      ends.any(end => ends.any(other => (end - other).length() > 2 * near))
+    }
+    else => false
+  }
+}
+
+fn distance_to_line(at: Point, from: Point, to: Point) -> F64 {
+  part = (at - from).dot(to - from) / (to - from).length_squared()
+  (at - from.mix(to, part.clamp(0, 1))).length()
+}
+
+// The rectangle that a label or a nail covers. `half_size.x` is measured in the direction `along`.
+data Patch { center: Point, along: Point, half_size: Point }
+
+// How far it extends from its center in this direction.
+fn Patch.extent(self, axis: Point) -> F64 {
+  @half_size.dot(vec2(@along.dot(axis), @along.cross(axis)).abs())
+}
+
+fn Patch.overlaps(self, other: Patch) -> Bool {
+  [@along, @along.perpendicular(), other.along, other.along.perpendicular()].all(axis => {
+    (other.center - @center).dot(axis).abs() < @extent(axis) + other.extent(axis)
+  })
+}
+
+// What's in the picture so far.
+type Space {
+  board: read Board,
+  frame: Frame,
+  nails_by_cell: Map<(Int, Int), List<NailId>> = Map(),
+  taken: List<Patch> = [],
+}
+
+fn Space.new(board: Board, frame: Frame) -> Space {
+  var space = Space { board, frame }
+  for id, nail in board.nails {
+    space.nails_by_cell.get_or_insert(space.cell(nail.at), []).push(id)
+  }
+
+  space
+}
+
+fn Space.cell(self, at: Point) -> (Int, Int) {
+  scaled = (at - @frame.corner).map(each => (each / (font_size * @frame.unit)).floor())
+  (some(x), some(y)) = (scaled.x.to_int(), scaled.y.to_int()) else panic("off the board")
+  (x, y)
+}
+
+// Tries at least the nails that are within `extent` of `center`, each way.
+fn Space.any_nail_near(self, center: Point, extent: Point, is_wanted: fn(NailId) -> Bool) -> Bool {
+  ((left, top), (right, bottom)) = (@cell(center - extent), @cell(center + extent))
+  for x in left..=right {
+    for y in top..=bottom {
+      if @nails_by_cell.get((x, y)) is some(nails) and nails.any(is_wanted) { return true }
+    }
+  }
+
+  false
+}
+
+// The viewer chooses the font, so this allows for a wide one.
+fn Space.patch(self, label: Label) -> Patch {
+  ems = label.text(@board).bytes.sum(byte => if byte is 'm' | 'w' | 'A'..='Z' { 1.0 } else { 0.65 })
+  size = vec2(ems * font_size + halo_width, font_size + halo_width)
+  Patch {
+    center: label.at(@board, @frame),
+    along: if label.has_name { label.side.perpendicular() } else { vec2(1.0, 0.0) },
+    half_size: size.scale(@frame.unit / 2),
+  }
+}
+
+fn Space.is_nearest_its_nail(self, label: Label) -> Bool {
+  (at, gap) = (label.at(@board, @frame), label.gap.abs() * @frame.unit)
+
+  // The margin keeps a rounding error from settling a tie.
+  not @any_nail_near(at, vec2(gap, gap), nail => {
+    nail != label.nail and (@board.nails[nail].at - at).length() < gap + 1e-6
+  })
+}
+
+// Whether the label is inside the picture, hides no nail or label, and can't be taken for another
+// nail's.
+fn Space.has_room_for(self, label: Label) -> Bool {
+  patch = @patch(label)
+  extent = vec2(patch.extent(vec2(1.0, 0.0)), patch.extent(vec2(0.0, 1.0)))
+  half_frame = @frame.size.scale(0.5)
+  spare = half_frame - (patch.center - @frame.corner - half_frame).abs() - extent
+  dot = vec2(1.0, 1.0).scale(nail_radius * @frame.unit)
+  min(spare.x, spare.y) >= 0
+    and not @any_nail_near(patch.center, extent + dot, nail => {
+      patch.overlaps(Patch { ..patch, center: @board.nails[nail].at, half_size: dot })
+    })
+    and @is_nearest_its_nail(label)
+    and not @taken.any(other => patch.overlaps(other))
+}
