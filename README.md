@@ -66,7 +66,8 @@ That the search always finds a plan that passes is only tested. The check doesn'
 | A row lists its nails once each, in the order of their numbers, and each stands within 0.5 mm of where the row's shape puts that number. | Where a ring or a line puts each number |
 | After the key, the instructions list each winding of the plan and nothing else: its color, its length, and its nails in order, with a ~ on just those that a hop reaches. A nail's name fits no other nail. | What comes before the windings, which is the totals, the warnings and the shared nails, and how the words are laid out in lines and columns |
 | The length printed for a winding covers its straight stretches and its allowances, with less than a centimeter over. Each of those is worked out in floating point, and counted in whole picometers. | A color's total length |
-| Each color's group in the preview has a line for each of its chords and then for each of its hops, between the right nails, to a thousandth of a millimeter. | The lines' colors and dashes, and the rest of the picture: the frame, the knots, the nails and their numbers |
+| Each color's group in the preview has a line for each of its chords and then for each of its hops, between the right nails, to a thousandth of a millimeter. | The lines' colors and dashes, and the rest of the picture: the frame, the knots and the nails |
+| A label's text is its nail's name in the instructions, or the number from that name. | Which nails get labels, and that each is drawn beside its nail |
 | The instructions and the preview come from the same checked plan. A run that succeeds has printed all of the instructions, and none are printed unless a preview that was asked for is saved. | That the saved file holds the preview, and never replaces the design |
 
 ### Only tested

@@ -16,6 +16,10 @@ pub fn Label.at(self, board: Board, frame: Frame) -> Point {
 }
 
 pub fn Label.text(self, board: Board) -> Text {
+  // It's the nail's name in the instructions, or all of that after the dot.
+  spec name = board.name_of(@nail)
+  claim if @has_name { result == name } else { name.ends_with("." + result.bytes) }
+
   if @has_name { board.nail_name(@nail) } else { "{board.nails[@nail].places[0].number}" }
 }
 
