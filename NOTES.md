@@ -27,7 +27,7 @@
 - If `hops`, `allow`, `board` or a nail's own limit is given twice, the last one holds for the whole design.
 - Every color's chords get their room on the nails before any hop does. After that, earlier colors have first choice.
 - Room that's freed by leaving out a needless hop or knot is offered to the later colors, in order. One takes it only where that saves it a knot, and never pushes out another color's hops.
-- The runs that rule 8 calls for are added last, in the room that's left, and a design with none to add is wound as the first search left it. They move no other color's hops or knots. A color only takes one when no earlier color has one, and room that they free is offered from the first color on.
+- The runs that rule 8 calls for are added last, in the room that's left, and a design with none to add is wound as the first search left it. They move no other color's hops or knots. Each color takes all that it can before the next begins, and room that they free is offered from the first color on.
 - A closed circuit of hops may stay, if each hop in it passes rule 4.
 - A run of hops is chosen along one row, though the thread may leave it midway, for a chord or for a run that crosses it. It may go out to a loop and come back the same way, and two runs may follow each other, so the sequence can have more hops together than `hops` says.
 - A winding's length is its straight stretches, plus the allowance for each nail listed and for two knots, each in whole picometers, and the sum is rounded up to a centimeter. A color's length is the sum of its windings'.

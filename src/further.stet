@@ -34,7 +34,7 @@ type Met {
   has_four_ends: Bool = false,
 }
 
-// A run only takes room that's left, and a color only gets its turn when no earlier one has a run.
+// A run only takes room that's left, and each color takes all that it can before the next begins.
 // This ends, since each run saves a winding. The routes have no needless hops, before or after.
 pub fn add_runs(design: Design, edit routes: [Route], edit wraps: Wraps) {
   var webs = List<Web>()
