@@ -200,3 +200,25 @@ test "room that a further run frees is offered from the first color on" {
   expect make_plan(design_file.read_design(design)).layers.map(layer => layer.windings.size)
     == [1, 1, 2, 1]
 }
+
+// Color b first visits its loop through nail 5, which a wants. Once c's knots have left nails 21
+// and 23, b has a run from 20 to 24 that takes in the loop. No hop can touch nails 40 and up.
+test "an earlier color gets the room of hops that a further run makes needless" {
+  limits = [(5, 3), (21, 2), (23, 2), (30, 2), (36, 2)] + List.filled_by(12, n => (40 + n, 0))
+  design = "line r 52 from 0,0 to 510,0\nhops 4\n"
+    + limits.map(((nail, limit)) => "nail r[{nail}] wraps {limit}\n").join("")
+    + thread_of("a", [(45, 5), (5, 46), (4, 47), (47, 6)])
+    + thread_of("b", [(40, 4), (4, 41), (6, 22), (22, 42), (42, 6), (43, 20), (44, 24)])
+    + thread_of("c", [
+      (21, 30),
+      (30, 48),
+      (48, 21),
+      (23, 36),
+      (36, 49),
+      (49, 23),
+      (31, 50),
+      (37, 51),
+    ])
+  expect make_plan(design_file.read_design(design)).layers.map(layer => layer.windings.size)
+    == [1, 2, 2]
+}
