@@ -1,7 +1,7 @@
 # Notes
 
 ## Open questions
-- **Should labels make way on a board with no shared nail too?** Such a board looks as it always has, so where two of its rows are close, a label can hide another, or be nearer to the other row's nail than to its own.
+- **Should sheets that are left from a larger template be removed?** They count as other files and stay, so a folder can hold an old `sheet-7.svg` beside six new ones. Each sheet says how many there are in its set.
 
 ## Rules that must always hold
 1. Every chord that my rules give is wound exactly once in its color, and I'm given no chord that I didn't ask for.
@@ -12,7 +12,9 @@
 6. If I cut the length that's printed, I don't run out of thread.
 7. The preview shows the same threads that the instructions have me wind.
 8. I never tie off where one more open run of hops would save it, made once or there and back. README.md says what's open.
-9. Every label in the preview stands beside the nail that the instructions call by it.
+9. Every label, in the preview or on a sheet, stands beside the nail that the instructions call by it.
+10. Printed at 100% and joined along their outlines, the sheets have a cross for every nail that I'm told to wrap, within 0.01 mm of its place, and no other crosses.
+11. Asking for a template changes no winding, and never costs me my design.
 
 ## Other rules
 - Chords that alone put a nail over its limit are still wound. The instructions warn of the nail, and no hop touches it.
@@ -32,6 +34,12 @@
 - A run of hops is chosen along one row, though the thread may leave it midway, for a chord or for a run that crosses it. It may go out to a loop and come back the same way, and two runs may follow each other, so the sequence can have more hops together than `hops` says.
 - A winding's length is its straight stretches, plus the allowance for each nail listed and for two knots, each in whole picometers, and the sum is rounded up to a centimeter. A color's length is the sum of its windings'.
 - The preview numbers every nail of a row, or every 5th, 10th, 50th and so on, leaving out those that an earlier row names. If that leaves none, it numbers the next nails that are the row's own. A row that's first for no nail has no labels.
-- On a board with a shared nail, a label that would hide a nail or a label, leave the picture, or be nearer to another nail moves to its row's other side, or closer in, or else goes. A row keeps one label with its name even where that has to hide something.
-- On such a board, two rings or two lines that lie along each other, to within about a hundredth of the board's size, have the row's name on every label if both have labels. The later row is numbered on the other side.
+- A label that would hide a nail or a label, leave the picture, or be nearer to another nail moves to its row's other side, or closer in, or else goes. A row keeps one label with its name even where that has to hide something.
+- Two rings or two lines that lie along each other, to within about a hundredth of the board's size, have the row's name on every label if both have labels. The later row is numbered on the other side.
 - The preview is never saved over the design's file, whether the command names it or reads it with `- < FILE`. It can't tell where a pipe's text came from. If the preview can't be saved, no instructions are printed.
+- A template's grid is the smallest that covers the level rectangle around all the nails, spare ones too, and is centered on it. Each nail is measured to a thousandth of a millimeter, and an exact fit fits. An odd thousandth of room goes to the left or the top.
+- The paper lies sideways only if that takes fewer sheets. A nail on the line between tiles belongs to the right-hand or lower one, and an empty tile is saved too.
+- A sheet is exactly the paper's size, and nothing on it comes within 6 mm of the edge. It shows the nails up to 10 mm beyond its tile, and each label that's wholly in that area along with its nail.
+- A sheet's labels are in 3 mm type. A row has every nail numbered if they're at least 6 mm apart, and else every 5th, 10th, 50th and so on: the first that are, in a straight line, where the row's shape puts them. Otherwise the preview's rules hold, with rows lying along each other if they're within about 2.5 mm.
+- Each sheet names every row that's first for a nail in its tile, at a numbered nail if one has room, and else at another. No label is cut short.
+- A sheet is never saved over the design or this run's preview, under any name. If a sheet can't be saved, no instructions are printed, and the files that were saved before it stay.
