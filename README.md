@@ -73,7 +73,7 @@ That the search always finds a plan that passes is only tested. The check doesn'
 ### Only tested
 Most of the right-hand column is compared with a separate model, by reading back the instructions and the preview of generated designs. Those have up to four rings and lines that may meet or overlap, and use every operator, `for`, `by`, `at`, `turn`, limits and allowances.
 
-The preview's labels are read back too. It's only tested that each stands beside the nail that it names, that every row in the instructions is named, and that labels keep clear of each other and of the nails where rows share a nail. Their widths are estimated, since the viewer chooses the font.
+The preview's labels are read back too. It's only tested that each stands beside the nail that it names, that every row in the instructions is named, and that labels keep clear of each other and of the nails. Their widths are estimated, since the viewer chooses the font.
 
 It's also only tested that each run of hops keeps within `hops N`, that no other choice of loops' knots puts fewer wraps over the limits, that leaving out needless hops costs no color a knot and frees their room, and that the check refuses no good plan.
 

@@ -40,12 +40,6 @@ pub fn choose(board: Board, frame: Frame) -> List<Label> {
     if Numbering.of(board, index, frame) is some(numbering) { rows.push(numbering) }
   }
 
-  if board.nails.all(nail => nail.places.size == 1) {
-    return rows.flat_map(each => each.nails.map(nail => {
-      each.label(board, frame, nail, gaps[0], has_name: nail == each.nails[0])
-    }))
-  }
-
   // Of two rows that lie along each other, the later is numbered on the other side.
   for later in 0..rows.size {
     for earlier in 0..later {

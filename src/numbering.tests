@@ -102,8 +102,8 @@ test "where rows that lie along each other both have numbers, each says its row"
   }
 }
 
-test "where nails are shared, no other nail is nearer to a label than its own" (seed: u32) {
-  for sketch in draw_boards(seed).filter(sketch => not sketch.aliases.is_empty()) {
+test "no other nail is nearer to a label than its own" (seed: u32) {
+  for sketch in draw_boards(seed) {
     for Label { nail, at, .. } in labels_of(sketch) {
       // The preview's coordinates are rounded to a thousandth.
       gap = distance(sketch.spot(nail), at) - 0.002
@@ -167,8 +167,12 @@ test "no label hides another or a nail on the star, or on a ring that lies along
   expect hidden_in("ring a-very-long-name 36 radius 150\nring MMMMMMMM 72 radius 150") == []
 }
 
-test "where nails are shared, only a row's first label may hide anything" (seed: u32) {
-  for sketch in draw_boards(seed).filter(sketch => not sketch.aliases.is_empty()) {
+test "no label hides another or a nail where rows are close, but share none" {
+  expect hidden_in("ring outer 100 radius 200\nring inner 90 radius 190") == []
+}
+
+test "only a row's first label may hide anything" (seed: u32) {
+  for sketch in draw_boards(seed) {
     var firsts = labels_of(sketch).map(label => label.nail)
     firsts.dedup_by(nail => nail.0)
     names = firsts.map(((row, number)) => "r{row}.{number}")

@@ -69,14 +69,14 @@ fn labels_in(text: Str) -> List<Text> {
   preview_of(text).lines().filter(line => line.starts_with("<text")).map(line => copy line)
 }
 
-// The line's labels run into the ring's, which is left as it is where no nail is shared.
+// The line's name would run into the ring's, so it moves to the line's other side.
 test "a ring is numbered clockwise on its outside, and a line from its start" {
   expect labels_in("ring rim 4 radius 50\nline a 3 from 0,-49 to 40,-49") == [
     `<text x="0" y="-52.4" transform="rotate(0 0 -52.4)">rim.0</text>`,
     `<text x="52.4" y="0">1</text>`,
     `<text x="0" y="52.4">2</text>`,
     `<text x="-52.4" y="0">3</text>`,
-    `<text x="0" y="-51.4" transform="rotate(0 0 -51.4)">a.0</text>`,
+    `<text x="0" y="-46.6" transform="rotate(0 0 -46.6)">a.0</text>`,
     `<text x="20" y="-51.4">1</text>`,
     `<text x="40" y="-51.4">2</text>`,
   ]
