@@ -101,7 +101,7 @@ fn Numbering.label(
 
 fn Numbering.add(edit self, label: Label, edit space: Space) {
   @labels.push(label)
-  space.taken.push(space.patch(label))
+  space.add(space.patch(label))
 }
 
 // A row is named even where every place would hide something. That label moves in until no other
@@ -148,6 +148,10 @@ fn lie_along(a: Shape, b: Shape, frame: Frame) -> Bool {
     (:ring(center_a, radius_a, _), :ring(center_b, radius_b, _)) =>
       (center_a - center_b).length() + (radius_a - radius_b).abs() < near
     (:line(from_a, to_a), :line(from_b, to_b)) => {
+      // Most pairs are far apart, and this is a quick way to tell.
+      apart = (from_a.min(to_a) - from_b.max(to_b)).max(from_b.min(to_b) - from_a.max(to_a))
+      if apart.x > near or apart.y > near { return false }
+
       ends = [from_a, to_a].filter(end => distance_to_line(end, from_b, to_b) < near)
         + [from_b, to_b].filter(end => distance_to_line(end, from_a, to_a) < near)
       ends.any(end => ends.any(other => (end - other).length() > 2 * near))
@@ -169,6 +173,9 @@ fn Patch.extent(self, axis: Point) -> F64 {
   @half_size.dot(vec2(@along.dot(axis), @along.cross(axis)).abs())
 }
 
+// Half the size of the level rectangle around it.
+fn Patch.reach(self) -> Point { vec2(@extent(vec2(1.0, 0.0)), @extent(vec2(0.0, 1.0))) }
+
 fn Patch.overlaps(self, other: Patch) -> Bool {
   [@along, @along.perpendicular(), other.along, other.along.perpendicular()].all(axis => {
     (other.center - @center).dot(axis).abs() < @extent(axis) + other.extent(axis)
@@ -180,7 +187,7 @@ type Space {
   board: read Board,
   frame: Frame,
   nails_by_cell: Map<(Int, Int), List<NailId>> = Map(),
-  taken: List<Patch> = [],
+  labels_by_cell: Map<(Int, Int), List<Patch>> = Map(),
 }
 
 fn Space.new(board: Board, frame: Frame) -> Space {
@@ -198,16 +205,34 @@ fn Space.cell(self, at: Point) -> (Int, Int) {
   (x, y)
 }
 
-// Tries at least the nails that are within `extent` of `center`, each way.
-fn Space.any_nail_near(self, center: Point, extent: Point, is_wanted: fn(NailId) -> Bool) -> Bool {
-  ((left, top), (right, bottom)) = (@cell(center - extent), @cell(center + extent))
+// Lists the picture's cells that are within `extent` of `center`, each way.
+fn Space.cells_near(self, center: Point, extent: Point) -> List<(Int, Int)> {
+  (left, top) = @cell((center - extent).max(@frame.corner))
+  (right, bottom) = @cell((center + extent).min(@frame.corner + @frame.size))
+  var cells = List<(Int, Int)>()
   for x in left..=right {
-    for y in top..=bottom {
-      if @nails_by_cell.get((x, y)) is some(nails) and nails.any(is_wanted) { return true }
-    }
+    for y in top..=bottom { cells.push((x, y)) }
   }
 
-  false
+  cells
+}
+
+// Tries at least the nails that are within `extent` of `center`, each way.
+fn Space.any_nail_near(self, center: Point, extent: Point, is_wanted: fn(NailId) -> Bool) -> Bool {
+  @cells_near(center, extent)
+    .any(cell => @nails_by_cell.get(cell) is some(nails) and nails.any(is_wanted))
+}
+
+fn Space.add(edit self, label: Patch) {
+  for cell in @cells_near(label.center, label.reach()) {
+    @labels_by_cell.get_or_insert(cell, []).push(label)
+  }
+}
+
+fn Space.has_label_under(self, patch: Patch) -> Bool {
+  @cells_near(patch.center, patch.reach()).any(cell => {
+    @labels_by_cell.get(cell) is some(labels) and labels.any(label => patch.overlaps(label))
+  })
 }
 
 // The viewer chooses the font, so this allows for a wide one.
@@ -234,7 +259,7 @@ fn Space.is_nearest_its_nail(self, label: Label) -> Bool {
 // nail's.
 fn Space.has_room_for(self, label: Label) -> Bool {
   patch = @patch(label)
-  extent = vec2(patch.extent(vec2(1.0, 0.0)), patch.extent(vec2(0.0, 1.0)))
+  extent = patch.reach()
   half_frame = @frame.size.scale(0.5)
   spare = half_frame - (patch.center - @frame.corner - half_frame).abs() - extent
   dot = vec2(1.0, 1.0).scale(nail_radius * @frame.unit)
@@ -243,5 +268,5 @@ fn Space.has_room_for(self, label: Label) -> Bool {
       patch.overlaps(Patch { ..patch, center: @board.nails[nail].at, half_size: dot })
     })
     and @is_nearest_its_nail(label)
-    and not @taken.any(other => patch.overlaps(other))
+    and not @has_label_under(patch)
 }
