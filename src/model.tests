@@ -7,32 +7,11 @@ import ./helpers { every_hop_saves_a_knot, expect_no_run_would_save, fewest_wind
 import ./plan
 import ./preview
 import ./sheet
-import ./sketch { Name, Pair, Rule, Sketch, distance, draw_board, draw_rule, in_order }
+import ./sketch { Name, Pair, Sketch, distance, draw_rule, draw_sketches, in_order }
 
 fn instructions_for(sketch: Sketch) -> Text {
   design = design_file.read_design(sketch.text())
   sheet.instructions(design, plan.make_plan(design))
-}
-
-fn draw_sketches(seed: u32) -> List<Sketch> {
-  var rng = random.new(seed), sketches = List<Sketch>()
-  for _ in 0..8 {
-    var sketch = draw_board(edit rng)
-    for _ in 0..=rng.below(3) {
-      var rules = List<Rule>()
-      for _ in 0..rng.below(6) {
-        // The program refuses a rule that gives no chords, as a test below checks.
-        rule = draw_rule(edit rng, sketch)
-        if not sketch.chords(rule).is_empty() { rules.push(rule) }
-      }
-
-      sketch.colors.push(rules)
-    }
-
-    sketches.push(sketch)
-  }
-
-  sketches
 }
 
 data Visit { nail: Name, is_marked: Bool }

@@ -11,15 +11,15 @@ data Written { text: Text, at: Spot, angle: F64, font_size: F64 }
 // A number alone is taken to be of the row that was last named.
 data Label { nail: Name, has_name: Bool, at: Spot, font_size: F64 }
 
-fn read_attribute(element: Str, name: Str) -> Text? {
+pub fn read_attribute(element: Str, name: Str) -> Text? {
   (try element.cut_text(" {name}=\"").1).cut('"').0
 }
 
-fn read_measure(element: Str, name: Str) -> F64 {
+pub fn read_measure(element: Str, name: Str) -> F64 {
   read_attribute(element, name)?.to_float() else panic("not a measure")
 }
 
-fn read_number(text: Str) -> Int { text.to_int() else panic("not a number") }
+pub fn read_number(text: Str) -> Int { text.to_int() else panic("not a number") }
 
 fn preview_of(text: Str) -> Text {
   design = design_file.read_design(text)
@@ -63,7 +63,7 @@ fn draw_boards(seed: u32) -> List<Sketch> {
 }
 
 // Each nail, by its name in the instructions.
-fn nails_of(sketch: Sketch) -> List<Name> {
+pub fn nails_of(sketch: Sketch) -> List<Name> {
   sketch.names().filter(name => not sketch.aliases.has(name))
 }
 

@@ -242,6 +242,28 @@ pub fn draw_board(edit rng: random.Rng) -> Sketch {
   sketch
 }
 
+// Draws some whole designs.
+pub fn draw_sketches(seed: u32) -> List<Sketch> {
+  var rng = random.new(seed), sketches = List<Sketch>()
+  for _ in 0..8 {
+    var sketch = draw_board(edit rng)
+    for _ in 0..=rng.below(3) {
+      var rules = List<Rule>()
+      for _ in 0..rng.below(6) {
+        // The program refuses a rule that gives no chords, as model.tests checks.
+        rule = draw_rule(edit rng, sketch)
+        if not sketch.chords(rule).is_empty() { rules.push(rule) }
+      }
+
+      sketch.colors.push(rules)
+    }
+
+    sketches.push(sketch)
+  }
+
+  sketches
+}
+
 // Draws rows that all lie on one circle or one line, with nails at its quarters and between them.
 pub fn draw_overlay(edit rng: random.Rng, row_count: Int) -> Sketch {
   (is_ring, gaps) = (rng.chance(0.5), 4 * rng.between(1, 12))

@@ -1,0 +1,129 @@
+// Reads the templates of drawn designs as the hobbyist would, by joining the sheets along their
+// outlines, and compares that with the model in sketch.tests.
+import ./design_file
+import ./numbering { nails_of, read_attribute, read_measure, read_number }
+import ./plan
+import ./sheet
+import ./sketch { Name, Sketch, Spot, distance, draw_sketches }
+import ./template { Template }
+import ./tiles { Grid, Paper }
+
+// `corner` is where the paper's top left corner lies on the board, once the sheets are joined.
+data Printed { svg: Text, paper: Spot, corner: Spot }
+
+data Printout { summary: Text, instructions: Text, sheets: List<Printed> }
+
+fn upright_size(paper: Paper) -> Spot {
+  match paper {
+    :a4 => (210.0, 297.0)
+    :letter => (215.9, 279.4)
+    :a3 => (297.0, 420.0)
+  }
+}
+
+// The top left and bottom right corners of the rectangle around the nails.
+fn bounds(sketch: Sketch) -> (Spot, Spot) {
+  spots = nails_of(sketch).map(nail => sketch.spot(nail))
+  var low = spots[0], high = spots[0]
+  for (x, y) in spots {
+    low = (min(low.0, x), min(low.1, y))
+    high = (max(high.0, x), max(high.1, y))
+  }
+
+  (low, high)
+}
+
+fn print_out(sketch: Sketch, paper: Paper) -> Printout {
+  design = design_file.read_design(sketch.text())
+  (made, grid) = (plan.make_plan(design), Grid.around(design.board, paper))
+  template = Template(design.board, made, grid)
+  (summary, (low, high)) = (template.summary(), bounds(sketch))
+  layout = summary.lines()[1].words().list()
+  (across, down) = (read_number(layout[3]), read_number(layout[6]))
+  (short, long) = upright_size(paper)
+  (width, height) = if layout[2] == "sideways," { (long, short) } else { (short, long) }
+
+  var sheets = List<Printed>()
+  for index, tile in grid.tiles() {
+    (svg, row, column) = (template.draw(tile), index / across, index % across)
+    expect svg.contains(
+      "width=\"{width}mm\" height=\"{height}mm\" viewBox=\"0 0 {width} {height}\""
+    )
+    expect svg.contains(
+      ">sheet {index + 1} of {across * down}, row {row + 1}, column {column + 1}<"
+    )
+
+    left = (low.0 + high.0) / 2 + (F64(column) - F64(across) / 2) * (width - 40)
+    top = (low.1 + high.1) / 2 + (F64(row) - F64(down) / 2) * (height - 40)
+    sheets.push(Printed { svg, paper: (width, height), corner: (left - 20, top - 20) })
+  }
+
+  expect sheets.size == across * down
+  Printout { summary, instructions: sheet.instructions(design, made), sheets }
+}
+
+// How far a spot on the board is beyond this sheet's tile. It's negative inside the tile.
+fn Printed.beyond(self, spot: Spot) -> F64 {
+  (x, y) = (spot.0 - @corner.0, spot.1 - @corner.1)
+  20 - min(min(x, @paper.0 - x), min(y, @paper.1 - y))
+}
+
+fn Printed.on_board(self, spot: Spot) -> Spot { (@corner.0 + spot.0, @corner.1 + spot.1) }
+
+fn Printed.crosses(self) -> List<Spot> {
+  @svg.split_text("<path").list()[1..].map(element => {
+    ends = (read_attribute(element, "d") else "").words().filter_map(word => word.to_float())
+    [left, top, right, bottom, _, _, _, _] = ends else panic("not a cross")
+    expect ends[4..] == [left, bottom, right, top] and 1 < right - left < 3
+    @on_board(((left + right) / 2, (top + bottom) / 2))
+  })
+}
+
+fn Printed.rings(self) -> List<Spot> {
+  @svg.split_text("<circle")
+    .list()[1..]
+    .map(element => @on_board((read_measure(element, "cx"), read_measure(element, "cy"))))
+}
+
+// Whether a winding in the instructions lists this nail.
+fn Printout.wraps(self, nail: Name) -> Bool {
+  @instructions.lines().any(line => {
+    line.starts_with(" ")
+      and line.words().any(word => word.trim_prefix("~") == "r{nail.0}.{nail.1}")
+  })
+}
+
+// A sheet has one mark for each of these nails that's up to 10 mm beyond its tile, and no others.
+fn Printed.expect_marks(self, marks: [Spot], nails: [Spot]) {
+  for mark in marks {
+    expect @beyond(mark) < 10.002 and nails.any(nail => distance(nail, mark) < 0.003)
+  }
+
+  for nail in nails.filter(nail => @beyond(nail) < 9.998) {
+    expect marks.count(mark => distance(nail, mark) < 0.003) == 1
+  }
+}
+
+test "joined sheets have a cross on each nail that's wrapped, and a ring on the rest" (
+  seed: u32,
+  paper: Paper,
+) {
+  for sketch in draw_sketches(seed) {
+    (printout, nails) = (print_out(sketch, paper), nails_of(sketch))
+    driven = nails.filter(nail => printout.wraps(nail)).map(nail => sketch.spot(nail))
+    spare = nails.filter(nail => not printout.wraps(nail)).map(nail => sketch.spot(nail))
+    expect printout.summary.starts_with("Nails: {driven.size} to drive and {spare.size} spare,")
+    expect (driven + spare).all(nail => printout.sheets.any(each => each.beyond(nail) < 0.002))
+    for index, each in printout.sheets {
+      each.expect_marks(each.crosses(), driven)
+      each.expect_marks(each.rings(), spare)
+
+      // tiles.tests has the nails that are on a line.
+      [name, count, "to", "drive"] =
+        printout.summary.lines()[2 + index].words().list() else panic("not a sheet")
+      expect name == "sheet-{index + 1}.svg:"
+      expect driven.count(nail => each.beyond(nail) < -0.002) <= read_number(count)
+      expect driven.count(nail => each.beyond(nail) < 0.002) >= read_number(count)
+    }
+  }
+}

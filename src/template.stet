@@ -1,0 +1,92 @@
+// Draws the nail template, as full-size sheets to tape together, and says what's on them.
+import markup
+import ./board { Board }
+import ./plan { Plan }
+import ./tiles { Grid, Microns, Spot, Tile, margin }
+
+// A cross's arms end this far from its nail each way, and a ring has this radius.
+const mark_size = 700
+
+// A nail that's wrapped is one to drive, and any other is spare.
+data Mark { at: Spot, is_driven: Bool }
+
+pub type Template { pub readonly grid: Grid, marks: List<Mark> }
+
+pub fn Template.new(board: Board, plan: Plan, grid: Grid) -> Template {
+  var marks = board.nails.map(nail => Mark { at: Spot.of(nail.at), is_driven: false })
+  for nail in plan.wrapped_nails() { marks[nail].is_driven = true }
+
+  Template { grid, marks }
+}
+
+pub fn file_name(grid: Grid, tile: Tile) -> Text { "sheet-{grid.sheet_number(tile)}.svg" }
+
+// What's printed before the instructions. It ends with a blank line.
+pub fn Template.summary(self) -> Text {
+  Grid { paper, is_sideways, across, down } = @grid
+  var counts = Map<Tile, Int>()
+  for mark in @marks {
+    if mark.is_driven { counts.increment(@grid.tile_at(mark.at)) }
+  }
+
+  driven = counts.values().sum()
+  width = (across.high - across.low).ceil_div(1000)
+  height = (down.high - down.low).ceil_div(1000)
+  way = if is_sideways { "sideways" } else { "upright" }
+  sheets =
+    @grid.tiles().map(tile => "  {file_name(@grid, tile)}: {counts.get(tile) else 0} to drive\n")
+  """
+    Nails: {driven} to drive and {@marks.size - driven} spare, within {width} by {height} mm
+    Template: {paper.name} {way}, {across.count} across and {down.count} down. Print at 100%.
+    {sheets.join("")}
+
+    """
+}
+
+pub fn Template.draw(self, tile: Tile) -> Text {
+  svg: Html = "{open_sheet(@grid, tile)}{@draw_marks(tile)}</g>\n</svg>\n"
+  svg.into_text()
+}
+
+// The sheet's place and the bar keep between the 6 mm that's left blank and the nails.
+fn open_sheet(grid: Grid, tile: Tile) -> Html {
+  (width, height) = (mm(grid.across.paper()), mm(grid.down.paper()))
+  place = "row {tile.row + 1}, column {tile.column + 1}"
+  """
+    <svg xmlns="http://www.w3.org/2000/svg" width="{width}mm" height="{height}mm" viewBox="0 0 {width} {height}">
+    <rect width="{width}" height="{height}" fill="#ffffff"/>
+    <g fill="#000000" font-family="sans-serif" font-size="2.5">
+    <text x="{mm(margin)}" y="8.6">sheet {grid.sheet_number(tile)} of {grid.sheet_count()}, {place}</text>
+    <rect x="{mm(margin)}" y="{mm(grid.down.paper() - 8200)}" width="100" height="1"/>
+    <text x="{mm(margin + 102_000)}" y="{mm(grid.down.paper() - 6800)}">100 mm</text>
+    </g>
+    <rect x="{mm(margin)}" y="{mm(margin)}" width="{mm(grid.across.tile)}" height="{mm(grid.down.tile)}" fill="none" stroke="#000000" stroke-width="0.1"/>
+    <g fill="none" stroke="#000000" stroke-width="0.2">
+
+    """
+}
+
+fn Template.draw_marks(self, tile: Tile) -> List<Html> {
+  var drawn = List<Html>()
+  for mark in @marks {
+    if not @grid.shows(tile, mark.at) { continue }
+
+    at = @grid.on_paper(tile, mark.at)
+    drawn.push(if mark.is_driven { cross(at) } else { ring(at) })
+  }
+
+  drawn
+}
+
+// It's diagonal, so that it stands out where a nail is on the outline.
+fn cross(at: Spot) -> Html {
+  (left, right) = (mm(at.x - mark_size), mm(at.x + mark_size))
+  (top, bottom) = (mm(at.y - mark_size), mm(at.y + mark_size))
+  "<path d=\"M {left} {top} L {right} {bottom} M {left} {bottom} L {right} {top}\"/>\n"
+}
+
+fn ring(at: Spot) -> Html {
+  "<circle cx=\"{mm(at.x)}\" cy=\"{mm(at.y)}\" r=\"{mm(mark_size)}\"/>\n"
+}
+
+fn mm(length: Microns) -> Text { "{F64(length) / 1000}" }
