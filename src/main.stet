@@ -1,27 +1,42 @@
-// rosette DESIGN [--svg FILE]
+// rosette DESIGN [--svg FILE] [--template FOLDER [--paper PAPER]]
 //
-// Reads a design for string art, prints the instructions for winding it, and can save a preview.
+// Reads a design for string art, prints the instructions for winding it, and can save a preview and
+// a nail template.
 import cli
 import io
 import system { Stdin }
+import ./board { Board }
 import ./design_file
 import ./plan
 import ./preview
 import ./sheet
+import ./template { Template }
+import ./tiles { Grid, Paper, Tile }
+
+const most_sheets = 100
 
 // Turns counting rules on rows of nails into a winding order that needs few knots.
 data Options {
   design: cli.FileOrDash,  // the design file, or - for standard input
   svg: cli.File?,          // save a preview there
-}
+  template: cli.File?,     // save a nail template's sheets in that folder
+  paper: Paper?,           // the template's paper, which is a4 unless you say
+} where paper is none or template is not none, "--paper needs --template"
 
-Options is cli.Cli { design as "DESIGN" }
+Options is cli.Cli {
+  design as "DESIGN", template as "--template FOLDER", paper as "--paper"
+}
 
 // The ways that a run can fail. Each one holds the message for the user.
 type Failure = bad_design(Text) | read_failed(Text) | bad_option(Text) | write_failed(Text)
 
 // A design's text, and the file that it's in, if it didn't come down a pipe.
 data Source { bytes: List<u8>, file: io.Stat? }
+
+// The sheets that were asked for.
+data Sheets { folder: Path, grid: Grid }
+
+fn Sheets.path(self, tile: Tile) -> Path { "{@folder}/{template.file_name(@grid, tile)}" }
 
 fn run(options: Options) {
   // What's printed and what's saved both come from one checked plan, for the design that was read.
@@ -38,7 +53,11 @@ fn run(options: Options) {
     last plan.make_plan(design) returned made and identical(design, given) and made == shown
   }
 
-  claim before print_instructions(text) { last sheet.instructions returned text }
+  claim before Template.new(given, shown, _) {
+    last plan.make_plan(design) returned made and identical(design.board, given) and made == shown
+  }
+
+  claim before print_instructions(_, text) { last sheet.instructions returned text }
   claim before save_preview(_, _, svg) { last preview.draw returned svg }
   claim if succeeds {
     print_instructions.calls.size == 1 and print_instructions returned _
@@ -46,10 +65,11 @@ fn run(options: Options) {
 
   // Nothing else is written to standard output, or to a file.
   claim never uses Stdout except [print_instructions, save_preview]
-  claim never uses files except [files.read, save_preview]
+  claim never uses files except [files.read, save_preview, make_folder, save_sheet]
 
-  // If the preview can't be saved, no instructions are printed.
-  claim before print_instructions(_) { options.svg is none or save_preview returned _ }
+  // If the preview or the template can't be saved, no instructions are printed.
+  claim before print_instructions(_, _) { options.svg is none or save_preview returned _ }
+  claim before print_instructions(_, _) { options.template is none or save_template returned _ }
 
   source = read_source(options.design) catch e { fail Failure.read_failed("{e}") }
 
@@ -58,10 +78,33 @@ fn run(options: Options) {
     fail Failure.bad_design("{options.design.text()}:{e.line}:{e.column}: {e.message}")
   }
 
+  sheets = choose_sheets(options, design.board)
   plan = plan.make_plan(design)
+
+  // The folder comes first, since the preview may go in it.
+  if sheets is some(wanted) { make_folder(wanted, source, options.svg) }
   if options.svg is some(svg) { save_preview(svg, source, preview.draw(design, plan)) }
 
-  print_instructions(sheet.instructions(design, plan))
+  var summary = ""
+  if sheets is some(wanted) {
+    template = Template.new(design.board, plan, wanted.grid)
+    save_template(wanted, template, source, options.svg)
+    summary = template.summary()
+  }
+
+  print_instructions(summary, sheet.instructions(design, plan))
+}
+
+fn choose_sheets(options: Options, board: Board) -> Sheets? {
+  folder = try options.template
+  grid = Grid.around(board, options.paper else :a4)
+  if grid.sheet_count() > most_sheets {
+    fail Failure.bad_option(
+      "the template takes {grid.sheet_count()} sheets, and the most is {most_sheets}"
+    )
+  }
+
+  Sheets { folder: folder.path(), grid }
 }
 
 fn read_source(design: cli.FileOrDash) -> Source {
@@ -77,18 +120,24 @@ fn read_source(design: cli.FileOrDash) -> Source {
   Source { bytes: io.reader_or_stdin(design.path()).read_all(), file }
 }
 
-fn print_instructions(text: Str) {
-  claim if succeeds { io.printed() == text.bytes }
+fn Source.is_at(self, path: Path) -> Bool {
+  (@file, io.stat(path)) is (some(design), some(target)) and design.is_same_file(target)
+}
 
-  io.with_stdout(add => add(text)) catch e {
+fn print_instructions(summary: Str, text: Str) {
+  claim if succeeds { io.printed() == summary.bytes + text.bytes }
+
+  io.with_stdout(add => {
+    add(summary)
+    add(text)
+  }) catch e {
     fail Failure.write_failed("the instructions are incomplete: {e}")
   }
 }
 
 fn save_preview(file: cli.File, source: Source, svg: Str) {
   {
-    if (source.file, io.stat(file.path())) is (some(design), some(target))
-        and design.is_same_file(target) {
+    if source.is_at(file.path()) {
       fail Failure.bad_option("the preview would replace the design")
     }
 
@@ -96,6 +145,48 @@ fn save_preview(file: cli.File, source: Source, svg: Str) {
   } catch io.Error(e) {
     fail Failure.write_failed("the preview wasn't saved: {e}")
   }
+}
+
+// Every sheet's name is checked first, so that a run that's refused saves nothing.
+fn make_folder(sheets: Sheets, source: Source, preview: cli.File?) {
+  {
+    for tile in sheets.grid.tiles() { check_sheet(sheets.path(tile), source, preview) }
+    io.make_folders(sheets.folder)
+  } catch io.Error(e) {
+    fail Failure.write_failed("the template wasn't saved: {e}")
+  }
+}
+
+fn save_template(sheets: Sheets, template: Template, source: Source, preview: cli.File?) {
+  for tile in sheets.grid.tiles() {
+    save_sheet(sheets.path(tile), template.draw(tile), source, preview)
+  }
+}
+
+// The name is checked again, since a link that led nowhere may now lead to the preview.
+fn save_sheet(path: Path, svg: Str, source: Source, preview: cli.File?) {
+  claim before io.save(saved, _) { last check_sheet(path: saved) returned _ }
+
+  {
+    check_sheet(path, source, preview)
+    io.save(path, svg)
+  } catch io.Error(e) {
+    fail Failure.write_failed("the template is incomplete: {e}")
+  }
+}
+
+fn check_sheet(path: Path, source: Source, preview: cli.File?) {
+  // A link is only followed to see what it leads to. No sheet is saved through one.
+  target = path.any_links()
+  if source.is_at(target) { fail Failure.bad_option("{path} would replace the design") }
+  if preview is some(file) and is_same_place(target, file.path()) {
+    fail Failure.bad_option("{path} would replace the preview")
+  }
+}
+
+// Neither file has to exist yet.
+fn is_same_place(a: Path, b: Path) -> Bool {
+  io.is_same_file(a, b) or (io.is_within(a, b) and io.is_within(b, a))
 }
 
 fn report_error(exit_code: u8, message: Str) -> u8 {

@@ -48,3 +48,41 @@ for design in star ./star soft hard - /dev/stdin; do
   expect_exit 0 "$PROGRAM" "$design" --svg other < star
   expect_text other '<svg'
 done
+
+# Nor does any route let a sheet replace the design.
+for link in 'ln -s ../star' 'ln star'; do
+  mkdir sheets
+  $link sheets/sheet-2.svg
+  for design in star soft hard sheets/sheet-2.svg - /dev/stdin; do
+    expect_exit 2 "$PROGRAM" "$design" --template sheets < star
+    expect_text err 'would replace the design'
+    cmp sheets/sheet-2.svg kept
+    test ! -s out
+    test "$(ls sheets)" = sheet-2.svg
+  done
+  rm -r sheets
+done
+
+# Or the preview, even by a link that leads nowhere until the preview is saved.
+mkdir sheets
+ln -s sheets folder
+ln -s sheets/sheet-1.svg to-sheet
+ln -s ../from-sheet sheets/sheet-2.svg
+for preview in folder/sheet-1.svg to-sheet from-sheet; do
+  expect_exit 2 "$PROGRAM" star --template sheets --svg "$preview"
+  expect_text err 'would replace the preview'
+  test ! -s out
+  rm -f sheets/sheet-1.svg
+done
+expect_text from-sheet '<title>gold'
+
+# A sheet isn't saved through a link to some other file.
+expect_exit 3 "$PROGRAM" star --template sheets
+expect_text from-sheet '<title>gold'
+
+# The folder may be new, a link, or the one that the design is in.
+rm sheets/sheet-2.svg
+for folder in new/er folder .; do
+  expect_exit 0 "$PROGRAM" soft --template "$folder"
+  expect_text "$folder/sheet-2.svg" 'sheet 2 of 2'
+done
