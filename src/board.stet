@@ -94,6 +94,11 @@ fn Shape.point(self, number: Int, count: NailCount) -> Point {
   }
 }
 
+// How far it is in a straight line to the nail that's this many along, where the shape puts them.
+pub fn Row.spacing(self, step: Int) -> F64 {
+  (@shape.point(step, @nails.size) - @shape.point(0, @nails.size)).length()
+}
+
 // Returns the nail with this number. Counting goes around a ring, but falls off the end of a line.
 pub fn Row.nail(self, number: Int) -> NailId? {
   claim if 0 <= number < @nails.size { result == @nails[number] }

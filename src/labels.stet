@@ -1,7 +1,10 @@
-// Chooses which nails the preview numbers, and where their labels stand.
+// Chooses which nails are numbered, in the preview or on a template's sheets, and where their
+// labels stand.
 import vectors { vec2 }
 import ./board { Board, NailId, Point, Row, Shape, same_hole }
 import ./preview { Frame, font_size, halo_width, nail_radius }
+import ./template { mark_radius }
+import ./tiles { Area, Grid, Spot, Tile, measure }
 
 // How far a label's middle is from its nail, in the frame's units, with the best place first. A
 // negative one is on the row's other side.
@@ -23,9 +26,33 @@ pub fn Label.text(self, board: Board) -> Text {
   if @has_name { board.nail_name(@nail) } else { "{board.nails[@nail].places[0].number}" }
 }
 
-// A row that's the first of some nail's rows, and so gives that nail its name.
+// The viewer chooses the font, so this allows for a wide one.
+fn Label.patch(self, board: Board, frame: Frame) -> Patch {
+  ems = @text(board).bytes.sum(byte => if byte is 'm' | 'w' | 'A'..='Z' { 1.0 } else { 0.65 })
+  size = vec2(ems * font_size + halo_width, font_size + halo_width)
+  Patch {
+    center: @at(board, frame),
+    along: if @has_name { @side.perpendicular() } else { vec2(1.0, 0.0) },
+    half_size: size.scale(frame.unit / 2),
+  }
+}
+
+// It takes in the label and its nail.
+pub fn Label.area(self, board: Board, frame: Frame) -> Area {
+  (patch, nail) = (@patch(board, frame), board.nails[@nail].at)
+  Area {
+    low: Spot.of(nail.min(patch.center - patch.reach())),
+    high: Spot.of(nail.max(patch.center + patch.reach())),
+  }
+}
+
+// A template's sheets share one layout, so that a label across a cut joins up.
+pub type Picture = preview | sheets(Grid)
+
+// A row that's the first of some nail's rows, and so gives that nail its name. On sheets, it's the
+// part of such a row that's in one tile.
 type Numbering {
-  row: read Row,
+  row: Size,
   nails: List<NailId>,   // the ones to number
   spares: List<NailId>,  // others that may carry the row's name
   names_all: Bool = false,
@@ -34,16 +61,19 @@ type Numbering {
 }
 
 // Numbers as many of each row's nails as there's room for. A row's first label has its name.
-pub fn choose(board: Board, frame: Frame) -> List<Label> {
+pub fn choose(board: Board, frame: Frame, picture: Picture) -> List<Label> {
+  var space = Space.new(board, frame, picture)
   var rows = List<Numbering>()
   for index in 0..board.rows.size {
-    if Numbering.of(board, index, frame) is some(numbering) { rows.push(numbering) }
+    if Numbering.of(board, index, space.step(board.rows[index])) is some(numbering) {
+      rows.push(numbering)
+    }
   }
 
   // Of two rows that lie along each other, the later is numbered on the other side.
   for later in 0..rows.size {
     for earlier in 0..later {
-      if lie_along(rows[earlier].row.shape, rows[later].row.shape, frame) {
+      if lie_along(board.rows[rows[earlier].row].shape, board.rows[rows[later].row].shape, frame) {
         rows[earlier].names_all = true
         rows[later].names_all = true
         rows[later].is_flipped = true
@@ -51,8 +81,9 @@ pub fn choose(board: Board, frame: Frame) -> List<Label> {
     }
   }
 
+  if picture is :sheets(grid) { rows = rows.flat_map(each => each.by_tile(board, grid)) }
+
   // The names go in first, so that no row's numbers crowd out another's name.
-  var space = Space.new(board, frame)
   for edit each in rows { each.add(each.name_label(space), edit space) }
   for gap in gaps {
     for edit each in rows { each.add_numbers(gap, edit space) }
@@ -63,11 +94,8 @@ pub fn choose(board: Board, frame: Frame) -> List<Label> {
 
 // A row's own nails are numbered at its round numbers. If other rows name all of those, it's
 // numbered at the next nails that are its own.
-fn Numbering.of(board: Board, row_index: Size, frame: Frame) -> Numbering? {
+fn Numbering.of(board: Board, row_index: Size, every_nth: Int) -> Numbering? {
   row = board.rows[row_index]
-  spacing = board.distance(row.nails[0], row.nails[1])
-  var every_nth = 1
-  while F64(every_nth) * spacing < 60 * frame.unit { every_nth = next_round_number(every_nth) }
 
   // A ring's last number keeps its distance from 0.
   end = if row.shape is :ring(_, _, _) { row.nails.size - every_nth + 1 } else { row.nails.size }
@@ -79,7 +107,22 @@ fn Numbering.of(board: Board, row_index: Size, frame: Frame) -> Numbering? {
   }
 
   if nails.is_empty() { swap(edit nails, edit spares) }
-  if nails.is_empty() { none } else { Numbering { row, nails, spares } }
+  if nails.is_empty() { none } else { Numbering { row: row_index, nails, spares } }
+}
+
+// Each tile that has one of the row's own nails names the row, even if none of them is numbered.
+fn Numbering.by_tile(self, board: Board, grid: Grid) -> List<Numbering> {
+  numbered = Set.of(@nails)
+  blank = Numbering { ..self, nails: [], spares: [] }
+  var parts = Map<Tile, Numbering>()
+  for nail in board.rows[@row].nails {
+    if board.nails[nail].places[0].row != @row { continue }
+
+    edit part = parts.get_or_insert(grid.tile_at(Spot.of(board.nails[nail].at)), blank)
+    if numbered.has(nail) { part.nails.push(nail) } else { part.spares.push(nail) }
+  }
+
+  parts.values()
 }
 
 // Counts 1, 5, 10, 50, 100 and so on.
@@ -95,26 +138,27 @@ fn Numbering.label(
   gap: F64,
   has_name: Bool,
 ) -> Label {
-  side = outward(@row, board.nails[nail].at, frame)
+  side = outward(board.rows[@row], board.nails[nail].at, frame)
   Label { nail, side, gap: if @is_flipped { -gap } else { gap }, has_name }
 }
 
 fn Numbering.add(edit self, label: Label, edit space: Space) {
   @labels.push(label)
-  space.add(space.patch(label))
+  space.add(label.patch(space.board, space.frame))
 }
 
 // A row is named even where every place would hide something. That label moves in until no other
 // nail is as near to it.
 fn Numbering.name_label(self, space: Space) -> Label {
-  for nail in @nails + @spares {
+  nails = @nails + @spares
+  for nail in nails {
     for gap in gaps {
       label = @label(space.board, space.frame, nail, gap, has_name: true)
       if space.has_room_for(label) { return label }
     }
   }
 
-  var label = @label(space.board, space.frame, @nails[0], gaps[0], has_name: true)
+  var label = @label(space.board, space.frame, nails[0], gaps[0], has_name: true)
   while not space.is_nearest_its_nail(label) { label.gap /= 2 }
   label
 }
@@ -186,17 +230,32 @@ fn Patch.overlaps(self, other: Patch) -> Bool {
 type Space {
   board: read Board,
   frame: Frame,
+  picture: Picture,
   nails_by_cell: Map<(Int, Int), List<NailId>> = Map(),
   labels_by_cell: Map<(Int, Int), List<Patch>> = Map(),
 }
 
-fn Space.new(board: Board, frame: Frame) -> Space {
-  var space = Space { board, frame }
+fn Space.new(board: Board, frame: Frame, picture: Picture) -> Space {
+  var space = Space { board, frame, picture }
   for id, nail in board.nails {
     space.nails_by_cell.get_or_insert(space.cell(nail.at), []).push(id)
   }
 
   space
+}
+
+// How many nails it is from one of this row's numbers to the next.
+fn Space.step(self, row: Row) -> Int {
+  var step = 1
+  while @is_crowded(row, step) { step = next_round_number(step) }
+  step
+}
+
+fn Space.is_crowded(self, row: Row, step: Int) -> Bool {
+  match @picture {
+    :preview => F64(step) * @board.distance(row.nails[0], row.nails[1]) < 60 * @frame.unit
+    :sheets(_) => step < row.nails.size and measure(row.spacing(step)) < 6000
+  }
 }
 
 fn Space.cell(self, at: Point) -> (Int, Int) {
@@ -235,17 +294,6 @@ fn Space.has_label_under(self, patch: Patch) -> Bool {
   })
 }
 
-// The viewer chooses the font, so this allows for a wide one.
-fn Space.patch(self, label: Label) -> Patch {
-  ems = label.text(@board).bytes.sum(byte => if byte is 'm' | 'w' | 'A'..='Z' { 1.0 } else { 0.65 })
-  size = vec2(ems * font_size + halo_width, font_size + halo_width)
-  Patch {
-    center: label.at(@board, @frame),
-    along: if label.has_name { label.side.perpendicular() } else { vec2(1.0, 0.0) },
-    half_size: size.scale(@frame.unit / 2),
-  }
-}
-
 fn Space.is_nearest_its_nail(self, label: Label) -> Bool {
   (at, gap) = (label.at(@board, @frame), label.gap.abs() * @frame.unit)
 
@@ -255,16 +303,25 @@ fn Space.is_nearest_its_nail(self, label: Label) -> Bool {
   })
 }
 
+fn Space.contains(self, label: Label) -> Bool {
+  match @picture {
+    :preview => {
+      (patch, half_frame) = (label.patch(@board, @frame), @frame.size.scale(0.5))
+      spare = half_frame - (patch.center - @frame.corner - half_frame).abs() - patch.reach()
+      min(spare.x, spare.y) >= 0
+    }
+    :sheets(grid) => grid.keeps_whole(label.area(@board, @frame))
+  }
+}
+
 // Whether the label is inside the picture, hides no nail or label, and can't be taken for another
 // nail's.
 fn Space.has_room_for(self, label: Label) -> Bool {
-  patch = @patch(label)
-  extent = patch.reach()
-  half_frame = @frame.size.scale(0.5)
-  spare = half_frame - (patch.center - @frame.corner - half_frame).abs() - extent
-  dot = vec2(1.0, 1.0).scale(nail_radius * @frame.unit)
-  min(spare.x, spare.y) >= 0
-    and not @any_nail_near(patch.center, extent + dot, nail => {
+  patch = label.patch(@board, @frame)
+  radius = if @picture is :preview { nail_radius * @frame.unit } else { mark_radius }
+  dot = vec2(radius, radius)
+  @contains(label)
+    and not @any_nail_near(patch.center, patch.reach() + dot, nail => {
       patch.overlaps(Patch { ..patch, center: @board.nails[nail].at, half_size: dot })
     })
     and @is_nearest_its_nail(label)

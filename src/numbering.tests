@@ -6,7 +6,7 @@ import ./plan
 import ./preview
 import ./sketch { Name, Sketch, Spot, distance, draw_board, draw_overlay }
 
-data Written { text: Text, at: Spot, angle: F64, font_size: F64 }
+pub data Written { text: Text, at: Spot, angle: F64, font_size: F64 }
 
 // A number alone is taken to be of the row that was last named.
 data Label { nail: Name, has_name: Bool, at: Spot, font_size: F64 }
@@ -26,7 +26,7 @@ fn preview_of(text: Str) -> Text {
   preview.draw(design, plan.make_plan(design))
 }
 
-fn read_labels(svg: Str) -> List<Written> {
+pub fn read_labels(svg: Str) -> List<Written> {
   svg.split_text("<text").list()[1..].map(element => {
     (tag, some(rest)) = element.cut('>') else panic("not a label")
     turn = read_attribute(tag, "transform") else "rotate(0"
@@ -113,14 +113,14 @@ test "no other nail is nearer to a label than its own" (seed: u32) {
 }
 
 // Whether a spot is on a label, whose letters are taken to be 0.6 of the font's size wide.
-fn Written.covers(self, spot: Spot, margin: F64) -> Bool {
+pub fn Written.covers(self, spot: Spot, margin: F64) -> Bool {
   (right, down) = (spot.0 - @at.0, spot.1 - @at.1)
   (right * @angle.cos() + down * @angle.sin()).abs() < 0.3 * F64(@text.size) * @font_size + margin
     and (down * @angle.cos() - right * @angle.sin()).abs() < @font_size / 2 + margin
 }
 
 // The corners of a label's letters.
-fn Written.corners(self) -> List<Spot> {
+pub fn Written.corners(self) -> List<Spot> {
   var corners = List<Spot>()
   for index in 0..=@text.size {
     along = 0.6 * (F64(index) - F64(@text.size) / 2) * @font_size

@@ -1,4 +1,4 @@
-// Draws the finished board as an SVG, at full size, so that it also serves as a nail template.
+// Draws the finished board as an SVG, at full size.
 import markup
 import vectors { vec2 }
 import ./board { Board, NailId, Point }
@@ -202,11 +202,12 @@ fn draw_nails(board: Board, unit: F64) -> List<Html> {
 }
 
 fn draw_numbers(board: Board, frame: Frame) -> List<Html> {
-  labels.choose(board, frame).map(label => draw_label(board, label, frame))
+  labels.choose(board, frame, :preview).map(label => draw_label(board, label, frame, Point.zero()))
 }
 
-fn draw_label(board: Board, label: Label, frame: Frame) -> Html {
-  (at, text) = (label.at(board, frame), label.text(board))
+// `origin` is the point of the board that's drawn at 0,0.
+pub fn draw_label(board: Board, label: Label, frame: Frame, origin: Point) -> Html {
+  (at, text) = (label.at(board, frame) - origin, label.text(board))
   (x, y) = (number(at.x), number(at.y))
   if not label.has_name { return "<text x=\"{x}\" y=\"{y}\">{text}</text>\n" }
 

@@ -1,7 +1,7 @@
 // Reads the templates of drawn designs as the hobbyist would, by joining the sheets along their
 // outlines, and compares that with the model in sketch.tests.
 import ./design_file
-import ./numbering { nails_of, read_attribute, read_measure, read_number }
+import ./numbering { Written, nails_of, read_attribute, read_labels, read_measure, read_number }
 import ./plan
 import ./sheet
 import ./sketch { Name, Sketch, Spot, distance, draw_sketches }
@@ -124,6 +124,79 @@ test "joined sheets have a cross on each nail that's wrapped, and a ring on the 
       expect name == "sheet-{index + 1}.svg:"
       expect driven.count(nail => each.beyond(nail) < -0.002) <= read_number(count)
       expect driven.count(nail => each.beyond(nail) < 0.002) >= read_number(count)
+    }
+  }
+}
+
+// The labels come after the marks. Their spots are on the paper.
+fn Printed.labels(self) -> List<Written> {
+  read_labels(@svg.split_text("<g ").last() else panic("there are no labels"))
+}
+
+// The nail that a reader takes a label for, which is the nearest.
+fn Printed.nail_beside(self, label: Written, sketch: Sketch) -> Name {
+  at = @on_board(label.at)
+  nails_of(sketch).min_by(nail => distance(sketch.spot(nail), at)) else panic("there are no nails")
+}
+
+fn expect_good_labels(sketch: Sketch, paper: Paper) {
+  sheets = print_out(sketch, paper).sheets
+  for each in sheets {
+    var named = Set<Int>()
+    for label in each.labels() {
+      nail = each.nail_beside(label, sketch)
+      expect label.font_size == 3 and distance(sketch.spot(nail), each.on_board(label.at)) < 5.2
+      expect each.beyond(sketch.spot(nail)) < 10.002
+      expect label.corners().all(corner => each.beyond(each.on_board(corner)) < 10.002)
+      if label.text != "{nail.1}" {
+        expect label.text == "r{nail.0}.{nail.1}"
+        named.add(nail.0)
+      }
+    }
+
+    for nail in nails_of(sketch) {
+      if each.beyond(sketch.spot(nail)) < -0.002 { expect named.has(nail.0) }
+    }
+  }
+}
+
+test "each sheet names its rows, and its labels are whole and beside their nails" (
+  seed: u32,
+  paper: Paper,
+) {
+  for sketch in draw_sketches(seed) { expect_good_labels(sketch, paper) }
+}
+
+test "a label across a cut is in the same place on both sheets" (seed: u32) {
+  for sketch in draw_sketches(seed) {
+    sheets = print_out(sketch, :a4).sheets
+    for each in sheets {
+      for label in each.labels() {
+        for other in sheets {
+          if label.corners().all(corner => other.beyond(each.on_board(corner)) > 0) { continue }
+
+          expect other.labels().any(same => {
+            same.text == label.text
+              and distance(other.on_board(same.at), each.on_board(label.at)) < 0.003
+          })
+        }
+      }
+    }
+  }
+}
+
+test "only a row's name may hide a nail or a label" (seed: u32) {
+  for sketch in draw_sketches(seed) {
+    for each in print_out(sketch, :a4).sheets {
+      (labels, marks) = (each.labels(), each.crosses() + each.rings())
+      for label in labels.filter(label => not label.text.has('.')) {
+        expect not marks.any(
+          ((x, y)) => label.covers((x - each.corner.0, y - each.corner.1), margin: 0.8)
+        )
+        expect labels.count(
+          other => other.corners().any(corner => label.covers(corner, margin: 0.01))
+        ) == 1
+      }
     }
   }
 }

@@ -1,22 +1,35 @@
 // Draws the nail template, as full-size sheets to tape together, and says what's on them.
 import markup
 import ./board { Board }
+import ./labels { Label }
 import ./plan { Plan }
-import ./tiles { Grid, Microns, Spot, Tile, margin }
+import ./preview { Frame, draw_label, font_size }
+import ./tiles { Area, Grid, Microns, Spot, Tile, margin }
 
 // A cross's arms end this far from its nail each way, and a ring has this radius.
 const mark_size = 700
+pub const mark_radius = 1.0  // in millimeters, of a circle that takes in either
+
+const type_size = 3.0  // in millimeters
 
 // A nail that's wrapped is one to drive, and any other is spare.
 data Mark { at: Spot, is_driven: Bool }
 
-pub type Template { pub readonly grid: Grid, marks: List<Mark> }
+pub type Template { board: read Board, grid: Grid, marks: List<Mark>, labels: List<(Label, Area)> }
 
 pub fn Template.new(board: Board, plan: Plan, grid: Grid) -> Template {
   var marks = board.nails.map(nail => Mark { at: Spot.of(nail.at), is_driven: false })
   for nail in plan.wrapped_nails() { marks[nail].is_driven = true }
 
-  Template { grid, marks }
+  frame = frame_of(grid)
+  chosen = labels.choose(board, frame, :sheets(grid))
+  Template { board, grid, marks, labels: chosen.map(label => (label, label.area(board, frame))) }
+}
+
+// Its unit goes by the size of the type, and not of the board.
+fn frame_of(grid: Grid) -> Frame {
+  Area { low, high } = grid.area()
+  Frame { corner: low.point(), size: high.point() - low.point(), unit: type_size / font_size }
 }
 
 pub fn file_name(grid: Grid, tile: Tile) -> Text { "sheet-{grid.sheet_number(tile)}.svg" }
@@ -44,7 +57,7 @@ pub fn Template.summary(self) -> Text {
 }
 
 pub fn Template.draw(self, tile: Tile) -> Text {
-  svg: Html = "{open_sheet(@grid, tile)}{@draw_marks(tile)}</g>\n</svg>\n"
+  svg: Html = "{open_sheet(@grid, tile)}{@draw_marks(tile)}{@draw_labels(tile)}"
   svg.into_text()
 }
 
@@ -76,6 +89,20 @@ fn Template.draw_marks(self, tile: Tile) -> List<Html> {
   }
 
   drawn
+}
+
+// Ends the marks, draws the labels and closes the sheet. They have no halo, which could hide a
+// cross.
+fn Template.draw_labels(self, tile: Tile) -> Html {
+  (frame, origin) = (frame_of(@grid), @grid.paper_corner(tile).point())
+  shown = @labels.filter(((_, area)) => @grid.shows_all(tile, area))
+  """
+    </g>
+    <g fill="#000000" font-family="sans-serif" font-size="{type_size}" text-anchor="middle" dominant-baseline="central">
+    {shown.map(((label, _)) => draw_label(@board, label, frame, origin))}</g>
+    </svg>
+
+    """
 }
 
 // It's diagonal, so that it stands out where a nail is on the outline.

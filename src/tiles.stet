@@ -20,6 +20,9 @@ pub fn Spot.of(point: Point) -> Spot { Spot { x: measure(point.x), y: measure(po
 
 pub fn Spot.point(self) -> Point { vec2(F64(@x) / 1000, F64(@y) / 1000) }
 
+// A level rectangle.
+pub data Area { low: Spot, high: Spot }
+
 pub fn measure(millimeters: F64) -> Microns {
   (millimeters * 1000).round().to_int() else panic("off the board")
 }
@@ -97,7 +100,31 @@ pub fn Grid.shows(self, tile: Tile, at: Spot) -> Bool {
   @across.shows(tile.column, at.x) and @down.shows(tile.row, at.y)
 }
 
-// Measures a spot on the board from the top left corner of this tile's sheet.
+pub fn Grid.shows_all(self, tile: Tile, area: Area) -> Bool {
+  @shows(tile, area.low) and @shows(tile, area.high)
+}
+
+// Whether each sheet that has a part of this area in its tile shows all of it. Then it's whole both
+// before and after the sheets are cut out and joined.
+pub fn Grid.keeps_whole(self, area: Area) -> Bool {
+  @shows_all(@tile_at(area.low), area) and @shows_all(@tile_at(area.high), area)
+}
+
+// The part of the board that the sheets show.
+pub fn Grid.area(self) -> Area {
+  Area {
+    low: Spot { x: @across.start - overlap, y: @down.start - overlap },
+    high: Spot { x: @across.edge(@across.count) + overlap, y: @down.edge(@down.count) + overlap },
+  }
+}
+
+// Where the top left corner of this tile's sheet lies on the board.
+pub fn Grid.paper_corner(self, tile: Tile) -> Spot {
+  Spot { x: @across.edge(tile.column) - margin, y: @down.edge(tile.row) - margin }
+}
+
+// Measures a spot on the board from that corner.
 pub fn Grid.on_paper(self, tile: Tile, at: Spot) -> Spot {
-  Spot { x: at.x - @across.edge(tile.column) + margin, y: at.y - @down.edge(tile.row) + margin }
+  corner = @paper_corner(tile)
+  Spot { x: at.x - corner.x, y: at.y - corner.y }
 }
