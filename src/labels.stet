@@ -6,16 +6,34 @@ import ./preview { Frame, font_size, halo_width, nail_radius }
 import ./template { mark_radius }
 import ./tiles { Area, Grid, Spot, Tile, measure }
 
-// How far a label's middle is from its nail, in the frame's units, with the best place first. A
-// negative one is on the row's other side.
-const gaps = [24.0, -24.0, 16.0, -16.0]
+// `gap` is how far a label's middle is from its nail, in the frame's units. A negative one is on
+// the row's other side. A pointer has its near end there instead, and runs straight away from the
+// nail.
+pub data Stance { gap: F64, is_pointer: Bool = false }
 
-// A label's text and position both come from its nail, so the two can't disagree. One that has its
-// row's name runs along the row, and a number alone is level.
-pub data Label { nail: NailId, side: Point, gap: F64, has_name: Bool }
+// The best comes first.
+const stances: List<Stance> = [24.0, -24.0, 16.0, -16.0].map(gap => Stance { gap })
+
+// A sheet has more numbers and less room at its edges, so it tries these too.
+const pointers: List<Stance> = [10.0, -10.0].map(gap => Stance { gap, is_pointer: true })
+
+// A label's text and position both come from its nail, so the two can't disagree. Unless it's a
+// pointer, one that has its row's name runs along the row, and a number alone is level.
+pub data Label {
+  nail: NailId,
+  side: Point,
+  stance: Stance,
+  has_name: Bool,
+  squeezed_to: F64? = none,  // its length in millimeters, if the paper is too small for it
+}
+
+// The way from its nail to the label.
+pub fn Label.direction(self) -> Point {
+  if @stance.gap < 0 { @side.scale(-1) } else { @side }
+}
 
 pub fn Label.at(self, board: Board, frame: Frame) -> Point {
-  board.nails[@nail].at + @side.scale(@gap * frame.unit)
+  board.nails[@nail].at + @side.scale(@stance.gap * frame.unit)
 }
 
 pub fn Label.text(self, board: Board) -> Text {
@@ -26,14 +44,23 @@ pub fn Label.text(self, board: Board) -> Text {
   if @has_name { board.nail_name(@nail) } else { "{board.nails[@nail].places[0].number}" }
 }
 
-// The viewer chooses the font, so this allows for a wide one.
-fn Label.patch(self, board: Board, frame: Frame) -> Patch {
+// In millimeters. The viewer chooses the font, so this allows for a wide one.
+fn Label.length(self, board: Board, frame: Frame) -> F64 {
   ems = @text(board).bytes.sum(byte => if byte is 'm' | 'w' | 'A'..='Z' { 1.0 } else { 0.65 })
-  size = vec2(ems * font_size + halo_width, font_size + halo_width)
+  @squeezed_to else (ems * font_size * frame.unit)
+}
+
+fn Label.patch(self, board: Board, frame: Frame) -> Patch {
+  (at, length, halo) = (@at(board, frame), @length(board, frame), halo_width * frame.unit)
+  half_size = vec2(length + halo, font_size * frame.unit + halo).scale(0.5)
+  if @stance.is_pointer {
+    return Patch { center: at + @direction().scale(length / 2), along: @side, half_size }
+  }
+
   Patch {
-    center: @at(board, frame),
+    center: at,
     along: if @has_name { @side.perpendicular() } else { vec2(1.0, 0.0) },
-    half_size: size.scale(frame.unit / 2),
+    half_size,
   }
 }
 
@@ -48,6 +75,13 @@ pub fn Label.area(self, board: Board, frame: Frame) -> Area {
 
 // A template's sheets share one layout, so that a label across a cut joins up.
 pub type Picture = preview | sheets(Grid)
+
+fn Picture.stances(self) -> List<Stance> {
+  match self {
+    :preview => stances
+    :sheets(_) => stances + pointers
+  }
+}
 
 // A row that's the first of some nail's rows, and so gives that nail its name. On sheets, it's the
 // part of such a row that's in one tile.
@@ -85,8 +119,8 @@ pub fn choose(board: Board, frame: Frame, picture: Picture) -> List<Label> {
 
   // The names go in first, so that no row's numbers crowd out another's name.
   for edit each in rows { each.add(each.name_label(space), edit space) }
-  for gap in gaps {
-    for edit each in rows { each.add_numbers(gap, edit space) }
+  for stance in picture.stances() {
+    for edit each in rows { each.add_numbers(stance, edit space) }
   }
 
   rows.flat_map(each => copy each.labels)
@@ -130,16 +164,10 @@ fn next_round_number(n: Int) -> Int {
   if "{n}".starts_with("1") { n * 5 } else { n * 2 }
 }
 
-fn Numbering.label(
-  self,
-  board: Board,
-  frame: Frame,
-  nail: NailId,
-  gap: F64,
-  has_name: Bool,
-) -> Label {
-  side = outward(board.rows[@row], board.nails[nail].at, frame)
-  Label { nail, side, gap: if @is_flipped { -gap } else { gap }, has_name }
+fn Numbering.label(self, space: Space, nail: NailId, stance: Stance, has_name: Bool) -> Label {
+  side = outward(space.board.rows[@row], space.board.nails[nail].at, space.frame)
+  gap = if @is_flipped { -stance.gap } else { stance.gap }
+  Label { nail, side, stance: Stance { ..stance, gap }, has_name }
 }
 
 fn Numbering.add(edit self, label: Label, edit space: Space) {
@@ -147,27 +175,41 @@ fn Numbering.add(edit self, label: Label, edit space: Space) {
   space.add(label.patch(space.board, space.frame))
 }
 
-// A row is named even where every place would hide something. That label moves in until no other
-// nail is as near to it.
+// A row is named even where every place would hide something. On a sheet, that name is still whole.
 fn Numbering.name_label(self, space: Space) -> Label {
   nails = @nails + @spares
   for nail in nails {
-    for gap in gaps {
-      label = @label(space.board, space.frame, nail, gap, has_name: true)
+    for stance in space.picture.stances() {
+      label = @label(space, nail, stance, has_name: true)
       if space.has_room_for(label) { return label }
     }
   }
 
-  var label = @label(space.board, space.frame, nails[0], gaps[0], has_name: true)
-  while not space.is_nearest_its_nail(label) { label.gap /= 2 }
-  label
+  first = @label(space, nails[0], stances[0], has_name: true)
+  :sheets(grid) = space.picture else return space.moved_in(first)
+  for nail in nails {
+    label = space.moved_in(@label(space, nail, stances[0], has_name: true))
+    if space.contains(label) { return label }
+  }
+
+  // It's too long to run along the row, so it points into the tile, across the row if it can.
+  at = space.board.nails[first.nail].at
+  to_corner = grid.far_corner(Spot.of(at)).point() - at
+  to_edge = if first.side.x.abs() > first.side.y.abs() {
+    vec2(to_corner.x, 0.0)
+  } else {
+    vec2(0.0, to_corner.y)
+  }
+
+  across = space.pointer(first.nail, to_edge)
+  if space.contains(across) { across } else { space.pointer(first.nail, to_corner) }
 }
 
-fn Numbering.add_numbers(edit self, gap: F64, edit space: Space) {
+fn Numbering.add_numbers(edit self, stance: Stance, edit space: Space) {
   for nail in copy @nails {
     if @labels.any(label => label.nail == nail) { continue }
 
-    label = @label(space.board, space.frame, nail, gap, has_name: @names_all)
+    label = @label(space, nail, stance, has_name: @names_all)
     if space.has_room_for(label) { @add(label, edit space) }
   }
 }
@@ -187,7 +229,7 @@ fn outward(row: Row, at: Point, frame: Frame) -> Point {
 // Whether two rows run so close together that a number alone could be of either. Lines do if the
 // ends of each that are on the other mark out a stretch, and not just a corner.
 fn lie_along(a: Shape, b: Shape, frame: Frame) -> Bool {
-  near = max(gaps[0] / 2 * frame.unit, same_hole)
+  near = max(stances[0].gap / 2 * frame.unit, same_hole)
   match (a, b) {
     (:ring(center_a, radius_a, _), :ring(center_b, radius_b, _)) =>
       (center_a - center_b).length() + (radius_a - radius_b).abs() < near
@@ -294,13 +336,27 @@ fn Space.has_label_under(self, patch: Patch) -> Bool {
   })
 }
 
-fn Space.is_nearest_its_nail(self, label: Label) -> Bool {
-  (at, gap) = (label.at(@board, @frame), label.gap.abs() * @frame.unit)
+fn Space.is_nearest(self, nail: NailId, at: Point) -> Bool {
+  gap = (@board.nails[nail].at - at).length()
 
   // The margin keeps a rounding error from settling a tie.
-  not @any_nail_near(at, vec2(gap, gap), nail => {
-    nail != label.nail and (@board.nails[nail].at - at).length() < gap + 1e-6
+  not @any_nail_near(at, vec2(gap, gap), other => {
+    other != nail and (@board.nails[other].at - at).length() < gap + 1e-6
   })
+}
+
+// Moves a label in until no other nail is as near to it as its own.
+fn Space.moved_in(self, take label: Label) -> Label {
+  while not @is_nearest(label.nail, label.at(@board, @frame)) { label.stance.gap /= 2 }
+  label
+}
+
+// A nail's name that runs from it this way, and stops short of the end.
+fn Space.pointer(self, nail: NailId, way: Point) -> Label {
+  label =
+    @moved_in(Label { nail, side: way.normalize_or_zero(), stance: pointers[0], has_name: true })
+  room = 0.9 * way.length()
+  if label.length(@board, @frame) <= room { label } else { Label { ..label, squeezed_to: room } }
 }
 
 fn Space.contains(self, label: Label) -> Bool {
@@ -324,6 +380,6 @@ fn Space.has_room_for(self, label: Label) -> Bool {
     and not @any_nail_near(patch.center, patch.reach() + dot, nail => {
       patch.overlaps(Patch { ..patch, center: @board.nails[nail].at, half_size: dot })
     })
-    and @is_nearest_its_nail(label)
+    and @is_nearest(label.nail, patch.center)
     and not @has_label_under(patch)
 }

@@ -6,7 +6,8 @@ import ./plan
 import ./preview
 import ./sketch { Name, Sketch, Spot, distance, draw_board, draw_overlay }
 
-pub data Written { text: Text, at: Spot, angle: F64, font_size: F64 }
+// Its letters are taken to be 0.6 of the font's size wide. `start` is how far along they begin.
+pub data Written { text: Text, at: Spot, angle: F64, font_size: F64, start: F64, length: F64 }
 
 // A number alone is taken to be of the row that was last named.
 data Label { nail: Name, has_name: Bool, at: Spot, font_size: F64 }
@@ -31,12 +32,16 @@ pub fn read_labels(svg: Str) -> List<Written> {
     (tag, some(rest)) = element.cut('>') else panic("not a label")
     turn = read_attribute(tag, "transform") else "rotate(0"
     degrees = turn.trim_prefix("rotate(").cut(' ').0.to_float() else panic("not an angle")
-    Written {
-      text: rest.cut('<').0,
-      at: (read_measure(tag, "x"), read_measure(tag, "y")),
-      angle: degrees.to_radians(),
-      font_size: read_measure(svg, "font-size"),
+    (text, font_size) = (rest.cut('<').0, read_measure(svg, "font-size"))
+    length = read_attribute(tag, "textLength")?.to_float() else (0.6 * F64(text.size) * font_size)
+    start = match read_attribute(tag, "text-anchor") else "middle" {
+      "start" => 0.0
+      "end" => -length
+      else => -length / 2
     }
+
+    at = (read_measure(tag, "x"), read_measure(tag, "y"))
+    Written { text, at, angle: degrees.to_radians(), font_size, start, length }
   })
 }
 
@@ -112,10 +117,9 @@ test "no other nail is nearer to a label than its own" (seed: u32) {
   }
 }
 
-// Whether a spot is on a label, whose letters are taken to be 0.6 of the font's size wide.
 pub fn Written.covers(self, spot: Spot, margin: F64) -> Bool {
   (right, down) = (spot.0 - @at.0, spot.1 - @at.1)
-  (right * @angle.cos() + down * @angle.sin()).abs() < 0.3 * F64(@text.size) * @font_size + margin
+  @start - margin < right * @angle.cos() + down * @angle.sin() < @start + @length + margin
     and (down * @angle.cos() - right * @angle.sin()).abs() < @font_size / 2 + margin
 }
 
@@ -123,7 +127,7 @@ pub fn Written.covers(self, spot: Spot, margin: F64) -> Bool {
 pub fn Written.corners(self) -> List<Spot> {
   var corners = List<Spot>()
   for index in 0..=@text.size {
-    along = 0.6 * (F64(index) - F64(@text.size) / 2) * @font_size
+    along = @start + @length * F64(index) / F64(@text.size)
     for across in [-@font_size / 2, @font_size / 2] {
       corners.push(
         (

@@ -209,10 +209,25 @@ fn draw_numbers(board: Board, frame: Frame) -> List<Html> {
 pub fn draw_label(board: Board, label: Label, frame: Frame, origin: Point) -> Html {
   (at, text) = (label.at(board, frame) - origin, label.text(board))
   (x, y) = (number(at.x), number(at.y))
+  if label.stance.is_pointer { return draw_pointer(label, x, y, text) }
   if not label.has_name { return "<text x=\"{x}\" y=\"{y}\">{text}</text>\n" }
 
   turn = "rotate({number(upright_angle(label.side))} {x} {y})"
   "<text x=\"{x}\" y=\"{y}\" transform=\"{turn}\">{text}</text>\n"
+}
+
+// It ends at its nail if it would be upside down starting there.
+fn draw_pointer(label: Label, x: Str, y: Str, text: Str) -> Html {
+  way = label.direction()
+  (anchor, along) = if way.x < 0 { ("end", way.scale(-1)) } else { ("start", way) }
+  turn = "rotate({number(along.y.atan2(along.x).to_degrees())} {x} {y})"
+  length = label.squeezed_to
+    else return "<text x=\"{x}\" y=\"{y}\" transform=\"{turn}\" text-anchor=\"{anchor}\">{text}</text>\n"
+
+  """
+    <text x="{x}" y="{y}" transform="{turn}" text-anchor="{anchor}" textLength="{number(length)}" lengthAdjust="spacingAndGlyphs">{text}</text>
+
+    """
 }
 
 // The angle in degrees at which text on this side of a row runs along it, and isn't upside down.

@@ -33,8 +33,12 @@ fn bounds(sketch: Sketch) -> (Spot, Spot) {
   (low, high)
 }
 
-fn print_out(sketch: Sketch, paper: Paper) -> Printout {
-  design = design_file.read_design(sketch.text())
+// `prefix` goes before each row's name.
+fn print_out(sketch: Sketch, paper: Paper, prefix: Str = "") -> Printout {
+  var text = sketch.text()
+  for row in 0..sketch.rows.size { text = text.replace(" r{row}", " {prefix}r{row}") }
+
+  design = design_file.read_design(text)
   (made, grid) = (plan.make_plan(design), Grid.around(design.board, paper))
   template = Template(design.board, made, grid)
   (summary, (low, high)) = (template.summary(), bounds(sketch))
@@ -139,9 +143,8 @@ fn Printed.nail_beside(self, label: Written, sketch: Sketch) -> Name {
   nails_of(sketch).min_by(nail => distance(sketch.spot(nail), at)) else panic("there are no nails")
 }
 
-fn expect_good_labels(sketch: Sketch, paper: Paper) {
-  sheets = print_out(sketch, paper).sheets
-  for each in sheets {
+fn expect_good_labels(sketch: Sketch, paper: Paper, prefix: Str = "") {
+  for each in print_out(sketch, paper, prefix).sheets {
     var named = Set<Int>()
     for label in each.labels() {
       nail = each.nail_beside(label, sketch)
@@ -149,7 +152,7 @@ fn expect_good_labels(sketch: Sketch, paper: Paper) {
       expect each.beyond(sketch.spot(nail)) < 10.002
       expect label.corners().all(corner => each.beyond(each.on_board(corner)) < 10.002)
       if label.text != "{nail.1}" {
-        expect label.text == "r{nail.0}.{nail.1}"
+        expect label.text == "{prefix}r{nail.0}.{nail.1}"
         named.add(nail.0)
       }
     }
@@ -167,9 +170,26 @@ test "each sheet names its rows, and its labels are whole and beside their nails
   for sketch in draw_sketches(seed) { expect_good_labels(sketch, paper) }
 }
 
+test "so it is with names of any length" (seed: u32, paper: Paper, length: u8) {
+  for sketch in draw_sketches(seed) { expect_good_labels(sketch, paper, "n".repeat(length)) }
+}
+
+test "so it is with nails in the very corners of their tiles" {
+  expect_good_labels(
+    Sketch.line((0.0, 0.0), (340.0, 514.0), each(2, 3, 41)),
+    :a4,
+    "n".repeat(each(0, 12, 60, 300)),
+  )
+  expect_good_labels(
+    Sketch.line((0.0, 0.0), (257.0, 0.0), each(2, 200)),
+    :a4,
+    "n".repeat(each(12, 300)),
+  )
+}
+
 test "a label across a cut is in the same place on both sheets" (seed: u32) {
   for sketch in draw_sketches(seed) {
-    sheets = print_out(sketch, :a4).sheets
+    sheets = print_out(sketch, :a4, "n".repeat(seed % 20)).sheets
     for each in sheets {
       for label in each.labels() {
         for other in sheets {

@@ -63,6 +63,10 @@ pub fn Sketch.fan(starts: [Spot]) -> Sketch {
   }
 }
 
+pub fn Sketch.line(from: Spot, to: Spot, size: Int) -> Sketch {
+  Sketch { rows: [Row { layout: :line(from, to), size, limit: none }] }
+}
+
 // Lists every name, in the order of the rows.
 pub fn Sketch.names(self) -> List<Name> {
   var names = List<Name>()

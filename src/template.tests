@@ -69,3 +69,8 @@ test "a tile with none of a row's round numbers names it at another nail" {
   sheets = labels_on_sheets("line a 2 from 0,0 to 340,257\nline b 4 from 165,100 to 171,100")
   expect sheets[0].has("b.0") and sheets[1].has("b.3")
 }
+
+test "long numbers that are 6 mm apart all find room" {
+  end = each("7200,0", "0,7200", "4320,5760")
+  expect numbers_on_sheets("line across 1201 from 0,0 to {end}") == List.filled_by(1201, n => n)
+}

@@ -47,6 +47,11 @@ pub fn Axis.edge(self, index: Int) -> Microns { @start + index * @tile }
 // The line between two tiles belongs to the later one. The outer tiles have all that's beyond them.
 fn Axis.index_at(self, at: Microns) -> Int { (at - @start).floor_div(@tile).clamp(0, @count - 1) }
 
+fn Axis.far_edge(self, at: Microns) -> Microns {
+  before = @edge(@index_at(at))
+  if at - before > @tile / 2 { before } else { before + @tile }
+}
+
 fn Axis.shows(self, index: Int, at: Microns) -> Bool {
   @edge(index) - overlap <= at <= @edge(index + 1) + overlap
 }
@@ -93,6 +98,11 @@ pub fn Grid.sheet_number(self, tile: Tile) -> Int { tile.row * @across.count + t
 
 pub fn Grid.tile_at(self, at: Spot) -> Tile {
   Tile { row: @down.index_at(at.y), column: @across.index_at(at.x) }
+}
+
+// The corner of a spot's tile that's farthest from it.
+pub fn Grid.far_corner(self, at: Spot) -> Spot {
+  Spot { x: @across.far_edge(at.x), y: @down.far_edge(at.y) }
 }
 
 // Whether a spot is in this tile, or near enough to be on its sheet.
