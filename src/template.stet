@@ -57,16 +57,18 @@ pub fn Template.summary(self) -> Text {
 }
 
 pub fn Template.draw(self, tile: Tile) -> Text {
-  svg: Html = "{open_sheet(@grid, tile)}{@draw_marks(tile)}{@draw_labels(tile)}"
-  svg.into_text()
+  open_sheet(@grid, tile) + @draw_marks(tile) + @draw_labels(tile).text()
 }
 
-// The sheet's place and the bar keep between the 6 mm that's left blank and the nails.
-fn open_sheet(grid: Grid, tile: Tile) -> Html {
+// The sheet's place and the bar keep between the 6 mm that's left blank and the nails. Without the
+// style, a browser would shrink the sheet to fit inside its own margins. Html can't hold that in an
+// SVG, so this is plain text, with only numbers put into it.
+fn open_sheet(grid: Grid, tile: Tile) -> Text {
   (width, height) = (mm(grid.across.paper()), mm(grid.down.paper()))
   place = "row {tile.row + 1}, column {tile.column + 1}"
   """
     <svg xmlns="http://www.w3.org/2000/svg" width="{width}mm" height="{height}mm" viewBox="0 0 {width} {height}">
+    <style>@page \{ size: {width}mm {height}mm; margin: 0 }</style>
     <rect width="{width}" height="{height}" fill="#ffffff"/>
     <g fill="#000000" font-family="sans-serif" font-size="2.5">
     <text x="{mm(margin)}" y="8.6">sheet {grid.sheet_number(tile)} of {grid.sheet_count()}, {place}</text>
@@ -79,13 +81,13 @@ fn open_sheet(grid: Grid, tile: Tile) -> Html {
     """
 }
 
-fn Template.draw_marks(self, tile: Tile) -> List<Html> {
-  var drawn = List<Html>()
+fn Template.draw_marks(self, tile: Tile) -> Text {
+  var drawn = ""
   for mark in @marks {
     if not @grid.shows(tile, mark.at) { continue }
 
     at = @grid.on_paper(tile, mark.at)
-    drawn.push(if mark.is_driven { cross(at) } else { ring(at) })
+    drawn.add(if mark.is_driven { cross(at) } else { ring(at) })
   }
 
   drawn
@@ -106,13 +108,13 @@ fn Template.draw_labels(self, tile: Tile) -> Html {
 }
 
 // It's diagonal, so that it stands out where a nail is on the outline.
-fn cross(at: Spot) -> Html {
+fn cross(at: Spot) -> Text {
   (left, right) = (mm(at.x - mark_size), mm(at.x + mark_size))
   (top, bottom) = (mm(at.y - mark_size), mm(at.y + mark_size))
   "<path d=\"M {left} {top} L {right} {bottom} M {left} {bottom} L {right} {top}\"/>\n"
 }
 
-fn ring(at: Spot) -> Html {
+fn ring(at: Spot) -> Text {
   "<circle cx=\"{mm(at.x)}\" cy=\"{mm(at.y)}\" r=\"{mm(mark_size)}\"/>\n"
 }
 

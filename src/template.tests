@@ -10,6 +10,7 @@ test "a sheet has its outline, its place, a bar, and a mark and a label for each
   template = Template(design.board, plan.make_plan(design), Grid.around(design.board, :letter))
   expect template.draw(Tile { row: 0, column: 0 }) == """
     <svg xmlns="http://www.w3.org/2000/svg" width="215.9mm" height="279.4mm" viewBox="0 0 215.9 279.4">
+    <style>@page \{ size: 215.9mm 279.4mm; margin: 0 }</style>
     <rect width="215.9" height="279.4" fill="#ffffff"/>
     <g fill="#000000" font-family="sans-serif" font-size="2.5">
     <text x="20" y="8.6">sheet 1 of 1, row 1, column 1</text>
