@@ -2,8 +2,7 @@
 // labels stand.
 import vectors { vec2 }
 import ./board { Board, NailId, Point, Row, Shape, same_hole }
-import ./preview { Frame, font_size, halo_width, nail_radius }
-import ./template { mark_radius }
+import ./preview { Frame, font_size }
 import ./tiles { Area, Grid, Spot, Tile, measure }
 
 // `gap` is how far a label's middle is from its nail, in the frame's units. A negative one is on
@@ -51,8 +50,8 @@ fn Label.length(self, board: Board, frame: Frame) -> F64 {
 }
 
 fn Label.patch(self, board: Board, frame: Frame) -> Patch {
-  (at, length, halo) = (@at(board, frame), @length(board, frame), halo_width * frame.unit)
-  half_size = vec2(length + halo, font_size * frame.unit + halo).scale(0.5)
+  (at, length, padding) = (@at(board, frame), @length(board, frame), frame.padding * frame.unit)
+  half_size = vec2(length + padding, font_size * frame.unit + padding).scale(0.5)
   if @stance.is_pointer {
     return Patch { center: at + @direction().scale(length / 2), along: @side, half_size }
   }
@@ -76,11 +75,8 @@ pub fn Label.area(self, board: Board, frame: Frame) -> Area {
 // A template's sheets share one layout, so that a label across a cut joins up.
 pub type Picture = preview | sheets(Grid)
 
-fn Picture.stances(self) -> List<Stance> {
-  match self {
-    :preview => stances
-    :sheets(_) => stances + pointers
-  }
+fn Picture.pointers(self) -> List<Stance> {
+  if self is :preview { [] } else { pointers }
 }
 
 // A row that's the first of some nail's rows, and so gives that nail its name. On sheets, it's the
@@ -119,7 +115,7 @@ pub fn choose(board: Board, frame: Frame, picture: Picture) -> List<Label> {
 
   // The names go in first, so that no row's numbers crowd out another's name.
   for edit each in rows { each.add(each.name_label(space), edit space) }
-  for stance in picture.stances() {
+  for stance in stances + picture.pointers() {
     for edit each in rows { each.add_numbers(stance, edit space) }
   }
 
@@ -178,14 +174,23 @@ fn Numbering.add(edit self, label: Label, edit space: Space) {
 // A row is named even where every place would hide something. On a sheet, that name is still whole.
 fn Numbering.name_label(self, space: Space) -> Label {
   nails = @nails + @spares
-  for nail in nails {
-    for stance in space.picture.stances() {
-      label = @label(space, nail, stance, has_name: true)
-      if space.has_room_for(label) { return label }
+  first = @label(space, nails[0], stances[0], has_name: true)
+
+  // Along the row, a long name would crowd out several numbers.
+  row = space.board.rows[@row]
+  is_long = first.length(space.board, space.frame) > 3 * row.spacing(space.step(row))
+  kinds = if is_long {
+    [space.picture.pointers(), stances]
+  } else {
+    [stances, space.picture.pointers()]
+  }
+
+  for some_nails in [@nails, @spares] {
+    for choices in kinds {
+      if @name_with_room(space, some_nails, choices) is some(label) { return label }
     }
   }
 
-  first = @label(space, nails[0], stances[0], has_name: true)
   :sheets(grid) = space.picture else return space.moved_in(first)
   for nail in nails {
     label = space.moved_in(@label(space, nail, stances[0], has_name: true))
@@ -203,6 +208,17 @@ fn Numbering.name_label(self, space: Space) -> Label {
 
   across = space.pointer(first.nail, to_edge)
   if space.contains(across) { across } else { space.pointer(first.nail, to_corner) }
+}
+
+fn Numbering.name_with_room(self, space: Space, nails: [NailId], choices: [Stance]) -> Label? {
+  for nail in nails {
+    for stance in choices {
+      label = @label(space, nail, stance, has_name: true)
+      if space.has_room_for(label) { return label }
+    }
+  }
+
+  none
 }
 
 fn Numbering.add_numbers(edit self, stance: Stance, edit space: Space) {
@@ -374,8 +390,7 @@ fn Space.contains(self, label: Label) -> Bool {
 // nail's.
 fn Space.has_room_for(self, label: Label) -> Bool {
   patch = label.patch(@board, @frame)
-  radius = if @picture is :preview { nail_radius * @frame.unit } else { mark_radius }
-  dot = vec2(radius, radius)
+  dot = vec2(1.0, 1.0).scale(@frame.mark_radius * @frame.unit)
   @contains(label)
     and not @any_nail_near(patch.center, patch.reach() + dot, nail => {
       patch.overlaps(Patch { ..patch, center: @board.nails[nail].at, half_size: dot })

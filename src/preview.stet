@@ -9,11 +9,17 @@ import ./winding { Winding }
 
 // The part of the board that's shown. Sizes are multiples of `unit`, so that a small board and a
 // large one look alike on a screen.
-pub data Frame { corner: Point, size: Point, unit: F64 }
+pub data Frame {
+  corner: Point,
+  size: Point,
+  unit: F64,
+  mark_radius: F64 = nail_radius,  // of what's drawn for a nail
+  padding: F64 = halo_width,       // the least room between two labels
+}
 
 pub const font_size = 14.0
-pub const halo_width = 3.0  // of the outline that sets a label off from the threads
-pub const nail_radius = 2.2
+const halo_width = 3.0  // of the outline that sets a label off from the threads
+const nail_radius = 2.2
 
 // A coordinate as it's written, to a thousandth of a millimeter.
 spec fn written(x: F64) -> [u8] { "{(x * 1000).round() / 1000 + 0}".bytes.html_escaped() }

@@ -8,7 +8,6 @@ import ./tiles { Area, Grid, Microns, Spot, Tile, margin }
 
 // A cross's arms end this far from its nail each way, and a ring has this radius.
 const mark_size = 700
-pub const mark_radius = 1.0  // in millimeters, of a circle that takes in either
 
 const type_size = 3.0  // in millimeters
 
@@ -26,10 +25,18 @@ pub fn Template.new(board: Board, plan: Plan, grid: Grid) -> Template {
   Template { board, grid, marks, labels: chosen.map(label => (label, label.area(board, frame))) }
 }
 
-// Its unit goes by the size of the type, and not of the board.
+// Its unit goes by the size of the type, and not of the board. A cross reaches 1 mm from its nail,
+// and with this padding a pointer fits between numbers of four digits that are 6 mm to each side.
 fn frame_of(grid: Grid) -> Frame {
   Area { low, high } = grid.area()
-  Frame { corner: low.point(), size: high.point() - low.point(), unit: type_size / font_size }
+  unit = type_size / font_size
+  Frame {
+    corner: low.point(),
+    size: high.point() - low.point(),
+    unit,
+    mark_radius: 1 / unit,
+    padding: 2,
+  }
 }
 
 pub fn file_name(grid: Grid, tile: Tile) -> Text { "sheet-{grid.sheet_number(tile)}.svg" }

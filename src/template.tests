@@ -75,3 +75,12 @@ test "long numbers that are 6 mm apart all find room" {
   end = each("7200,0", "0,7200", "4320,5760")
   expect numbers_on_sheets("line across 1201 from 0,0 to {end}") == List.filled_by(1201, n => n)
 }
+
+test "a name runs along its row if any numbered nail in the tile has room for that" {
+  design =
+    design_file.read_design("line a-long-name 35 from 0,0 to 340,0\nline b 2 from 5,99 to 9,99")
+  template = Template(design.board, plan.make_plan(design), Grid.around(design.board, :a4))
+  names = template.labels.map(((label, _)) => label).filter(label => label.has_name)
+  expect names[..2].map(label => (label.text(design.board), label.stance.is_pointer))
+    == [("a-long-name.1", false), ("a-long-name.19", false)]
+}
