@@ -57,6 +57,10 @@ fn run(options: Options) {
     last plan.make_plan(design) returned made and identical(design.board, given) and made == shown
   }
 
+  claim before save_template(wanted, given, _, _) {
+    last Template.new(_, _, grid) returned made and identical(made, given) and grid == wanted.grid
+  }
+
   claim before print_instructions(_, text) { last sheet.instructions returned text }
   claim before save_preview(_, _, svg) { last preview.draw returned svg }
   claim if succeeds {
@@ -149,6 +153,8 @@ fn save_preview(file: cli.File, source: Source, svg: Str) {
 
 // Every sheet's name is checked first, so that a run that's refused saves nothing.
 fn make_folder(sheets: Sheets, source: Source, preview: cli.File?) {
+  claim never uses files except [files.read, io.make_folders]
+
   {
     for tile in sheets.grid.tiles() { check_sheet(sheets.path(tile), source, preview) }
     io.make_folders(sheets.folder)
@@ -158,6 +164,11 @@ fn make_folder(sheets: Sheets, source: Source, preview: cli.File?) {
 }
 
 fn save_template(sheets: Sheets, template: Template, source: Source, preview: cli.File?) {
+  claim if succeeds { save_sheet.calls.size == sheets.grid.tiles().size }
+  claim before save_sheet(path, svg, _, _) {
+    last Template.draw(_, tile) returned svg and path == sheets.path(tile)
+  }
+
   for tile in sheets.grid.tiles() {
     save_sheet(sheets.path(tile), template.draw(tile), source, preview)
   }
@@ -166,6 +177,8 @@ fn save_template(sheets: Sheets, template: Template, source: Source, preview: cl
 // The name is checked again, since a link that led nowhere may now lead to the preview.
 fn save_sheet(path: Path, svg: Str, source: Source, preview: cli.File?) {
   claim before io.save(saved, _) { last check_sheet(path: saved) returned _ }
+  claim never uses files except [files.read, io.save]
+  claim if succeeds { io.save(path, svg.bytes) returned _ }
 
   {
     check_sheet(path, source, preview)

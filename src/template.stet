@@ -17,6 +17,11 @@ data Mark { at: Spot, is_driven: Bool }
 pub type Template { board: read Board, grid: Grid, marks: List<Mark>, labels: List<(Label, Area)> }
 
 pub fn Template.new(board: Board, plan: Plan, grid: Grid) -> Template {
+  claim result.grid == grid and result.marks.size == board.nails.size
+  claim every nail, mark in result.marks {
+    mark.at == Spot.of(board.nails[nail].at) and mark.is_driven == (plan.wraps_on(nail) > 0)
+  }
+
   var marks = board.nails.map(nail => Mark { at: Spot.of(nail.at), is_driven: false })
   for nail in plan.wrapped_nails() { marks[nail].is_driven = true }
 
@@ -63,7 +68,53 @@ pub fn Template.summary(self) -> Text {
     """
 }
 
+spec fn written(length: Microns) -> [u8] { "{F64(length) / 1000}".bytes }
+
+// What a sheet has for a nail that's up to 10 mm beyond its tile, which begins 20 mm into the
+// paper.
+spec fn drawn_mark(grid: Grid, tile: Tile, mark: Mark) -> [u8] {
+  x = mark.at.x - (grid.across.start + tile.column * grid.across.tile)
+  y = mark.at.y - (grid.down.start + tile.row * grid.down.tile)
+  if not (-10_000 <= x <= grid.across.tile + 10_000 and -10_000 <= y <= grid.down.tile + 10_000) {
+    return []
+  }
+
+  if mark.is_driven { cross_at(x + 20_000, y + 20_000) } else { ring_at(x + 20_000, y + 20_000) }
+}
+
+spec fn cross_at(x: Int, y: Int) -> [u8] {
+  (left, right, top, bottom) =
+    (written(x - 700), written(x + 700), written(y - 700), written(y + 700))
+  `<path d="M `
+    + left
+    + " "
+    + top
+    + " L "
+    + right
+    + " "
+    + bottom
+    + " M "
+    + left
+    + " "
+    + bottom
+    + " L "
+    + right
+    + " "
+    + top
+    + "\"/>\n"
+}
+
+spec fn ring_at(x: Int, y: Int) -> [u8] {
+  `<circle cx="` + written(x) + `" cy="` + written(y) + `" r="` + written(700) + "\"/>\n"
+}
+
 pub fn Template.draw(self, tile: Tile) -> Text {
+  // The nails' marks are all that's between the sheet's fixed parts and its labels.
+  claim result
+    == open_sheet(@grid, tile).bytes
+      + @marks.flat_map(mark => drawn_mark(@grid, tile, mark))
+      + @draw_labels(tile).text().bytes
+
   open_sheet(@grid, tile) + @draw_marks(tile) + @draw_labels(tile).text()
 }
 
@@ -89,6 +140,8 @@ fn open_sheet(grid: Grid, tile: Tile) -> Text {
 }
 
 fn Template.draw_marks(self, tile: Tile) -> Text {
+  claim result == @marks.flat_map(mark => drawn_mark(@grid, tile, mark))
+
   var drawn = ""
   for mark in @marks {
     if not @grid.shows(tile, mark.at) { continue }
@@ -116,12 +169,16 @@ fn Template.draw_labels(self, tile: Tile) -> Html {
 
 // It's diagonal, so that it stands out where a nail is on the outline.
 fn cross(at: Spot) -> Text {
+  claim result == cross_at(at.x, at.y)
+
   (left, right) = (mm(at.x - mark_size), mm(at.x + mark_size))
   (top, bottom) = (mm(at.y - mark_size), mm(at.y + mark_size))
   "<path d=\"M {left} {top} L {right} {bottom} M {left} {bottom} L {right} {top}\"/>\n"
 }
 
 fn ring(at: Spot) -> Text {
+  claim result == ring_at(at.x, at.y)
+
   "<circle cx=\"{mm(at.x)}\" cy=\"{mm(at.y)}\" r=\"{mm(mark_size)}\"/>\n"
 }
 

@@ -31,7 +31,19 @@ pub fn measure(millimeters: F64) -> Microns {
 pub data Axis { low: Microns, high: Microns, start: Microns, tile: Microns, count: Int }
   where tile > 0 and count > 0
 
+// Its tiles are the paper less 20 mm on each side. They cover the nails, one fewer wouldn't, and
+// they have the same room to spare at both ends.
+spec fn Axis.fits(self, paper: Microns) -> Bool {
+  (before, after) = (@low - @start, @start + @count * @tile - @high)
+  @tile == paper - 40_000
+    and 0 <= after <= before <= after + 1
+    and (@count == 1 or (@count - 1) * @tile < @high - @low)
+}
+
 fn Axis.covering(low: Microns, high: Microns, paper: Microns) -> Axis {
+  require low <= high
+  claim (result.low, result.high) == (low, high) and result.fits(paper)
+
   tile = paper - 2 * margin
   count = max((high - low).ceil_div(tile), 1)
 
@@ -45,7 +57,17 @@ pub fn Axis.paper(self) -> Microns { @tile + 2 * margin }
 pub fn Axis.edge(self, index: Int) -> Microns { @start + index * @tile }
 
 // The line between two tiles belongs to the later one. The outer tiles have all that's beyond them.
-fn Axis.index_at(self, at: Microns) -> Int { (at - @start).floor_div(@tile).clamp(0, @count - 1) }
+fn Axis.index_at(self, at: Microns) -> Int {
+  claim @has_in_tile(result, at)
+
+  (at - @start).floor_div(@tile).clamp(0, @count - 1)
+}
+
+spec fn Axis.has_in_tile(self, index: Int, at: Microns) -> Bool {
+  0 <= index < @count
+    and (index == 0 or @start + index * @tile <= at)
+    and (index == @count - 1 or at < @start + (index + 1) * @tile)
+}
 
 fn Axis.far_edge(self, at: Microns) -> Microns {
   before = @edge(@index_at(at))
@@ -61,9 +83,29 @@ pub data Tile { row: Int, column: Int }
 
 pub data Grid { paper: Paper, is_sideways: Bool, across: Axis, down: Axis }
 
+spec fn Grid.surrounds(self, at: Spot) -> Bool {
+  @across.low <= at.x <= @across.high and @down.low <= at.y <= @down.high
+}
+
+spec fn Grid.fits(self) -> Bool {
+  if @is_sideways {
+    @across.fits(@paper.height) and @down.fits(@paper.width)
+  } else {
+    @across.fits(@paper.width) and @down.fits(@paper.height)
+  }
+}
+
 pub fn Grid.around(board: Board, paper: Paper) -> Grid {
+  claim result.paper == paper and result.fits()
+  claim every nail in board.nails { result.surrounds(Spot.of(nail.at)) }
+
   var low = Spot.of(board.nails[0].at), high = low
-  for nail in board.nails {
+  for index, nail in board.nails {
+    invariant low.x <= high.x and low.y <= high.y
+    invariant every done in board.nails[..index] {
+      low.x <= Spot.of(done.at).x <= high.x and low.y <= Spot.of(done.at).y <= high.y
+    }
+
     at = Spot.of(nail.at)
     low = Spot { x: min(low.x, at.x), y: min(low.y, at.y) }
     high = Spot { x: max(high.x, at.x), y: max(high.y, at.y) }
@@ -87,6 +129,11 @@ pub fn Grid.sheet_count(self) -> Int { @across.count * @down.count }
 
 // Lists the tiles in reading order.
 pub fn Grid.tiles(self) -> List<Tile> {
+  claim result.size == @across.count * @down.count
+  claim every index, tile in result {
+    0 <= tile.column < @across.count and tile.row * @across.count + tile.column == index
+  }
+
   List.filled_by(@sheet_count(), index => Tile {
     row: index / @across.count,
     column: index % @across.count,
@@ -97,6 +144,14 @@ pub fn Grid.tiles(self) -> List<Tile> {
 pub fn Grid.sheet_number(self, tile: Tile) -> Int { tile.row * @across.count + tile.column + 1 }
 
 pub fn Grid.tile_at(self, at: Spot) -> Tile {
+  claim @across.has_in_tile(result.column, at.x) and @down.has_in_tile(result.row, at.y)
+
+  // No nail falls between the sheets, or outside the outline on its own.
+  claim if @fits() and @surrounds(at) {
+    0 <= at.x - (@across.start + result.column * @across.tile) <= @across.tile
+      and 0 <= at.y - (@down.start + result.row * @down.tile) <= @down.tile
+  }
+
   Tile { row: @down.index_at(at.y), column: @across.index_at(at.x) }
 }
 
