@@ -95,9 +95,7 @@ pub fn choose(board: Board, frame: Frame, picture: Picture) -> List<Label> {
   var space = Space.new(board, frame, picture)
   var rows = List<Numbering>()
   for index in 0..board.rows.size {
-    if Numbering.of(board, index, space.step(board.rows[index])) is some(numbering) {
-      rows.push(numbering)
-    }
+    if Numbering.of(space, index) is some(numbering) { rows.push(numbering) }
   }
 
   // Of two rows that lie along each other, the later is numbered on the other side.
@@ -124,16 +122,19 @@ pub fn choose(board: Board, frame: Frame, picture: Picture) -> List<Label> {
 
 // A row's own nails are numbered at its round numbers. If other rows name all of those, it's
 // numbered at the next nails that are its own.
-fn Numbering.of(board: Board, row_index: Size, every_nth: Int) -> Numbering? {
+fn Numbering.of(space: Space, row_index: Size) -> Numbering? {
+  board = space.board
   row = board.rows[row_index]
-
-  // A ring's last number keeps its distance from 0.
-  end = if row.shape is :ring(_, _, _) { row.nails.size - every_nth + 1 } else { row.nails.size }
+  every_nth = space.step(row)
   var nails = List<NailId>(), spares = List<NailId>()
   for index in 0..row.nails.size by every_nth {
     nearby = row.nails[index..].first_items(every_nth)
     own = nearby.first_where(nail => board.nails[nail].places[0].row == row_index) else continue
-    if own == row.nails[index] and index < max(end, 1) { nails.push(own) } else { spares.push(own) }
+    if own == row.nails[index] and not space.runs_into_zero(row, index, every_nth) {
+      nails.push(own)
+    } else {
+      spares.push(own)
+    }
   }
 
   if nails.is_empty() { swap(edit nails, edit spares) }
@@ -314,6 +315,15 @@ fn Space.is_crowded(self, row: Row, step: Int) -> Bool {
     :preview => F64(step) * @board.distance(row.nails[0], row.nails[1]) < 60 * @frame.unit
     :sheets(_) => step < row.nails.size and measure(row.spacing(step)) < 6000
   }
+}
+
+// A ring's last number keeps its distance from 0. That's a whole step, or on a sheet 6 mm.
+fn Space.runs_into_zero(self, row: Row, number: Int, step: Int) -> Bool {
+  rest = row.nails.size - number
+  row.shape is :ring(_, _, _)
+    and number > 0
+    and rest < step
+    and (@picture is :preview or @is_crowded(row, rest))
 }
 
 fn Space.cell(self, at: Point) -> (Int, Int) {

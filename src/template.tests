@@ -61,6 +61,11 @@ test "a row is numbered at the first round step that's at least 6 mm" {
   expect numbers_on_sheets("ring a 6 radius 2") == [0]
 }
 
+test "a ring's last round number stays if it's 6 mm from 0" {
+  expect numbers_on_sheets("ring hub 108 radius 84").last() == 105
+  expect numbers_on_sheets("ring hub 106 radius 84").last() == 100
+}
+
 test "a row's spacing isn't changed by a shared nail that's a little off" {
   expect labels_on_sheets("line a 2 from 0.4,0 to 0.4,50\nline b 4 from 0,0 to 18,0")
     == [["a.0", "1", "b.1", "2", "3"]]
