@@ -72,3 +72,14 @@ thread red #cc2233
 END
 "$PROGRAM" range.nails > out
 grep -qx 'red    0.42 m       1  9999999     0      2            0' out
+
+# The largest template is 100 sheets. These are an exact fit, and have 147,000 nails to number.
+awk 'BEGIN {
+  for (i = 0; i < 350; i++) printf "line row%d 420 from 0,%.3f to 2570,%.3f\n", i, i * 3800 / 349, i * 3800 / 349
+  print "thread red #ff0000\njoin row0[n] to row349[n]\nhops 0"
+}' > full.nails
+timeout 60 "$PROGRAM" full.nails --template sheets --paper a3 > out
+grep -qx 'Nails: 840 to drive and 146160 spare, within 2570 by 3800 mm' out
+test "$(ls sheets | wc -l)" = 100
+test "$(grep -c '<path' sheets/sheet-1.svg)" = 44
+grep -q '>row349\.' sheets/sheet-100.svg
