@@ -40,6 +40,8 @@
 - A template's grid is the smallest that covers the level rectangle around all the nails, spare ones too, and is centered on it. Each nail is measured to a thousandth of a millimeter, and an exact fit fits. An odd thousandth of room goes to the left or the top.
 - The paper lies sideways only if that takes fewer sheets. A nail on the line between tiles belongs to the right-hand or lower one, and an empty tile is saved too.
 - A sheet is exactly the paper's size, and nothing on it comes within 6 mm of the edge. It shows the nails up to 10 mm beyond its tile, and each label that's wholly in that area along with its nail.
-- A sheet's labels are in 3 mm type. A row has every nail numbered if they're at least 6 mm apart, and else every 5th, 10th, 50th and so on: the first that are, in a straight line, where the row's shape puts them. Otherwise the preview's rules hold, with rows lying along each other if they're within about 2.5 mm.
-- Each sheet names every row that's first for a nail in its tile, at a numbered nail if one has room, and else at another. No label is cut short.
+- A sheet's labels are in 3 mm type. A row has every nail numbered if they're at least 6 mm apart, and else every 5th, 10th, 50th and so on: the first that are, in a straight line, where the row's shape puts them. A ring's last number stays if it's 6 mm from 0. Otherwise the preview's rules hold, with rows lying along each other if they're within about 2.5 mm.
+- On a sheet, a label with no other room points straight away from its nail, and only goes if that has no room either. A name that's longer than three of its row's steps tries that first. A label across a cut is on both sheets, in the same place.
+- Each sheet names every row that's first for a nail in its tile, at a numbered nail if one has room, and else at another. No label is cut short: a name that's too long for the paper is squeezed lengthwise, and stays 3 mm high.
 - A sheet is never saved over the design or this run's preview, under any name. If a sheet can't be saved, no instructions are printed, and the files that were saved before it stay.
+- A sheet isn't saved through a symbolic link of its name, since that would change another file. Unless the link leads to the design or the preview, that's exit 3.

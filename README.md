@@ -1,13 +1,13 @@
 # Nails and Thread Rosettes
 
-`rosette` plans string art. You lay out lines and rings of numbered nails, and give rules such as "join each nail to its double". It merges duplicate chords, links them into continuous windings, and adds hops along the rows where these save tying off. It prints the nail sequence and the length of each color, and draws an SVG preview.
+`rosette` plans string art. You lay out lines and rings of numbered nails, and give rules such as "join each nail to its double". It merges duplicate chords, links them into continuous windings, and adds hops along the rows where these save tying off. It prints the nail sequence and the length of each color, and draws an SVG preview and a nail template to print.
 
     stet build -o tmp/rosette
-    tmp/rosette examples/rosette.nails --svg tmp/rosette.svg
+    tmp/rosette examples/rosette.nails --svg tmp/rosette.svg --template tmp/sheets
 
-The preview is at full size, so it also serves as a template for the nails. Its hops are dashed, and its knots are small rings. A nail is numbered in the first of its rows, as it is in the instructions. The preview and the instructions need different files: `--svg out > out` loses the instructions, with no warning.
+The preview is at full size. Its hops are dashed, and its knots are small rings. A nail is numbered in the first of its rows, as it is in the instructions. The instructions need a file of their own, apart from the preview and the sheets: `--svg out > out` loses the instructions, with no warning.
 
-The exit code is 1 for a mistake in the design, 2 for a wrong option or a design that can't be read, and 3 for output that can't be written.
+The exit code is 1 for a mistake in the design, 2 for a wrong option or a design that can't be read, and 3 for output that can't be written. It's also 2 if a template would take more than 100 sheets, if a file would be saved over the design, or if a sheet would be saved over the preview.
 
 ## A small design
 
@@ -26,6 +26,17 @@ Save that as heart.nails, and `tmp/rosette heart.nails` prints:
     gold, winding 1 of 1: cut 1.83 m
         1:   rim.7   rim.2  ~rim.3   rim.6   ~rim.5    rim.10  ~rim.9   rim.6   rim.0  ~rim.1
        11:   rim.2   rim.4   rim.8   rim.10   rim.11
+
+## A nail template
+
+`--template FOLDER` saves full-size sheets, `sheet-1.svg`, `sheet-2.svg` and so on, in reading order. It makes the folder if needed, replaces sheets of those names, and leaves other files alone. `--paper` is `a4`, which is the default, `letter` or `a3`. For heart.nails, this comes before the instructions:
+
+    Nails: 12 to drive and 0 spare, within 200 by 200 mm
+    Template: a4 upright, 2 across and 1 down. Print at 100%.
+      sheet-1.svg: 5 to drive
+      sheet-2.svg: 7 to drive
+
+Print the sheets at 100%, and check the 100 mm bar with a ruler. Cut along the outlines and tape the tiles together, the empty ones too. Drive a nail at each cross. A ring is a spare nail, which no winding uses. Each sheet also shows 10 mm beyond its outline, to help you line it up.
 
 ## Statements
 
@@ -68,12 +79,16 @@ That the search always finds a plan that passes is only tested. The check doesn'
 | The length printed for a winding covers its straight stretches and its allowances, with less than a centimeter over. Each of those is worked out in floating point, and counted in whole picometers. | A color's total length |
 | Each color's group in the preview has a line for each of its chords and then for each of its hops, between the right nails, to a thousandth of a millimeter. | The lines' colors and dashes, and the rest of the picture: the frame, the knots and the nails |
 | A label's text is its nail's name in the instructions, or the number from that name. | Which nails get labels, and that each is drawn beside its nail |
-| The instructions and the preview come from the same checked plan. A run that succeeds has printed all of the instructions, and none are printed unless a preview that was asked for is saved. | That the saved file holds the preview, and never replaces the design |
+| A template's grid covers every nail. Its tiles are the paper less 20 mm on each side, and it's the smallest such grid that's centered on its rectangle. A nail on a line is in the right-hand or lower tile. | The papers' sizes, measuring a nail to a thousandth of a millimeter, that the rectangle is the smallest, which way the paper lies, and the printed counts |
+| A sheet has a mark for each nail in its tile or up to 10 mm beyond, at its measured place from the tile's corner: a cross if a winding lists the nail, and else a ring. | The rest of the sheet: its size, outline, place, bar and labels, and that those add no cross |
+| The instructions, the preview and the template come from the same checked plan. A run that succeeds has printed all of the instructions, and none are printed unless the preview and the sheets that were asked for are saved. Each sheet's name is checked just before it's saved. | That the saved file holds the preview and never replaces the design, and that the check of a sheet's name finds the design and the preview under any name |
 
 ### Only tested
 Most of the right-hand column is compared with a separate model, by reading back the instructions and the preview of generated designs. Those have up to four rings and lines that may meet or overlap, and use every operator, `for`, `by`, `at`, `turn`, limits and allowances.
 
 The preview's labels are read back too. It's only tested that each stands beside the nail that it names, that every row in the instructions is named, and that labels keep clear of each other and of the nails. Their widths are estimated, since the viewer chooses the font.
+
+The sheets of generated designs are joined along their outlines and read back. It's only tested that each label stands beside its nail, is whole, and joins up across a cut, and that each sheet names its rows.
 
 It's also only tested that each run of hops keeps within `hops N`, that no other choice of loops' knots puts fewer wraps over the limits, that leaving out needless hops costs no color a knot and frees their room, and that the check refuses no good plan.
 
