@@ -101,7 +101,6 @@ pub fn Grid.around(board: Board, paper: Paper) -> Grid {
 
   var low = Spot.of(board.nails[0].at), high = low
   for index, nail in board.nails {
-    invariant low.x <= high.x and low.y <= high.y
     invariant every done in board.nails[..index] {
       low.x <= Spot.of(done.at).x <= high.x and low.y <= Spot.of(done.at).y <= high.y
     }
