@@ -81,7 +81,7 @@ That the search always finds a plan that passes is only tested. The check doesn'
 | A label's text is its nail's name in the instructions, or the number from that name. | Which nails get labels, and that each is drawn beside its nail |
 | A template's grid covers every nail. Its tiles are the paper less 20 mm on each side, and it's the smallest such grid that's centered on its rectangle. A nail on a line is in the right-hand or lower tile. | The papers' sizes, measuring a nail to a thousandth of a millimeter, that the rectangle is the smallest, which way the paper lies, and the printed counts |
 | A sheet has a mark for each nail in its tile or up to 10 mm beyond, at its measured place from the tile's corner: a cross if a winding lists the nail, and else a ring. | The rest of the sheet: its size, outline, place, bar and labels, and that those add no cross |
-| The instructions, the preview and the template come from the same checked plan. A run that succeeds has printed all of the instructions, and none are printed unless the preview and the sheets that were asked for are saved. Each sheet's name is checked just before it's saved. | That the saved file holds the preview and never replaces the design, and that the check of a sheet's name finds the design and the preview under any name |
+| The instructions, the preview and the template come from the same checked plan. A run that succeeds has printed all of the instructions, and none are printed unless the preview and the sheets that were asked for are saved. Each sheet's name is checked just before it's saved. | That the saved file holds the preview and never replaces the design, that each tile is saved under its own name, and that the check of a sheet's name finds the design and the preview under any name |
 
 ### Only tested
 Most of the right-hand column is compared with a separate model, by reading back the instructions and the preview of generated designs. Those have up to four rings and lines that may meet or overlap, and use every operator, `for`, `by`, `at`, `turn`, limits and allowances.
