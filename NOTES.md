@@ -1,7 +1,8 @@
 # Notes
 
 ## Open questions
-- **Should sheets that are left from a larger template be removed?** They count as other files and stay, so a folder can hold an old `sheet-7.svg` beside six new ones. Each sheet says how many there are in its set.
+- **May a `start` change another color's hops?** A loop's knot is a wrap, so moving it can overload a nail that another color's hop touches (rule 3), or free the room for a run that would save another color a knot (rule 8). The other colors are to stay unchanged, so for now that loop stays as it was, and gets its note.
+- **Should a `start` put a loop's knot over a nail's limit?** It does for now, with the usual warning, if no hop touches that nail.
 
 ## Rules that must always hold
 1. Every chord that my rules give is wound exactly once in its color, and I'm given no chord that I didn't ask for.
@@ -15,10 +16,18 @@
 9. Every label, in the preview or on a sheet, stands beside the nail that the instructions call by it.
 10. Printed at 100% and joined along their outlines, the sheets have a cross for every nail that I'm told to wrap, within 0.01 mm of its place, and no other crosses.
 11. Asking for a template changes no winding, and never costs me my design.
+12. A color with a `start` is first tied on at that nail, or else I get its note, and never both.
+13. Choosing where to start costs me no extra knot or thread.
+14. The preview's knots are where the instructions have me tie them.
+15. The program is allowed just the design, the preview and the template's folder.
 
 ## Other rules
 - Chords that alone put a nail over its limit are still wound. The instructions warn of the nail, and no hop touches it.
-- A loop is tied on a nail that has room, even if other colors' knots have to move for it. Its knot only goes over a limit where no choice of knots would leave fewer wraps over the limits. This comes before any hop, even one that would save a knot.
+- Unless a `start` moves it, a loop is tied on a nail that has room, even if other colors' knots have to move for it. Its knot only goes over a limit where no choice of knots would leave fewer wraps over the limits. This comes before any hop, even one that would save a knot.
+- A `start` is applied last, to the windings that the design would have without any. One that begins at its nail stays as it is. Else one that ends there is wound backwards, with its hops on the same stretches. Else a loop through it begins and ends there, going the same way round, from where it first lists that nail. That winding comes first, the others keep their order, and the other colors are unchanged.
+- A color that can't start at its nail is wound as it would be without the `start`. Such colors get a note each, in order, in a paragraph just before "Tie on…".
+- A loop's knot doesn't move to its `start` if that would break rule 3 or rule 8. The starts are judged together, so one knot can take the place that another leaves. Where they clash, later colors give way first.
+- A `start` names a nail by any of its names, with a plain number that doesn't count on around a ring. If a color has two, the last holds. One with no thread above it, or with no such row or nail, is a mistake.
 - A knot is a wrap. A nail has one wrap for each time that it's listed in the instructions, in any color.
 - No hop joins the same two nails as a chord of its own color, even where this costs a knot.
 - A color is known by its name, and a name can begin only one thread. Two threads with different names may wind the same chord, even in the same shade.
@@ -44,4 +53,5 @@
 - On a sheet, a label with no other room points straight away from its nail, and only goes if that has no room either. A name that's longer than three of its row's steps tries that first. A label across a cut is on both sheets, in the same place.
 - Each sheet names every row that's first for a nail in its tile, at a numbered nail if one has room, and else at another. No label is cut short: a name that's too long for the paper is squeezed lengthwise, and stays 3 mm high.
 - A sheet is never saved over the design or this run's preview, under any name. If a sheet can't be saved, no instructions are printed, and the files that were saved before it stay.
-- A sheet isn't saved through a symbolic link of its name, since that would change another file. Unless the link leads to the design or the preview, that's exit 3.
+- A sheet isn't saved through a symbolic link of its name, since that would change another file. That's exit 3, or 2 if the link leads to the design or the preview without leaving the template's folder.
+- Sheets that are left from a larger template stay.
