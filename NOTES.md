@@ -54,4 +54,5 @@
 - Each sheet names every row that's first for a nail in its tile, at a numbered nail if one has room, and else at another. No label is cut short: a name that's too long for the paper is squeezed lengthwise, and stays 3 mm high.
 - A sheet is never saved over the design or this run's preview, under any name. If a sheet can't be saved, no instructions are printed, and the files that were saved before it stay.
 - A sheet isn't saved through a symbolic link of its name, since that would change another file. That's exit 3, or 2 if the link leads to the design or the preview without leaving the template's folder.
+- No symbolic link is followed out of the template's folder. A design or a preview whose path takes one is denied, with exit 2 or 3, and has to be named by where it really is.
 - Sheets that are left from a larger template stay.

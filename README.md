@@ -9,6 +9,8 @@ The preview is at full size. Its hops are dashed, and its knots are small rings.
 
 The exit code is 1 for a mistake in the design, 2 for a wrong option or a design that can't be read, and 3 for output that can't be written. It's also 2 if a template would take more than 100 sheets, if a file would be saved over the design, or if a sheet would be saved over the preview.
 
+The program is allowed just the design, the preview and the template's folder. It follows no symbolic link out of that folder, so a sheet's name that's such a link gives exit 3, wherever it leads.
+
 ## A small design
 
     ring rim 12 radius 100 wraps 4

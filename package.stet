@@ -2,7 +2,6 @@ stet 55 sha384:26ddffcae810c9e652173bd82c143449b901fbec22662ef3d37be99e9c436ea6b
 
 // All that this program may access. If its code needs more, stet check says what to add.
 limits src/main.stet
-  // A sheet's name may be a link to the design, wherever that is, and only a look can tell.
-  may read anything
+  may read $1
   may edit $--svg, $--template
   only src/main may use files

@@ -189,10 +189,8 @@ fn save_sheet(path: Path, svg: Str, source: Source, preview: cli.File?) {
 }
 
 fn check_sheet(path: Path, source: Source, preview: cli.File?) {
-  // A link is only followed to see what it leads to. No sheet is saved through one.
-  target = path.any_links()
-  if source.is_at(target) { fail Failure.bad_option("{path} would replace the design") }
-  if preview is some(file) and is_same_place(target, file.path()) {
+  if source.is_at(path) { fail Failure.bad_option("{path} would replace the design") }
+  if preview is some(file) and is_same_place(path, file.path()) {
     fail Failure.bad_option("{path} would replace the preview")
   }
 }

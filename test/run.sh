@@ -50,34 +50,58 @@ for design in star ./star soft hard - /dev/stdin; do
 done
 
 # Nor does any route let a sheet replace the design.
-for link in 'ln -s ../star' 'ln star'; do
-  mkdir sheets
-  $link sheets/sheet-2.svg
-  for design in star soft hard sheets/sheet-2.svg - /dev/stdin; do
-    expect_exit 2 "$PROGRAM" "$design" --template sheets < star
-    expect_text err 'would replace the design'
-    cmp sheets/sheet-2.svg kept
-    test ! -s out
-    test "$(ls sheets)" = sheet-2.svg
-  done
-  rm -r sheets
+mkdir sheets
+ln star sheets/sheet-2.svg
+for design in star soft hard sheets/sheet-2.svg - /dev/stdin; do
+  expect_exit 2 "$PROGRAM" "$design" --template sheets < star
+  expect_text err 'would replace the design'
+  cmp sheets/sheet-2.svg kept
+  test ! -s out
+  test "$(ls sheets)" = sheet-2.svg
 done
 
-# Or the preview, even by a link that leads nowhere until the preview is saved.
+# The program isn't allowed to follow a symbolic link out of the folder, even to the design.
+ln -sf ../soft sheets/sheet-2.svg
+for design in star soft hard - /dev/stdin; do
+  expect_exit 3 "$PROGRAM" "$design" --template sheets < star
+  expect_text err 'access is denied'
+  cmp sheets/sheet-2.svg kept
+  test ! -s out
+  test "$(ls sheets)" = sheet-2.svg
+done
+expect_exit 2 "$PROGRAM" sheets/sheet-2.svg --template sheets
+expect_text err 'access is denied'
+cmp sheets/sheet-2.svg kept
+
+# One that stays in the folder is recognized.
+cp star sheets/star
+ln -sf star sheets/sheet-2.svg
+for design in sheets/star sheets/sheet-2.svg - /dev/stdin; do
+  expect_exit 2 "$PROGRAM" "$design" --template sheets < sheets/star
+  expect_text err 'would replace the design'
+  cmp sheets/sheet-2.svg kept
+done
+rm -r sheets
+
+# No sheet replaces the preview, even by a link that leads nowhere until the preview is saved.
 mkdir sheets
 ln -s sheets folder
 ln -s sheets/sheet-1.svg to-sheet
-ln -s ../from-sheet sheets/sheet-2.svg
-for preview in folder/sheet-1.svg to-sheet from-sheet; do
+ln -s from-sheet sheets/sheet-2.svg
+for preview in folder/sheet-1.svg to-sheet sheets/from-sheet; do
   expect_exit 2 "$PROGRAM" star --template sheets --svg "$preview"
   expect_text err 'would replace the preview'
   test ! -s out
   rm -f sheets/sheet-1.svg
 done
-expect_text from-sheet '<title>gold'
+expect_text sheets/from-sheet '<title>gold'
 
-# A sheet isn't saved through a link to some other file.
+# A sheet isn't saved through a link to some other file, in the folder or out of it.
 expect_exit 3 "$PROGRAM" star --template sheets
+mv sheets/from-sheet .
+ln -sf ../from-sheet sheets/sheet-2.svg
+expect_exit 3 "$PROGRAM" star --template sheets
+expect_exit 3 "$PROGRAM" star --template sheets --svg from-sheet
 expect_text from-sheet '<title>gold'
 
 # The folder may be new, a link, or the one that the design is in.
