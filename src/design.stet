@@ -18,6 +18,7 @@ pub type Thread {
   pub readonly color: Color,
   pub readonly chords: Set<Span>,
   pub readonly duplicate_count: Size,
+  start_nail: NailId? = none,
 }
   claim every chord in @chords { chord.low != chord.high }
 
@@ -44,6 +45,11 @@ pub fn Thread.join(edit self, a: NailId, b: NailId) -> Bool {
 
   true
 }
+
+// The nail where the hobbyist wants this color first tied on, if he chose one.
+pub fn Thread.start(self) -> NailId? { @start_nail }
+
+pub fn Thread.start_at(edit self, nail: NailId) { @start_nail = nail }
 
 // The thread that's used besides the straight stretches, in millimeters.
 pub data Allowance { per_wrap: F64 = 5, per_knot: F64 = 100 }

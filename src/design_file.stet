@@ -1,7 +1,7 @@
 // Reads a design file, which has one statement on each line. README.md lists them.
 import scan { Scanner }
 import vectors { vec2 }
-import ./board { Board, NailCount, Point, Shape }
+import ./board { Board, NailCount, NailId, Point, Shape }
 import ./design { Allowance, Color, Design, Thread }
 import ./formula
 import ./rule { Rule, Side }
@@ -51,11 +51,20 @@ fn read_statement(edit input: Scanner, edit design: Design) {
       if design.threads.is_empty() { fail input.error_at(start, "a join needs a thread above it") }
       read_rule(edit input, design.board, edit design.threads[design.threads.size - 1])
     }
+    "start" => {
+      if design.threads.is_empty() {
+        fail input.error_at(start, "a start needs a thread above it")
+      }
+
+      design.threads[design.threads.size - 1].start_at(read_nail(edit input, design.board))
+    }
     "hops" => design.reach = read_at_least(edit input, 0)
     "allow" => read_allowance(edit input, edit design.allowance)
     "board" => design.background = read_color(edit input)
-    else =>
-      fail input.error_at(start, "expected ring, line, nail, thread, join, hops, allow or board")
+    else => fail input.error_at(
+      start,
+      "expected ring, line, nail, thread, join, start, hops, allow or board",
+    )
   }
 
   expect_line_end(edit input)
@@ -94,14 +103,20 @@ fn read_line(edit input: Scanner) -> Shape {
 
 // ROW[NUMBER] wraps LIMIT
 fn read_nail_limit(edit input: Scanner, edit board: Board) {
+  nail = read_nail(edit input, board)
+  expect_keyword(edit input, "wraps")
+  board.limit_nail(nail, read_at_least(edit input, 0))
+}
+
+// ROW[NUMBER]
+fn read_nail(edit input: Scanner, board: Board) -> NailId {
   row = read_row_name(edit input, board)
   input.expect_token("[")
   start = next_offset(edit input)
   number = read_whole(edit input)
   nail = board.rows[row].nails.get(number) else fail input.error_at(start, "there's no such nail")
   input.expect_token("]")
-  expect_keyword(edit input, "wraps")
-  board.limit_nail(nail, read_at_least(edit input, 0))
+  nail
 }
 
 // NAME #RRGGBB

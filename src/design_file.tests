@@ -50,6 +50,11 @@ test "of a setting that's given twice, the last holds" {
   expect design.allowance == Allowance { per_wrap: 7, per_knot: 70 }
 }
 
+test "a start is for the thread above it, by any of the nail's names, and the last holds" {
+  design = read_design(rows + "start r[1]\nstart b[0]\nthread tan #ccaa88")
+  expect design.threads.map(thread => thread.start()) == [design.board.rows[1].nails[0], none]
+}
+
 test "doubling goes around a ring, skips the nail that's its own double, and merges duplicates" {
   expect chords_of("join r[n] to r[2n]") == "r.1-r.2 r.2-r.4 r.0-r.3 r.4-r.5"
   expect read_design(rows + "join r[n] to r[2n]").threads[0].duplicate_count == 1
@@ -97,6 +102,11 @@ test "each mistake is reported where it is" {
     ("thread tan #00ff0", "5:12 expected a color such as #e8b84a"),
     ("ring s 3 radius 5 wraps -1", "5:25 expected 0 or more"),
     ("nail r[6] wraps 2", "5:8 there's no such nail"),
+    ("start r[6]", "5:9 there's no such nail"),
+    ("start r[-1]", "5:9 there's no such nail"),
+    ("start r[n]", "5:9 expected a whole number"),
+    ("start s[0]", "5:7 there's no row named s above"),
+    ("start r[0] r[1]", "5:12 expected the end of the line"),
     ("allow 5 per nail", "5:13 expected wrap or knot"),
     ("join r[n] to s[n]", "5:14 there's no row named s above"),
     ("join r[n] to r[6 / n]", "5:14 this divides by zero when n is 0"),

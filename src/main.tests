@@ -395,3 +395,65 @@ test "if a sheet can't be saved, no instructions are printed" with scenarios {
     expect_refused("corner --template full", 3, "the template is incomplete")
   })
 }
+
+// Gold has two ends, and red is a loop.
+fn gold_and_red(gold_start: Int, red_start: Int) -> Text {
+  """
+    ring rim 12 radius 100
+    thread gold #e8b84a
+      start rim[{gold_start}]
+      join rim[n] to rim[2n]
+    thread red #c03030
+      join rim[2n] to rim[2n + 2] for 0..5
+      start rim[{red_start}]
+    """
+}
+
+const gold_and_red_totals = """
+  color  length  chords  merged  hops  knots  knots saved
+  gold   1.83 m      10       1     4      2            8
+  red    0.84 m       6       0     0      2            0
+  """
+
+const gold_and_red_windings = """
+  gold, winding 1 of 1: cut 1.83 m
+      1:   rim.7   rim.2  ~rim.3   rim.6   ~rim.5    rim.10  ~rim.9   rim.6   rim.0  ~rim.1
+     11:   rim.2   rim.4   rim.8   rim.10   rim.11
+
+  red, winding 1 of 1: cut 0.84 m
+      1:   rim.0   rim.2   rim.4   rim.6   rim.8   rim.10   rim.0
+  """
+
+fn expect_paragraphs(design: Str, paragraphs: [Str]) {
+  with_tool(() => {
+    expect run_command("-", input: design)
+      == CommandResult { stdout: "{paragraphs.join("\n\n")}\n" }
+  })
+}
+
+test "a winding that begins at its color's start stays as it is" with scenarios {
+  expect_paragraphs(gold_and_red(7, 0), [gold_and_red_totals, key, gold_and_red_windings])
+}
+
+test "a color can't start midway along a winding, or on a nail that it never wraps" with scenarios {
+  notes = "Note: gold can't start at rim.6.\nNote: red can't start at rim.3."
+  expect_paragraphs(gold_and_red(6, 3), [gold_and_red_totals, notes, key, gold_and_red_windings])
+}
+
+test "a color with no chords can't start anywhere" with scenarios {
+  with_tool(() => {
+    printed = run_command("-", input: heart + "\nthread red #c03030\nstart rim[1]").stdout
+    expect printed.contains("\n\nNote: red can't start at rim.1.\n\nTie on")
+  })
+}
+
+test "a start with no thread above it, or with no such nail, is a mistake" with scenarios {
+  (lines, message) = each(
+    ("start rim[3]\nthread gold #e8b84a", "2:1: a start needs a thread above it"),
+    ("thread gold #e8b84a\n  start rim[5]", "3:13: there's no such nail"),
+  )
+  with_tool(() => {
+    expect run_command("-", input: "ring rim 5 radius 100\n{lines}\n  join rim[n] to rim[n + 2]\n")
+      == CommandResult { exit_code: 1, stderr: "rosette: -:{message}\n" }
+  })
+}

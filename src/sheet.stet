@@ -75,6 +75,7 @@ fn preface(design: Design, plan: Plan) -> Text {
     summary(design, plan),
     overloaded_nails(design.board, plan),
     shared_nails(design.board),
+    missed_starts(design, plan),
     key,
   ]
   sections.filter(section => not section.is_empty()).join("\n")
@@ -144,6 +145,18 @@ fn shared_nails(board: Board) -> Text {
 
     names = nail.places.map(place => board.place_name(place))
     text.add("Nail {names[0]} is also {names[1..].join(", ")}.\n")
+  }
+
+  text
+}
+
+fn missed_starts(design: Design, plan: Plan) -> Text {
+  var text = ""
+  for index, thread in design.threads {
+    nail = thread.start() else continue
+    if plan.layers[index].windings.first()?.start != nail {
+      text.add("Note: {thread.name} can't start at {design.board.nail_name(nail)}.\n")
+    }
   }
 
   text
