@@ -5,6 +5,7 @@ import ./design { Design, Span }
 import ./figures { Figures }
 import ./further
 import ./route { Route }
+import ./starts
 import ./ties
 import ./winding { Winding }
 import ./wraps { Wraps }
@@ -28,11 +29,19 @@ pub fn make_plan(design: Design) -> Plan {
 }
 
 fn propose(design: Design) -> Plan {
+  var wraps = Wraps.new(design.board)
+  routes = choose_routes(design, edit wraps)
+  var plan = Plan { layers: routes.map(layer_of) }
+  starts.apply(design, edit plan)
+  plan
+}
+
+fn choose_routes(design: Design, edit wraps: Wraps) -> List<Route> {
   nail_count = design.board.nails.size
   colors = design.threads.map(thread => Figures.new(nail_count, thread.chords))
 
   // Every color's chords get their room on the nails first, since they can't be refused.
-  var wraps = Wraps.new(design.board), routes = List<Route>()
+  var routes = List<Route>()
   for figures in colors { figures.count_wraps(edit wraps) }
   for index, figures in take colors {
     routes.push(Route.new(design.threads[index].chords, figures, edit wraps))
@@ -53,7 +62,7 @@ fn propose(design: Design) -> Plan {
   for index in offered { routes[index].try_other_hops(design, edit wraps) }
   further.add_runs(design, edit routes, edit wraps)
 
-  Plan { layers: routes.map(layer_of) }
+  routes
 }
 
 fn layer_of(route: Route) -> Layer {

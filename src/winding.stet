@@ -22,6 +22,13 @@ pub fn Winding.nails(self) -> List<NailId> {
   [@start] + @steps.map(step => step.to)
 }
 
+// The same stretches, from the other end.
+pub fn Winding.backwards(self) -> Winding {
+  nails = @nails()
+  steps = List.filled_by(@steps.size, index => Step { ..@steps[index], to: nails[index] })
+  Winding { start: @end(), steps: steps.reversed() }
+}
+
 // A graph whose edges are used up as they're walked.
 type Web { edges: List<Span> = [], is_walked: List<Bool> = [], edges_at: List<List<Size>> }
 
