@@ -66,6 +66,33 @@ fn take_due_runs(design: Design, edit webs: [Web], edit wraps: Wraps) {
   }
 }
 
+// Watches for runs that open as loops' knots are moved, once add_runs has left none.
+pub type Lookout { webs: List<Web> }
+
+pub fn Lookout.new(design: Design, routes: [Route]) -> Lookout {
+  Lookout { webs: routes.map(route => Web.new(design, route)) }
+}
+
+// Moves the knot of this color's loop to another of its nails.
+pub fn Lookout.tie_at(edit self, color: Size, nail: NailId) {
+  edit web = @webs[color]
+  root = web.connected.find(nail)
+  web.ties[root] = nail
+}
+
+// Whether some color's shortest saving run from any start comes to this nail.
+pub fn Lookout.finds_run_through(edit self, design: Design, nail: NailId, wraps: Wraps) -> Bool {
+  for edit web in @webs {
+    web.due.clear()
+    web.look_again_at(design, nail, wraps)
+    while web.due.pop_front() is some(start) {
+      if web.shortest_run(design, start, wraps) is some(run) and run.path.has(nail) { return true }
+    }
+  }
+
+  false
+}
+
 fn Web.new(design: Design, route: Route) -> Web {
   degrees = route.figures.degrees
   var web = Web {

@@ -457,3 +457,99 @@ test "a start with no thread above it, or with no such nail, is a mistake" with 
       == CommandResult { exit_code: 1, stderr: "rosette: -:{message}\n" }
   })
 }
+
+test "a loop is tied at its color's start" with scenarios {
+  design = """
+    ring rim 5 radius 100
+    thread gold #e8b84a
+      start rim[3]
+      join rim[n] to rim[n + 2]
+    """
+  preface = """
+    color  length  chords  merged  hops  knots  knots saved
+    gold   1.19 m       5       0     0      2            0
+    """
+  windings = """
+    gold, winding 1 of 1: cut 1.19 m
+        1:   rim.3   rim.0   rim.2   rim.4   rim.1   rim.3
+    """
+  expect_paragraphs(design, [preface, key, windings])
+}
+
+test "a winding that ends at its color's start is wound backwards" with scenarios {
+  windings = """
+    gold, winding 1 of 1: cut 1.83 m
+        1:   rim.11   rim.10   rim.8   rim.4   rim.2   rim.1  ~rim.0   rim.6   rim.9  ~rim.10
+       11:   rim.5   ~rim.6    rim.3  ~rim.2   rim.7
+
+    red, winding 1 of 1: cut 0.84 m
+        1:   rim.6   rim.8   rim.10   rim.0   rim.2   rim.4   rim.6
+    """
+  expect_paragraphs(gold_and_red(11, 6), [gold_and_red_totals, key, windings])
+}
+
+test "the loop through a start comes first, and another color is unchanged" with scenarios {
+  design = """
+    ring rim 9 radius 100
+    hops 0
+    thread gold #e8b84a
+      start rim[8]
+      join rim[n] to rim[n + 3]
+    thread red #c03030
+      join rim[n] to rim[n + 4]
+    """
+  preface = """
+    color  length  chords  merged  hops  knots  knots saved
+    gold   2.22 m       9       0     0      6            0
+    red    2.03 m       9       0     0      2            0
+    """
+  windings = """
+    gold, winding 1 of 3: cut 0.74 m
+        1:   rim.8   rim.2   rim.5   rim.8
+
+    gold, winding 2 of 3: cut 0.74 m
+        1:   rim.0   rim.3   rim.6   rim.0
+
+    gold, winding 3 of 3: cut 0.74 m
+        1:   rim.1   rim.4   rim.7   rim.1
+
+    red, winding 1 of 1: cut 2.03 m
+        1:   rim.0   rim.4   rim.8   rim.3   rim.7   rim.2   rim.6   rim.1   rim.5   rim.0
+    """
+  expect_paragraphs(design, [preface, key, windings])
+}
+
+test "the last start holds, and a note names a shared nail as the instructions do" with scenarios {
+  design = """
+    ring rim 5 radius 100
+    line stem 2 from 0,0 to 58.779,80.902
+    thread gold #e8b84a
+      start rim[4]
+      start stem[1]
+      join rim[n] to rim[n + 2]
+      join rim[n] to rim[n + 1]
+    thread red #c03030
+      start stem[1]
+      join stem[0] to rim[1] for 0..0
+      join rim[1] to rim[2] for 0..0
+      join rim[2] to rim[4] for 0..0
+    """
+  preface = """
+    color  length  chords  merged  hops  knots  knots saved
+    gold   1.80 m      10       0     0      2            0
+    red    0.63 m       3       0     0      2            0
+
+    Nail rim.2 is also stem.1.
+
+    Note: red can't start at rim.2.
+    """
+  windings = """
+    gold, winding 1 of 1: cut 1.80 m
+        1:   rim.2   rim.4   rim.1   rim.3   rim.0   rim.1   rim.2   rim.3   rim.4   rim.0
+       11:   rim.2
+
+    red, winding 1 of 1: cut 0.63 m
+        1:   rim.4   rim.2   rim.1   stem.0
+    """
+  expect_paragraphs(design, [preface, key, windings])
+}

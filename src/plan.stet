@@ -32,7 +32,7 @@ fn propose(design: Design) -> Plan {
   var wraps = Wraps.new(design.board)
   routes = choose_routes(design, edit wraps)
   var plan = Plan { layers: routes.map(layer_of) }
-  starts.apply(design, edit plan)
+  starts.apply(design, routes, wraps, edit plan)
   plan
 }
 

@@ -222,3 +222,47 @@ test "an earlier color gets the room of hops that a further run makes needless" 
   expect make_plan(design_file.read_design(design)).layers.map(layer => layer.windings.size)
     == [1, 2, 2]
 }
+
+// A color with a loop around these three nails, and a start.
+fn triangle(name: Str, a: Int, b: Int, c: Int, start: Int) -> Text {
+  thread_of(name, [(a, b), (b, c), (c, a)]) + "start r[{start}]\n"
+}
+
+// Red's two chords are joined by hops through nail 6, if it has room.
+fn hops_past_six() -> Text { on_a_line([(0, 5), (7, 19)]) }
+
+test "a start doesn't overload a nail that another color's hop touches" {
+  design = hops_past_six() + triangle("blue", 6, 12, 14, start: 6)
+  expect wound(design + "nail r[6] wraps 3") == "0 5 ~6 ~7 19 | 6 14 12 6"
+  expect wound(design + "nail r[6] wraps 2") == "0 5 ~6 ~7 19 | 12 6 14 12"
+}
+
+test "a start may overload a nail that no hop touches" {
+  design = hops_past_six() + triangle("blue", 10, 12, 14, start: 14)
+  expect wound(design + "nail r[14] wraps 1") == "0 5 ~6 ~7 19 | 14 10 12 14"
+}
+
+test "a start doesn't leave another color tying off where a run would save it" {
+  design = hops_past_six()
+    + triangle("blue", 6, 12, 14, start: 12)
+    + "nail r[6] wraps 2\nnail r[12] wraps 2\nnail r[14] wraps 2\n"
+  expect wound(design + "hops 1") == "0 5 | 7 19 | 12 14 6 12"
+  expect wound(design + "hops 2") == "0 5 | 7 19 | 6 12 14 6"
+}
+
+test "an earlier color has first choice of the room for its start" {
+  design = hops_past_six() + triangle("a", 6, 12, 14, start: 6) + triangle("b", 6, 13, 15, start: 6)
+  expect wound(design + "nail r[6] wraps 4") == "0 5 ~6 ~7 19 | 6 14 12 6 | 13 6 15 13"
+}
+
+// Nails 5 and 7 each have room for one knot beside red's hops, and nail 12 has none.
+test "two knots can change places, though neither could move alone" {
+  limits = "nail r[5] wraps 4\nnail r[7] wraps 4\nnail r[12] wraps 2\n"
+  (a, b, expected) = each(
+    (7, 5, "7 12 5 7 | 5 12 7 5"),
+    (7, 7, "5 7 12 5 | 7 5 12 7"),
+    (5, 5, "5 7 12 5 | 7 5 12 7"),
+  )
+  loops = triangle("a", 5, 7, 12, start: a) + triangle("b", 5, 7, 12, start: b)
+  expect wound(hops_past_six() + loops + limits) == "0 5 ~6 ~7 19 | {expected}"
+}

@@ -29,6 +29,18 @@ pub fn Winding.backwards(self) -> Winding {
   Winding { start: @end(), steps: steps.reversed() }
 }
 
+// If this is a loop that comes to the nail, returns how many steps it first takes to get there.
+pub fn Winding.steps_around_to(self, nail: NailId) -> Size? {
+  if @start == @end() { @nails().find(nail) } else { none }
+}
+
+// The same loop, the same way round, begun this many steps later.
+pub fn Winding.turned(self, count: Size) -> Winding {
+  require @start == @end(), count <= @steps.size
+
+  Winding { start: @nails()[count], steps: @steps[count..] + @steps[..count] }
+}
+
 // A graph whose edges are used up as they're walked.
 type Web { edges: List<Span> = [], is_walked: List<Bool> = [], edges_at: List<List<Size>> }
 
