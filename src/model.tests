@@ -232,6 +232,36 @@ test "the totals add up" (seed: u32) {
   }
 }
 
+test "a color is first tied on at its start, or else has a note, and never both" (seed: u32) {
+  for sketch in draw_sketches(seed) {
+    instructions = instructions_for(sketch)
+    windings = read_windings(instructions)
+    var notes = ""
+    for color, name in sketch.starts {
+      nail = sketch.aliases.get(name) else name
+      if windings.first_where(winding => winding.color == color) is some(first)
+          and first.visits[0].nail == nail {
+        continue
+      }
+
+      notes.add("Note: c{color} can't start at r{nail.0}.{nail.1}.\n")
+    }
+
+    expect instructions.count("Note:") == notes.count("Note:")
+    expect instructions.contains("\n{notes}\nTie on")
+  }
+}
+
+test "starts change no total, and no color that has none" (seed: u32) {
+  for sketch in draw_sketches(seed) {
+    (chosen, usual) =
+      (instructions_for(sketch), instructions_for(Sketch { ..sketch, starts: Map() }))
+    expect chosen.cut_text("\n\n").0 == usual.cut_text("\n\n").0
+    expect read_windings(chosen).filter(winding => not sketch.starts.has(winding.color))
+      == read_windings(usual).filter(winding => not sketch.starts.has(winding.color))
+  }
+}
+
 fn read_elements(svg: Str, tag: Str) -> List<List<F64>> {
   svg.split_text(tag)
     .list()[1..]

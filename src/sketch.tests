@@ -47,6 +47,7 @@ pub data Sketch {
   per_wrap: F64? = none,
   per_knot: F64? = none,
   colors: List<List<Rule>> = [],
+  starts: Map<Int, Name> = Map(),  // by color
 
   // A shared nail's other names, each with the one that it goes by.
   aliases: Map<Name, Name> = Map(),
@@ -172,6 +173,7 @@ pub fn Sketch.text(self) -> Text {
   for index, row in @rows { text.add("{row.text(index)}\n") }
   for index, rules in @colors {
     text.add("thread c{index} #{(0x1a2b3c * (index + 1)).hex(6)}\n")
+    if @starts.get(index) is some((row, number)) { text.add("start r{row}[{number}]\n") }
     for rule in rules { text.add("{rule.text()}\n") }
   }
 
@@ -263,6 +265,12 @@ pub fn draw_sketches(seed: u32) -> List<Sketch> {
     }
 
     sketches.push(sketch)
+  }
+
+  for edit sketch in sketches {
+    for color in 0..sketch.colors.size {
+      if rng.chance(0.5) { sketch.starts[color] = pick(edit rng, sketch.names()) }
+    }
   }
 
   sketches

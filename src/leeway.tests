@@ -1,0 +1,120 @@
+// Gives drawn designs starts, and compares their plans with a model that works from the windings
+// that they have without any. The boards are small and nearly full, so that knots and hops meet.
+import random
+import ./design_file
+import ./helpers { runs_that_would_save }
+import ./plan { Layer, Plan }
+import ./winding { Step, Winding }
+
+// Each color has a few chords and triangles. A nail has room for those, and for little more.
+fn draw_design(edit rng: random.Rng) -> Design {
+  size = rng.between(7, 14)
+  var text = "hops {rng.below(5)}\nring r {size} radius 100\n", wraps = List.filled(size, 0)
+  for color in 0..rng.between(2, 6) {
+    text.add("thread c{color} #ffffff\n")
+    var nails = List.filled_by(size, nail => nail)
+    rng.shuffle(edit nails)
+    corner_count = rng.between(2, 3)
+    for corners in nails[..corner_count * rng.between(1, 2)].chunks(corner_count) {
+      for i, nail in corners {
+        text.add("join r[{nail}] to r[{corners[(i + 1) % corner_count]}]\n")
+        wraps[nail] += 1
+      }
+    }
+  }
+
+  for nail, count in wraps {
+    text.add("nail r[{nail}] wraps {count + [0, 0, 1, 1, 1, 2][rng.below(6)]}\n")
+  }
+
+  design_file.read_design(text)
+}
+
+// Most are on a nail that the color wraps.
+fn draw_starts(edit rng: random.Rng, take design: Design, usual: Plan) -> Design {
+  for color, edit thread in design.threads {
+    nails = usual.layers[color].windings.flat_map(winding => winding.nails())
+    match rng.below(8) {
+      0 => {}
+      1 => thread.start_at(rng.below(design.board.nails.size))
+      else => thread.start_at(nails[rng.below(nails.size)])
+    }
+  }
+
+  design
+}
+
+// `marks` says of each stretch between the nails whether it's a hop.
+fn winding_of(nails: [NailId], marks: [Bool]) -> Winding {
+  Winding {
+    start: nails[0],
+    steps: List.filled_by(marks.size, i => Step { to: nails[i + 1], is_hop: marks[i] }),
+  }
+}
+
+// The ticket's three ways to begin at a nail, without regard to the other colors.
+fn begun_at(layer: Layer, nail: NailId) -> Layer {
+  for way in ["as it is", "backwards", "around"] {
+    for index, winding in layer.windings {
+      var nails = winding.nails(), marks = winding.steps.map(step => step.is_hop)
+      if way == "backwards" {
+        nails.reverse()
+        marks.reverse()
+      } else if way == "around" and nails.first() == nails.last() and nails.has(nail) {
+        while nails[0] != nail {
+          nails = nails[1..] + [nails[1]]
+          marks = marks[1..] + [marks[0]]
+        }
+      }
+
+      if nails[0] == nail {
+        others = layer.windings[..index] + layer.windings[index + 1..]
+        return Layer { ..layer, windings: [winding_of(nails, marks)] + others }
+      }
+    }
+  }
+
+  layer
+}
+
+// Rules 3 and 8 in NOTES.md.
+fn keeps_rules_on_hops(design: Design, plan: Plan) -> Bool {
+  wrapped = plan.wrapped_nails()
+  for color, layer in plan.layers {
+    if not runs_that_would_save(design, plan, color).is_empty() { return false }
+
+    for hop in layer.stretches().filter(stretch => stretch.is_hop) {
+      for nail in [hop.span.low, hop.span.high] {
+        limit = design.board.wrap_limit(nail) else continue
+        if wrapped.count(each => each == nail) > limit { return false }
+      }
+    }
+  }
+
+  true
+}
+
+test "a color begins at its start, unless that would break a rule about hops" (seed: u32) {
+  var rng = random.new(seed)
+  for _ in 0..20 {
+    plain = draw_design(edit rng)
+    usual = plan.make_plan(plain)
+    design = draw_starts(edit rng, plain, usual)
+    var wished = copy usual
+    for color, thread in design.threads {
+      if thread.start() is some(nail) { wished.layers[color] = begun_at(usual.layers[color], nail) }
+    }
+
+    made = plan.make_plan(design)
+    expect keeps_rules_on_hops(design, made)
+    if keeps_rules_on_hops(design, wished) { expect made == wished }
+
+    for color, layer in made.layers {
+      if layer == wished.layers[color] { continue }
+
+      var granted = copy made
+      granted.layers[color] = wished.layers[color]
+      expect layer == usual.layers[color] and not keeps_rules_on_hops(design, granted)
+    }
+  }
+}
