@@ -1,7 +1,7 @@
 // Works out how to wind a whole design.
 import ./audit
 import ./board { NailId }
-import ./design { Design, Span }
+import ./design { Design, Span, Thread }
 import ./figures { Figures }
 import ./further
 import ./route { Route }
@@ -16,11 +16,21 @@ pub data Layer { windings: List<Winding>, knots_saved: Int }
 // There's a layer for each of the design's threads, in the same order.
 pub data Plan { layers: List<Layer> }
 
+// The plan that a design would have without its starts, and what that was made from.
+data Found { plan: Plan, routes: List<Route>, wraps: Wraps }
+
 // The thread from one nail to the next.
 pub data Stretch { span: Span, is_hop: Bool }
 
 pub fn make_plan(design: Design) -> Plan {
   claim audit.keeps_rules(design, result)
+
+  // A start costs no knot or thread, and changes no other color.
+  claim every color, layer in result.layers {
+    usual = search(design).plan.layers[color]
+    starts.costs_the_same(design, layer.windings, usual.windings)
+      and if design.threads[color].start() is none { layer == usual }
+  }
 
   plan = propose(design)
   if not audit.approves(design, plan) { panic("the plan breaks a rule of winding") }
@@ -29,19 +39,19 @@ pub fn make_plan(design: Design) -> Plan {
 }
 
 fn propose(design: Design) -> Plan {
-  var wraps = Wraps.new(design.board)
-  routes = choose_routes(design, edit wraps)
-  var plan = Plan { layers: routes.map(layer_of) }
-  starts.apply(design, routes, wraps, edit plan)
-  plan
+  var found = search(design)
+  starts.apply(design, found.routes, found.wraps, edit found.plan)
+  found.plan
 }
 
-fn choose_routes(design: Design, edit wraps: Wraps) -> List<Route> {
+fn search(design: Design) -> Found {
+  claim never uses Thread.start
+
   nail_count = design.board.nails.size
   colors = design.threads.map(thread => Figures.new(nail_count, thread.chords))
 
   // Every color's chords get their room on the nails first, since they can't be refused.
-  var routes = List<Route>()
+  var wraps = Wraps.new(design.board), routes = List<Route>()
   for figures in colors { figures.count_wraps(edit wraps) }
   for index, figures in take colors {
     routes.push(Route.new(design.threads[index].chords, figures, edit wraps))
@@ -62,7 +72,8 @@ fn choose_routes(design: Design, edit wraps: Wraps) -> List<Route> {
   for index in offered { routes[index].try_other_hops(design, edit wraps) }
   further.add_runs(design, edit routes, edit wraps)
 
-  routes
+  plan = Plan { layers: routes.map(layer_of) }
+  Found { plan, routes, wraps }
 }
 
 fn layer_of(route: Route) -> Layer {

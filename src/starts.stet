@@ -3,7 +3,8 @@
 import ./board { NailId }
 import ./design { Design }
 import ./leeway { Move }
-import ./plan { Plan }
+import ./length { enough_centimeters, order_takes_no_thread }
+import ./plan { Plan, wound_by }
 import ./route { Route }
 import ./winding { Winding }
 import ./wraps { Wraps }
@@ -11,8 +12,22 @@ import ./wraps { Wraps }
 // A color's winding, by its index, as it's wound from the color's start.
 data Opening { index: Size, winding: Winding }
 
+// As many knots, and as much thread to cut.
+pub spec fn costs_the_same(design: Design, a: [Winding], b: [Winding]) -> Bool {
+  a.size == b.size
+    and a.sum(winding => enough_centimeters(design, winding))
+      == b.sum(winding => enough_centimeters(design, winding))
+}
+
 // `routes` and `wraps` are what the plan was made from.
 pub fn apply(design: Design, routes: [Route], wraps: Wraps, edit plan: Plan) {
+  claim plan.layers.size == (old plan).layers.size
+  claim every color, layer in plan.layers {
+    usual = (old plan).layers[color]
+    costs_the_same(design, layer.windings, usual.windings)
+      and if design.threads.get(color)?.start() is none { layer == usual }
+  }
+
   refused = leeway.refused_colors(design, routes, wraps, knot_moves(design, plan))
   for color, thread in design.threads {
     if thread.start() is some(nail) and not refused.has(color) {
@@ -38,12 +53,27 @@ fn knot_moves(design: Design, plan: Plan) -> List<Move> {
 
 // Leaves the windings as they are if none of them can begin there.
 fn begin_at(edit windings: List<Winding>, nail: NailId) {
+  claim windings == old windings or windings.first()?.start == nail
+  claim every design: Design { costs_the_same(design, windings, old windings) }
+
   Opening { index, winding } = opening_at(windings, nail) else return
+  prove every design: Design {
+    enough_centimeters(design, winding) == enough_centimeters(design, windings[index])
+  } by {
+    order_takes_no_thread(design, winding, windings[index])
+  }
+
   _ = windings.remove(index)
   windings.insert(0, winding)
 }
 
 fn opening_at(windings: [Winding], nail: NailId) -> Opening? {
+  claim if result is some(opening) {
+    opening.index < windings.size
+      and opening.winding.start == nail
+      and is_permutation(wound_by(opening.winding), wound_by(windings[opening.index]))
+  }
+
   for index, winding in windings {
     if winding.start == nail { return Opening { index, winding } }
   }

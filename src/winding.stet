@@ -1,6 +1,7 @@
 // Links chords and detours into continuous windings.
 import ./board { NailId }
 import ./design { Span }
+import ./plan { wound_by }
 
 pub data Step { to: NailId, is_hop: Bool }
 
@@ -24,6 +25,8 @@ pub fn Winding.nails(self) -> List<NailId> {
 
 // The same stretches, from the other end.
 pub fn Winding.backwards(self) -> Winding {
+  claim result.start == @end() and wound_by(result) == wound_by(self).reversed()
+
   nails = @nails()
   steps = List.filled_by(@steps.size, index => Step { ..@steps[index], to: nails[index] })
   Winding { start: @end(), steps: steps.reversed() }
@@ -37,6 +40,7 @@ pub fn Winding.steps_around_to(self, nail: NailId) -> Size? {
 // The same loop, the same way round, begun this many steps later.
 pub fn Winding.turned(self, count: Size) -> Winding {
   require @start == @end(), count <= @steps.size
+  claim wound_by(result) == wound_by(self)[count..] + wound_by(self)[..count]
 
   Winding { start: @nails()[count], steps: @steps[count..] + @steps[..count] }
 }
