@@ -56,6 +56,23 @@ spec fn lines(board: Board, layer: Layer, is_hop: Bool) -> [u8] {
   layer.windings.flat_map(winding => winding_lines(board, winding, is_hop))
 }
 
+spec fn ring_around(board: Board, nail: NailId, unit: F64) -> [u8] {
+  opaque
+
+  at = board.nails.get(nail)?.at else return []
+  `<circle cx="` + written(at.x) + `" cy="` + written(at.y) + `" r="` + written(6 * unit) + "\"/>\n"
+}
+
+// A ring around the first nail that the instructions list for a winding, and one around the last.
+spec fn winding_knots(board: Board, winding: Winding, unit: F64) -> [u8] {
+  last = winding.steps.last()?.to else winding.start
+  ring_around(board, winding.start, unit) + ring_around(board, last, unit)
+}
+
+spec fn knot_rings(board: Board, layer: Layer, unit: F64) -> [u8] {
+  layer.windings.flat_map(winding => winding_knots(board, winding, unit))
+}
+
 spec fn source(parts: [Html]) -> [u8] { parts.flat_map(part => part.text().bytes) }
 
 pub fn draw(design: Design, plan: Plan) -> Text {
@@ -193,14 +210,42 @@ fn draw_lines(board: Board, layer: Layer, is_hop: Bool) -> List<Html> {
   drawn
 }
 
+fn open_knots(unit: F64) -> Html {
+  "<g stroke-width=\"{number(2 * unit)}\" stroke-opacity=\"1\">\n"
+}
+
 // Knots are small rings.
 fn draw_knots(board: Board, layer: Layer, unit: F64) -> Html {
-  ends = layer.windings.flat_map(winding => [winding.start, winding.end()])
-  """
-    <g stroke-width="{number(2 * unit)}" stroke-opacity="1">
-    {ends.map(nail => circle(board.nails[nail].at, 6 * unit))}</g>
+  claim result.text() == open_knots(unit).text().bytes + knot_rings(board, layer, unit) + "</g>\n"
 
-    """
+  closed(open_knots(unit), draw_rings(board, layer, unit))
+}
+
+fn closed(opening: Html, parts: [Html]) -> Html {
+  claim result.text() == opening.text().bytes + source(parts) + "</g>\n"
+
+  "{opening}{parts}</g>\n"
+}
+
+fn draw_rings(board: Board, layer: Layer, unit: F64) -> List<Html> {
+  claim source(result) == knot_rings(board, layer, unit)
+
+  var rings = List<Html>()
+  for index, winding in layer.windings {
+    invariant source(rings)
+      == layer.windings[..index].flat_map(done => winding_knots(board, done, unit))
+
+    rings.push(draw_knot(board, winding.start, unit))
+    rings.push(draw_knot(board, winding.end(), unit))
+  }
+
+  rings
+}
+
+fn draw_knot(board: Board, nail: NailId, unit: F64) -> Html {
+  claim result.text() == ring_around(board, nail, unit)
+
+  circle(board.nails[nail].at, 6 * unit)
 }
 
 fn draw_nails(board: Board, unit: F64) -> List<Html> {

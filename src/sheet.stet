@@ -51,6 +51,23 @@ spec fn layer_words(design: Design, plan: Plan, index: Int) -> [List<u8>] {
     .flat_map(number => winding_words(design, thread.name.bytes, layer.windings, number))
 }
 
+// A color has its note just if it has a start, and that isn't the first nail of its first winding.
+spec fn note_for(design: Design, plan: Plan, index: Int) -> [u8] {
+  (some(thread), some(layer)) = (design.threads.get(index), plan.layers.get(index)) else return []
+  nail = thread.start() else return []
+  if layer.windings.size > 0 and layer.windings[0].start == nail { return [] }
+
+  "Note: " + thread.name.bytes + " can't start at " + design.board.name_of(nail) + ".\n"
+}
+
+spec fn notes_before(design: Design, plan: Plan, end: Int) -> [u8] {
+  range_list(0, end).flat_map(index => note_for(design, plan, index))
+}
+
+spec fn paragraph(lines: [u8]) -> [u8] {
+  if lines.size == 0 { [] } else { lines + "\n" }
+}
+
 pub fn instructions(design: Design, plan: Plan) -> Text {
   // After the preface, a reader finds each winding of the plan in turn, and nothing else.
   claim result.bytes.word_list()
@@ -71,14 +88,24 @@ pub fn instructions(design: Design, plan: Plan) -> Text {
 }
 
 fn preface(design: Design, plan: Plan) -> Text {
-  sections: List<Text> = [
-    summary(design, plan),
-    overloaded_nails(design.board, plan),
-    shared_nails(design.board),
-    missed_starts(design, plan),
-    key,
-  ]
-  sections.filter(section => not section.is_empty()).join("\n")
+  claim result
+    == paragraph(summary(design, plan))
+      + paragraph(overloaded_nails(design.board, plan))
+      + paragraph(shared_nails(design.board))
+      + paragraph(notes_before(design, plan, design.threads.size))
+      + key.bytes
+
+  as_paragraph(summary(design, plan))
+    + as_paragraph(overloaded_nails(design.board, plan))
+    + as_paragraph(shared_nails(design.board))
+    + as_paragraph(missed_starts(design, plan))
+    + key
+}
+
+fn as_paragraph(lines: Str) -> Text {
+  claim result == paragraph(lines)
+
+  if lines.is_empty() { "" } else { "{lines}\n" }
 }
 
 fn add_layer(edit page: Page, design: Design, plan: Plan, index: Size) {
@@ -151,8 +178,12 @@ fn shared_nails(board: Board) -> Text {
 }
 
 fn missed_starts(design: Design, plan: Plan) -> Text {
+  claim result == notes_before(design, plan, design.threads.size)
+
   var text = ""
   for index, thread in design.threads {
+    invariant text == notes_before(design, plan, index)
+
     nail = thread.start() else continue
     if plan.layers[index].windings.first()?.start != nail {
       text.add("Note: {thread.name} can't start at {design.board.nail_name(nail)}.\n")
