@@ -64,6 +64,30 @@ grep -qx 'red, winding 1 of 1: cut 1902127234.02 m' out
 grep -q '^      1:   rim.0  ' out
 tail -n 1 out | grep -q '^1000001:   rim'
 
+# That loop can start anywhere, for the same length.
+echo 'start rim[777777]' >> long.nails
+"$PROGRAM" long.nails > out
+grep -qx 'red, winding 1 of 1: cut 1902127234.02 m' out
+grep -q '^      1:   rim.777777 ' out
+tail -n 1 out | grep -q ' rim.777777$'
+
+# Red hops past 300 full nails, which are where 300 loops would start. Each loop also has a nail where
+# it can.
+for offset in 6 12; do
+  awk -v offset=$offset 'BEGIN {
+    print "line r 7500 from 0,0 to 20000,0\nthread red #ff0000"
+    print "join r[n] to r[n + 5] for 0..7499 by 25\njoin r[n + 7] to r[n + 19] for 0..7499 by 25"
+    for (n = 0; n < 7500; n += 25) {
+      printf "nail r[%d] wraps 2\nthread c%d #0000ff\nstart r[%d]\n", n + 6, n, n + offset
+      printf "join r[%d] to r[n] for %d..%d by 2\n", n + 6, n + 10, n + 12
+      printf "join r[%d] to r[%d] for 0..0\n", n + 10, n + 12
+    }
+  }' > starts.nails
+  timeout 60 "$PROGRAM" starts.nails > "out-$offset"
+done
+test "$(grep -c '^Note:' out-6)" = 300
+test "$(grep -c '^Note:' out-12)" = 0
+
 # The longest range that's allowed gives n ten million values.
 cat > range.nails <<'END'
 ring rim 4 radius 101
