@@ -29,6 +29,16 @@ Save that as heart.nails, and `tmp/rosette heart.nails` prints:
         1:   rim.7   rim.2  ~rim.3   rim.6   ~rim.5    rim.10  ~rim.9   rim.6   rim.0  ~rim.1
        11:   rim.2   rim.4   rim.8   rim.10   rim.11
 
+## Where a color starts
+
+Under a `thread`, `start rim[11]` names the nail where that color is first tied on. It can be either end of one of the color's windings, or any nail of a loop. That winding comes first, and is wound backwards or begun elsewhere on its loop as needed. It takes no more knots or thread, and the other colors stay as they are.
+
+Where a color can't start there, it's wound as usual, and you get a note just before "Tie on…":
+
+    Note: gold can't start at rim.6.
+
+That happens midway along a winding with two ends, and on a nail that the color never wraps. It also happens where moving a loop's knot would put a nail that a hop touches over its limit, or would open a run of hops that saves another color a knot. A start may put a nail that no hop touches over its limit, and then you get the usual warning.
+
 ## A nail template
 
 `--template FOLDER` saves full-size sheets, `sheet-1.svg`, `sheet-2.svg` and so on, in reading order. It makes the folder if needed, replaces sheets of those names, and leaves other files alone. `--paper` is `a4`, which is the default, `letter` or `a3`. For heart.nails, this comes before the instructions:
@@ -51,6 +61,7 @@ Each is on its own line, and `//` begins a comment. Lengths are in millimeters, 
 | `nail ROW[NUMBER] wraps LIMIT` | One nail's own limit, in place of its row's. A nail has no limit unless you give one. |
 | `thread NAME #RRGGBB` | Begins a color, which lies on top of the earlier ones. |
 | `join ROW[FORMULA] to ROW[FORMULA] [for FIRST..LAST [by STEP]]` | A chord in that color for each n. Without `for`, n takes each number of the first row. A `for` may give n up to ten million values. |
+| `start ROW[NUMBER]` | The nail where that color is first tied on. If there are two, the last holds. |
 | `hops N` | How many nails along a row one run of hops may go. Runs may follow each other, so more hops can come together. It's 3 unless you say, and 0 turns hops off. |
 | `allow LENGTH per wrap`, `allow LENGTH per knot` | Extra thread, which is 5 and 100 unless you say. |
 | `board #RRGGBB` | The preview's background. |
@@ -74,24 +85,28 @@ That the search always finds a plan that passes is only tested. The check doesn'
 ### Proved, and where each proof stops
 | What's proved | What it leaves to tests |
 |-|-|
-| A rule that's accepted adds just the chords that its formulas give for its range, in exact arithmetic, and loses none. Asking for a chord again, from either end, adds no second one. | Reading the design's text into rows, limits, allowances, colors and formulas, and refusing only what's a mistake |
+| A rule that's accepted adds just the chords that its formulas give for its range, in exact arithmetic, and loses none. Asking for a chord again, from either end, adds no second one. | Reading the design's text into rows, limits, allowances, colors, starts and formulas, and refusing only what's a mistake |
 | A nail's limit is its own, or else the lowest of the rows that it's in. | Which rows share a nail |
 | A row lists its nails once each, in the order of their numbers, and each stands within 0.5 mm of where the row's shape puts that number. | Where a ring or a line puts each number |
 | After the key, the instructions list each winding of the plan and nothing else: its color, its length, and its nails in order, with a ~ on just those that a hop reaches. A nail's name fits no other nail. | What comes before the windings, which is the totals, the warnings and the shared nails, and how the words are laid out in lines and columns |
+| A color with a `start` has its note just if that nail isn't the first of its first winding. | That it starts there whenever it can, which way it's then wound, and the order of its other windings |
+| The search never looks at a `start`. Applying the starts leaves each color with as many knots and as much thread to cut, and leaves a color that has none as it was. | That the printed totals are the same |
 | The length printed for a winding covers its straight stretches and its allowances, with less than a centimeter over. Each of those is worked out in floating point, and counted in whole picometers. | A color's total length |
-| Each color's group in the preview has a line for each of its chords and then for each of its hops, between the right nails, to a thousandth of a millimeter. | The lines' colors and dashes, and the rest of the picture: the frame, the knots and the nails |
+| Each color's group in the preview has a line for each of its chords and then for each of its hops, between the right nails, and then a ring on the first and the last nail of each winding, all to a thousandth of a millimeter. | The colors and dashes, and the rest of the picture: the frame and the nails |
 | A label's text is its nail's name in the instructions, or the number from that name. | Which nails get labels, and that each is drawn beside its nail |
 | A template's grid covers every nail. Its tiles are the paper less 20 mm on each side, and it's the smallest such grid that's centered on its rectangle. A nail on a line is in the right-hand or lower tile. | The papers' sizes, measuring a nail to a thousandth of a millimeter, that the rectangle is the smallest, which way the paper lies, and the printed counts |
 | A sheet has a mark for each nail in its tile or up to 10 mm beyond, at its measured place from the tile's corner: a cross if a winding lists the nail, and else a ring. | The rest of the sheet: its size, outline, place, bar and labels, and that those add no cross |
 | The instructions, the preview and the template come from the same checked plan. A run that succeeds has printed all of the instructions, and none are printed unless the preview and the sheets that were asked for are saved. Each sheet's name is checked just before it's saved. | That the saved file holds the preview and never replaces the design, that each tile is saved under its own name, and that the check of a sheet's name finds the design and the preview under any name |
 
 ### Only tested
-Most of the right-hand column is compared with a separate model, by reading back the instructions and the preview of generated designs. Those have up to four rings and lines that may meet or overlap, and use every operator, `for`, `by`, `at`, `turn`, limits and allowances.
+Most of the right-hand column is compared with a separate model, by reading back the instructions and the preview of generated designs. Those have up to four rings and lines that may meet or overlap, and use every operator, `for`, `by`, `at`, `turn`, limits, allowances and starts.
 
 The preview's labels are read back too. It's only tested that each stands beside the nail that it names, that every row in the instructions is named, and that labels keep clear of each other and of the nails. Their widths are estimated, since the viewer chooses the font.
 
 The sheets of generated designs are joined along their outlines and read back. It's only tested that each label stands beside its nail, is whole, and joins up across a cut, and that each sheet names its rows.
 
-It's also only tested that each run of hops keeps within `hops N`, that no other choice of loops' knots puts fewer wraps over the limits, that leaving out needless hops costs no color a knot and frees their room, and that the check refuses no good plan.
+It's also only tested that each run of hops keeps within `hops N`, that without a `start` no other choice of loops' knots puts fewer wraps over the limits, that leaving out needless hops costs no color a knot and frees their room, and that the check refuses no good plan.
+
+Starts are compared with a model on small boards that are nearly full. It's only tested that they open no run that would save a knot, that all are followed if they can be together, and that a loop's is refused only where following it too would break a rule about hops.
 
 With `hops 0`, the tests find the fewest knots possible. With hops, they try every open run on generated designs, and find none that would save a knot. Another choice of hops, or two more runs together, may still leave fewer. That earlier colors have first choice of the room is tested on examples. The search's time grows with the number of nails times `hops N`.
