@@ -33,14 +33,6 @@ pub spec fn enough_centimeters(design: Design, winding: Winding) -> Int {
   thread_used(design, winding).ceil_div(10_000_000_000)
 }
 
-pub proof fn order_takes_no_thread(design: Design, a: Winding, b: Winding) {
-  require is_permutation(wound_by(a), wound_by(b))
-  claim enough_centimeters(design, a) == enough_centimeters(design, b)
-
-  permutation_size(wound_by(a), wound_by(b))
-  permutation_sum(wound_by(a), wound_by(b), stretch => straight_length(design.board, stretch.span))
-}
-
 pub fn centimeters_to_cut(design: Design, winding: Winding) -> Int {
   claim result == enough_centimeters(design, winding)
 

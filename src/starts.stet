@@ -3,7 +3,7 @@
 import ./board { NailId }
 import ./design { Design }
 import ./leeway { Move }
-import ./length { enough_centimeters, order_takes_no_thread }
+import ./length { enough_centimeters }
 import ./plan { Plan, wound_by }
 import ./route { Route }
 import ./winding { Winding }
@@ -57,11 +57,6 @@ fn begin_at(edit windings: List<Winding>, nail: NailId) {
   claim every design: Design { costs_the_same(design, windings, old windings) }
 
   Opening { index, winding } = opening_at(windings, nail) else return
-  prove every design: Design {
-    enough_centimeters(design, winding) == enough_centimeters(design, windings[index])
-  } by {
-    order_takes_no_thread(design, winding, windings[index])
-  }
 
   _ = windings.remove(index)
   windings.insert(0, winding)
