@@ -85,18 +85,18 @@ That the search always finds a plan that passes is only tested. The check doesn'
 ### Proved, and where each proof stops
 | What's proved | What it leaves to tests |
 |-|-|
-| A rule that's accepted adds just the chords that its formulas give for its range, in exact arithmetic, and loses none. Asking for a chord again, from either end, adds no second one. | Reading the design's text into rows, limits, allowances, colors, starts and formulas, and refusing only what's a mistake |
+| A rule that's accepted adds just the chords that its formulas give for its range, in exact arithmetic, and loses none. Asking for a chord again, from either end, adds no second one. | Reading the design's text into rows, limits, allowances, colors, starts, formulas and ranges, and refusing only what's a mistake |
 | A nail's limit is its own, or else the lowest of the rows that it's in. | Which rows share a nail |
 | A row lists its nails once each, in the order of their numbers, and each stands within 0.5 mm of where the row's shape puts that number. | Where a ring or a line puts each number |
-| After the key, the instructions list each winding of the plan and nothing else: its color, its length, and its nails in order, with a ~ on just those that a hop reaches. A nail's name fits no other nail. | What comes before the windings, which is the totals, the warnings and the shared nails, and how the words are laid out in lines and columns |
-| A color with a `start` has its note just if that nail isn't the first of its first winding. | That it starts there whenever it can, which way it's then wound, and the order of its other windings |
-| The search never looks at a `start`. Applying the starts leaves each color with as many knots and as much thread to cut, and leaves a color that has none as it was. | That the printed totals are the same |
+| After "Tie on…" and the line about hops, the instructions list each winding of the plan and nothing else: its color, its length, and its nails in order, with a ~ on just those that a hop reaches. A nail's name fits no other nail. | The totals, the warnings, the list of shared nails, and the layout in lines and columns |
+| A color with a `start` is first tied on at that nail, or else gets its note, and never both. | Whether it gets the start or the note (see below), which way it's then wound, and the order of its other windings |
+| A `start` costs no extra knot or thread, and doesn't change a color that has no `start`. | That the printed totals are the same |
 | The length printed for a winding covers its straight stretches and its allowances, with less than a centimeter over. Each of those is worked out in floating point, and counted in whole picometers. | A color's total length |
 | Each color's group in the preview has a line for each of its chords and then for each of its hops, between the right nails, and then a ring on the first and the last nail of each winding, all to a thousandth of a millimeter. | The colors and dashes, and the rest of the picture: the frame and the nails |
 | A label's text is its nail's name in the instructions, or the number from that name. | Which nails get labels, and that each is drawn beside its nail |
-| A template's grid covers every nail. Its tiles are the paper less 20 mm on each side, and it's the smallest such grid that's centered on its rectangle. A nail on a line is in the right-hand or lower tile. | The papers' sizes, measuring a nail to a thousandth of a millimeter, that the rectangle is the smallest, which way the paper lies, and the printed counts |
+| A template's grid is centered on a rectangle that holds every nail, and has no more rows or columns than it takes to cover that. Each tile is the paper less 20 mm on each side. A nail on the line between tiles is in the right-hand or lower one. | That the saved sheets use this grid and the paper that you asked for, the papers' sizes, which way the paper lies, that the rectangle is the smallest, measuring a nail to a thousandth of a millimeter, and the printed counts |
 | A sheet has a mark for each nail in its tile or up to 10 mm beyond, at its measured place from the tile's corner: a cross if a winding lists the nail, and else a ring. | The rest of the sheet: its size, outline, place, bar and labels, and that those add no cross |
-| The instructions, the preview and the template come from the same checked plan. A run that succeeds has printed all of the instructions, and none are printed unless the preview and the sheets that were asked for are saved. Each sheet's name is checked just before it's saved. | That the saved file holds the preview and never replaces the design, that each tile is saved under its own name, and that the check of a sheet's name finds the design and the preview under any name |
+| The instructions, the preview and the template come from the same checked plan. A run that succeeds has printed all of the instructions. | That the preview and every sheet are saved, that no instructions are printed if one can't be, that nothing is saved over the design, and that no sheet is saved over the preview |
 
 ### Only tested
 Most of the right-hand column is compared with a separate model, by reading back the instructions and the preview of generated designs. Those have up to four rings and lines that may meet or overlap, and use every operator, `for`, `by`, `at`, `turn`, limits, allowances and starts.
@@ -105,8 +105,17 @@ The preview's labels are read back too. It's only tested that each stands beside
 
 The sheets of generated designs are joined along their outlines and read back. It's only tested that each label stands beside its nail, is whole, and joins up across a cut, and that each sheet names its rows.
 
-It's also only tested that each run of hops keeps within `hops N`, that without a `start` no other choice of loops' knots puts fewer wraps over the limits, that leaving out needless hops costs no color a knot and frees their room, and that the check refuses no good plan.
+These are only tested too:
+- Each run of hops keeps within `hops N`.
+- Without a `start`, loops are tied where they put the fewest wraps over the limits.
+- Leaving out needless hops costs no color a knot, and frees their room.
+- The check refuses no good plan.
 
-Starts are compared with a model on small boards that are nearly full. It's only tested that they open no run that would save a knot, that all are followed if they can be together, and that a loop's is refused only where following it too would break a rule about hops.
+Starts are compared with a model on small boards that are nearly full. It's only tested that:
+- They open no run that would save a knot.
+- If all of the starts can be followed together, they are.
+- A loop's start is refused only where moving that one knot as well would break a rule about hops.
+
+That doesn't mean that a color starts at its nail whenever it could. Where loops compete for nearly full nails, a start that's refused can cost other colors theirs. REVIEWS.md has two such designs.
 
 With `hops 0`, the tests find the fewest knots possible. With hops, they try every open run on generated designs, and find none that would save a knot. Another choice of hops, or two more runs together, may still leave fewer. That earlier colors have first choice of the room is tested on examples. The search's time grows with the number of nails times `hops N`.
