@@ -553,3 +553,27 @@ test "the last start holds, and a note names a shared nail as the instructions d
     """
   expect_paragraphs(design, [preface, key, windings])
 }
+
+const two_chords = """
+  gold, winding 1 of 1: cut 0.54 m
+      1:   rim.0   rim.5   rim.12
+  """
+
+test "a comment ends at a lone carriage return" with scenarios {
+  design = "ring rim 20 radius 100\nthread gold #e8b84a // on top\r"
+    + "  join rim[0] to rim[5] for 0..0\n  join rim[5] to rim[12] for 0..0\r\n  start rim[0]\n"
+  totals = """
+    color  length  chords  merged  hops  knots  knots saved
+    gold   0.54 m       2       0     0      2            0
+    """
+  expect_paragraphs(design, [totals, key, two_chords])
+}
+
+test "a mistake's line number counts each kind of line end once" with scenarios {
+  design = "ring rim 20 radius 100 // the frame\rthread gold #e8b84a\r\n"
+    + "  join rim[n] to rim[2n]\r  jion rim[n] to rim[3n]\r"
+  with_tool(() => {
+    write_file("design.nails", design)
+    expect_refused("design.nails", 1, "design.nails:4:3: expected ring")
+  })
+}
