@@ -117,6 +117,39 @@ test "a rule is refused just when it gives no chords, or divides by zero" (seed:
   }
 }
 
+// The instructions, or else the mistake and where it is.
+fn outcome_of(text: Str) -> Text {
+  design = design_file.read_design(text) catch e { return "{e.line}:{e.column} {e.message}" }
+  sheet.instructions(design, plan.make_plan(design))
+}
+
+test "a design means the same, whichever line ends it's saved with" (seed: u32) {
+  var rng = random.new(seed)
+  for sketch in draw_sketches(seed) {
+    var lines = sketch.text().lines().map(line => copy line)
+    for extra in ["", "", "// hops 0", "jion"] {
+      if rng.chance(0.4) { lines.insert(rng.below(lines.size + 1), extra) }
+    }
+
+    for edit line in lines {
+      if rng.chance(0.3) { line.add(" // a comment") }
+    }
+
+    var mixed = ""
+    for line in lines {
+      mixed.add(line)
+
+      // After a carriage return, a line feed would make a pair, and not an empty line.
+      mixed.add(["\r", "\r\n", "\n"][rng.below(if mixed.ends_with("\r") { 2 } else { 3 })])
+    }
+
+    expected = outcome_of(lines.join("\n"))
+    for text in [lines.join("\r"), lines.join("\r\n"), mixed] {
+      expect outcome_of(text) == expected
+    }
+  }
+}
+
 test "every chord is wound once in its color, and the rest is marked hops" (seed: u32) {
   for sketch in draw_sketches(seed) {
     windings = read_windings(instructions_for(sketch))
