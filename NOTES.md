@@ -20,6 +20,7 @@
 13. Choosing where to start costs me no extra knot or thread.
 14. The preview's knots are where the instructions have me tie them.
 15. The program is allowed just the design, the preview and the template's folder.
+16. My design means the same, whichever line ends it's saved with.
 
 ## Other rules
 - Chords that alone put a nail over its limit are still wound. The instructions warn of the nail, and no hop touches it.

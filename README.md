@@ -52,7 +52,7 @@ Print the sheets at 100%, and check the 100 mm bar with a ruler. Cut along the o
 
 ## Statements
 
-Each is on its own line, and `//` begins a comment. Lengths are in millimeters, x goes right, y goes down, and nails are numbered from 0.
+Each is on its own line, and `//` begins a comment. A line ends at a line feed, a carriage return, or the pair of them. Lengths are in millimeters, x goes right, y goes down, and nails are numbered from 0.
 
 | Statement | Meaning |
 |-|-|

@@ -23,7 +23,10 @@ pub fn read_design(text: Str) -> Design {
   claim never uses Thread.join except [Rule.add_chords]
 
   var design = Design { board: Board.new() }
-  lines = text.trim_prefix("\u{feff}").lines()
+
+  // `lines` doesn't take a lone carriage return for a line's end.
+  with_line_feeds = text.trim_prefix("\u{feff}").replace("\r\n", "\n").replace("\r", "\n")
+  lines = with_line_feeds.lines()
   for index, line in lines {
     var input = scan.new(line, scan.Comments { line: "//" })
     if input.skip_to_token() is none { continue }
