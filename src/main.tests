@@ -577,3 +577,29 @@ test "a mistake's line number counts each kind of line end once" with scenarios 
     expect_refused("design.nails", 1, "design.nails:4:3: expected ring")
   })
 }
+
+test "a join with no n and no for asks for its chord once" with scenarios {
+  design = """
+    ring rim 20 radius 100
+    thread gold #e8b84a
+      join rim[0] to rim[5]
+      join rim[5] to rim[12]
+      start rim[0]
+    thread red #c03030
+      join rim[1] to rim[8]
+      join rim[8] to rim[1]
+      start rim[1]
+    thread blue #2244cc
+      join rim[2] to rim[9] for 0..3
+      start rim[2]
+    """
+  totals = """
+    color  length  chords  merged  hops  knots  knots saved
+    gold   0.54 m       2       0     0      2            0
+    red    0.39 m       1       1     0      2            0
+    blue   0.39 m       1       3     0      2            0
+    """
+  red = "red, winding 1 of 1: cut 0.39 m\n    1:   rim.1   rim.8"
+  blue = "blue, winding 1 of 1: cut 0.39 m\n    1:   rim.2   rim.9"
+  expect_paragraphs(design, [totals, key, two_chords, red, blue])
+}
