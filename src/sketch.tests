@@ -164,6 +164,9 @@ pub fn Sketch.chords(self, rule: Rule) -> List<Pair> {
     n += range.step else 1
   }
 
+  is_single = rule.range is none and not "{rule.from.text()}{rule.to.text()}".has('n')
+  if is_single { chords.truncate(1) }
+
   chords
 }
 
