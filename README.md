@@ -60,7 +60,7 @@ Each is on its own line, and `//` begins a comment. A line ends at a line feed, 
 | `line NAME COUNT from X,Y to X,Y [wraps LIMIT]` | A line, with a nail at each end. |
 | `nail ROW[NUMBER] wraps LIMIT` | One nail's own limit, in place of its row's. A nail has no limit unless you give one. |
 | `thread NAME #RRGGBB` | Begins a color, which lies on top of the earlier ones. |
-| `join ROW[FORMULA] to ROW[FORMULA] [for FIRST..LAST [by STEP]]` | A chord in that color for each n. Without `for`, n takes each number of the first row. A `for` may give n up to ten million values. |
+| `join ROW[FORMULA] to ROW[FORMULA] [for FIRST..LAST [by STEP]]` | A chord in that color for each n. Without `for`, n takes each number of the first row, and a join with no n in either formula asks for its chord once. A `for` may give n up to ten million values. |
 | `start ROW[NUMBER]` | The nail where that color is first tied on. If there are two, the last holds. |
 | `hops N` | How many nails along a row one run of hops may go. Runs may follow each other, so more hops can come together. It's 3 unless you say, and 0 turns hops off. |
 | `allow LENGTH per wrap`, `allow LENGTH per knot` | Extra thread, which is 5 and 100 unless you say. |

@@ -153,7 +153,8 @@ fn read_rule(edit input: Scanner, board: Board, edit thread: Thread) {
   to_offset = next_offset(edit input)
   to = read_side(edit input, board)
 
-  var first = 0, last = board.rows[from.row].nails.size - 1, step = 1
+  has_n = from.formula.has_n() or to.formula.has_n()
+  var first = 0, last = if has_n { board.rows[from.row].nails.size - 1 } else { 0 }, step = 1
   if eat_keyword(edit input, "for") {
     first = read_whole(edit input)
     input.expect_token("..")

@@ -60,6 +60,11 @@ test "doubling goes around a ring, skips the nail that's its own double, and mer
   expect read_design(rows + "join r[n] to r[2n]").threads[0].duplicate_count == 1
 }
 
+test "an n counts along the first row, even if it makes no difference" {
+  rule = each("join r[1 + 0n] to a[2]", "join r[1] to a[2 + n - n]")
+  expect read_design(rows + rule).threads[0].duplicate_count == 5
+}
+
 test "a chord that would fall off a line is skipped" {
   expect chords_of("join a[n] to b[2n]") == "a.1-b.2"
 }

@@ -133,6 +133,8 @@ fn Operator.apply(self, a: Int, b: Int) -> Int {
   answer else fail FormulaError.overflow
 }
 
+pub fn Formula.has_n(self) -> Bool { @terms.has(:n) }
+
 pub fn Formula.at(self, n: Int) -> Int {
   claim if succeeds { result == @value(n) }
 
