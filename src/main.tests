@@ -603,3 +603,118 @@ test "a join with no n and no for asks for its chord once" with scenarios {
   blue = "blue, winding 1 of 1: cut 0.39 m\n    1:   rim.2   rim.9"
   expect_paragraphs(design, [totals, key, two_chords, red, blue])
 }
+
+// Red comes last, and hops past rim.2 and rim.10. `limits` are those of rim.2, rim.10 and rim.18.
+fn expect_starts(limits: [Int], teal: Str, blue: Str, instructions: Str) {
+  design = """
+    ring rim 24 radius 100
+    hops 2
+    nail rim[2] wraps {limits[0]}
+    nail rim[10] wraps {limits[1]}
+    nail rim[18] wraps {limits[2]}
+    thread gold #e8b84a
+      join rim[2] to rim[n] for 5..7 by 2
+      join rim[5] to rim[7] for 0..0
+      start rim[2]
+    thread teal #30d0c0
+      {teal}
+    thread blue #6a6cf0
+      {blue}
+    thread red #c03030
+      join rim[1] to rim[15] for 0..0
+      join rim[3] to rim[9] for 0..0
+      join rim[11] to rim[19] for 0..0
+    """
+  red = """
+    red, winding 1 of 1: cut 0.86 m
+        1:   rim.15   rim.1  ~rim.2  ~rim.3   rim.9  ~rim.10  ~rim.11   rim.19
+    """
+  expect_paragraphs(design, [instructions, red])
+}
+
+const thirds = "join rim[n] to rim[n + 8] for 2..18 by 8"
+
+test "a start that can't be followed doesn't stop two knots from changing places" with scenarios {
+  expect_starts(
+    [5, 4, 2],
+    teal: "{thirds}\nstart rim[10]",
+    blue: "{thirds}\nstart rim[2]",
+    instructions: """
+      color  length  chords  merged  hops  knots  knots saved
+      gold   0.48 m       3       0     0      2            0
+      teal   0.74 m       3       0     0      2            0
+      blue   0.74 m       3       0     0      2            0
+      red    0.86 m       3       0     4      2            4
+
+      Note: gold can't start at rim.2.
+
+      {key}
+
+      gold, winding 1 of 1: cut 0.48 m
+          1:   rim.5   rim.2   rim.7   rim.5
+
+      teal, winding 1 of 1: cut 0.74 m
+          1:   rim.10   rim.18   rim.2   rim.10
+
+      blue, winding 1 of 1: cut 0.74 m
+          1:   rim.2   rim.18   rim.10   rim.2
+      """,
+  )
+}
+
+test "the last room on a nail goes to the earlier color" with scenarios {
+  expect_starts(
+    [6, 2, 1],
+    teal: "{thirds}\nstart rim[10]",
+    blue: "join rim[2] to rim[n] for 20..22 by 2\njoin rim[20] to rim[22] for 0..0\nstart rim[2]",
+    instructions: """
+      color  length  chords  merged  hops  knots  knots saved
+      gold   0.48 m       3       0     0      2            0
+      teal   0.74 m       3       0     0      2            0
+      blue   0.52 m       3       0     0      2            0
+      red    0.86 m       3       0     4      2            4
+
+      Note: teal can't start at rim.10.
+      Note: blue can't start at rim.2.
+
+      {key}
+
+      gold, winding 1 of 1: cut 0.48 m
+          1:   rim.2   rim.7   rim.5   rim.2
+
+      teal, winding 1 of 1: cut 0.74 m
+          1:   rim.2   rim.10   rim.18   rim.2
+
+      blue, winding 1 of 1: cut 0.52 m
+          1:   rim.20   rim.2   rim.22   rim.20
+      """,
+  )
+}
+
+test "a later color gets the room that it needs to make way for the first" with scenarios {
+  expect_starts(
+    [4, 4, 1],
+    teal: "join rim[6] to rim[n] for 10..13 by 3\njoin rim[10] to rim[13] for 0..0\nstart rim[10]",
+    blue: "{thirds}\nstart rim[10]",
+    instructions: """
+      color  length  chords  merged  hops  knots  knots saved
+      gold   0.48 m       3       0     0      2            0
+      teal   0.56 m       3       0     0      2            0
+      blue   0.74 m       3       0     0      2            0
+      red    0.86 m       3       0     4      2            4
+
+      Note: teal can't start at rim.10.
+
+      {key}
+
+      gold, winding 1 of 1: cut 0.48 m
+          1:   rim.2   rim.7   rim.5   rim.2
+
+      teal, winding 1 of 1: cut 0.56 m
+          1:   rim.6   rim.10   rim.13   rim.6
+
+      blue, winding 1 of 1: cut 0.74 m
+          1:   rim.10   rim.18   rim.2   rim.10
+      """,
+  )
+}
