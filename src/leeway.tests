@@ -30,6 +30,39 @@ fn draw_design(edit rng: random.Rng) -> Design {
   design_file.read_design(text)
 }
 
+// Several colors have triangles on the same few nails, which have little room, so their knots
+// compete. Pairs of chords end on either side of those nails, so that hops pass them, or would if a
+// knot left. No hop can touch the chords' far ends.
+fn draw_crowd(edit rng: random.Rng) -> Design {
+  crowded = rng.sample([1, 2, 4, 5, 7, 10], rng.between(3, 4))
+  var colors: List<Text> = List.filled(rng.between(5, 8), ""), wraps = List.filled(12, 0)
+  for edit joins in colors[2..] {
+    corners = rng.sample(crowded, 3)
+    for i, nail in corners {
+      joins.add("join r[{nail}] to r[{corners[(i + 1) % 3]}]\n")
+      wraps[nail] += 1
+    }
+  }
+
+  var text =
+    "hops {rng.between(2, 3)}\nring r 12 radius 100\nline far 12 from 0,0 to 50,0 wraps 0\n"
+  for nail in crowded {
+    text.add("nail r[{nail}] wraps {wraps[nail] + rng.between(0, 3)}\n")
+    edit joins = colors[rng.below(if rng.chance(0.7) { 2 } else { colors.size })]
+    for way in [-1, 1] {
+      end = nail + way * if crowded.has(nail + way) { 2 } else { 1 }
+      joins.add("join r[{end}] to far[{end}]\n")
+    }
+  }
+
+  rng.shuffle(edit colors)
+  for color, joins in colors.filter(joins => not joins.is_empty()) {
+    text.add("thread c{color} #ffffff\n{joins}")
+  }
+
+  design_file.read_design(text)
+}
+
 // Most are on a nail that the color wraps.
 fn draw_starts(edit rng: random.Rng, take design: Design, usual: Plan) -> Design {
   for color, edit thread in design.threads {
@@ -115,6 +148,48 @@ test "a color begins at its start, unless that would break a rule about hops" (s
       var granted = copy made
       granted.layers[color] = wished.layers[color]
       expect layer == usual.layers[color] and not keeps_rules_on_hops(design, granted)
+    }
+  }
+}
+
+// Tries every choice among the starts from this color on, and returns the first that keeps the
+// rules.
+fn best_plan(design: Design, plan: Plan, color: Size) -> Plan? {
+  if color == plan.layers.size {
+    return if keeps_rules_on_hops(design, plan) { plan } else { none }
+  }
+
+  if design.threads[color].start() is some(nail) {
+    var granted = copy plan
+    granted.layers[color] = begun_at(plan.layers[color], nail)
+    if granted != plan and best_plan(design, granted, color + 1) is some(best) { return best }
+  }
+
+  best_plan(design, plan, color + 1)
+}
+
+test "each color in turn gets its start, if any choice among the later ones allows it" (seed: u32) {
+  var rng = random.new(seed)
+  for _ in 0..20 {
+    plain = draw_crowd(edit rng)
+    usual = plan.make_plan(plain)
+    design = draw_starts(edit rng, plain, usual)
+    expect plan.make_plan(design) == best_plan(design, usual, color: 0)
+  }
+}
+
+test "a refused start costs no other color its own" (seed: u32) {
+  var rng = random.new(seed)
+  for _ in 0..20 {
+    plain = draw_crowd(edit rng)
+    design = draw_starts(edit rng, plain, plan.make_plan(plain))
+    made = plan.make_plan(design)
+    for color, layer in made.layers {
+      if design.threads[color].start() is some(nail) and layer.windings[0].start != nail {
+        var without = copy design
+        without.threads[color] = plain.threads[color]
+        expect plan.make_plan(without) == made
+      }
     }
   }
 }
