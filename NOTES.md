@@ -1,8 +1,7 @@
 # Notes
 
 ## Open questions
-- **May a `start` change another color's hops?** A loop's knot is a wrap, so moving it can overload a nail that another color's hop touches (rule 3), or free the room for a run that would save another color a knot (rule 8). The other colors are to stay unchanged, so for now that loop stays as it was, and gets its note.
-- **Should a `start` put a loop's knot over a nail's limit?** It does for now, with the usual warning, if no hop touches that nail.
+None.
 
 ## Rules that must always hold
 1. Every chord that my rules give is wound exactly once in its color, and I'm given no chord that I didn't ask for.
@@ -21,13 +20,14 @@
 14. The preview's knots are where the instructions have me tie them.
 15. The program is allowed just the design, the preview and the template's folder.
 16. My design means the same, whichever line ends it's saved with.
+17. Where starts compete for room, earlier colors come first, and a refused start costs no other color its own. Rules 3 and 8 come before this, and README.md gives its limit.
 
 ## Other rules
 - Chords that alone put a nail over its limit are still wound. The instructions warn of the nail, and no hop touches it.
 - Unless a `start` moves it, a loop is tied on a nail that has room, even if other colors' knots have to move for it. Its knot only goes over a limit where no choice of knots would leave fewer wraps over the limits. This comes before any hop, even one that would save a knot.
 - A `start` is applied last, to the windings that the design would have without any. One that begins at its nail stays as it is. Else one that ends there is wound backwards, with its hops on the same stretches. Else a loop through it begins and ends there, going the same way round, from where it first lists that nail. That winding comes first, the others keep their order, and the other colors are unchanged.
 - A color that can't start at its nail is wound as it would be without the `start`. Such colors get a note each, in order, in a paragraph just before "Tie on…".
-- A loop's knot doesn't move to its `start` if that would break rule 3 or rule 8. The starts are judged together, so one knot can take the place that another leaves. Where they clash, later colors give way first.
+- A loop's knot doesn't move to its `start` if that would break rule 3 or rule 8. A `start` never changes another color's hops. The starts are judged together, so one knot can take the place that another leaves, or block the run that another opens.
 - A `start` names a nail by any of its names, with a plain number that doesn't count on around a ring. If a color has two, the last holds. One with no thread above it, or with no such row or nail, is a mistake.
 - A knot is a wrap. A nail has one wrap for each time that it's listed in the instructions, in any color.
 - No hop joins the same two nails as a chord of its own color, even where this costs a knot.

@@ -39,6 +39,10 @@ Where a color can't start there, it's wound as usual, and you get a note just be
 
 That happens midway along a winding with two ends, and on a nail that the color never wraps. It also happens where moving a loop's knot would put a nail that a hop touches over its limit, or would open a run of hops that saves another color a knot. A start may put a nail that no hop touches over its limit, and then you get the usual warning.
 
+Where loops compete for nearly full nails, the first color gets its start if any choice among the later colors' starts allows it. Given that, so does the second, and so on. So a start that's refused costs no other color its own.
+
+That has one limit. Where a start would open a run of hops, other starts may block the run again, and there can be too many ways to try. The search gives up on a color's start after 1,024 choices that each leave a run open. That's always enough if no more than ten later colors have starts. Past the limit, a color may get its note though some choice would allow its start, and a later start that's refused may be what used up its tries.
+
 ## A nail template
 
 `--template FOLDER` saves full-size sheets, `sheet-1.svg`, `sheet-2.svg` and so on, in reading order. It makes the folder if needed, replaces sheets of those names, and leaves other files alone. `--paper` is `a4`, which is the default, `letter` or `a3`. For heart.nails, this comes before the instructions:
@@ -113,9 +117,8 @@ These are only tested too:
 
 Starts are compared with a model on small boards that are nearly full. It's only tested that:
 - They open no run that would save a knot.
-- If all of the starts can be followed together, they are.
-- A loop's start is refused only where moving that one knot as well would break a rule about hops.
-
-That doesn't mean that a color starts at its nail whenever it could. Where loops compete for nearly full nails, a start that's refused can cost other colors theirs. REVIEWS.md has two such designs.
+- Each color in turn gets its start if any choice among the later ones allows it. The model tries every choice.
+- Deleting a refused start changes no winding.
+- Even past the search's limit, all of the starts are followed if they can be together, and a loop's start is refused only where moving that one knot as well would break a rule about hops.
 
 With `hops 0`, the tests find the fewest knots possible. With hops, they try every open run on generated designs, and find none that would save a knot. Another choice of hops, or two more runs together, may still leave fewer. That earlier colors have first choice of the room is tested on examples. The search's time grows with the number of nails times `hops N`.

@@ -66,31 +66,47 @@ fn take_due_runs(design: Design, edit webs: [Web], edit wraps: Wraps) {
   }
 }
 
-// Watches for runs that open as loops' knots are moved, once add_runs has left none.
-pub type Lookout { webs: List<Web> }
+// How many wraps one of a run's nails could take besides the run's own.
+pub data Spare { nail: NailId, wraps: Int }
 
-pub fn Lookout.new(design: Design, routes: [Route]) -> Lookout {
-  Lookout { webs: routes.map(route => Web.new(design, route)) }
-}
+// Lists the runs that would save this color a winding, if knots were lifted off the `eased` nails
+// after add_runs had left none. `wraps` leaves out those knots, and `lifted` is the nail of any
+// that is this color's. Whatever blocks all of these runs blocks the longer ones too.
+pub fn runs_opened(
+  design: Design,
+  route: Route,
+  wraps: Wraps,
+  eased: [NailId],
+  lifted: NailId?,
+) -> List<List<Spare>> {
+  var web = Web.new(design, route), runs = List<List<Spare>>()
+  if web.due.is_empty() { return runs }
 
-// Moves the knot of this color's loop to another of its nails.
-pub fn Lookout.tie_at(edit self, color: Size, nail: NailId) {
-  edit web = @webs[color]
-  root = web.connected.find(nail)
-  web.ties[root] = nail
-}
+  if lifted is some(nail) { _ = web.ties.swap_remove(web.connected.find(nail)) }
 
-// Whether some color's shortest saving run from any start comes to this nail.
-pub fn Lookout.finds_run_through(edit self, design: Design, nail: NailId, wraps: Wraps) -> Bool {
-  for edit web in @webs {
-    web.due.clear()
-    web.look_again_at(design, nail, wraps)
-    while web.due.pop_front() is some(start) {
-      if web.shortest_run(design, start, wraps) is some(run) and run.path.has(nail) { return true }
+  web.due.clear()
+  for nail in eased { web.look_again_at(design, nail, wraps) }
+  for start in Set.of(web.due.map(place => place)) {
+    run = web.shortest_run(design, start, wraps) else continue
+    runs.push(web.spares_along(run, wraps))
+
+    // A longer run may need less room, if it's only made once.
+    if run.passes > 1 and web.shortest_run(design, start, wraps, pass_limit: 1) is some(once) {
+      runs.push(web.spares_along(once, wraps))
     }
   }
 
-  false
+  runs
+}
+
+fn Web.spares_along(edit self, run: Run, wraps: Wraps) -> List<Spare> {
+  var spares = List<Spare>()
+  for index, nail in run.path {
+    needed = if 0 < index < run.path.size - 1 { run.passes } else { @wraps_to_end_at(nail) }
+    spares.push(Spare { nail, wraps: @room(nail, wraps) - needed })
+  }
+
+  spares
 }
 
 fn Web.new(design: Design, route: Route) -> Web {
@@ -143,7 +159,7 @@ fn Web.join_along(edit self, path: [NailId]) {
 fn Web.room(edit self, nail: NailId, wraps: Wraps) -> Int {
   root = @connected.find(nail)
   room = wraps.room(nail)
-  if room < most_passes and @ties.get(root) == nail { room + 1 } else { room }
+  if room < Int.max_value() and @ties.get(root) == nail { room + 1 } else { room }
 }
 
 // A run uses the wrap of the knot at a loose end. At any other end it adds one, even there and
@@ -201,7 +217,13 @@ fn Web.next_run(edit self, design: Design, wraps: Wraps) -> Run? {
 // The shortest open run that saves a winding, from here toward the row's higher numbers. It never
 // closes a winding into a loop, which would need room for a knot: that saves nothing unless it
 // passes another loop, and then a shorter run ends there.
-fn Web.shortest_run(edit self, design: Design, from: Place, wraps: Wraps) -> Run? {
+fn Web.shortest_run(
+  edit self,
+  design: Design,
+  from: Place,
+  wraps: Wraps,
+  pass_limit: Size = most_passes,
+) -> Run? {
   row = design.board.rows[from.row]
   start = row.nails[from.number]
   if not @can_end_run(start, wraps) { return none }
@@ -215,7 +237,7 @@ fn Web.shortest_run(edit self, design: Design, from: Place, wraps: Wraps) -> Run
     path.push(nail)
     @meet(nail, edit met)
     if met.passes_to_save(@is_loose(start), @is_loose(nail)) is some(passes)
-        and room_between >= passes
+        and passes <= min(room_between, pass_limit)
         and @can_end_run(nail, wraps) {
       return Run { path, passes }
     }

@@ -1,71 +1,78 @@
 // Decides which loops' knots may move to their colors' starts. A knot is a wrap, so moving it can
 // overload a nail that a hop touches, or open a run that would save another color a knot. The other
-// colors can't change to allow for either, so such a knot has to stay.
+// colors can't change to allow for either, so such a knot has to stay, unless other starts make up
+// for it.
 import ./board { NailId }
 import ./design { Design }
-import ./further { Lookout }
+import ./further { Spare }
+import ./moves { Block, Contest, Run }
 import ./route { Route }
 import ./wraps { Wraps }
 
+// This is enough for every choice among ten later starts. README.md gives the limit.
+const most_tries = 1024
+
 // A color's loop is tied at `from`, and its start is `to`.
-pub data Move { color: Size, from: NailId, to: NailId }
+pub data Wish { color: Size, from: NailId, to: NailId }
 
-// The nails as they are with some of the moves made.
-type Trial { wraps: Wraps, hop_nails: Set<NailId>, lookout: Lookout }
+// A nail that knots could be on: its number in the contest, and the indexes of their wishes.
+data Contested { number: Size, wishes: List<Size> = [] }
 
-// Returns the colors whose knots have to stay. `moves` is in the order of the colors.
-pub fn refused_colors(design: Design, routes: [Route], wraps: Wraps, moves: [Move]) -> Set<Size> {
+// Returns the colors whose knots have to stay. `wishes` is in the order of the colors.
+pub fn refused_colors(design: Design, routes: [Route], wraps: Wraps, wishes: [Wish]) -> Set<Size> {
   var refused = Set<Size>()
-  if moves.is_empty() { return refused }
+  if wishes.is_empty() { return refused }
 
-  // All are made at once, since two knots may only fit by changing places.
-  var trial = Trial.new(design, routes, wraps)
-  for move in moves { trial.make(move) }
-
-  // A knot that goes back can push out one that took its place.
-  loop {
-    count = refused.size
-    for _, move in reverse moves {
-      if not refused.has(move.color) and trial.undo_if_harmful(design, move) {
-        refused.add(move.color)
-      }
-    }
-
-    if refused.size == count { break }
+  for index, is_made in moves.choose(contest_for(design, routes, wraps, wishes), most_tries) {
+    if not is_made { refused.add(wishes[index].color) }
   }
 
-  // A knot may have given way to one that then had to go back too.
-  loop {
-    count = refused.size
-    for move in moves.filter(move => refused.has(move.color)) {
-      trial.make(move)
-      if not trial.undo_if_harmful(design, move) { _ = refused.swap_remove(move.color) }
-    }
-
-    if refused.size == count { return refused }
-  }
+  refused
 }
 
-fn Trial.new(design: Design, routes: [Route], wraps: Wraps) -> Trial {
-  var hop_nails = Set<NailId>()
-  for route in routes {
+// Says what the rules about hops ask of these knots, by looking at the board with them lifted off.
+fn contest_for(design: Design, routes: [Route], wraps: Wraps, wishes: [Wish]) -> Contest {
+  var lifted = copy wraps, nails = Map<NailId, Contested>()
+  for index, wish in wishes {
+    lifted.add(wish.from, -1)
+    for nail in [wish.from, wish.to] {
+      nails.get_or_insert(nail, Contested { number: nails.size }).wishes.push(index)
+    }
+  }
+
+  var hop_nails = Set<NailId>(), runs = Set<Run>()
+  eased = lifted.eased_since(wraps)
+  for color, route in routes {
     for path in route.detours { hop_nails.extend(path) }
+
+    own = wishes.find_where(wish => wish.color == color)
+    own_knot = own.map(index => wishes[index].from)
+    for spares in further.runs_opened(design, route, lifted, eased, own_knot) {
+      runs.add(run_to_block(spares, nails, own))
+    }
   }
 
-  Trial { wraps, hop_nails, lookout: Lookout.new(design, routes) }
+  Contest {
+    moves: wishes.map(wish => moves.Move {
+      from: nails[wish.from].number,
+      to: nails[wish.to].number,
+    }),
+    room: nails.map((nail, _) => if hop_nails.has(nail) { lifted.room(nail) } else { wishes.size }),
+    runs: runs.keys(),
+  }
 }
 
-fn Trial.make(edit self, move: Move) {
-  @wraps.add(move.from, -1)
-  @wraps.add(move.to, 1)
-  @lookout.tie_at(move.color, move.to)
-}
+// Keeps just the nails that other colors' knots could fill, and `own` only if it could be on one.
+fn run_to_block(spares: [Spare], nails: Map<NailId, Contested>, own: Size?) -> Run {
+  var run = Run { blocks: [], own: none }
+  for spare in spares {
+    Contested { number, wishes } = nails.get(spare.nail) else continue
+    has_own = own is some(index) and wishes.has(index)
+    if wishes.size - Int(has_own) > spare.wraps {
+      run.blocks.push(Block { nail: number, knot_count: spare.wraps + 1 })
+      if has_own { run.own = own }
+    }
+  }
 
-// Returns true if the move, which has been made, had to be undone.
-fn Trial.undo_if_harmful(edit self, design: Design, move: Move) -> Bool {
-  is_harmful = (@hop_nails.has(move.to) and @wraps.room(move.to) < 0)
-    or @lookout.finds_run_through(design, move.from, @wraps)
-  if is_harmful { @make(Move { ..move, from: move.to, to: move.from }) }
-
-  is_harmful
+  run
 }

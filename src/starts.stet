@@ -2,7 +2,7 @@
 // changes the order in which a color's stretches are wound.
 import ./board { NailId }
 import ./design { Design }
-import ./leeway { Move }
+import ./leeway { Wish }
 import ./length { enough_centimeters }
 import ./plan { Plan, wound_by }
 import ./route { Route }
@@ -28,7 +28,7 @@ pub fn apply(design: Design, routes: [Route], wraps: Wraps, edit plan: Plan) {
       and if design.threads.get(color)?.start() is none { layer == usual }
   }
 
-  refused = leeway.refused_colors(design, routes, wraps, knot_moves(design, plan))
+  refused = leeway.refused_colors(design, routes, wraps, knot_wishes(design, plan))
   for color, thread in design.threads {
     if thread.start() is some(nail) and not refused.has(color) {
       begin_at(edit plan.layers[color].windings, nail)
@@ -37,18 +37,18 @@ pub fn apply(design: Design, routes: [Route], wraps: Wraps, edit plan: Plan) {
 }
 
 // The loops' knots that the starts would put on other nails.
-fn knot_moves(design: Design, plan: Plan) -> List<Move> {
-  var moves = List<Move>()
+fn knot_wishes(design: Design, plan: Plan) -> List<Wish> {
+  var wishes = List<Wish>()
   for color, thread in design.threads {
     nail = thread.start() else continue
     windings = plan.layers[color].windings
     found = windings[(opening_at(windings, nail) else continue).index]
     if nail != found.start and nail != found.end() {
-      moves.push(Move { color, from: found.start, to: nail })
+      wishes.push(Wish { color, from: found.start, to: nail })
     }
   }
 
-  moves
+  wishes
 }
 
 // Leaves the windings as they are if none of them can begin there.
