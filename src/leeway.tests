@@ -31,11 +31,11 @@ fn draw_design(edit rng: random.Rng) -> Design {
 }
 
 // Several colors have triangles on the same few nails, which have little room, so their knots
-// compete. Pairs of chords end on either side of those nails, so that hops pass them, or would if a
-// knot left. No hop can touch the chords' far ends.
+// compete. A color has figures on both sides of each of those nails, so that its hops pass there,
+// or would if a knot left.
 fn draw_crowd(edit rng: random.Rng) -> Design {
-  crowded = rng.sample([1, 2, 4, 5, 7, 10], rng.between(3, 4))
-  var colors: List<Text> = List.filled(rng.between(5, 8), ""), wraps = List.filled(12, 0)
+  crowded = rng.sample([2, 3, 8, 9, 14], rng.between(3, 5))
+  var colors: List<Text> = List.filled(rng.between(5, 9), ""), wraps = List.filled(18, 0)
   for edit joins in colors[2..] {
     corners = rng.sample(crowded, 3)
     for i, nail in corners {
@@ -44,23 +44,31 @@ fn draw_crowd(edit rng: random.Rng) -> Design {
     }
   }
 
-  var text =
-    "hops {rng.between(2, 3)}\nring r 12 radius 100\nline far 12 from 0,0 to 50,0 wraps 0\n"
+  var text = "ring r 18 radius 100\nline far 36 from 0,0 to 50,0 wraps 0\n"
   for nail in crowded {
     text.add("nail r[{nail}] wraps {wraps[nail] + rng.between(0, 3)}\n")
+    if crowded.has(nail - 1) { continue }
+
     edit joins = colors[rng.below(if rng.chance(0.7) { 2 } else { colors.size })]
-    for way in [-1, 1] {
-      end = nail + way * if crowded.has(nail + way) { 2 } else { 1 }
-      joins.add("join r[{end}] to far[{end}]\n")
-    }
+    after = if crowded.has(nail + 1) { nail + 2 } else { nail + 1 }
+    for end in [nail - 1, after] { joins.add(draw_figure_at(edit rng, end)) }
+    if rng.chance(0.5) { joins.add(draw_figure_at(edit rng, after + 1)) }
   }
 
+  text.add("hops {rng.between(3, 4)}\n")
   rng.shuffle(edit colors)
   for color, joins in colors.filter(joins => not joins.is_empty()) {
     text.add("thread c{color} #ffffff\n{joins}")
   }
 
   design_file.read_design(text)
+}
+
+// One that ends at this nail, turns there, or is a loop. No hop can touch its other nails.
+fn draw_figure_at(edit rng: random.Rng, nail: Int) -> Text {
+  (near, a, b) = ("r[{nail}]", "far[{2 * nail}]", "far[{2 * nail + 1}]")
+  joins: List<Text> = ["join {near} to {a}\n", "join {near} to {b}\n", "join {a} to {b}\n"]
+  joins[..[1, 1, 2, 3][rng.below(4)]].join("")
 }
 
 // Most are on a nail that the color wraps.
