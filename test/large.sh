@@ -88,6 +88,26 @@ done
 test "$(grep -c '^Note:' out-6)" = 300
 test "$(grep -c '^Note:' out-12)" = 0
 
+# Each of 1,000 loops is tied on one of two nails that red would hop past, and starts on one of the
+# next two. So a knot can only leave if the one before it takes its place, and the first can only
+# leave if r.2 has no room for red.
+for limit in 0 1; do
+  awk -v limit=$limit 'BEGIN {
+    print "line r 5005 from 0,0 to 9000,0 wraps 0\nline far 5005 from 0,100 to 9000,100 wraps 0"
+    for (n = 4995; n >= 0; n -= 5) {
+      printf "thread c%d #0000ff\nstart r[%d]\n", n, n + 7
+      printf "join r[%d] to r[%d]\njoin far[9] to r[n] for %d..%d by 6\n", n + 1, n + 7, n + 1, n + 7
+      printf "nail r[%d] wraps 2\nnail r[%d] wraps 2\n", n + 1, n + 7
+      printf "nail r[%d] wraps 1\nnail r[%d] wraps 1\n", n, n + 3
+    }
+    print "thread red #ff0000\nnail r[2] wraps " limit
+    print "join r[n] to far[n] for 0..4999 by 5\njoin r[n] to far[n] for 3..4999 by 5"
+  }' > starts.nails
+  timeout 60 "$PROGRAM" starts.nails > "out-$limit"
+done
+test "$(grep -c '^Note:' out-0)" = 0
+test "$(grep -c '^Note:' out-1)" = 1000
+
 # The longest range that's allowed gives n ten million values.
 cat > range.nails <<'END'
 ring rim 4 radius 101
