@@ -183,3 +183,24 @@ test "only a row's first label may hide anything" (seed: u32) {
     expect hidden_in(sketch.text()).all(((label, other)) => names.has(label) or names.has(other))
   }
 }
+
+fn is_inside(label: Written, svg: Str) -> Bool {
+  [left, top, width, height] = (read_attribute(svg, "viewBox") else "").words()
+      .filter_map(word => word.to_float())
+    else panic("not a viewBox")
+  label.corners().all(((x, y)) => left < x < left + width and top < y < top + height)
+}
+
+test "a short row's long name is whole, and beside its nail 0, in the picture's corner" {
+  svg = preview_of("""
+    line base 21 from 0,200 to 200,200
+    line top-right-corner-anchors 4 from 200,0 to 185,0
+    thread gold #e8b84a
+      join base[0] to top-right-corner-anchors[0] for 0..0
+      join base[0] to top-right-corner-anchors[3] for 0..0
+      start top-right-corner-anchors[0]
+    """)
+  label = read_labels(svg).last() else panic("there are no labels")
+  expect label.text == "top-right-corner-anchors.0"
+  expect is_inside(label, svg) and distance(label.at, (200.0, 0.0)) < 2.5
+}
