@@ -204,3 +204,24 @@ test "a short row's long name is whole, and beside its nail 0, in the picture's 
   expect label.text == "top-right-corner-anchors.0"
   expect is_inside(label, svg) and distance(label.at, (200.0, 0.0)) < 2.5
 }
+
+test "every label is wholly inside the picture and beside its nail, however long the names" (
+  seed: u32,
+  length: u8,
+) {
+  prefix = "n".repeat(length)
+  for sketch in draw_boards(seed) {
+    (svg, nails) = (preview_of(sketch.text_with(prefix)), nails_of(sketch))
+    var named = Set<Int>()
+    for label in read_labels(svg) {
+      nail = nearest(sketch, nails, label.at) else panic("there are no nails")
+      expect is_inside(label, svg) and distance(sketch.spot(nail), label.at) < 2 * label.font_size
+      if label.text != "{nail.1}" {
+        expect label.text == "{prefix}r{nail.0}.{nail.1}"
+        named.add(nail.0)
+      }
+    }
+
+    expect named == Set.of(nails.map(nail => nail.0))
+  }
+}

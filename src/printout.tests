@@ -35,10 +35,7 @@ fn bounds(sketch: Sketch) -> (Spot, Spot) {
 
 // `prefix` goes before each row's name.
 fn print_out(sketch: Sketch, paper: Paper, prefix: Str = "") -> Printout {
-  var text = sketch.text()
-  for row in 0..sketch.rows.size { text = text.replace(" r{row}", " {prefix}r{row}") }
-
-  design = design_file.read_design(text)
+  design = design_file.read_design(sketch.text_with(prefix))
   (made, grid) = (plan.make_plan(design), Grid.around(design.board, paper))
   template = Template(design.board, made, grid)
   (summary, (low, high)) = (template.summary(), bounds(sketch))

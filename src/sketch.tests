@@ -188,6 +188,13 @@ pub fn Sketch.text(self) -> Text {
   text
 }
 
+// `prefix` goes before each row's name.
+pub fn Sketch.text_with(self, prefix: Str) -> Text {
+  var text = @text()
+  for row in 0..@rows.size { text = text.replace(" r{row}", " {prefix}r{row}") }
+  text
+}
+
 fn Row.text(self, index: Int) -> Text {
   var text = ""
   match @layout {
