@@ -21,6 +21,7 @@ None.
 15. The program is allowed just the design, the preview and the template's folder.
 16. My design means the same, whichever line ends it's saved with.
 17. Where starts compete for room, earlier colors come first, and a refused start costs no other color its own. Rules 3 and 8 come before this, and README.md gives its limit.
+18. Every label in the preview is wholly inside the picture.
 
 ## Other rules
 - Chords that alone put a nail over its limit are still wound. The instructions warn of the nail, and no hop touches it.
@@ -44,7 +45,8 @@ None.
 - A run of hops is chosen along one row, though the thread may leave it midway, for a chord or for a run that crosses it. It may go out to a loop and come back the same way, and two runs may follow each other, so the sequence can have more hops together than `hops` says.
 - A winding's length is its straight stretches, plus the allowance for each nail listed and for two knots, each in whole picometers, and the sum is rounded up to a centimeter. A color's length is the sum of its windings'.
 - The preview numbers every nail of a row, or every 5th, 10th, 50th and so on, leaving out those that an earlier row names. If that leaves none, it numbers the next nails that are the row's own. A row that's first for no nail has no labels.
-- A label that would hide a nail or a label, leave the picture, or be nearer to another nail moves to its row's other side, or closer in, or else goes. A row keeps one label with its name even where that has to hide something.
+- A label that would hide a nail or a label, leave the picture, or be nearer to another nail moves to its row's other side, or closer in, or else goes. A row keeps one label with its name even where that has to hide something. A label needs only to be nearest to its own nail, by any margin.
+- If that one label would leave the preview, it has an end beside its nail, and runs straight away from the row, or level or upright. It's squeezed lengthwise if it's too long for all of those, or by up to a tenth to find a better place.
 - Two rings or two lines that lie along each other, to within about a hundredth of the board's size, have the row's name on every label if both have labels. The later row is numbered on the other side.
 - The preview is never saved over the design's file, whether the command names it or reads it with `- < FILE`. It can't tell where a pipe's text came from. If the preview can't be saved, no instructions are printed.
 - A template's grid is the smallest that covers the level rectangle around all the nails, spare ones too, and is centered on it. Each nail is measured to a thousandth of a millimeter, and an exact fit fits. An odd thousandth of room goes to the left or the top.

@@ -105,7 +105,7 @@ That the search always finds a plan that passes is only tested. The check doesn'
 ### Only tested
 Most of the right-hand column is compared with a separate model, by reading back the instructions and the preview of generated designs. Those have up to four rings and lines that may meet or overlap, and use every operator, `for`, `by`, `at`, `turn`, limits, allowances and starts.
 
-The preview's labels are read back too. It's only tested that each stands beside the nail that it names, that every row in the instructions is named, and that labels keep clear of each other and of the nails. Their widths are estimated, since the viewer chooses the font.
+The preview's labels are read back too. It's only tested that each stands beside the nail that it names, that each is wholly inside the picture, that every row in the instructions is named, and that labels keep clear of each other and of the nails. Their widths are estimated, since the viewer chooses the font.
 
 The sheets of generated designs are joined along their outlines and read back. It's only tested that each label stands beside its nail, is whole, and joins up across a cut, and that each sheet names its rows.
 

@@ -7,7 +7,7 @@ import ./tiles { Area, Grid, Spot, Tile, measure }
 
 // `gap` is how far a label's middle is from its nail, in the frame's units. A negative one is on
 // the row's other side. A pointer has its near end there instead, and runs straight away from the
-// nail.
+// nail, unless its label has a heading.
 pub data Stance { gap: F64, is_pointer: Bool = false }
 
 // The best comes first.
@@ -23,12 +23,13 @@ pub data Label {
   side: Point,
   stance: Stance,
   has_name: Bool,
-  squeezed_to: F64? = none,  // its length in millimeters, if the paper is too small for it
+  heading: Point? = none,
+  squeezed_to: F64? = none,  // its length in millimeters, if the picture is too small for it
 }
 
-// The way from its nail to the label.
+// The way that a pointer runs from its near end.
 pub fn Label.direction(self) -> Point {
-  if @stance.gap < 0 { @side.scale(-1) } else { @side }
+  @heading else (if @stance.gap < 0 { @side.scale(-1) } else { @side })
 }
 
 pub fn Label.at(self, board: Board, frame: Frame) -> Point {
@@ -53,7 +54,7 @@ fn Label.patch(self, board: Board, frame: Frame) -> Patch {
   (at, length, padding) = (@at(board, frame), @length(board, frame), frame.padding * frame.unit)
   half_size = vec2(length + padding, font_size * frame.unit + padding).scale(0.5)
   if @stance.is_pointer {
-    return Patch { center: at + @direction().scale(length / 2), along: @side, half_size }
+    return Patch { center: at + @direction().scale(length / 2), along: @direction(), half_size }
   }
 
   Patch {
@@ -172,7 +173,7 @@ fn Numbering.add(edit self, label: Label, edit space: Space) {
   space.add(label.patch(space.board, space.frame))
 }
 
-// A row is named even where every place would hide something. On a sheet, that name is still whole.
+// A row is named even where every place would hide something. That name is still whole.
 fn Numbering.name_label(self, space: Space) -> Label {
   nails = @nails + @spares
   first = @label(space, nails[0], stances[0], has_name: true)
@@ -192,7 +193,11 @@ fn Numbering.name_label(self, space: Space) -> Label {
     }
   }
 
-  :sheets(grid) = space.picture else return space.moved_in(first)
+  :sheets(grid) = space.picture else {
+    label = space.moved_in(first)
+    return if space.contains(label) { label } else { @name_inside_preview(space) }
+  }
+
   for nail in nails {
     label = space.moved_in(@label(space, nail, stances[0], has_name: true))
     if space.contains(label) { return label }
@@ -209,6 +214,28 @@ fn Numbering.name_label(self, space: Space) -> Label {
 
   across = space.pointer(first.nail, to_edge)
   if space.contains(across) { across } else { space.pointer(first.nail, to_corner) }
+}
+
+// A name that would leave the preview has one end beside its nail, and runs away from the row, or
+// level or upright. Being legible comes before hiding nothing.
+fn Numbering.name_inside_preview(self, space: Space) -> Label {
+  var choices = List<Label>()
+  for nail in @nails + @spares {
+    for stance in pointers { choices.push(@label(space, nail, stance, has_name: true)) }
+    for stance in stances {
+      beside = @label(space, nail, Stance { ..stance, is_pointer: true }, has_name: true)
+      for heading in [vec2(1.0, 0.0), vec2(-1.0, 0.0), vec2(0.0, 1.0), vec2(0.0, -1.0)] {
+        if heading.dot(beside.direction()) >= 0 { choices.push(Label { ..beside, heading }) }
+      }
+    }
+  }
+
+  fitted = choices.map(label => space.squeezed_in(space.moved_in(label)))
+  longest = fitted.map(label => label.length(space.board, space.frame)).max() else panic("no nails")
+  legible = fitted.filter(label => label.length(space.board, space.frame) >= 0.9 * longest)
+  legible.first_where(label => space.has_room_for(label))
+    else legible.first_where(label => space.is_clear(label.patch(space.board, space.frame)))
+    else legible[0]
 }
 
 fn Numbering.name_with_room(self, space: Space, nails: [NailId], choices: [Stance]) -> Label? {
@@ -385,6 +412,23 @@ fn Space.pointer(self, nail: NailId, way: Point) -> Label {
   if label.length(@board, @frame) <= room { label } else { Label { ..label, squeezed_to: room } }
 }
 
+// Shortens a pointer that would leave the frame.
+fn Space.squeezed_in(self, label: Label) -> Label {
+  (way, half_frame) = (label.direction(), @frame.size.scale(0.5))
+  from_middle = label.at(@board, @frame) - @frame.corner - half_frame
+  margin = (font_size / 2 + @frame.padding) * @frame.unit
+  room = min(
+    distance_to_edge(from_middle.x, way.x, half_frame.x - margin),
+    distance_to_edge(from_middle.y, way.y, half_frame.y - margin),
+  )
+  if label.length(@board, @frame) <= room { label } else { Label { ..label, squeezed_to: room } }
+}
+
+// How far it is from `at` to `edge` or `-edge`, going at this slant to the axis that they're on.
+fn distance_to_edge(at: F64, slant: F64, edge: F64) -> F64 {
+  (edge - if slant < 0 { -at } else { at }) / slant.abs()
+}
+
 fn Space.contains(self, label: Label) -> Bool {
   match @picture {
     :preview => {
@@ -400,11 +444,14 @@ fn Space.contains(self, label: Label) -> Bool {
 // nail's.
 fn Space.has_room_for(self, label: Label) -> Bool {
   patch = label.patch(@board, @frame)
+  @contains(label) and @is_clear(patch) and @is_nearest(label.nail, patch.center)
+}
+
+fn Space.is_clear(self, patch: Patch) -> Bool {
   dot = vec2(1.0, 1.0).scale(@frame.mark_radius * @frame.unit)
-  @contains(label)
-    and not @any_nail_near(patch.center, patch.reach() + dot, nail => {
-      patch.overlaps(Patch { ..patch, center: @board.nails[nail].at, half_size: dot })
-    })
-    and @is_nearest(label.nail, patch.center)
-    and not @has_label_under(patch)
+  hides_nail = @any_nail_near(patch.center, patch.reach() + dot, nail => {
+    patch.overlaps(Patch { ..patch, center: @board.nails[nail].at, half_size: dot })
+  })
+
+  not hides_nail and not @has_label_under(patch)
 }

@@ -225,3 +225,15 @@ test "every label is wholly inside the picture and beside its nail, however long
     expect named == Set.of(nails.map(nail => nail.0))
   }
 }
+
+test "a name that would leave the picture hides nothing where there's room" {
+  name = "n".repeat(each(14, 60, 300))
+  expect hidden_in("line {name} 2 from 0,0 to {each("100,0", "0,-100", "70,70")}") == []
+  expect hidden_in("line a 21 from 0,0 to 200,0\nline {name} 4 from 220,0 to 205,0") == []
+}
+
+test "a name is only squeezed if it's too long to run across the picture" {
+  board = "line a 21 from 0,0 to 200,0\nline NAME 3 from 203,3 to 206,6"
+  expect not preview_of(board.replace("NAME", "n".repeat(100))).contains("textLength")
+  expect preview_of(board.replace("NAME", "n".repeat(120))).contains("textLength")
+}
