@@ -237,3 +237,17 @@ test "a name is only squeezed if it's too long to run across the picture" {
   expect not preview_of(board.replace("NAME", "n".repeat(100))).contains("textLength")
   expect preview_of(board.replace("NAME", "n".repeat(120))).contains("textLength")
 }
+
+// The labels of a row that's along y = 0, and those of them that are below it.
+fn count_below(labels: [Written], row: Str) -> (Int, Int) {
+  own = labels.filter(label => label.text.starts_with("{row}."))
+  (own.size, own.count(label => label.at.1 > 0))
+}
+
+test "two lines that run opposite ways are numbered on opposite sides" {
+  ring = each("", "ring rim 12 radius 150 at 100,0")
+  labels = read_labels(
+    preview_of("line out 11 from 0,0 to 200,0\nline back 10 from 190,0 to 10,0\n{ring}")
+  )
+  expect (count_below(labels, "out"), count_below(labels, "back")) == ((11, 11), (10, 0))
+}
