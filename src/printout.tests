@@ -1,8 +1,10 @@
 // Reads the templates of drawn designs as the hobbyist would, by joining the sheets along their
 // outlines, and compares that with the model in sketch.tests.
+import random
 import ./design_file
 import ./numbering { Written, nails_of, read_attribute, read_labels, read_measure, read_number }
 import ./plan
+import ./preview
 import ./sheet
 import ./sketch { Name, Sketch, Spot, distance, draw_sketches }
 import ./template { Template }
@@ -213,6 +215,50 @@ test "only a row's name may hide a nail or a label" (seed: u32) {
         expect labels.count(
           other => other.corners().any(corner => label.covers(corner, margin: 0.01))
         ) == 1
+      }
+    }
+  }
+}
+
+// Draws two or three lines that go this way or the opposite, in any order. Each lies along the next
+// by name, with room for all of its labels. Another row may put them off the board's middle.
+fn draw_overlapping_lines(edit rng: random.Rng, way: Spot) -> Text {
+  stretches: List<(F64, F64)> = [(0.0, 100.0), (50.0, 170.0), (140.0, 240.0)]
+  var rows = List<Text>()
+  for index, (low, high) in stretches[..rng.between(2, 3)] {
+    var ends = [low, high].map(along => "{along * way.0},{along * way.1}")
+    rng.shuffle(edit ends)
+    rows.push("line r{index} {(high - low) / 20 + 1} from {ends[0]} to {ends[1]}")
+  }
+
+  aside = F64(rng.between(-1, 1)) * 60
+  if aside != 0 {
+    rows.push("ring other 3 radius 10 at {80 * way.0 - aside * way.1},{80 * way.1 + aside * way.0}")
+  } else if rng.chance(0.5) {
+    rows.push("ring other 3 radius 128 at {120 * way.0},{120 * way.1} turn 15")
+  }
+
+  rng.shuffle(edit rows)
+  rows.join("\n")
+}
+
+test "lines that lie along each other keep to opposite sides, whichever way each runs" (seed: u32) {
+  var rng = random.new(seed)
+  for way in [(1.0, 0.0), (0.0, 1.0), (0.6, -0.8)] {
+    design = design_file.read_design(draw_overlapping_lines(edit rng, way))
+    (made, grid) = (plan.make_plan(design), Grid.around(design.board, :a3))
+    on_sheet = Template(design.board, made, grid).draw(grid.tiles()[0])
+    for svg in [preview.draw(design, made), on_sheet] {
+      var before: F64? = none
+      for name in ["r0", "r1", "r2"] {
+        row = design.board.rows[design.board.find_row(name) else break]
+        offsets = read_labels(svg)
+          .filter(label => label.text.starts_with(name))
+          .map(label => label.at.1 * way.0 - label.at.0 * way.1)
+        expect offsets.size == row.nails.size
+        expect offsets.all(offset => (offset - offsets[0]).abs() < 0.01)
+        if before is some(other) { expect (offsets[0] - other).abs() > 5 }
+        before = offsets[0]
       }
     }
   }
