@@ -47,7 +47,7 @@ None.
 - The preview numbers every nail of a row, or every 5th, 10th, 50th and so on, leaving out those that an earlier row names. If that leaves none, it numbers the next nails that are the row's own. A row that's first for no nail has no labels.
 - A label that would hide a nail or a label, leave the picture, or be nearer to another nail moves to its row's other side, or closer in, or else goes. A row keeps one label with its name even where that has to hide something. A label needs only to be nearest to its own nail, by any margin.
 - If that one label would leave the preview, it has an end beside its nail, and runs straight away from the row, or level or upright. It's squeezed lengthwise if it's too long for all of those, or by up to a tenth to find a better place.
-- Two rings or two lines that lie along each other, to within about a hundredth of the board's size, have the row's name on every label if both have labels. The later row is numbered on the other side.
+- Two rings or two lines that lie along each other, to within about a hundredth of the board's size, have the row's name on every label if both have labels. The later row is numbered on the other side, whichever way each runs. In a chain of lines that each lie along the next, the sides alternate from the earliest line.
 - The preview is never saved over the design's file, whether the command names it or reads it with `- < FILE`. It can't tell where a pipe's text came from. If the preview can't be saved, no instructions are printed.
 - A template's grid is the smallest that covers the level rectangle around all the nails, spare ones too, and is centered on it. Each nail is measured to a thousandth of a millimeter, and an exact fit fits. An odd thousandth of room goes to the left or the top.
 - The paper lies sideways only if that takes fewer sheets. A nail on the line between tiles belongs to the right-hand or lower one, and an empty tile is saved too.

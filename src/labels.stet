@@ -99,16 +99,26 @@ pub fn choose(board: Board, frame: Frame, picture: Picture) -> List<Label> {
     if Numbering.of(space, index) is some(numbering) { rows.push(numbering) }
   }
 
-  // Of two rows that lie along each other, the later is numbered on the other side.
+  // Two rows that lie along each other are numbered on opposite sides.
+  var lines_along = List.filled(rows.size, List<Size>())
   for later in 0..rows.size {
+    shape = board.rows[rows[later].row].shape
     for earlier in 0..later {
-      if lie_along(board.rows[rows[earlier].row].shape, board.rows[rows[later].row].shape, frame) {
-        rows[earlier].names_all = true
-        rows[later].names_all = true
-        rows[later].is_flipped = true
+      if not lie_along(board.rows[rows[earlier].row].shape, shape, frame) { continue }
+
+      rows[earlier].names_all = true
+      rows[later].names_all = true
+      match shape {
+        :ring(_, _, _) => rows[later].is_flipped = true
+        :line(_, _) => {
+          lines_along[earlier].push(later)
+          lines_along[later].push(earlier)
+        }
       }
     }
   }
+
+  take_sides(edit rows, lines_along, space)
 
   if picture is :sheets(grid) { rows = rows.flat_map(each => each.by_tile(board, grid)) }
 
@@ -119,6 +129,28 @@ pub fn choose(board: Board, frame: Frame, picture: Picture) -> List<Label> {
   }
 
   rows.flat_map(each => copy each.labels)
+}
+
+// The first of a group of lines keeps its outward side, and each other takes the side opposite to
+// one that it lies along. Near the board's middle, their outward sides needn't be the same.
+fn take_sides(edit rows: [Numbering], lines_along: [List<Size>], space: Space) {
+  var placed = Set<Size>(), queue = Deque<Size>()
+  for first in 0..rows.size {
+    if placed.add(first) { queue.push_back(first) }
+    while queue.pop_front() is some(index) {
+      taken = rows[index].usual_side(space)
+      for other in lines_along[index] {
+        if not placed.add(other) { continue }
+
+        rows[other].is_flipped = rows[other].usual_side(space).dot(taken) > 0
+        queue.push_back(other)
+      }
+    }
+  }
+}
+
+fn Numbering.usual_side(self, space: Space) -> Point {
+  @label(space, @nails[0], stances[0], has_name: true).direction()
 }
 
 // A row's own nails are numbered at its round numbers. If other rows name all of those, it's
