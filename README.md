@@ -5,7 +5,7 @@
     stet build -o tmp/rosette
     tmp/rosette examples/rosette.nails --svg tmp/rosette.svg --template tmp/sheets
 
-The preview is at full size. Its hops are dashed, and its knots are small rings. A nail is numbered in the first of its rows, as it is in the instructions. The instructions need a file of their own, apart from the preview and the sheets: `--svg out > out` loses the instructions, with no warning.
+The preview is at full size. Its hops are dashed, and its knots are small rings. A nail is numbered in the first of its rows, as it is in the instructions. The instructions need a file of their own, apart from the preview and the sheets: `--svg out > out` loses the instructions, with no warning. Nor is there one when `cat d | rosette - --svg d` replaces the design.
 
 The exit code is 1 for a mistake in the design, 2 for a wrong option or a design that can't be read, and 3 for output that can't be written. It's also 2 if a template would take more than 100 sheets, if a file would be saved over the design, or if a sheet would be saved over the preview.
 
@@ -105,7 +105,7 @@ That the search always finds a plan that passes is only tested. The check doesn'
 ### Only tested
 Most of the right-hand column is compared with a separate model, by reading back the instructions and the preview of generated designs. Those have up to four rings and lines that may meet or overlap, and use every operator, `for`, `by`, `at`, `turn`, limits, allowances and starts.
 
-The preview's labels are read back too. It's only tested that each stands beside the nail that it names, that each is wholly inside the picture, that every row in the instructions is named, and that labels keep clear of each other and of the nails. Their widths are estimated, since the viewer chooses the font.
+The preview's labels are read back too. It's only tested that each stands beside the nail that it names, that each is wholly inside the picture, that every row in the instructions is named, that lines along each other are numbered on opposite sides, and that labels keep clear of each other and of the nails. Their widths are estimated, since the viewer chooses the font.
 
 The sheets of generated designs are joined along their outlines and read back. It's only tested that each label stands beside its nail, is whole, and joins up across a cut, and that each sheet names its rows.
 
@@ -114,6 +114,7 @@ These are only tested too:
 - Without a `start`, loops are tied where they put the fewest wraps over the limits.
 - Leaving out needless hops costs no color a knot, and frees their room.
 - The check refuses no good plan.
+- A design means the same, whichever line ends it's saved with.
 
 Starts are compared with a model on small boards that are nearly full. It's only tested that:
 - They open no run that would save a knot.
@@ -121,4 +122,4 @@ Starts are compared with a model on small boards that are nearly full. It's only
 - Deleting a refused start changes no winding.
 - Even past the search's limit, all of the starts are followed if they can be together, and a loop's start is refused only where moving that one knot as well would break a rule about hops.
 
-With `hops 0`, the tests find the fewest knots possible. With hops, they try every open run on generated designs, and find none that would save a knot. Another choice of hops, or two more runs together, may still leave fewer. That earlier colors have first choice of the room is tested on examples. The search's time grows with the number of nails times `hops N`.
+With `hops 0`, the tests find the fewest knots possible. With hops, they try every open run on generated designs, and find none that would save a knot. Another choice of hops, or two more runs together, may still leave fewer. So a larger `hops` or a looser limit can, rarely, cost knots. That earlier colors have first choice of the room is tested on examples. The search's time grows with the number of nails times `hops N`.

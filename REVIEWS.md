@@ -1,4 +1,5 @@
 # Reviews
+Bugs 1 to 4 have since been fixed, and the owner has settled questions 1 to 6 as built.
 
 ## 2027-01-07, at 84cd346
 Two bugs, both in starts that compete for nearly full nails. Each gives a color its note where its start should be followed. The windings are still sound, and nothing is lost.
