@@ -118,7 +118,7 @@ fn begun_at(layer: Layer, nail: NailId) -> Layer {
   layer
 }
 
-// Rules 3 and 8 in NOTES.md.
+// Rule 3 in NOTES.md, and what rule 5 says of open runs.
 fn keeps_rules_on_hops(design: Design, plan: Plan) -> Bool {
   wrapped = plan.wrapped_nails()
   for color, layer in plan.layers {
