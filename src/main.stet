@@ -7,9 +7,9 @@ import io
 import system { Stdin }
 import ./board { Board }
 import ./design_file
+import ./instructions
 import ./plan
 import ./preview
-import ./sheet
 import ./template { Template }
 import ./tiles { Grid, Paper, Tile }
 
@@ -45,7 +45,7 @@ fn run(options: Options) {
     last design_file.read_design(_) returned design and identical(design, given)
   }
 
-  claim before sheet.instructions(given, shown) {
+  claim before instructions.write(given, shown) {
     last plan.make_plan(design) returned made and identical(design, given) and made == shown
   }
 
@@ -61,7 +61,7 @@ fn run(options: Options) {
     last Template.new(_, _, grid) returned made and identical(made, given) and grid == wanted.grid
   }
 
-  claim before print_instructions(_, text) { last sheet.instructions returned text }
+  claim before print_instructions(_, text) { last instructions.write returned text }
   claim before save_preview(_, _, svg) { last preview.draw returned svg }
   claim if succeeds {
     print_instructions.calls.size == 1 and print_instructions returned _
@@ -96,7 +96,7 @@ fn run(options: Options) {
     summary = template.summary()
   }
 
-  print_instructions(summary, sheet.instructions(design, plan))
+  print_instructions(summary, instructions.write(design, plan))
 }
 
 fn choose_sheets(options: Options, board: Board) -> Sheets? {

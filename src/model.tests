@@ -4,14 +4,14 @@ import random
 import unicode
 import ./design_file
 import ./helpers { every_hop_saves_a_knot, expect_no_run_would_save, fewest_windings, read_layer }
+import ./instructions
 import ./plan
 import ./preview
-import ./sheet
 import ./sketch { Name, Pair, Sketch, distance, draw_rule, draw_sketches, in_order }
 
 fn instructions_for(sketch: Sketch) -> Text {
   design = design_file.read_design(sketch.text())
-  sheet.instructions(design, plan.make_plan(design))
+  instructions.write(design, plan.make_plan(design))
 }
 
 data Visit { nail: Name, is_marked: Bool }
@@ -120,7 +120,7 @@ test "a rule is refused just when it gives no chords, or divides by zero" (seed:
 // The instructions, or else the mistake and where it is.
 fn outcome_of(text: Str) -> Text {
   design = design_file.read_design(text) catch e { return "{e.line}:{e.column} {e.message}" }
-  sheet.instructions(design, plan.make_plan(design))
+  instructions.write(design, plan.make_plan(design))
 }
 
 test "a design means the same, whichever line ends it's saved with" (seed: u32) {
@@ -367,11 +367,11 @@ test "the preview shows every nail in its place, and no thread outside the color
   for sketch in draw_sketches(seed) {
     design = design_file.read_design(sketch.text())
     svg = preview.draw(design, plan.make_plan(design))
-    (threads, some(template)) = svg.cut_text("<g fill=") else panic("there are no nails")
-    expect not threads.cut_text("<g ").0.contains("<line") and not template.contains("<line")
+    (threads, some(rest)) = svg.cut_text("<g fill=") else panic("there are no nails")
+    expect not threads.cut_text("<g ").0.contains("<line") and not rest.contains("<line")
 
     nails = sketch.names().filter(name => not sketch.aliases.has(name))
-    expect_drawn(template, "<circle", nails.map(nail => coordinates(sketch, [nail])))
+    expect_drawn(rest, "<circle", nails.map(nail => coordinates(sketch, [nail])))
 
     [left, top, width, height] = svg.split('"')
         .list()[7]

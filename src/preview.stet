@@ -81,20 +81,20 @@ pub fn draw(design: Design, plan: Plan) -> Text {
   claim result
     == draw_backdrop(design, whole).text().bytes
       + source(draw_layers(design, plan, whole.unit))
-      + draw_template(design, whole).text().bytes
+      + draw_nails_and_labels(design, whole).text().bytes
 
   frame = frame_around(design.board)
   picture(
     draw_backdrop(design, frame),
     draw_layers(design, plan, frame.unit),
-    draw_template(design, frame),
+    draw_nails_and_labels(design, frame),
   )
 }
 
-fn picture(backdrop: Html, layers: [Html], template: Html) -> Text {
-  claim result == backdrop.text().bytes + source(layers) + template.text().bytes
+fn picture(backdrop: Html, layers: [Html], nails: Html) -> Text {
+  claim result == backdrop.text().bytes + source(layers) + nails.text().bytes
 
-  svg: Html = "{backdrop}{layers}{template}"
+  svg: Html = "{backdrop}{layers}{nails}"
   svg.into_text()
 }
 
@@ -110,7 +110,7 @@ fn draw_backdrop(design: Design, frame: Frame) -> Html {
 }
 
 // Draws the nails and their numbers, and closes the picture.
-fn draw_template(design: Design, frame: Frame) -> Html {
+fn draw_nails_and_labels(design: Design, frame: Frame) -> Html {
   ink = hex(if is_dark(design.background) { 0xc9c7c0 } else { 0x3a3835 })
   """
     <g fill="{ink}">

@@ -2,10 +2,10 @@
 // outlines, and compares that with the model in sketch.tests.
 import random
 import ./design_file
+import ./instructions
 import ./numbering { Written, nails_of, read_attribute, read_labels, read_measure, read_number }
 import ./plan
 import ./preview
-import ./sheet
 import ./sketch { Name, Sketch, Spot, distance, draw_sketches }
 import ./template { Template }
 import ./tiles { Grid, Paper }
@@ -62,7 +62,7 @@ fn print_out(sketch: Sketch, paper: Paper, prefix: Str = "") -> Printout {
   }
 
   expect sheets.size == across * down
-  Printout { summary, instructions: sheet.instructions(design, made), sheets }
+  Printout { summary, instructions: instructions.write(design, made), sheets }
 }
 
 // How far a spot on the board is beyond this sheet's tile. It's negative inside the tile.

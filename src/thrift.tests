@@ -95,12 +95,12 @@ test "the check agrees on loops within loops, which another winding may cross" (
   for _ in 0..50 {
     var winding = Winding { start: 0, steps: [Step { to: 1, is_hop: false }] }
     draw_nested(edit rng, edit winding, depth: 3)
-    spare = winding.steps.size + 1
-    winding.steps.push(Step { to: spare, is_hop: false })
+    far_end = winding.steps.size + 1
+    winding.steps.push(Step { to: far_end, is_hop: false })
 
-    var layer = read_layer("{2 * spare} {rng.below(2 * spare)} {2 * spare + 1}")
+    var layer = read_layer("{2 * far_end} {rng.below(2 * far_end)} {2 * far_end + 1}")
     layer.windings.insert(rng.below(2), winding)
-    expect is_thrifty(layer, 2 * spare + 2)
+    expect is_thrifty(layer, 2 * far_end + 2)
       == (layer.windings.size == fewest_windings(layer.stretches())
         and every_hop_saves_a_knot(layer))
   }

@@ -32,7 +32,7 @@ pub data Axis { low: Microns, high: Microns, start: Microns, tile: Microns, coun
   where tile > 0 and count > 0
 
 // Its tiles are the paper less 20 mm on each side. They cover the nails, one fewer wouldn't, and
-// they have the same room to spare at both ends.
+// they leave the same room at both ends.
 spec fn Axis.fits(self, paper: Microns) -> Bool {
   (before, after) = (@low - @start, @start + @count * @tile - @high)
   @tile == paper - 40_000

@@ -68,7 +68,7 @@ spec fn paragraph(lines: [u8]) -> [u8] {
   if lines.size == 0 { [] } else { lines + "\n" }
 }
 
-pub fn instructions(design: Design, plan: Plan) -> Text {
+pub fn write(design: Design, plan: Plan) -> Text {
   // After the preface, a reader finds each winding of the plan in turn, and nothing else.
   claim result.bytes.word_list()
     == preface(design, plan).bytes.word_list()
