@@ -8,6 +8,9 @@ import ./rule { Rule, Side }
 
 pub data Mistake { line: Int, column: Int, message: Text }
 
+// The values that a rule gives n.
+data Range { first: Int, last: Int, step: Int }
+
 const name_bytes = ascii_set_where(c => c is 'a'..='z' | 'A'..='Z' | '0'..='9' | '_' | '-')
 const letters = ascii_set_where(c => c is 'a'..='z' | 'A'..='Z')
 const digits = ascii_set("0123456789")
@@ -152,27 +155,15 @@ fn read_rule(edit input: Scanner, board: Board, edit thread: Thread) {
   expect_keyword(edit input, "to")
   to_offset = next_offset(edit input)
   to = read_side(edit input, board)
-
-  has_n = from.formula.has_n() or to.formula.has_n()
-  var first = 0, last = if has_n { board.rows[from.row].nails.size - 1 } else { 0 }, step = 1
-  if eat_keyword(edit input, "for") {
-    first = read_whole(edit input)
-    input.expect_token("..")
-    start = next_offset(edit input)
-    last = read_at_least(edit input, first)
-    if i128(last) - i128(first) >= i128(Int.max_value()) {
-      fail input.error_at(start, "the range is too long to count")
-    }
-
-    if eat_keyword(edit input, "by") { step = read_at_least(edit input, 1) }
-    if (last - first) / step >= most_range_values {
-      fail input.error_at(start, "the range gives n more than ten million values")
-    }
+  range = if eat_keyword(edit input, "for") {
+    read_range(edit input)
+  } else {
+    usual_range(board, from, to)
   }
 
   expect_line_end(edit input)
 
-  rule = Rule { from, to, first, last, step }
+  rule = Rule { from, to, first: range.first, last: range.last, step: range.step }
   gives_chord = rule.add_chords(board, edit thread) catch e {
     offset = if e.is_from { from_offset } else { to_offset }
     fail input.error_at(offset, "{e.reason.message} when n is {e.n}")
@@ -181,6 +172,34 @@ fn read_rule(edit input: Scanner, board: Board, edit thread: Thread) {
   if not gives_chord {
     fail input.error_at(from_offset, "this rule gives no chords")
   }
+}
+
+// FIRST..LAST [by STEP]
+fn read_range(edit input: Scanner) -> Range {
+  first = read_whole(edit input)
+  input.expect_token("..")
+  start = next_offset(edit input)
+  last = read_at_least(edit input, first)
+
+  // Counting goes by the distance from the first to the last, so that has to fit in an Int. A large
+  // step doesn't help, though it may leave only a few values.
+  if i128(last) - i128(first) >= i128(Int.max_value()) {
+    fail input.error_at(start, "the range is too long to count")
+  }
+
+  // The number of values is what takes time, and that's only known once the step is read.
+  step = if eat_keyword(edit input, "by") { read_at_least(edit input, 1) } else { 1 }
+  if (last - first) / step >= most_range_values {
+    fail input.error_at(start, "the range gives n more than ten million values")
+  }
+
+  Range { first, last, step }
+}
+
+// Without a `for`, n takes each number of the first row. A rule that has no n is followed once.
+fn usual_range(board: Board, from: Side, to: Side) -> Range {
+  has_n = from.formula.has_n() or to.formula.has_n()
+  Range { first: 0, last: if has_n { board.rows[from.row].nails.size - 1 } else { 0 }, step: 1 }
 }
 
 fn read_side(edit input: Scanner, board: Board) -> Side {

@@ -120,6 +120,10 @@ test "each mistake is reported where it is" {
     ("join r[n] to r[2n] for 3..1", "5:27 expected 3 or more"),
     ("join r[n] to r[1] for -1..9223372036854775807", "5:27 the range is too long to count"),
     ("join r[n] to r[1] for 0..9223372036854775807", "5:26 the range is too long to count"),
+    (
+      "join r[n] to r[1] for 0..9223372036854775807 by 9223372036854775807",
+      "5:26 the range is too long to count",
+    ),
     ("join r[n] to r[1] for 0..99999999999", "5:26 the range gives n more than ten million values"),
     ("join r[n] to r[2n] for 1..3 by 0", "5:32 expected 1 or more"),
   )
