@@ -74,6 +74,7 @@ test "duplicates merge across rules, and across a shared nail's names" {
 }
 
 test "a range includes its last number" {
+  expect chords_of("join r[n] to a[1] for 0..0") == "r.0-a.1"
   expect chords_of("join r[n] to a[1] for 1..5 by 2") == "r.1-a.1 r.3-a.1 r.5-a.1"
   expect chords_of("join r[n] to a[1] for 9223372036854775807..9223372036854775807") == "r.1-a.1"
 }

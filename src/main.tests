@@ -142,10 +142,10 @@ test "a range of more than ten million values is a mistake" with scenarios {
 // The ends of one winding are two hops apart, and another winding turns at the nail between them.
 const passing_red = """
   thread red #cc2233
-    join row[0] to row[5] for 0..0
-    join row[5] to row[10] for 0..0
-    join row[4] to row[15] for 0..0
-    join row[15] to row[6] for 0..0
+    join row[0] to row[5]
+    join row[5] to row[10]
+    join row[4] to row[15]
+    join row[15] to row[6]
 
   """
 
@@ -200,7 +200,7 @@ test "a run isn't made through a full nail, or out of reach" with scenarios {
 }
 
 test "a further run doesn't push out a later color's hops" with scenarios {
-  blue = "thread blue #2244cc\njoin row[0] to row[4] for 0..0\njoin row[6] to row[12] for 0..0\n"
+  blue = "thread blue #2244cc\njoin row[0] to row[4]\njoin row[6] to row[12] for 0..0\n"
   with_tool(() => {
     design = "line row 20 from 0,0 to 200,0\nnail row[5] wraps 2\n{passing_red}{blue}"
     expect run_command("-", input: design) == CommandResult {
@@ -267,10 +267,10 @@ test "a nail that only a hop uses is driven, and a shared nail counts once" with
     line top 6 from 0,0 to 257,0
     line side 5 from 0,0 to 0,170
     thread red #cc2233
-      join side[4] to top[1] for 0..0
-      join top[3] to side[1] for 0..0
+      join side[4] to top[1]
+      join top[3] to side[1]
     thread blue #2233cc
-      join top[5] to side[0] for 0..0
+      join top[5] to side[0]
     """
   with_tool(() => {
     expect_template(
@@ -325,7 +325,7 @@ test "a nail where four tiles meet is in the lower right one" with scenarios {
     line down 5 from 0,-250 to 0,250
     thread red #cc2233
       join across[0] to down[n] for 0..2
-      join across[2] to down[4] for 0..0
+      join across[2] to down[4]
     """
   with_tool(() => {
     expect_template(
@@ -530,9 +530,9 @@ test "the last start holds, and a note names a shared nail as the instructions d
       join rim[n] to rim[n + 1]
     thread red #c03030
       start stem[1]
-      join stem[0] to rim[1] for 0..0
-      join rim[1] to rim[2] for 0..0
-      join rim[2] to rim[4] for 0..0
+      join stem[0] to rim[1]
+      join rim[1] to rim[2]
+      join rim[2] to rim[4]
     """
   preface = """
     color  length  chords  merged  hops  knots  knots saved
@@ -561,7 +561,7 @@ const two_chords = """
 
 test "a comment ends at a lone carriage return" with scenarios {
   design = "ring rim 20 radius 100\nthread gold #e8b84a // on top\r"
-    + "  join rim[0] to rim[5] for 0..0\n  join rim[5] to rim[12] for 0..0\r\n  start rim[0]\n"
+    + "  join rim[0] to rim[5]\n  join rim[5] to rim[12] for 0..0\r\n  start rim[0]\n"
   totals = """
     color  length  chords  merged  hops  knots  knots saved
     gold   0.54 m       2       0     0      2            0
@@ -614,16 +614,16 @@ fn expect_starts(limits: [Int], teal: Str, blue: Str, instructions: Str) {
     nail rim[18] wraps {limits[2]}
     thread gold #e8b84a
       join rim[2] to rim[n] for 5..7 by 2
-      join rim[5] to rim[7] for 0..0
+      join rim[5] to rim[7]
       start rim[2]
     thread teal #30d0c0
       {teal}
     thread blue #6a6cf0
       {blue}
     thread red #c03030
-      join rim[1] to rim[15] for 0..0
-      join rim[3] to rim[9] for 0..0
-      join rim[11] to rim[19] for 0..0
+      join rim[1] to rim[15]
+      join rim[3] to rim[9]
+      join rim[11] to rim[19]
     """
   red = """
     red, winding 1 of 1: cut 0.86 m
@@ -666,7 +666,7 @@ test "the last room on a nail goes to the earlier color" with scenarios {
   expect_starts(
     [6, 2, 1],
     teal: "{thirds}\nstart rim[10]",
-    blue: "join rim[2] to rim[n] for 20..22 by 2\njoin rim[20] to rim[22] for 0..0\nstart rim[2]",
+    blue: "join rim[2] to rim[n] for 20..22 by 2\njoin rim[20] to rim[22]\nstart rim[2]",
     instructions: """
       color  length  chords  merged  hops  knots  knots saved
       gold   0.48 m       3       0     0      2            0
@@ -694,7 +694,7 @@ test "the last room on a nail goes to the earlier color" with scenarios {
 test "a later color gets the room that it needs to make way for the first" with scenarios {
   expect_starts(
     [4, 4, 1],
-    teal: "join rim[6] to rim[n] for 10..13 by 3\njoin rim[10] to rim[13] for 0..0\nstart rim[10]",
+    teal: "join rim[6] to rim[n] for 10..13 by 3\njoin rim[10] to rim[13]\nstart rim[10]",
     blue: "{thirds}\nstart rim[10]",
     instructions: """
       color  length  chords  merged  hops  knots  knots saved

@@ -196,8 +196,8 @@ test "a short row's long name is whole, and beside its nail 0, in the picture's 
     line base 21 from 0,200 to 200,200
     line top-right-corner-anchors 4 from 200,0 to 185,0
     thread gold #e8b84a
-      join base[0] to top-right-corner-anchors[0] for 0..0
-      join base[0] to top-right-corner-anchors[3] for 0..0
+      join base[0] to top-right-corner-anchors[0]
+      join base[0] to top-right-corner-anchors[3]
       start top-right-corner-anchors[0]
     """)
   label = read_labels(svg).last() else panic("there are no labels")

@@ -150,8 +150,8 @@ test "two of a row's nails don't share a hole, even at the least spacing" {
     line a 2 from -9360.587192129486,-1890.6479202225682 to 0,0
     ring r 60002 radius 9549.61477703161 turn 1000000
     thread red #ff0000
-      join r[235] to r[9000] for 0..0
-      join r[238] to r[19000] for 0..0
+      join r[235] to r[9000]
+      join r[238] to r[19000]
     """)
   expect make_plan(design).layers[0].windings.map(winding => winding.steps.size) == [5]
   expect Set.of(design.board.rows[1].nails).size == 60002

@@ -5,7 +5,7 @@ test "a round trip past thousands of loops is cut to one way, if the winding can
   design = design_file.read_design("""
     ring r 40000 radius 10000
     thread red #ff0000
-      join r[0] to r[30000] for 0..0
+      join r[0] to r[30000]
       join r[n] to r[n + 10000] for 1..9999
       join r[n + 10000] to r[n + 20000] for 1..9999
       join r[n + 20000] to r[n] for 1..9999

@@ -80,7 +80,7 @@ for offset in 6 12; do
     for (n = 0; n < 7500; n += 25) {
       printf "nail r[%d] wraps 2\nthread c%d #0000ff\nstart r[%d]\n", n + 6, n, n + offset
       printf "join r[%d] to r[n] for %d..%d by 2\n", n + 6, n + 10, n + 12
-      printf "join r[%d] to r[%d] for 0..0\n", n + 10, n + 12
+      printf "join r[%d] to r[%d]\n", n + 10, n + 12
     }
   }' > starts.nails
   timeout 60 "$PROGRAM" starts.nails > "out-$offset"
