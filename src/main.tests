@@ -15,6 +15,27 @@ fn with_tool(scene: fn()) {
   scenarios.run(main, autostart: false, files: [("corner", corner)], scene)
 }
 
+const key = """
+  Tie on at the first nail of each winding, wrap the others in order, and tie off at the last.
+  A ~ marks a hop: reach that nail along the row, from its neighbor.
+  """
+
+// Expects a run that succeeds, and prints just these paragraphs.
+fn expect_printed(arguments: Str, paragraphs: [Str], input: Str = "") {
+  expect run_command(arguments, input: input)
+    == CommandResult { stdout: "{paragraphs.join("\n\n")}\n" }
+}
+
+fn expect_instructions(design: Str, paragraphs: [Str]) {
+  with_tool(() => expect_printed("-", paragraphs, input: design))
+}
+
+// Expects a run that fails, and prints just this message.
+fn expect_error(arguments: Str, exit_code: Int, message: Str, input: Str = "") {
+  expect run_command(arguments, input: input)
+    == CommandResult { exit_code, stderr: "rosette: {message}\n" }
+}
+
 // Blue is a triangle of 90, 120 and 150 mm, with four wraps of 5 mm and two knots of 100 mm.
 const corner_instructions = """
   color  length  chords  merged  hops  knots  knots saved
@@ -23,21 +44,19 @@ const corner_instructions = """
 
   Nail a.0 is also b.0.
 
-  Tie on at the first nail of each winding, wrap the others in order, and tie off at the last.
-  A ~ marks a hop: reach that nail along the row, from its neighbor.
+  {key}
 
   red, winding 1 of 1: cut 0.63 m
       1:   a.3   b.1  ~b.2   a.2  ~a.1   b.3
 
   blue, winding 1 of 1: cut 0.58 m
       1:   a.0   b.3   a.3   a.0
-
   """
 
 test "prints the instructions for a file or standard input" with scenarios {
   with_tool(() => {
-    expect run_command("corner") == CommandResult { stdout: corner_instructions }
-    expect run_command("-", input: corner) == CommandResult { stdout: corner_instructions }
+    expect_printed("corner", [corner_instructions])
+    expect_printed("-", [corner_instructions], input: corner)
   })
 }
 
@@ -50,24 +69,21 @@ test "the allowances count toward the length" with scenarios {
 
 test "a mistake, a missing file and help" with scenarios {
   with_tool(() => {
-    expect run_command("-", input: "\nring rim 1")
-      == CommandResult { exit_code: 1, stderr: "rosette: -:2:10: expected 2 or more\n" }
-    expect run_command("x")
-      == CommandResult { exit_code: 2, stderr: "rosette: \"x\": no such file or folder\n" }
+    expect_error("-", 1, "-:2:10: expected 2 or more", input: "\nring rim 1")
+    expect_error("x", 2, "\"x\": no such file or folder")
     expect run_command("--help").stdout.contains("usage")
   })
 }
 
 test "saves a preview, but never over the design" with scenarios {
   with_tool(() => {
-    expect run_command("corner --svg out.svg") == CommandResult { stdout: corner_instructions }
+    expect_printed("corner --svg out.svg", [corner_instructions])
     expect read_file("out.svg") is some(svg) and svg.count("<line") == 8
 
     design = design_file.read_design(corner)
     expect read_file("out.svg") == preview.draw(design, plan.make_plan(design))
 
-    expect run_command("corner --svg ./corner")
-      == CommandResult { exit_code: 2, stderr: "rosette: the preview would replace the design\n" }
+    expect_error("corner --svg ./corner", 2, "the preview would replace the design")
     expect read_file("corner") == corner
     expect run_command("corner --svg nowhere/out.svg").exit_code == 3
   })
@@ -75,10 +91,8 @@ test "saves a preview, but never over the design" with scenarios {
 
 test "chords that overload a nail are still wound, with a warning" with scenarios {
   warning = "Warning: chords put 2 wraps on a.3, whose limit is 1.\n"
-  with_tool(() => {
-    expect run_command("-", input: corner + "\nnail a[3] wraps 1\nnail b[3] wraps 2").stdout
-      == corner_instructions.replace("Nail a.0", "{warning}\nNail a.0")
-  })
+  design = corner + "\nnail a[3] wraps 1\nnail b[3] wraps 2"
+  expect_instructions(design, [corner_instructions.replace("Nail a.0", "{warning}\nNail a.0")])
 }
 
 const five_times = """
@@ -91,19 +105,16 @@ const five_times_instructions = """
   color  length  chords  merged  hops  knots  knots saved
   gold   2.32 m      14       2     3      2            6
 
-  Tie on at the first nail of each winding, wrap the others in order, and tie off at the last.
-  A ~ marks a hop: reach that nail along the row, from its neighbor.
+  {key}
 
   gold, winding 1 of 1: cut 2.32 m
       1:   rim.12   rim.6   ~rim.5    rim.1    rim.11   rim.13   rim.17   rim.7    rim.5  ~rim.4
      11:   rim.2    rim.10   rim.14   rim.16   rim.8    rim.4   ~rim.3    rim.15
-
   """
 
 test "the totals, the lengths and the preview leave out needless hops" with scenarios {
   with_tool(() => {
-    expect run_command("- --svg out.svg", input: five_times)
-      == CommandResult { stdout: five_times_instructions }
+    expect_printed("- --svg out.svg", [five_times_instructions], input: five_times)
     expect read_file("out.svg") is some(svg) and svg.count("<line") == 14 + 3
   })
 }
@@ -131,12 +142,8 @@ test "the rosette's indigo has only the hops that it needs" with scenarios {
 
 test "a range of more than ten million values is a mistake" with scenarios {
   design = "ring rim 4 radius 101\nthread red #cc2233\n  join rim[n] to rim[n + 2] for "
-  with_tool(() => {
-    expect run_command("-", input: design + "0..20000000 by 2\n") == CommandResult {
-      exit_code: 1,
-      stderr: "rosette: -:3:36: the range gives n more than ten million values\n",
-    }
-  })
+  message = "-:3:36: the range gives n more than ten million values"
+  with_tool(() => expect_error("-", 1, message, input: design + "0..20000000 by 2\n"))
 }
 
 // The ends of one winding are two hops apart, and another winding turns at the nail between them.
@@ -149,28 +156,18 @@ const passing_red = """
 
   """
 
-const key = """
-  Tie on at the first nail of each winding, wrap the others in order, and tie off at the last.
-  A ~ marks a hop: reach that nail along the row, from its neighbor.
-  """
-
 test "a run joins the winding that it passes, if its nails have just enough room" with scenarios {
   limits = each("", " wraps 1\nnail row[5] wraps 2")
-  with_tool(() => {
-    design = "line row 20 from 0,0 to 200,0{limits}\n{passing_red}"
-    expect run_command("-", input: design) == CommandResult {
-      stdout: """
-        color  length  chords  merged  hops  knots  knots saved
-        red    0.58 m       4       0     2      2            2
-
-        {key}
-
-        red, winding 1 of 1: cut 0.58 m
-            1:   row.0   row.5  ~row.4   row.15   row.6  ~row.5   row.10
-
-        """,
-    }
-  })
+  design = "line row 20 from 0,0 to 200,0{limits}\n{passing_red}"
+  totals = """
+    color  length  chords  merged  hops  knots  knots saved
+    red    0.58 m       4       0     2      2            2
+    """
+  windings = """
+    red, winding 1 of 1: cut 0.58 m
+        1:   row.0   row.5  ~row.4   row.15   row.6  ~row.5   row.10
+    """
+  expect_instructions(design, [totals, key, windings])
 }
 
 const red_in_two = """
@@ -183,42 +180,27 @@ const red_in_two = """
 
 test "a run isn't made through a full nail, or out of reach" with scenarios {
   setting = each("nail row[5] wraps 1", "hops 1")
-  with_tool(() => {
-    design = "line row 20 from 0,0 to 200,0\n{setting}\n{passing_red}"
-    expect run_command("-", input: design) == CommandResult {
-      stdout: """
-        color  length  chords  merged  hops  knots  knots saved
-        red    0.76 m       4       0     0      4            0
-
-        {key}
-
-        {red_in_two}
-
-        """,
-    }
-  })
+  design = "line row 20 from 0,0 to 200,0\n{setting}\n{passing_red}"
+  totals = """
+    color  length  chords  merged  hops  knots  knots saved
+    red    0.76 m       4       0     0      4            0
+    """
+  expect_instructions(design, [totals, key, red_in_two])
 }
 
 test "a further run doesn't push out a later color's hops" with scenarios {
-  blue = "thread blue #2244cc\njoin row[0] to row[4]\njoin row[6] to row[12] for 0..0\n"
-  with_tool(() => {
-    design = "line row 20 from 0,0 to 200,0\nnail row[5] wraps 2\n{passing_red}{blue}"
-    expect run_command("-", input: design) == CommandResult {
-      stdout: """
-        color  length  chords  merged  hops  knots  knots saved
-        red    0.76 m       4       0     0      4            0
-        blue   0.36 m       2       0     2      2            2
-
-        {key}
-
-        {red_in_two}
-
-        blue, winding 1 of 1: cut 0.36 m
-            1:   row.0   row.4  ~row.5  ~row.6   row.12
-
-        """,
-    }
-  })
+  blue = "thread blue #2244cc\njoin row[0] to row[4]\njoin row[6] to row[12]\n"
+  design = "line row 20 from 0,0 to 200,0\nnail row[5] wraps 2\n{passing_red}{blue}"
+  totals = """
+    color  length  chords  merged  hops  knots  knots saved
+    red    0.76 m       4       0     0      4            0
+    blue   0.36 m       2       0     2      2            2
+    """
+  blue_in_one = """
+    blue, winding 1 of 1: cut 0.36 m
+        1:   row.0   row.4  ~row.5  ~row.6   row.12
+    """
+  expect_instructions(design, [totals, key, red_in_two, blue_in_one])
 }
 
 const heart = """
@@ -230,8 +212,8 @@ const heart = """
 // Expects the summary, a blank line and the usual instructions, and just the sheets that it lists.
 fn expect_template(text: Str, folder: Str, options: Str, summary: Str) {
   write_file("design", text)
-  expect run_command("design --template {folder} {options}")
-    == CommandResult { stdout: "{summary}\n\n{run_command("design").stdout}" }
+  usual = run_command("design").stdout.trim_suffix("\n")
+  expect_printed("design --template {folder} {options}", [summary, usual])
 
   sheets = summary.lines()[2..]
   for index, _ in sheets {
@@ -424,20 +406,13 @@ const gold_and_red_windings = """
       1:   rim.0   rim.2   rim.4   rim.6   rim.8   rim.10   rim.0
   """
 
-fn expect_paragraphs(design: Str, paragraphs: [Str]) {
-  with_tool(() => {
-    expect run_command("-", input: design)
-      == CommandResult { stdout: "{paragraphs.join("\n\n")}\n" }
-  })
-}
-
 test "a winding that begins at its color's start stays as it is" with scenarios {
-  expect_paragraphs(gold_and_red(7, 0), [gold_and_red_totals, key, gold_and_red_windings])
+  expect_instructions(gold_and_red(7, 0), [gold_and_red_totals, key, gold_and_red_windings])
 }
 
 test "a color can't start midway along a winding, or on a nail that it never wraps" with scenarios {
   notes = "Note: gold can't start at rim.6.\nNote: red can't start at rim.3."
-  expect_paragraphs(gold_and_red(6, 3), [gold_and_red_totals, notes, key, gold_and_red_windings])
+  expect_instructions(gold_and_red(6, 3), [gold_and_red_totals, notes, key, gold_and_red_windings])
 }
 
 test "a color with no chords can't start anywhere" with scenarios {
@@ -452,10 +427,8 @@ test "a start with no thread above it, or with no such nail, is a mistake" with 
     ("start rim[3]\nthread gold #e8b84a", "2:1: a start needs a thread above it"),
     ("thread gold #e8b84a\n  start rim[5]", "3:13: there's no such nail"),
   )
-  with_tool(() => {
-    expect run_command("-", input: "ring rim 5 radius 100\n{lines}\n  join rim[n] to rim[n + 2]\n")
-      == CommandResult { exit_code: 1, stderr: "rosette: -:{message}\n" }
-  })
+  design = "ring rim 5 radius 100\n{lines}\n  join rim[n] to rim[n + 2]\n"
+  with_tool(() => expect_error("-", 1, "-:{message}", input: design))
 }
 
 test "a loop is tied at its color's start" with scenarios {
@@ -473,7 +446,7 @@ test "a loop is tied at its color's start" with scenarios {
     gold, winding 1 of 1: cut 1.19 m
         1:   rim.3   rim.0   rim.2   rim.4   rim.1   rim.3
     """
-  expect_paragraphs(design, [preface, key, windings])
+  expect_instructions(design, [preface, key, windings])
 }
 
 test "a winding that ends at its color's start is wound backwards" with scenarios {
@@ -485,7 +458,7 @@ test "a winding that ends at its color's start is wound backwards" with scenario
     red, winding 1 of 1: cut 0.84 m
         1:   rim.6   rim.8   rim.10   rim.0   rim.2   rim.4   rim.6
     """
-  expect_paragraphs(gold_and_red(11, 6), [gold_and_red_totals, key, windings])
+  expect_instructions(gold_and_red(11, 6), [gold_and_red_totals, key, windings])
 }
 
 test "the loop through a start comes first, and another color is unchanged" with scenarios {
@@ -516,7 +489,7 @@ test "the loop through a start comes first, and another color is unchanged" with
     red, winding 1 of 1: cut 2.03 m
         1:   rim.0   rim.4   rim.8   rim.3   rim.7   rim.2   rim.6   rim.1   rim.5   rim.0
     """
-  expect_paragraphs(design, [preface, key, windings])
+  expect_instructions(design, [preface, key, windings])
 }
 
 test "the last start holds, and a note names a shared nail as the instructions do" with scenarios {
@@ -551,7 +524,7 @@ test "the last start holds, and a note names a shared nail as the instructions d
     red, winding 1 of 1: cut 0.63 m
         1:   rim.4   rim.2   rim.1   stem.0
     """
-  expect_paragraphs(design, [preface, key, windings])
+  expect_instructions(design, [preface, key, windings])
 }
 
 const two_chords = """
@@ -566,7 +539,7 @@ test "a comment ends at a lone carriage return" with scenarios {
     color  length  chords  merged  hops  knots  knots saved
     gold   0.54 m       2       0     0      2            0
     """
-  expect_paragraphs(design, [totals, key, two_chords])
+  expect_instructions(design, [totals, key, two_chords])
 }
 
 test "a mistake's line number counts each kind of line end once" with scenarios {
@@ -601,7 +574,7 @@ test "a join with no n and no for asks for its chord once" with scenarios {
     """
   red = "red, winding 1 of 1: cut 0.39 m\n    1:   rim.1   rim.8"
   blue = "blue, winding 1 of 1: cut 0.39 m\n    1:   rim.2   rim.9"
-  expect_paragraphs(design, [totals, key, two_chords, red, blue])
+  expect_instructions(design, [totals, key, two_chords, red, blue])
 }
 
 // Red comes last, and hops past rim.2 and rim.10. `limits` are those of rim.2, rim.10 and rim.18.
@@ -629,7 +602,7 @@ fn expect_starts(limits: [Int], teal: Str, blue: Str, instructions: Str) {
     red, winding 1 of 1: cut 0.86 m
         1:   rim.15   rim.1  ~rim.2  ~rim.3   rim.9  ~rim.10  ~rim.11   rim.19
     """
-  expect_paragraphs(design, [instructions, red])
+  expect_instructions(design, [instructions, red])
 }
 
 const thirds = "join rim[n] to rim[n + 8] for 2..18 by 8"
