@@ -1,3 +1,6 @@
+import server/scenarios { write_file }
+import ./command { expect_error, expect_instructions, legend, with_tool }
+
 const rows = """
   ring r 6 radius 100
   line a 4 from 0,0 to 30,0
@@ -135,4 +138,72 @@ test "a design needs nails, and a rule needs a thread" {
   expect mistake_in("") == "1:1 expected a ring or a line of nails"
   expect mistake_in("ring r 6 radius 9\njoin r[n] to r[2n]") == "2:1 a join needs a thread above it"
   expect mistake_in("rign r 6").starts_with("1:1 expected ring, line, ")
+}
+
+// The rest of these tests run the whole command.
+
+test "a range of more than ten million values is a mistake" with scenarios {
+  design = "ring rim 4 radius 101\nthread red #cc2233\n  join rim[n] to rim[n + 2] for "
+  message = "-:3:36: the range gives n more than ten million values"
+  with_tool(() => expect_error("-", 1, message, input: design + "0..20000000 by 2\n"))
+}
+
+test "a start with no thread above it, or with no such nail, is a mistake" with scenarios {
+  (lines, message) = each(
+    ("start rim[3]\nthread gold #e8b84a", "2:1: a start needs a thread above it"),
+    ("thread gold #e8b84a\n  start rim[5]", "3:13: there's no such nail"),
+  )
+  design = "ring rim 5 radius 100\n{lines}\n  join rim[n] to rim[n + 2]\n"
+  with_tool(() => expect_error("-", 1, "-:{message}", input: design))
+}
+
+const two_chords = """
+  gold, winding 1 of 1: cut 0.54 m
+      1:   rim.0   rim.5   rim.12
+  """
+
+test "a comment ends at a lone carriage return" with scenarios {
+  design = "ring rim 20 radius 100\nthread gold #e8b84a // on top\r"
+    + "  join rim[0] to rim[5]\n  join rim[5] to rim[12] for 0..0\r\n  start rim[0]\n"
+  totals = """
+    color  length  chords  merged  hops  knots  knots saved
+    gold   0.54 m       2       0     0      2            0
+    """
+  expect_instructions(design, [totals, legend, two_chords])
+}
+
+test "a mistake's line number counts each kind of line end once" with scenarios {
+  design = "ring rim 20 radius 100 // the frame\rthread gold #e8b84a\r\n"
+    + "  join rim[n] to rim[2n]\r  jion rim[n] to rim[3n]\r"
+  with_tool(() => {
+    write_file("design.nails", design)
+    message = "expected ring, line, nail, thread, join, start, hops, allow or board"
+    expect_error("design.nails", 1, "design.nails:4:3: {message}")
+  })
+}
+
+test "a join with no n and no for asks for its chord once" with scenarios {
+  design = """
+    ring rim 20 radius 100
+    thread gold #e8b84a
+      join rim[0] to rim[5]
+      join rim[5] to rim[12]
+      start rim[0]
+    thread red #c03030
+      join rim[1] to rim[8]
+      join rim[8] to rim[1]
+      start rim[1]
+    thread blue #2244cc
+      join rim[2] to rim[9] for 0..3
+      start rim[2]
+    """
+  totals = """
+    color  length  chords  merged  hops  knots  knots saved
+    gold   0.54 m       2       0     0      2            0
+    red    0.39 m       1       1     0      2            0
+    blue   0.39 m       1       3     0      2            0
+    """
+  red = "red, winding 1 of 1: cut 0.39 m\n    1:   rim.1   rim.8"
+  blue = "blue, winding 1 of 1: cut 0.39 m\n    1:   rim.2   rim.9"
+  expect_instructions(design, [totals, legend, two_chords, red, blue])
 }
