@@ -142,6 +142,82 @@ test "a design needs nails, and a rule needs a thread" {
 
 // The rest of these tests run the whole command.
 
+test "the last hops and allowances hold for the threads above them" with scenarios {
+  design = """
+    line row 20 from 0,0 to 190,0
+    hops 0
+    allow 9 per wrap
+    thread red #cc2233
+      join row[0] to row[5]
+      join row[7] to row[15]
+      start row[15]
+    hops 2
+    allow 2.5 per wrap
+    allow 40 per knot
+    """
+  totals = """
+    color  length  chords  merged  hops  knots  knots saved
+    red    0.25 m       2       0     2      2            2
+    """
+  windings = """
+    red, winding 1 of 1: cut 0.25 m
+        1:   row.15   row.7  ~row.6  ~row.5   row.0
+    """
+  expect_instructions(design, [totals, legend, windings])
+}
+
+test "a product with no sign binds first, and division rounds down" with scenarios {
+  design = """
+    line a 7 from 0,0 to 60,0
+    line b 7 from 0,40 to 60,40
+    thread gold #e8b84a
+      join a[n] to b[12/2n] for 1..3
+      join a[n] to b[(n - 3)/2 + 1] for 0..2
+      join a[3] to b[-4 % 7]
+      start b[6]
+    """
+  totals = """
+    color  length  chords  merged  hops  knots  knots saved
+    gold   0.51 m       6       0     0      2            0
+    """
+  windings = """
+    gold, winding 1 of 1: cut 0.51 m
+        1:   b.6   a.1   b.0   a.2   b.3   a.3   b.2
+    """
+  expect_instructions(design, [totals, legend, windings])
+}
+
+test "counting goes both ways around a ring that's moved and turned" with scenarios {
+  design = """
+    ring rim 4 radius 50 at 100,0 turn 90
+    line stem 3 from 0,0 to 50,0
+    thread gold #e8b84a
+      join stem[0] to rim[1]
+      join rim[5] to stem[2]
+      join rim[2] to rim[-1]
+      start stem[0]
+    """
+  preface = """
+    color  length  chords  merged  hops  knots  knots saved
+    gold   0.48 m       3       0     0      2            0
+
+    Nail rim.2 is also stem.2.
+    """
+  windings = """
+    gold, winding 1 of 1: cut 0.48 m
+        1:   stem.0   rim.1   rim.2   rim.3
+    """
+  expect_instructions(design, [preface, legend, windings])
+}
+
+test "a division by zero says where it is, and for which n" with scenarios {
+  design = "ring rim 6 radius 100\nthread gold #e8b84a\n  join rim[n] to rim[6 / (n - 2)]\n"
+  with_tool(() => {
+    write_file("design.nails", design)
+    expect_error("design.nails", 1, "design.nails:3:18: this divides by zero when n is 2")
+  })
+}
+
 test "a range of more than ten million values is a mistake" with scenarios {
   design = "ring rim 4 radius 101\nthread red #cc2233\n  join rim[n] to rim[n + 2] for "
   message = "-:3:36: the range gives n more than ten million values"

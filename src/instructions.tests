@@ -17,6 +17,41 @@ test "chords that overload a nail are still wound, with a warning" with scenario
   expect_instructions(design, [corner_instructions.replace("Nail a.0", "{warning}\nNail a.0")])
 }
 
+test "a shared nail has the lower of its rows' limits, and one name" with scenarios {
+  design = """
+    line a 4 from 0,0 to 123,0 wraps 3
+    line b 4 from 0,0 to 0,93 wraps 1
+    hops 1
+    thread red #cc2233
+      join a[3] to b[0]
+      start a[3]
+    thread blue #2244cc
+      join b[0] to b[3]
+      join a[1] to b[1]
+      start b[3]
+    """
+  preface = """
+    color  length  chords  merged  hops  knots  knots saved
+    red    0.34 m       1       0     0      2            0
+    blue   0.58 m       2       0     0      4            0
+
+    Warning: chords put 2 wraps on a.0, whose limit is 1.
+
+    Nail a.0 is also b.0.
+    """
+  windings = """
+    red, winding 1 of 1: cut 0.34 m
+        1:   a.3   a.0
+
+    blue, winding 1 of 2: cut 0.31 m
+        1:   b.3   a.0
+
+    blue, winding 2 of 2: cut 0.27 m
+        1:   a.1   b.1
+    """
+  expect_instructions(design, [preface, legend, windings])
+}
+
 const five_times = """
   ring rim 18 radius 100
   thread gold #e8b84a

@@ -176,6 +176,7 @@ test "a wrong paper or more than 100 sheets saves nothing" with scenarios {
   with_tool(() => {
     expect_refused("corner --svg preview.svg --template out --paper a5", 2, "a4")
     expect_refused("corner --svg preview.svg --paper a4", 2, "--paper needs --template")
+    expect_refused("corner --paper letter", 2, "--paper needs --template")
 
     write_file("long", "line row 3 from 0,0 to 25700.001,0")
     expect_refused("long --svg preview.svg --template out", 2, "101 sheets")

@@ -176,6 +176,60 @@ test "the last start holds, and a note names a shared nail as the instructions d
   expect_instructions(design, [preface, legend, windings])
 }
 
+test "a start that overloads a nail is followed, with a warning" with scenarios {
+  design = """
+    ring rim 5 radius 100 wraps 1
+    nail rim[0] wraps 2
+    thread gold #e8b84a
+      join rim[n] to rim[n + 2]
+      start rim[3]
+    """
+  preface = """
+    color  length  chords  merged  hops  knots  knots saved
+    gold   1.19 m       5       0     0      2            0
+
+    Warning: chords put 2 wraps on rim.3, whose limit is 1.
+    """
+  windings = """
+    gold, winding 1 of 1: cut 1.19 m
+        1:   rim.3   rim.0   rim.2   rim.4   rim.1   rim.3
+    """
+  expect_instructions(design, [preface, legend, windings])
+}
+
+test "a start that would open a run for another color gets a note" with scenarios {
+  design = """
+    line row 20 from 0,0 to 203,0 wraps 2
+    hops 2
+    thread red #cc2233
+      join row[0] to row[5]
+      join row[7] to row[19]
+    thread blue #2244cc
+      join row[6] to row[12]
+      join row[12] to row[14]
+      join row[14] to row[6]
+      start row[12]
+    """
+  preface = """
+    color  length  chords  merged  hops  knots  knots saved
+    red    0.61 m       2       0     0      4            0
+    blue   0.40 m       3       0     0      2            0
+
+    Note: blue can't start at row.12.
+    """
+  windings = """
+    red, winding 1 of 2: cut 0.27 m
+        1:   row.0   row.5
+
+    red, winding 2 of 2: cut 0.34 m
+        1:   row.7   row.19
+
+    blue, winding 1 of 1: cut 0.40 m
+        1:   row.6   row.12   row.14   row.6
+    """
+  expect_instructions(design, [preface, legend, windings])
+}
+
 // Red comes last, and hops past rim.2 and rim.10. `limits` are those of rim.2, rim.10 and rim.18.
 fn expect_starts(limits: [Int], teal: Str, blue: Str, instructions: Str) {
   design = """
