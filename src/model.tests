@@ -1,385 +1,368 @@
-// Runs drawn designs, reads what comes out as the hobbyist would, and compares that with the model
-// in sketch.tests.
+// A model of a design, which works from README's words and calls none of the program's code.
+import math { tau }
 import random
-import unicode
-import ./design_file
-import ./helpers { every_hop_saves_a_knot, expect_no_run_would_save, fewest_windings, read_layer }
-import ./instructions
-import ./plan
-import ./preview
-import ./sketch { Name, Pair, Sketch, distance, draw_rule, draw_sketches, in_order }
 
-fn instructions_for(sketch: Sketch) -> Text {
-  design = design_file.read_design(sketch.text())
-  instructions.write(design, plan.make_plan(design))
+pub type Spot = (F64, F64)
+
+pub fn distance(a: Spot, b: Spot) -> F64 { (a.0 - b.0).hypot(a.1 - b.1) }
+
+// A row's index and a number in it. It's written as r1.7.
+pub type Name = (Int, Int)
+
+pub type Pair = (Name, Name)
+
+pub fn in_order(a: Name, b: Name) -> Pair {
+  if a < b { (a, b) } else { (b, a) }
 }
 
-data Visit { nail: Name, is_marked: Bool }
-data Printed { color: Int, centimeters: Int, visits: List<Visit> }
+type Layout = line(from: Spot, to: Spot) | ring(radius: F64, at: Spot?, turn: F64?)
 
-fn read_number(text: Str) -> Int { text.to_int() else panic("not a number") }
+data Row { layout: Layout, size: Int, limit: Int? }
 
-fn read_centimeters(meters: Str) -> Int { read_number(meters.replace(".", "")) }
-
-fn read_name(word: Str) -> Name {
-  (row, some(number)) = word.trim_chars(ascii_set("~r,.")).cut('.') else panic("not a nail")
-  (read_number(row), read_number(number))
+table Operator | sign: Str | binding: Int {
+  plus         | "+"       | 1
+  minus        | "-"       | 1
+  times        | "*"       | 2
+  over         | "/"       | 2
+  remainder    | "%"       | 2
 }
 
-fn read_aliases(instructions: Str) -> Map<Name, Name> {
-  var aliases = Map<Name, Name>()
-  for line in instructions.lines().filter(line => line.starts_with("Nail ")) {
-    words = line.words().list()
-    for word in words[4..] { aliases[read_name(word)] = read_name(words[1]) }
+type Formula =
+  | number(Int)
+  | n
+  | negative(Formula)
+  | multiple(Int, Formula)  // as in 2n or 2(n + 1)
+  | operation(Formula, Operator, Formula)
+
+data Side { row: Int, formula: Formula }
+
+data Range { first: Int, last: Int, step: Int? }
+
+pub data Rule { from: Side, to: Side, range: Range? }
+
+pub data Sketch {
+  rows: List<Row>,
+  own_limits: List<(Name, Int)> = [],
+  reach: Int? = none,
+  per_wrap: F64? = none,
+  per_knot: F64? = none,
+  colors: List<List<Rule>> = [],
+  starts: Map<Int, Name> = Map(),  // by color
+
+  // A shared nail's other names, each with the one that it goes by.
+  aliases: Map<Name, Name> = Map(),
+}
+
+// Lines that spread out from these spots, and meet nowhere else.
+pub fn Sketch.fan(starts: [Spot]) -> Sketch {
+  Sketch {
+    rows: List.filled_by(starts.size, index => Row {
+      layout: :line(starts[index], (10 * F64(index), 100.0)),
+      size: 2,
+      limit: none,
+    }),
+  }
+}
+
+pub fn Sketch.line(from: Spot, to: Spot, size: Int) -> Sketch {
+  Sketch { rows: [Row { layout: :line(from, to), size, limit: none }] }
+}
+
+// Lists every name, in the order of the rows.
+pub fn Sketch.names(self) -> List<Name> {
+  var names = List<Name>()
+  for index, row in @rows {
+    for number in 0..row.size { names.push((index, number)) }
+  }
+
+  names
+}
+
+pub fn Sketch.spot(self, name: Name) -> Spot {
+  (row, number) = (@rows[name.0], F64(name.1))
+  match row.layout {
+    :line(from, to) => {
+      part = number / F64(row.size - 1)
+      (from.0 + part * (to.0 - from.0), from.1 + part * (to.1 - from.1))
+    }
+    :ring(radius, at, turn) => {
+      (x, y) = at else (0.0, 0.0)
+      angle = tau * ((turn else 0.0) / 360 + number / F64(row.size))
+      (x + radius * angle.sin(), y - radius * angle.cos())
+    }
+  }
+}
+
+// The margin keeps a rounding error from merging nails that are exactly 0.5 mm apart.
+fn Sketch.find_aliases(self) -> Map<Name, Name> {
+  var aliases = Map<Name, Name>(), nails = List<Name>()
+  for name in @names() {
+    if nails.first_where(nail => distance(@spot(nail), @spot(name)) < 0.5 - 1e-9) is some(nail) {
+      aliases[name] = nail
+    } else {
+      nails.push(name)
+    }
   }
 
   aliases
 }
 
-fn read_windings(instructions: Str) -> List<Printed> {
-  var windings = List<Printed>()
-  for line in instructions.lines() {
-    words = line.words().list()
-    if words is [color, "winding", _, "of", _, "cut", meters, "m"] {
-      windings.push(Printed {
-        color: read_number(color.trim_chars(ascii_set("c,"))),
-        centimeters: read_centimeters(meters),
-        visits: [],
-      })
-    } else if line.starts_with(" ") {
-      edit visits = windings[windings.size - 1].visits
-      expect words[0] == "{visits.size + 1}:"
-      for word in words[1..] {
-        visits.push(Visit { nail: read_name(word), is_marked: word.starts_with("~") })
+fn Sketch.nail(self, row: Int, number: Int) -> Name? {
+  size = @rows[row].size
+  if @rows[row].layout is :line(_, _) and not (0 <= number < size) { return none }
+
+  name = (row, (number % size + size) % size)
+  @aliases.get(name) else name
+}
+
+pub fn Sketch.are_neighbors(self, a: Name, b: Name) -> Bool {
+  @names().any(((row, number)) => {
+    ends = (@nail(row, number), @nail(row, number + 1))
+    ends == (some(a), some(b)) or ends == (some(b), some(a))
+  })
+}
+
+pub fn Sketch.limit(self, nail: Name) -> Int? {
+  if @own_limits.last_where(((name, _)) => @nail(name.0, name.1) == nail) is some((_, limit)) {
+    return limit
+  }
+
+  names = @names().filter(((row, number)) => @nail(row, number) == nail)
+  names.filter_map(((row, _)) => @rows[row].limit).min()
+}
+
+// Returns none if it divides by zero.
+fn Formula.at(self, n: Int) -> Int? {
+  match self {
+    :number(number) => number
+    :n => n
+    :negative(inner) => -(try inner.at(n))
+    :multiple(times, inner) => times * (try inner.at(n))
+    :operation(left, operator, right) => {
+      (a, b) = (try left.at(n), try right.at(n))
+      match operator {
+        :plus => a + b
+        :minus => a - b
+        :times => a * b
+        :over => try rounded_down(a, b)
+        :remainder => a - b * (try rounded_down(a, b))
       }
     }
   }
-
-  windings
 }
 
-// Lists one color's marked or unmarked stretches, each in the direction that it's wound.
-fn stretches(windings: [Printed], color: Int, is_marked: Bool) -> List<Pair> {
-  var pairs = List<Pair>()
-  for Printed { visits, .. } in windings.filter(winding => winding.color == color) {
-    for i in 1..visits.size {
-      if visits[i].is_marked == is_marked { pairs.push((visits[i - 1].nail, visits[i].nail)) }
+fn rounded_down(a: Int, b: Int) -> Int? { (F64(a) / F64(b)).floor().to_int() }
+
+// Lists a chord once for each time that the rule asks for it. A rule that divides by zero has none.
+pub fn Sketch.chords(self, rule: Rule) -> List<Pair> {
+  range = rule.range else Range { first: 0, last: @rows[rule.from.row].size - 1, step: none }
+  var chords = List<Pair>(), n = range.first
+  while n <= range.last {
+    from = @nail(rule.from.row, rule.from.formula.at(n) else return [])
+    to = @nail(rule.to.row, rule.to.formula.at(n) else return [])
+    if (from, to) is (some(a), some(b)) and a != b { chords.push(in_order(a, b)) }
+    n += range.step else 1
+  }
+
+  is_single = rule.range is none and not "{rule.from.text()}{rule.to.text()}".has('n')
+  if is_single { chords.truncate(1) }
+
+  chords
+}
+
+// The settings come last, since they hold for the whole design wherever they are.
+pub fn Sketch.text(self) -> Text {
+  var text = ""
+  for index, row in @rows { text.add("{row.text(index)}\n") }
+  for index, rules in @colors {
+    text.add("thread c{index} #{(0x1a2b3c * (index + 1)).hex(6)}\n")
+    if @starts.get(index) is some((row, number)) { text.add("start r{row}[{number}]\n") }
+    for rule in rules { text.add("{rule.text()}\n") }
+  }
+
+  for ((row, number), limit) in @own_limits { text.add("nail r{row}[{number}] wraps {limit}\n") }
+  if @reach is some(reach) { text.add("hops {reach}\n") }
+  if @per_wrap is some(length) { text.add("allow {length} per wrap\n") }
+  if @per_knot is some(length) { text.add("allow {length} per knot\n") }
+
+  text
+}
+
+// `prefix` goes before each row's name.
+pub fn Sketch.text_with(self, prefix: Str) -> Text {
+  var text = @text()
+  for row in 0..@rows.size { text = text.replace(" r{row}", " {prefix}r{row}") }
+  text
+}
+
+fn Row.text(self, index: Int) -> Text {
+  var text = ""
+  match @layout {
+    :line(from, to) => text.add("line r{index} {@size} from {from.0},{from.1} to {to.0},{to.1}")
+    :ring(radius, at, turn) => {
+      text.add("ring r{index} {@size} radius {radius}")
+      if at is some((x, y)) { text.add(" at {x},{y}") }
+      if turn is some(degrees) { text.add(" turn {degrees}") }
     }
   }
 
-  pairs
+  if @limit is some(limit) { text.add(" wraps {limit}") }
+
+  text
 }
 
-test "nails under 0.5 mm apart are one, which goes by its first name" (seed: u32) {
-  for sketch in draw_sketches(seed) {
-    expect read_aliases(instructions_for(sketch)) == sketch.aliases
-    for alias, name in sketch.aliases {
-      expect name.0 < alias.0 and not sketch.aliases.has(name)
-      expect distance(sketch.spot(name), sketch.spot(alias)) < 0.5 - 1e-10
-    }
+pub fn Rule.text(self) -> Text {
+  var text = "join {@from.text()} to {@to.text()}"
+  if @range is some(range) {
+    text.add(" for {range.first}..{range.last}")
+    if range.step is some(step) { text.add(" by {step}") }
+  }
 
-    spots = sketch.names().filter(name => not sketch.aliases.has(name)).map(n => sketch.spot(n))
-    for i, spot in spots {
-      expect spots[..i].all(other => distance(spot, other) > 0.5 - 1e-8)
+  text
+}
+
+fn Side.text(self) -> Text { "r{@row}[{@formula.text(0)}]" }
+
+// Has parentheses only if its operator binds less tightly than `binding`.
+fn Formula.text(self, binding: Int) -> Text {
+  match self {
+    :number(number) => "{number}"
+    :n => "n"
+    :negative(inner) => "-{inner.text(3)}"
+    :multiple(times, inner) => if inner is :n { "{times}n" } else { "{times}({inner.text(0)})" }
+    :operation(left, operator, right) => {
+      text = "{left.text(operator.binding)} {operator.sign} {right.text(operator.binding + 1)}"
+      if operator.binding < binding { "({text})" } else { text }
     }
   }
 }
 
-test "rows that meet at one spot share a nail, wherever the design is moved to" (seed: u32) {
-  var rng = random.new(seed)
-  starts = List.filled_by(12, _ => (F64(rng.below(6)) / 4, F64(rng.below(3)) / 4))
-  aliases = read_aliases(instructions_for(Sketch.fan(starts)))
-  nails = List.filled_by(starts.size, row => aliases.get((row, 0)) else (row, 0))
-  for row, start in starts {
-    for other in 0..row {
-      if starts[other] == start { expect nails[other] == nails[row] }
+fn pick<T: Copy>(edit rng: random.Rng, choices: [T]) -> T { choices[rng.below(choices.size)] }
+
+// Draws up to four rows, with their limits and the settings. It has no colors yet.
+pub fn draw_board(edit rng: random.Rng) -> Sketch {
+  var sketch = Sketch { rows: [] }
+  for _ in 0..=rng.below(4) { sketch.rows.push(draw_row(edit rng, sketch)) }
+  sketch.aliases = sketch.find_aliases()
+
+  names = sketch.names()
+  for _ in 0..rng.below(6) {
+    name = pick(edit rng, names)
+    for _ in 0..=rng.below(2) { sketch.own_limits.push((name, rng.below(8))) }
+  }
+
+  if rng.chance(0.8) { sketch.reach = rng.below(8) }
+  if rng.chance(0.5) { sketch.per_wrap = F64(rng.below(200)) / 10 }
+  if rng.chance(0.5) { sketch.per_knot = F64(rng.below(2000)) / 10 }
+
+  sketch
+}
+
+// Draws some whole designs.
+pub fn draw_sketches(seed: u32) -> List<Sketch> {
+  var rng = random.new(seed), sketches = List<Sketch>()
+  for _ in 0..8 {
+    var sketch = draw_board(edit rng)
+    for _ in 0..=rng.below(3) {
+      var rules = List<Rule>()
+      for _ in 0..rng.below(6) {
+        // The program refuses a rule that gives no chords, as readback.tests checks.
+        rule = draw_rule(edit rng, sketch)
+        if not sketch.chords(rule).is_empty() { rules.push(rule) }
+      }
+
+      sketch.colors.push(rules)
+    }
+
+    sketches.push(sketch)
+  }
+
+  for edit sketch in sketches {
+    for color in 0..sketch.colors.size {
+      if rng.chance(0.5) { sketch.starts[color] = pick(edit rng, sketch.names()) }
     }
   }
 
-  (right, down) = (F64(rng.between(-40, 40)) / 8, F64(rng.between(-40, 40)) / 8)
-  moved = Sketch.fan(starts.map(((x, y)) => (x + right, y + down)))
-  expect read_aliases(instructions_for(moved)) == aliases
+  sketches
 }
 
-test "a rule is refused just when it gives no chords, or divides by zero" (seed: u32) {
-  var rng = random.new(seed)
-  for sketch in draw_sketches(seed) {
-    for _ in 0..10 {
-      rule = draw_rule(edit rng, sketch)
-      text = Sketch { ..sketch, colors: [[rule]] }.text()
-      if sketch.chords(rule).is_empty() {
-        expect design_file.read_design(text) fails mistake
-          and text.lines()[mistake.line - 1] == rule.text()
+// Draws rows that all lie on one circle or one line, with nails at its quarters and between them.
+pub fn draw_overlay(edit rng: random.Rng, row_count: Int) -> Sketch {
+  (is_ring, gaps) = (rng.chance(0.5), 4 * rng.between(1, 12))
+  end = pick(edit rng, [(400.0, 0.0), (0.0, -400.0), (300.0, 200.0)])
+  var sketch = Sketch { rows: [] }
+  for _ in 0..row_count {
+    size = gaps * rng.between(1, 4)
+    sketch.rows.push(
+      if is_ring {
+        Row { layout: :ring(150, none, none), size, limit: none }
       } else {
-        expect design_file.read_design(text) succeeds
+        Row { layout: :line((0.0, 0.0), end), size: size + 1, limit: none }
       }
-    }
+    )
+  }
+
+  sketch.aliases = sketch.find_aliases()
+  sketch
+}
+
+pub fn Sketch.first_row_alone(self) -> Sketch { Sketch { rows: [@rows[0]] } }
+
+// Rows often meet, cross or run along each other, since they're laid out on a coarse grid.
+fn draw_row(edit rng: random.Rng, earlier: Sketch) -> Row {
+  limit = if rng.chance(0.6) { some(rng.below(8)) } else { none }
+  if rng.chance(0.5) {
+    radius = pick(edit rng, [20.0, 40.0, 62.5, 100.0])
+    at = if rng.chance(0.5) { some(draw_spot(edit rng, earlier)) } else { none }
+    turn = if rng.chance(0.5) { some(7.5 * F64(rng.between(-60, 60))) } else { none }
+    return Row { layout: :ring(radius, at, turn), size: rng.between(2, 24), limit }
+  }
+
+  size = rng.between(2, 9)
+  from = draw_spot(edit rng, earlier)
+  (right, down) = pick(edit rng, [(1.0, 0.0), (0.0, 1.0), (-1.0, 0.0), (0.0, -1.0), (1.0, -2.0)])
+  length = pick(edit rng, [130.0, 20 * F64(size - 1), 10 * F64(size - 1), F64(size - 1)])
+  Row { layout: :line(from, (from.0 + right * length, from.1 + down * length)), size, limit }
+}
+
+// A point of the grid, or one that's on or near an earlier nail.
+fn draw_spot(edit rng: random.Rng, earlier: Sketch) -> Spot {
+  if earlier.rows.is_empty() or rng.chance(0.4) {
+    return (20 * F64(rng.between(-2, 2)), 20 * F64(rng.between(-2, 2)))
+  }
+
+  (x, y) = earlier.spot(pick(edit rng, earlier.names()))
+  offsets = [0.0, 0.0, 0.0, 0.25, -0.375, 0.5, -0.75]
+  ((x * 8).round() / 8 + pick(edit rng, offsets), (y * 8).round() / 8 + pick(edit rng, offsets))
+}
+
+pub fn draw_rule(edit rng: random.Rng, sketch: Sketch) -> Rule {
+  first = rng.between(-12, 12)
+  step = if rng.chance(0.5) { some(rng.between(1, 5)) } else { none }
+  range = Range { first, last: first + rng.below(25), step }
+  Rule {
+    from: draw_side(edit rng, sketch),
+    to: draw_side(edit rng, sketch),
+    range: if rng.chance(0.5) { some(range) } else { none },
   }
 }
 
-// The instructions, or else the mistake and where it is.
-fn outcome_of(text: Str) -> Text {
-  design = design_file.read_design(text) catch e { return "{e.line}:{e.column} {e.message}" }
-  instructions.write(design, plan.make_plan(design))
+// Half are like 2n + 1, as most real rules are.
+fn draw_side(edit rng: random.Rng, sketch: Sketch) -> Side {
+  usual: Formula = :operation(:multiple(rng.below(8), :n), :plus, :number(rng.below(8)))
+  formula = if rng.chance(0.5) { usual } else { draw_formula(edit rng, depth: 3) }
+  Side { row: rng.below(sketch.rows.size), formula }
 }
 
-test "a design means the same, whichever line ends it's saved with" (seed: u32) {
-  var rng = random.new(seed)
-  for sketch in draw_sketches(seed) {
-    var lines = sketch.text().lines().map(line => copy line)
-    for extra in ["", "", "// hops 0", "jion"] {
-      if rng.chance(0.4) { lines.insert(rng.below(lines.size + 1), extra) }
-    }
-
-    for edit line in lines {
-      if rng.chance(0.3) { line.add(" // a comment") }
-    }
-
-    var mixed = ""
-    for line in lines {
-      mixed.add(line)
-
-      // After a carriage return, a line feed would make a pair, and not an empty line.
-      mixed.add(["\r", "\r\n", "\n"][rng.below(if mixed.ends_with("\r") { 2 } else { 3 })])
-    }
-
-    expected = outcome_of(lines.join("\n"))
-    for text in [lines.join("\r"), lines.join("\r\n"), mixed] {
-      expect outcome_of(text) == expected
-    }
-  }
-}
-
-test "every chord is wound once in its color, and the rest is marked hops" (seed: u32) {
-  for sketch in draw_sketches(seed) {
-    windings = read_windings(instructions_for(sketch))
-    expect windings.all(winding => not winding.visits[0].is_marked)
-    for color, rules in sketch.colors {
-      asked_for = Set.of(rules.flat_map(rule => sketch.chords(rule)))
-      wound = stretches(windings, color, is_marked: false).map(((a, b)) => in_order(a, b))
-      expect wound.size == asked_for.size and Set.of(wound) == asked_for
-
-      for (a, b) in stretches(windings, color, is_marked: true) {
-        expect sketch.are_neighbors(a, b) and not asked_for.has(in_order(a, b))
-      }
-    }
-  }
-}
-
-test "each winding's nails line up in a table" (seed: u32) {
-  for sketch in draw_sketches(seed) {
-    for section in instructions_for(sketch).split_text("\n\n") {
-      (title, some(lines)) = section.cut('\n') else continue
-      if not title.contains(": cut ") { continue }
-
-      rows = lines.lines().map(line => line.words().map(word => {
-        if word.ends_with(":") {
-          word.pad_start(6)
-        } else if word.starts_with("~") {
-          copy word
-        } else {
-          " {word}"
-        }
-      }))
-
-      expect lines.trim_end() == unicode.format_table(rows, [:right]).trim_end()
-    }
-  }
-}
-
-test "a nail that's over its limit has a warning, and no hop" (seed: u32) {
-  for sketch in draw_sketches(seed) {
-    instructions = instructions_for(sketch)
-    visits = read_windings(instructions).flat_map(winding => winding.visits)
-    var warnings = List<Text>()
-    for nail in sketch.names() {
-      wraps = visits.count(visit => visit.nail == nail)
-      limit = sketch.limit(nail) else continue
-      if wraps <= limit { continue }
-
-      counted = wraps.with_noun("wrap", "wraps")
-      warnings.push("Warning: chords put {counted} on r{nail.0}.{nail.1}, whose limit is {limit}.")
-      for i, visit in visits {
-        if visit.is_marked { expect visit.nail != nail and visits[i - 1].nail != nail }
-      }
-    }
-
-    expect instructions.lines().filter(line => line.starts_with("Warning")).join("\n")
-      == warnings.join("\n")
-  }
-}
-
-test "the instructions have no needless knot or hop" (seed: u32) {
-  for sketch in draw_sketches(seed) {
-    (windings, names) = (read_windings(instructions_for(sketch)), sketch.names())
-    for _, own in windings.group_by(winding => winding.color) {
-      numbered = own.map(winding => winding.visits.map(visit => {
-        "{if visit.is_marked { "~" } else { "" }}{names.find(visit.nail) else panic("not a nail")}"
-      }))
-
-      layer = read_layer(numbered.map(nails => nails.join(" ")).join("|"))
-      expect own.size == fewest_windings(layer.stretches())
-      expect every_hop_saves_a_knot(layer)
-    }
-  }
-}
-
-test "no open run would save a knot where rows meet or overlap" (seed: u32) {
-  for sketch in draw_sketches(seed) {
-    design = design_file.read_design(sketch.text())
-    expect_no_run_would_save(design, plan.make_plan(design))
-  }
-}
-
-test "each length is enough, by less than a centimeter" (seed: u32) {
-  for sketch in draw_sketches(seed) {
-    for Printed { visits, centimeters, .. } in read_windings(instructions_for(sketch)) {
-      var needed = 2 * (sketch.per_knot else 100.0) + F64(visits.size) * (sketch.per_wrap else 5.0)
-      for i in 1..visits.size {
-        needed += distance(sketch.spot(visits[i - 1].nail), sketch.spot(visits[i].nail))
-      }
-
-      expect -1e-6 < F64(10 * centimeters) - needed < 10 - 1e-11
-    }
-  }
-}
-
-test "the totals add up" (seed: u32) {
-  for sketch in draw_sketches(seed) {
-    instructions = instructions_for(sketch)
-    windings = read_windings(instructions)
-    without_hops = read_windings(instructions_for(Sketch { ..sketch, reach: 0 }))
-    for color, rules in sketch.colors {
-      [name, meters, "m", chords, merged, hops, knots, saved] =
-        instructions.lines()[1 + color].words().list() else panic("not a total")
-      own = windings.filter(winding => winding.color == color)
-      asked_for = rules.flat_map(rule => sketch.chords(rule))
-      expect name == "c{color}"
-      expect read_centimeters(meters) == own.sum(winding => winding.centimeters)
-      expect read_number(chords) == Set.of(asked_for).size
-      expect read_number(merged) == asked_for.size - Set.of(asked_for).size
-      expect read_number(hops) == stretches(windings, color, is_marked: true).size
-      expect read_number(knots) == 2 * own.size
-      expect read_number(saved) == 2 * (without_hops.count(each => each.color == color) - own.size)
-    }
-  }
-}
-
-test "a color is first tied on at its start, or else has a note, and never both" (seed: u32) {
-  for sketch in draw_sketches(seed) {
-    instructions = instructions_for(sketch)
-    windings = read_windings(instructions)
-    var notes = ""
-    for color, name in sketch.starts {
-      nail = sketch.aliases.get(name) else name
-      if windings.first_where(winding => winding.color == color) is some(first)
-          and first.visits[0].nail == nail {
-        continue
-      }
-
-      notes.add("Note: c{color} can't start at r{nail.0}.{nail.1}.\n")
-    }
-
-    expect instructions.count("Note:") == notes.count("Note:")
-    expect instructions.contains("\n{notes}\nTie on")
-  }
-}
-
-test "starts change no total, and no color that has none" (seed: u32) {
-  for sketch in draw_sketches(seed) {
-    (chosen, usual) =
-      (instructions_for(sketch), instructions_for(Sketch { ..sketch, starts: Map() }))
-    expect chosen.cut_text("\n\n").0 == usual.cut_text("\n\n").0
-    expect read_windings(chosen).filter(winding => not sketch.starts.has(winding.color))
-      == read_windings(usual).filter(winding => not sketch.starts.has(winding.color))
-  }
-}
-
-fn read_elements(svg: Str, tag: Str) -> List<List<F64>> {
-  svg.split_text(tag)
-    .list()[1..]
-    .map(element => element.cut('>').0.split('"').filter_map(part => part.to_float()))
-}
-
-// Checks that the elements of one kind begin with these numbers, in this order.
-fn expect_drawn(svg: Str, tag: Str, expected: [List<F64>]) {
-  drawn = read_elements(svg, tag)
-  expect drawn.size == expected.size
-  for i, numbers in expected {
-    for j, number in numbers { expect (drawn[i][j] - number).abs() < 0.001 }
-  }
-}
-
-fn coordinates(sketch: Sketch, nails: [Name]) -> List<F64> {
-  nails.flat_map(nail => [sketch.spot(nail).0, sketch.spot(nail).1])
-}
-
-test "the preview has the same threads and knots as the instructions" (seed: u32) {
-  for sketch in draw_sketches(seed) {
-    design = design_file.read_design(sketch.text())
-    layers = preview.draw(design, plan.make_plan(design)).split_text("<g stroke=").list()[1..]
-    windings = read_windings(instructions_for(sketch))
-    expect layers.size == sketch.colors.size
-    for color, layer in layers {
-      expect layer.starts_with("\"#{(0x1a2b3c * (color + 1)).hex(6)}\"")
-      expect layer.contains("<title>c{color}</title>")
-
-      (solid, some(rest)) = layer.cut_text("<g stroke-dasharray") else panic("nothing is dashed")
-      parts = rest.split_text("</g>").list()
-      for (part, is_marked) in [(solid, false), (parts[0], true)] {
-        pairs = stretches(windings, color, is_marked).map(((a, b)) => in_order(a, b))
-        expect_drawn(part, "<line", pairs.map(((a, b)) => coordinates(sketch, [a, b])))
-      }
-
-      knots = windings
-        .filter(winding => winding.color == color)
-        .flat_map(winding => [winding.visits[0].nail, winding.visits[winding.visits.size - 1].nail])
-      expect_drawn(parts[1], "<circle", knots.map(nail => coordinates(sketch, [nail])))
-      expect parts[1..].all(part => not part.contains("<line"))
-    }
-  }
-}
-
-test "a hop's spaces show, however often the thread crosses that gap" (seed: u32) {
-  for sketch in draw_sketches(seed) {
-    design = design_file.read_design(sketch.text())
-    svg = preview.draw(design, plan.make_plan(design))
-    for group in svg.split_text("stroke-dasharray=\"").list()[1..] {
-      [dash, space] = group.cut('"').0.words().filter_map(word => word.to_float())
-        else panic("not a dash pattern")
-      hops = read_elements(group.cut_text("</g>").0, "<line")
-        .map(numbers => ((numbers[0], numbers[1]), (numbers[2], numbers[3])))
-      for (from, to) in hops {
-        // A line's pattern begins at its first end.
-        first_space = dash + space / 2
-        if first_space > distance(from, to) { continue }
-
-        for (start, _) in hops.filter(hop => hop == (from, to) or hop == (to, from)) {
-          along = if start == from { first_space } else { distance(from, to) - first_space }
-          expect along % (dash + space) > dash
-        }
-      }
-    }
-  }
-}
-
-test "the preview shows every nail in its place, and no thread outside the colors" (seed: u32) {
-  for sketch in draw_sketches(seed) {
-    design = design_file.read_design(sketch.text())
-    svg = preview.draw(design, plan.make_plan(design))
-    (threads, some(rest)) = svg.cut_text("<g fill=") else panic("there are no nails")
-    expect not threads.cut_text("<g ").0.contains("<line") and not rest.contains("<line")
-
-    nails = sketch.names().filter(name => not sketch.aliases.has(name))
-    expect_drawn(rest, "<circle", nails.map(nail => coordinates(sketch, [nail])))
-
-    [left, top, width, height] = svg.split('"')
-        .list()[7]
-        .words()
-        .filter_map(word => word.to_float())
-      else panic("not a viewBox")
-    for (x, y) in nails.map(nail => sketch.spot(nail)) {
-      expect left < x < left + width and top < y < top + height
+fn draw_formula(edit rng: random.Rng, depth: Int) -> Formula {
+  match rng.below(if depth == 0 { 2 } else { 8 }) {
+    0 => :n
+    1 => :number(rng.below(12))
+    2 => :negative(draw_formula(edit rng, depth - 1))
+    3 => :multiple(rng.below(6), draw_formula(edit rng, depth - 1))
+    else => {
+      left = draw_formula(edit rng, depth - 1)
+      :operation(left, pick(edit rng, Operator.all), draw_formula(edit rng, depth - 1))
     }
   }
 }

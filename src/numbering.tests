@@ -1,10 +1,10 @@
 // Reads the numbers in the previews of drawn boards, and compares them with the model in
-// sketch.tests.
+// model.tests.
 import random
 import ./design_file
+import ./model { Name, Sketch, Spot, distance, draw_board, draw_overlay }
 import ./plan
 import ./preview
-import ./sketch { Name, Sketch, Spot, distance, draw_board, draw_overlay }
 
 // Its letters are taken to be 0.6 of the font's size wide. `start` is how far along they begin.
 pub data Written { text: Text, at: Spot, angle: F64, font_size: F64, start: F64, length: F64 }

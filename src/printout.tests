@@ -1,12 +1,12 @@
 // Reads the templates of drawn designs as the hobbyist would, by joining the sheets along their
-// outlines, and compares that with the model in sketch.tests.
+// outlines, and compares that with the model in model.tests.
 import random
 import ./design_file
 import ./instructions
+import ./model { Name, Sketch, Spot, distance, draw_sketches }
 import ./numbering { Written, nails_of, read_attribute, read_labels, read_measure, read_number }
 import ./plan
 import ./preview
-import ./sketch { Name, Sketch, Spot, distance, draw_sketches }
 import ./template { Template }
 import ./tiles { Grid, Paper }
 
