@@ -3,6 +3,8 @@ import ./design { Design, Span }
 import ./plan { Layer, Plan, Stretch }
 import ./winding { Step, Winding }
 
+pub fn read_number(text: Str) -> Int { text.to_int() else panic("not a number") }
+
 // Reads windings such as "0 4 ~3 | 5 6".
 pub fn read_layer(windings: Str) -> Layer {
   Layer { windings: windings.split('|').map(read_winding), knots_saved: 0 }

@@ -78,6 +78,9 @@ pub fn Sketch.names(self) -> List<Name> {
   names
 }
 
+// Lists each nail, by its name in the instructions.
+pub fn Sketch.nails(self) -> List<Name> { @names().filter(name => not @aliases.has(name)) }
+
 pub fn Sketch.spot(self, name: Name) -> Spot {
   (row, number) = (@rows[name.0], F64(name.1))
   match row.layout {

@@ -1,4 +1,4 @@
-import ./design_file
+import ./svg { preview_of, read_labels }
 
 const cross = """
   ring rim 4 radius 50
@@ -8,11 +8,6 @@ const cross = """
     join rim[1] to rim[3]
 
   """
-
-fn preview_of(text: Str) -> Text {
-  design = design_file.read_design(text)
-  draw(design, plan.make_plan(design))
-}
 
 test "the preview is at full size, with a margin" {
   expect preview_of(cross).contains(`width="112mm" height="112mm" viewBox="-56 -56 112 112"`)
@@ -34,13 +29,13 @@ test "nails stand out from the board" {
 }
 
 test "a crowded row has only its round numbers" {
-  svg = preview_of("ring rim 200 radius 100")
-  expect svg.count("<text") == 40 and svg.contains(">rim.0<") and svg.contains(">195<")
+  names = names_in("ring rim 200 radius 100")
+  expect names.size == 40 and names.has("rim.0") and names.has("195")
 }
 
 test "a ring's last number doesn't run into its first" {
-  svg = preview_of("ring rim 216 radius 100")
-  expect svg.contains(">210<") and not svg.contains(">215<")
+  names = names_in("ring rim 216 radius 100")
+  expect names.has("210") and not names.has("215")
 }
 
 test "hops are dashed" {
@@ -65,13 +60,15 @@ test "a hop there and back has its dashes in the same places both ways" {
   expect hops.size == 4 and hops == hops.reversed()
 }
 
-fn labels_in(text: Str) -> List<Text> {
-  preview_of(text).lines().filter(line => line.starts_with("<text")).map(line => copy line)
+fn markup_of_labels(text: Str) -> List<Text> {
+  read_labels(preview_of(text)).map(label => label.markup)
 }
+
+fn names_in(text: Str) -> List<Text> { read_labels(preview_of(text)).map(label => label.text) }
 
 // The line's name would run into the ring's, so it moves to the line's other side.
 test "a ring is numbered clockwise on its outside, and a line from its start" {
-  expect labels_in("ring rim 4 radius 50\nline a 3 from 0,-49 to 40,-49") == [
+  expect markup_of_labels("ring rim 4 radius 50\nline a 3 from 0,-49 to 40,-49") == [
     `<text x="0" y="-52.4" transform="rotate(0 0 -52.4)">rim.0</text>`,
     `<text x="52.4" y="0">1</text>`,
     `<text x="0" y="52.4">2</text>`,
@@ -82,12 +79,8 @@ test "a ring is numbered clockwise on its outside, and a line from its start" {
   ]
 }
 
-fn names_in(text: Str) -> List<Text> {
-  labels_in(text).map(label => label.cut('>').1?.cut('<').0 else panic("not a label"))
-}
-
 test "a row that lies wholly on a later one is numbered" {
-  labels = labels_in("ring coarse 4 radius 100\nring fine 8 radius 100")
+  labels = markup_of_labels("ring coarse 4 radius 100\nring fine 8 radius 100")
   expect labels.has(`<text x="0" y="-104.8" transform="rotate(0 0 -104.8)">coarse.0</text>`)
   expect labels.any(label => label.contains(">fine.1<"))
 
@@ -114,12 +107,10 @@ test "lines that overlap are told apart, even if they share just one nail" {
 }
 
 test "a row that's hemmed in is still named, beside its own nail" {
-  labels = labels_in("""
+  svg = preview_of("""
     line a 1001 from 0,0 to 1000,0
     line b 1001 from 0,20 to 1000,20
     line c 2 from 500,0 to 500,10
     """)
-  expect labels.last() is some(label)
-    and label.contains(`x="494" y="10"`)
-    and label.contains(">c.1<")
+  expect read_labels(svg).last() is some(label) and (label.text, label.at) == ("c.1", (494.0, 10.0))
 }

@@ -2,11 +2,12 @@
 // outlines, and compares that with the model in model.tests.
 import random
 import ./design_file
+import ./helpers { read_number }
 import ./instructions
 import ./model { Name, Sketch, Spot, distance, draw_sketches }
-import ./numbering { Written, nails_of, read_attribute, read_labels, read_measure, read_number }
 import ./plan
 import ./preview
+import ./svg { Written, read_attribute, read_labels, read_measure }
 import ./template { Template }
 import ./tiles { Grid, Paper }
 
@@ -25,7 +26,7 @@ fn upright_size(paper: Paper) -> Spot {
 
 // The top left and bottom right corners of the rectangle around the nails.
 fn bounds(sketch: Sketch) -> (Spot, Spot) {
-  spots = nails_of(sketch).map(nail => sketch.spot(nail))
+  spots = sketch.nails().map(nail => sketch.spot(nail))
   var low = spots[0], high = spots[0]
   for (x, y) in spots {
     low = (min(low.0, x), min(low.1, y))
@@ -112,7 +113,7 @@ test "joined sheets have a cross on each nail that's wrapped, and a ring on the 
   paper: Paper,
 ) {
   for sketch in draw_sketches(seed) {
-    (printout, nails) = (print_out(sketch, paper), nails_of(sketch))
+    (printout, nails) = (print_out(sketch, paper), sketch.nails())
     driven = nails.filter(nail => printout.wraps(nail)).map(nail => sketch.spot(nail))
     spare = nails.filter(nail => not printout.wraps(nail)).map(nail => sketch.spot(nail))
     expect printout.summary.starts_with("Nails: {driven.size} to drive and {spare.size} spare,")
@@ -139,7 +140,7 @@ fn Printed.labels(self) -> List<Written> {
 // The nail that a reader takes a label for, which is the nearest.
 fn Printed.nail_beside(self, label: Written, sketch: Sketch) -> Name {
   at = @on_board(label.at)
-  nails_of(sketch).min_by(nail => distance(sketch.spot(nail), at)) else panic("there are no nails")
+  sketch.nails().min_by(nail => distance(sketch.spot(nail), at)) else panic("there are no nails")
 }
 
 fn expect_good_labels(sketch: Sketch, paper: Paper, prefix: Str = "") {
@@ -156,7 +157,7 @@ fn expect_good_labels(sketch: Sketch, paper: Paper, prefix: Str = "") {
       }
     }
 
-    for nail in nails_of(sketch) {
+    for nail in sketch.nails() {
       if each.beyond(sketch.spot(nail)) < -0.002 { expect named.has(nail.0) }
     }
   }
@@ -169,11 +170,15 @@ test "each sheet names its rows, and its labels are whole and beside their nails
   for sketch in draw_sketches(seed) { expect_good_labels(sketch, paper) }
 }
 
-test "so it is with names of any length" (seed: u32, paper: Paper, length: u8) {
+test "a sheet's labels are whole and beside their nails, however long the names" (
+  seed: u32,
+  paper: Paper,
+  length: u8,
+) {
   for sketch in draw_sketches(seed) { expect_good_labels(sketch, paper, "n".repeat(length)) }
 }
 
-test "so it is with nails in the very corners of their tiles" {
+test "a sheet's labels are whole and beside their nails, even in the very corners of a tile" {
   expect_good_labels(
     Sketch.line((0.0, 0.0), (340.0, 514.0), each(2, 3, 41)),
     :a4,

@@ -3,11 +3,13 @@
 import random
 import unicode
 import ./design_file
-import ./helpers { every_hop_saves_a_knot, expect_no_run_would_save, fewest_windings, read_layer }
+import ./helpers {
+  every_hop_saves_a_knot, expect_no_run_would_save, fewest_windings, read_layer, read_number,
+}
 import ./instructions
 import ./model { Name, Pair, Sketch, distance, draw_rule, draw_sketches, in_order }
 import ./plan
-import ./preview
+import ./svg { preview_of, read_elements }
 
 fn instructions_for(sketch: Sketch) -> Text {
   design = design_file.read_design(sketch.text())
@@ -16,8 +18,6 @@ fn instructions_for(sketch: Sketch) -> Text {
 
 data Visit { nail: Name, is_marked: Bool }
 data Printed { color: Int, centimeters: Int, visits: List<Visit> }
-
-fn read_number(text: Str) -> Int { text.to_int() else panic("not a number") }
 
 fn read_centimeters(meters: Str) -> Int { read_number(meters.replace(".", "")) }
 
@@ -78,7 +78,7 @@ test "nails under 0.5 mm apart are one, which goes by its first name" (seed: u32
       expect distance(sketch.spot(name), sketch.spot(alias)) < 0.5 - 1e-10
     }
 
-    spots = sketch.names().filter(name => not sketch.aliases.has(name)).map(n => sketch.spot(n))
+    spots = sketch.nails().map(n => sketch.spot(n))
     for i, spot in spots {
       expect spots[..i].all(other => distance(spot, other) > 0.5 - 1e-8)
     }
@@ -295,12 +295,6 @@ test "starts change no total, and no color that has none" (seed: u32) {
   }
 }
 
-fn read_elements(svg: Str, tag: Str) -> List<List<F64>> {
-  svg.split_text(tag)
-    .list()[1..]
-    .map(element => element.cut('>').0.split('"').filter_map(part => part.to_float()))
-}
-
 // Checks that the elements of one kind begin with these numbers, in this order.
 fn expect_drawn(svg: Str, tag: Str, expected: [List<F64>]) {
   drawn = read_elements(svg, tag)
@@ -316,8 +310,7 @@ fn coordinates(sketch: Sketch, nails: [Name]) -> List<F64> {
 
 test "the preview has the same threads and knots as the instructions" (seed: u32) {
   for sketch in draw_sketches(seed) {
-    design = design_file.read_design(sketch.text())
-    layers = preview.draw(design, plan.make_plan(design)).split_text("<g stroke=").list()[1..]
+    layers = preview_of(sketch.text()).split_text("<g stroke=").list()[1..]
     windings = read_windings(instructions_for(sketch))
     expect layers.size == sketch.colors.size
     for color, layer in layers {
@@ -342,8 +335,7 @@ test "the preview has the same threads and knots as the instructions" (seed: u32
 
 test "a hop's spaces show, however often the thread crosses that gap" (seed: u32) {
   for sketch in draw_sketches(seed) {
-    design = design_file.read_design(sketch.text())
-    svg = preview.draw(design, plan.make_plan(design))
+    svg = preview_of(sketch.text())
     for group in svg.split_text("stroke-dasharray=\"").list()[1..] {
       [dash, space] = group.cut('"').0.words().filter_map(word => word.to_float())
         else panic("not a dash pattern")
@@ -365,12 +357,11 @@ test "a hop's spaces show, however often the thread crosses that gap" (seed: u32
 
 test "the preview shows every nail in its place, and no thread outside the colors" (seed: u32) {
   for sketch in draw_sketches(seed) {
-    design = design_file.read_design(sketch.text())
-    svg = preview.draw(design, plan.make_plan(design))
+    svg = preview_of(sketch.text())
     (threads, some(rest)) = svg.cut_text("<g fill=") else panic("there are no nails")
     expect not threads.cut_text("<g ").0.contains("<line") and not rest.contains("<line")
 
-    nails = sketch.names().filter(name => not sketch.aliases.has(name))
+    nails = sketch.nails()
     expect_drawn(rest, "<circle", nails.map(nail => coordinates(sketch, [nail])))
 
     [left, top, width, height] = svg.split('"')

@@ -1,5 +1,6 @@
 import ./design_file
-import ./numbering { read_labels, read_number }
+import ./helpers { read_number }
+import ./svg { read_labels }
 
 test "a sheet has its outline, its place, a bar, and a mark and a label for each nail" {
   design = design_file.read_design("""

@@ -1,49 +1,12 @@
 // Reads the numbers in the previews of drawn boards, and compares them with the model in
 // model.tests.
 import random
-import ./design_file
+import ./helpers { read_number }
 import ./model { Name, Sketch, Spot, distance, draw_board, draw_overlay }
-import ./plan
-import ./preview
-
-// Its letters are taken to be 0.6 of the font's size wide. `start` is how far along they begin.
-pub data Written { text: Text, at: Spot, angle: F64, font_size: F64, start: F64, length: F64 }
+import ./svg { Written, preview_of, read_labels, read_measure }
 
 // A number alone is taken to be of the row that was last named.
 data Label { nail: Name, has_name: Bool, at: Spot, font_size: F64 }
-
-pub fn read_attribute(element: Str, name: Str) -> Text? {
-  (try element.cut_text(" {name}=\"").1).cut('"').0
-}
-
-pub fn read_measure(element: Str, name: Str) -> F64 {
-  read_attribute(element, name)?.to_float() else panic("not a measure")
-}
-
-pub fn read_number(text: Str) -> Int { text.to_int() else panic("not a number") }
-
-fn preview_of(text: Str) -> Text {
-  design = design_file.read_design(text)
-  preview.draw(design, plan.make_plan(design))
-}
-
-pub fn read_labels(svg: Str) -> List<Written> {
-  svg.split_text("<text").list()[1..].map(element => {
-    (tag, some(rest)) = element.cut('>') else panic("not a label")
-    turn = read_attribute(tag, "transform") else "rotate(0"
-    degrees = turn.trim_prefix("rotate(").cut(' ').0.to_float() else panic("not an angle")
-    (text, font_size) = (rest.cut('<').0, read_measure(svg, "font-size"))
-    length = read_attribute(tag, "textLength")?.to_float() else (0.6 * F64(text.size) * font_size)
-    start = match read_attribute(tag, "text-anchor") else "middle" {
-      "start" => 0.0
-      "end" => -length
-      else => -length / 2
-    }
-
-    at = (read_measure(tag, "x"), read_measure(tag, "y"))
-    Written { text, at, angle: degrees.to_radians(), font_size, start, length }
-  })
-}
 
 fn labels_of(sketch: Sketch) -> List<Label> {
   var labels = List<Label>()
@@ -67,11 +30,6 @@ fn draw_boards(seed: u32) -> List<Sketch> {
   boards
 }
 
-// Each nail, by its name in the instructions.
-pub fn nails_of(sketch: Sketch) -> List<Name> {
-  sketch.names().filter(name => not sketch.aliases.has(name))
-}
-
 fn nearest(sketch: Sketch, nails: [Name], at: Spot) -> Name? {
   try nails.min_by(nail => distance(sketch.spot(nail), at))
 }
@@ -79,7 +37,7 @@ fn nearest(sketch: Sketch, nails: [Name], at: Spot) -> Name? {
 test "every label stands beside the nail that the instructions call by it" (seed: u32) {
   for sketch in draw_boards(seed) {
     for Label { nail, at, font_size, .. } in labels_of(sketch) {
-      expect nearest(sketch, nails_of(sketch).filter(each => each.0 == nail.0), at) == nail
+      expect nearest(sketch, sketch.nails().filter(each => each.0 == nail.0), at) == nail
       expect distance(sketch.spot(nail), at) < 2 * font_size
     }
   }
@@ -88,7 +46,7 @@ test "every label stands beside the nail that the instructions call by it" (seed
 test "every row that the instructions name has a label with its name" (seed: u32) {
   for sketch in draw_boards(seed) {
     named = labels_of(sketch).filter(label => label.has_name)
-    expect Set.of(named.map(label => label.nail.0)) == Set.of(nails_of(sketch).map(nail => nail.0))
+    expect Set.of(named.map(label => label.nail.0)) == Set.of(sketch.nails().map(nail => nail.0))
   }
 }
 
@@ -102,7 +60,7 @@ test "a row keeps its numbers when a later row shares its nails" (seed: u32) {
 test "where rows that lie along each other both have numbers, each says its row" (seed: u32) {
   var rng = random.new(seed)
   sketch = draw_overlay(edit rng, row_count: each(2, 3))
-  if nails_of(sketch).any(nail => nail.0 > 0) {
+  if sketch.nails().any(nail => nail.0 > 0) {
     expect labels_of(sketch).all(label => label.has_name)
   }
 }
@@ -112,33 +70,9 @@ test "no other nail is nearer to a label than its own" (seed: u32) {
     for Label { nail, at, .. } in labels_of(sketch) {
       // The preview's coordinates are rounded to a thousandth.
       gap = distance(sketch.spot(nail), at) - 0.002
-      expect nails_of(sketch).all(other => distance(sketch.spot(other), at) > gap)
+      expect sketch.nails().all(other => distance(sketch.spot(other), at) > gap)
     }
   }
-}
-
-pub fn Written.covers(self, spot: Spot, margin: F64) -> Bool {
-  (right, down) = (spot.0 - @at.0, spot.1 - @at.1)
-  @start - margin < right * @angle.cos() + down * @angle.sin() < @start + @length + margin
-    and (down * @angle.cos() - right * @angle.sin()).abs() < @font_size / 2 + margin
-}
-
-// The corners of a label's letters.
-pub fn Written.corners(self) -> List<Spot> {
-  var corners = List<Spot>()
-  for index in 0..=@text.size {
-    along = @start + @length * F64(index) / F64(@text.size)
-    for across in [-@font_size / 2, @font_size / 2] {
-      corners.push(
-        (
-          @at.0 + along * @angle.cos() - across * @angle.sin(),
-          @at.1 + along * @angle.sin() + across * @angle.cos(),
-        )
-      )
-    }
-  }
-
-  corners
 }
 
 // Lists each label that hides a nail or another label, with the other's text or "a nail".
@@ -184,13 +118,6 @@ test "only a row's first label may hide anything" (seed: u32) {
   }
 }
 
-fn is_inside(label: Written, svg: Str) -> Bool {
-  [left, top, width, height] = (read_attribute(svg, "viewBox") else "").words()
-      .filter_map(word => word.to_float())
-    else panic("not a viewBox")
-  label.corners().all(((x, y)) => left < x < left + width and top < y < top + height)
-}
-
 test "a short row's long name is whole, and beside its nail 0, in the picture's corner" {
   svg = preview_of("""
     line base 21 from 0,200 to 200,200
@@ -202,7 +129,7 @@ test "a short row's long name is whole, and beside its nail 0, in the picture's 
     """)
   label = read_labels(svg).last() else panic("there are no labels")
   expect label.text == "top-right-corner-anchors.0"
-  expect is_inside(label, svg) and distance(label.at, (200.0, 0.0)) < 2.5
+  expect label.is_inside(svg) and distance(label.at, (200.0, 0.0)) < 2.5
 }
 
 test "every label is wholly inside the picture and beside its nail, however long the names" (
@@ -211,11 +138,11 @@ test "every label is wholly inside the picture and beside its nail, however long
 ) {
   prefix = "n".repeat(length)
   for sketch in draw_boards(seed) {
-    (svg, nails) = (preview_of(sketch.text_with(prefix)), nails_of(sketch))
+    (svg, nails) = (preview_of(sketch.text_with(prefix)), sketch.nails())
     var named = Set<Int>()
     for label in read_labels(svg) {
       nail = nearest(sketch, nails, label.at) else panic("there are no nails")
-      expect is_inside(label, svg) and distance(sketch.spot(nail), label.at) < 2 * label.font_size
+      expect label.is_inside(svg) and distance(sketch.spot(nail), label.at) < 2 * label.font_size
       if label.text != "{nail.1}" {
         expect label.text == "{prefix}r{nail.0}.{nail.1}"
         named.add(nail.0)
