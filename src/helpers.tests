@@ -1,3 +1,4 @@
+import random
 import ./board { NailId }
 import ./design { Design, Span }
 import ./plan { Layer, Plan, Stretch }
@@ -17,6 +18,36 @@ fn read_winding(text: Str) -> Winding {
   })
 
   Winding { start: steps[0].to, steps: copy steps[1..] }
+}
+
+// Draws a ring where each color has one or two figures, of from `fewest_corners` to three nails. A
+// nail's limit is the wraps of its chords, plus one of `extra_wraps`.
+pub fn draw_tight_ring(
+  edit rng: random.Rng,
+  size: Int,
+  color_count: Int,
+  fewest_corners: Int,
+  extra_wraps: [Int],
+) -> Text {
+  var text = "ring r {size} radius 100\n", wraps = List.filled(size, 0)
+  for color in 0..color_count {
+    text.add("thread c{color} #ffffff\n")
+    var nails = List.filled_by(size, nail => nail)
+    rng.shuffle(edit nails)
+    corner_count = rng.between(fewest_corners, 3)
+    for corners in nails[..corner_count * rng.between(1, 2)].chunks(corner_count) {
+      for i, nail in corners {
+        text.add("join r[{nail}] to r[{corners[(i + 1) % corner_count]}]\n")
+        wraps[nail] += 1
+      }
+    }
+  }
+
+  for nail, count in wraps {
+    text.add("nail r[{nail}] wraps {max(count + extra_wraps[rng.below(extra_wraps.size)], 0)}\n")
+  }
+
+  text
 }
 
 // By Euler, each connected figure takes a winding for every two odd nails, and at least one.

@@ -2,32 +2,16 @@
 // that they have without any. The boards are small and nearly full, so that knots and hops meet.
 import random
 import ./design_file
-import ./helpers { runs_that_would_save }
+import ./helpers { draw_tight_ring, runs_that_would_save }
 import ./plan { Layer, Plan }
 import ./winding { Step, Winding }
 
 // Each color has a few chords and triangles. A nail has room for those, and for little more.
 fn draw_design(edit rng: random.Rng) -> Design {
-  size = rng.between(7, 14)
-  var text = "hops {rng.below(5)}\nring r {size} radius 100\n", wraps = List.filled(size, 0)
-  for color in 0..rng.between(2, 6) {
-    text.add("thread c{color} #ffffff\n")
-    var nails = List.filled_by(size, nail => nail)
-    rng.shuffle(edit nails)
-    corner_count = rng.between(2, 3)
-    for corners in nails[..corner_count * rng.between(1, 2)].chunks(corner_count) {
-      for i, nail in corners {
-        text.add("join r[{nail}] to r[{corners[(i + 1) % corner_count]}]\n")
-        wraps[nail] += 1
-      }
-    }
-  }
-
-  for nail, count in wraps {
-    text.add("nail r[{nail}] wraps {count + [0, 0, 1, 1, 1, 2][rng.below(6)]}\n")
-  }
-
-  design_file.read_design(text)
+  (size, reach, color_count) = (rng.between(7, 14), rng.below(5), rng.between(2, 6))
+  extra_wraps = [0, 0, 1, 1, 1, 2]
+  ring = draw_tight_ring(edit rng, size, color_count, fewest_corners: 2, extra_wraps)
+  design_file.read_design("hops {reach}\n{ring}")
 }
 
 // Several colors have triangles on the same few nails, which have little room, so their knots
@@ -93,7 +77,7 @@ fn winding_of(nails: [NailId], marks: [Bool]) -> Winding {
   }
 }
 
-// The ticket's three ways to begin at a nail, without regard to the other colors.
+// Begins at a nail in the first of these ways that can, without regard to the other colors.
 fn begun_at(layer: Layer, nail: NailId) -> Layer {
   for way in ["as it is", "backwards", "around"] {
     for index, winding in layer.windings {

@@ -1,3 +1,6 @@
+import ./helpers { fewest_windings }
+import ./plan { Stretch }
+
 type FewNails = Int where 0 <= it < 9
 
 fn chords_of(pairs: [(FewNails, FewNails)]) -> Set<Span> {
@@ -19,23 +22,6 @@ test "a loop is wound on the way past it" {
   expect linked([(0, 1), (1, 2), (1, 3), (3, 4), (4, 1)]) == [[0, 1, 3, 4, 1, 2]]
 }
 
-// By Euler, each connected figure takes a winding for every two odd nails, and at least one.
-fn fewest_windings(chords: Set<Span>) -> Int {
-  var figure_of = List.filled_by(9, nail => nail)
-  for chord in chords {
-    (kept, merged) = (figure_of[chord.low], figure_of[chord.high])
-    figure_of = figure_of.map(figure => if figure == merged { kept } else { figure })
-  }
-
-  var odd_counts = Map<Int, Int>()
-  for nail, figure in figure_of {
-    degree = chords.count(chord => chord.low == nail or chord.high == nail)
-    if degree > 0 { odd_counts.get_or_insert(figure, 0) += degree % 2 }
-  }
-
-  odd_counts.values().sum(odd_count => max(odd_count / 2, 1))
-}
-
 test "each chord is wound once, in the fewest windings" (pairs: List<(FewNails, FewNails)>) {
   chords = chords_of(pairs)
   var wound = List<Span>()
@@ -44,5 +30,5 @@ test "each chord is wound once, in the fewest windings" (pairs: List<(FewNails, 
   }
 
   expect wound.size == chords.size and Set.of(wound) == chords
-  expect linked(pairs).size == fewest_windings(chords)
+  expect linked(pairs).size == fewest_windings(chords.map(span => Stretch { span, is_hop: false }))
 }
