@@ -57,7 +57,7 @@ pub data Allowance { per_wrap: F64 = 5, per_knot: F64 = 100 }
 pub data Design {
   board: Board,
   threads: List<Thread> = [],  // The bottom layer comes first.
-  reach: Int = 3,              // the most hops in one detour
+  reach: Int = 3,              // the most hops in one run
   allowance: Allowance = Allowance {},
   background: Color = 0x14141c,
 }

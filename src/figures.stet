@@ -10,8 +10,8 @@ import ./wraps { Wraps }
 
 pub data Loop { nails: List<NailId>, tie: NailId }
 
-// The ways in which a detour between two nails saves a winding. `passes` is how often the thread
-// runs along it. Joining two loops ranks last, because it makes two loose ends that may never be
+// The ways in which a run between two nails saves a winding. `passes` is how often the thread
+// goes along it. Joining two loops ranks last, because it makes two loose ends that may never be
 // paired, while a loop that's joined to any other figure makes none.
 pub table Purpose | rank: Int | passes: Size {
   pair_ends       | 0         | 1  // from a loose end to another
@@ -78,16 +78,16 @@ pub fn Figures.tie_loops(edit self, edit wraps: Wraps) {
   }
 }
 
-// Returns the ties of the loops that no detour meets. Those among `ties` stay where they are, and
+// Returns the ties of the loops that no run meets. Those among `ties` stay where they are, and
 // come first.
 pub fn Figures.retie_loops(
   edit self,
   ties: [NailId],
-  detours: [List<NailId>],
+  runs: [List<NailId>],
   wraps: Wraps,
 ) -> List<NailId> {
   var is_settled = List.filled(@degrees.size, false), kept = List<NailId>()
-  for path in detours {
+  for path in runs {
     for nail in path { is_settled[@connected.find(nail)] = true }
   }
 
@@ -121,7 +121,7 @@ pub fn Figures.ties(self) -> List<NailId> { @loops.map((_, figure) => figure.tie
 
 pub fn Figures.winding_count(self) -> Int { @loops.size + @loose_end_counts.values().sum() / 2 }
 
-// Returns how a detour between these nails would save a winding, or none if it wouldn't.
+// Returns how a run between these nails would save a winding, or none if it wouldn't.
 pub fn Figures.purpose(edit self, a: NailId, b: NailId) -> Purpose? {
   if not (@has(a) and @has(b)) { return none }
 
@@ -140,16 +140,16 @@ pub fn Figures.purpose(edit self, a: NailId, b: NailId) -> Purpose? {
   }
 }
 
-// Where there was going to be a knot, the detour uses its wrap. Anywhere else it needs a new one.
-pub fn Figures.can_end_detour(edit self, nail: NailId, wraps: Wraps) -> Bool {
+// Where there was going to be a knot, the run uses its wrap. Anywhere else it needs a new one.
+pub fn Figures.can_end_run(edit self, nail: NailId, wraps: Wraps) -> Bool {
   root = @connected.find(nail)
   has_knot = @is_loose(nail) or @loops.get(root)?.tie == nail
   wraps.room(nail) >= if has_knot { 0 } else { 1 }
 }
 
 // Joins the figures at the ends of `path`, and counts the wraps that this adds and frees. Returns
-// the nails that may now have a better detour than before.
-pub fn Figures.add_detour(
+// the nails that may now have a better run than before.
+pub fn Figures.add_run(
   edit self,
   path: [NailId],
   purpose: Purpose,

@@ -10,9 +10,9 @@ test "a loop that's tied again doesn't go back to a nail that has filled up" {
   figures.count_wraps(edit wraps)
   figures.tie_loops(edit wraps)
   expect figures.ties() == [0]
-  expect figures.retie_loops(ties: [0], detours: [], wraps) == [0]
-  expect figures.retie_loops(ties: [0], detours: [[1, 2, 3]], wraps) == []
+  expect figures.retie_loops(ties: [0], runs: [], wraps) == [0]
+  expect figures.retie_loops(ties: [0], runs: [[1, 2, 3]], wraps) == []
 
   // The wrap that's counted on nail 0 now stands for another color's hop.
-  expect figures.retie_loops(ties: [], detours: [], wraps) == [2]
+  expect figures.retie_loops(ties: [], runs: [], wraps) == [2]
 }

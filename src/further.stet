@@ -1,5 +1,5 @@
 // Adds further runs of hops, until no open run would save any color a winding. The first search
-// judges a detour by the figures at its ends. This one counts every figure that a run meets, since
+// judges a run by the figures at its ends. This one counts every figure that a run meets, since
 // the thread can turn off into any of them, and it takes a color's hops as part of its figures.
 import graph { UnionFind }
 import ./board { NailId, Place }
@@ -20,7 +20,7 @@ type Web {
   ties: Map<Size, NailId> = Map(),
 
   due: Deque<Place> = Deque(),     // where a run that saves a winding may start
-  added: List<List<NailId>> = [],  // as in a route's detours
+  added: List<List<NailId>> = [],  // as in a route's runs
 }
 
 // The nails along a run, and how often the thread goes along it.
@@ -46,7 +46,7 @@ pub fn add_runs(design: Design, edit routes: [Route], edit wraps: Wraps) {
       // Leaving out needless hops takes a pass over the board, so it waits until no run is due.
       color = webs.find_where(web => not web.added.is_empty()) else break
       before = copy wraps
-      routes[color].add_detours(design.board, webs[color].added, edit wraps)
+      routes[color].add_runs(design.board, webs[color].added, edit wraps)
       webs[color] = Web.new(design, routes[color])
       for nail in wraps.eased_since(before) {
         for edit web in webs { web.look_again_at(design, nail, wraps) }
@@ -120,7 +120,7 @@ fn Web.new(design: Design, route: Route) -> Web {
   }
 
   for nail in 0..degrees.size { web.count_loose_end(nail, 1) }
-  for path in route.detours { web.join_along(path) }
+  for path in route.runs { web.join_along(path) }
   for tie in route.ties { web.ties[web.connected.find(tie)] = tie }
 
   if web.ties.size + web.loose_end_counts.sum() / 2 > 1 {

@@ -1,5 +1,5 @@
-// Chooses the hops for one color. A detour is a run of hops along a row, from one of the color's
-// nails to another, and each one that's taken saves a winding.
+// Chooses the hops for one color. A run is some hops along a row, from one of the color's nails to
+// another, and each one that's taken saves a winding.
 import ./board { Board, NailId, Place }
 import ./design { Span }
 import ./figures { Figures, Purpose }
@@ -10,15 +10,15 @@ import ./wraps { Wraps }
 // those gaps are closed.
 data Ground { board: read Board, closed_gaps: Set<Span>, reach: Int }
 
-// `direction` is 1 or -1.
-data Detour { from: Place, direction: Int, length: Size, purpose: Purpose }
+// A run that could be taken. `direction` is 1 or -1.
+data Candidate { from: Place, direction: Int, length: Size, purpose: Purpose }
 
-// Cheaper detours are taken first.
+// Cheaper runs are taken first.
 type Cost = (Int, Int)
 
-fn Detour.cost(self) -> Cost { (@purpose.rank, @length * @purpose.passes) }
+fn Candidate.cost(self) -> Cost { (@purpose.rank, @length * @purpose.passes) }
 
-// Returns the nails along each detour. One that goes there and back is listed twice.
+// Returns the nails along each run. One that goes there and back is listed twice.
 pub fn choose(
   board: Board,
   chords: Set<Span>,
@@ -80,67 +80,69 @@ fn Ground.pair_along(
   for index in pairing.gaps_to_cross(gaps)
       .sorted_by(index => gaps[index] else panic("a gap that is crossed is open")) {
     // After the pairs before it, this one might only close a loop.
-    detour = @pairing_from(ends[index], edit figures, wraps) else continue
-    path = @path(detour)
-    _ = figures.add_detour(path, detour.purpose, edit wraps)
+    candidate = @pairing_from(ends[index], edit figures, wraps) else continue
+    path = @path(candidate)
+    _ = figures.add_run(path, candidate.purpose, edit wraps)
     paths.push(path)
   }
 
   paths
 }
 
-// Returns the detour from a loose end to the next one along its row, if that's open and saves a
+// Returns the run from a loose end to the next one along its row, if that's open and saves a
 // winding.
-fn Ground.pairing_from(self, end: Place, edit figures: Figures, wraps: Wraps) -> Detour? {
-  detour = try @best_along(end, 1, edit figures, wraps)
-  between = @path(detour)[1..detour.length]
-  if detour.purpose is :pair_ends and not between.any(nail => figures.is_loose(nail)) {
-    detour
+fn Ground.pairing_from(self, end: Place, edit figures: Figures, wraps: Wraps) -> Candidate? {
+  candidate = try @best_along(end, 1, edit figures, wraps)
+  between = @path(candidate)[1..candidate.length]
+  if candidate.purpose is :pair_ends and not between.any(nail => figures.is_loose(nail)) {
+    candidate
   } else {
     none
   }
 }
 
-// Takes the cheapest detour anywhere on the board, until none is left.
+// Takes the cheapest run anywhere on the board, until none is left.
 fn Ground.take_cheapest(self, edit figures: Figures, edit wraps: Wraps) -> List<List<NailId>> {
   var paths = List<List<NailId>>()
 
-  // A nail waits at the cost that its best detour last had, and is looked at again when it's due.
+  // A nail waits at the cost that its best run last had, and is looked at again when it's due.
   unknown: Cost = (0, 0)
   var queue = Heap<(Cost, NailId)>()
   for nail in 0..@board.nails.size {
-    if figures.has(nail) and @best_detour(nail, edit figures, wraps) is some(detour) {
-      queue.push((detour.cost(), nail), (a, b) => a < b)
+    if figures.has(nail) and @best_from(nail, edit figures, wraps) is some(candidate) {
+      queue.push((candidate.cost(), nail), (a, b) => a < b)
     }
   }
 
   while queue.pop((a, b) => a < b) is some((cost, nail)) {
-    detour = @best_detour(nail, edit figures, wraps) else continue
-    if detour.cost() > cost {
-      queue.push((detour.cost(), nail), (a, b) => a < b)
+    candidate = @best_from(nail, edit figures, wraps) else continue
+    if candidate.cost() > cost {
+      queue.push((candidate.cost(), nail), (a, b) => a < b)
       continue
     }
 
-    path = @path(detour)
-    for changed in figures.add_detour(path, detour.purpose, edit wraps) {
+    path = @path(candidate)
+    for changed in figures.add_run(path, candidate.purpose, edit wraps) {
       queue.push((unknown, changed), (a, b) => a < b)
     }
 
-    paths.grow_by(detour.purpose.passes, path)
+    paths.grow_by(candidate.purpose.passes, path)
   }
 
   paths
 }
 
-fn Ground.best_detour(self, nail: NailId, edit figures: Figures, wraps: Wraps) -> Detour? {
-  var detours = List<Detour>()
+fn Ground.best_from(self, nail: NailId, edit figures: Figures, wraps: Wraps) -> Candidate? {
+  var candidates = List<Candidate>()
   for place in @board.nails[nail].places {
     for direction in [1, -1] {
-      if @best_along(place, direction, edit figures, wraps) is some(detour) { detours.push(detour) }
+      if @best_along(place, direction, edit figures, wraps) is some(candidate) {
+        candidates.push(candidate)
+      }
     }
   }
 
-  detours.min_by(detour => detour.cost())
+  candidates.min_by(candidate => candidate.cost())
 }
 
 fn Ground.best_along(
@@ -149,21 +151,21 @@ fn Ground.best_along(
   direction: Int,
   edit figures: Figures,
   wraps: Wraps,
-) -> Detour? {
+) -> Candidate? {
   row = @board.rows[from.row]
   start = row.nails[from.number]
-  if not figures.can_end_detour(start, wraps) { return none }
+  if not figures.can_end_run(start, wraps) { return none }
 
-  var best: Detour? = none, previous = start, room_between = Int.max_value()
+  var best: Candidate? = none, previous = start, room_between = Int.max_value()
   for length in 1..=min(@reach, row.nails.size - 1) {
     nail = row.nail(from.number + direction * length) else break
     if room_between < 1 or @closed_gaps.has(Span.between(previous, nail)) { break }
 
     if figures.purpose(start, nail) is some(purpose)
         and room_between >= purpose.passes
-        and figures.can_end_detour(nail, wraps) {
-      detour = Detour { from, direction, length, purpose }
-      if best is not some(found) or detour.cost() < found.cost() { best = detour }
+        and figures.can_end_run(nail, wraps) {
+      candidate = Candidate { from, direction, length, purpose }
+      if best is not some(found) or candidate.cost() < found.cost() { best = candidate }
       if purpose is :pair_ends { break }
     }
 
@@ -174,9 +176,9 @@ fn Ground.best_along(
   best
 }
 
-fn Ground.path(self, detour: Detour) -> List<NailId> {
-  List.filled_by(detour.length + 1, steps => {
-    number = detour.from.number + detour.direction * steps
-    @board.rows[detour.from.row].nail(number) else panic("a detour stays on its row")
+fn Ground.path(self, candidate: Candidate) -> List<NailId> {
+  List.filled_by(candidate.length + 1, steps => {
+    number = candidate.from.number + candidate.direction * steps
+    @board.rows[candidate.from.row].nail(number) else panic("a run stays on its row")
   })
 }

@@ -39,20 +39,20 @@ fn Case.chords(self) -> Set<Span> {
   chords
 }
 
-data Outcome { detours: List<List<NailId>>, figures: Figures, wraps: Wraps }
+data Outcome { runs: List<List<NailId>>, figures: Figures, wraps: Wraps }
 
 fn Case.outcome(self) -> Outcome {
   var figures = Figures.new(nail_count, @chords()), wraps = Wraps.new(@board())
   figures.count_wraps(edit wraps)
   figures.tie_loops(edit wraps)
-  detours = choose(@board(), @chords(), @reach, edit figures, edit wraps)
-  Outcome { detours, figures, wraps }
+  runs = choose(@board(), @chords(), @reach, edit figures, edit wraps)
+  Outcome { runs, figures, wraps }
 }
 
-test "each detour saves one more winding, and is within reach" (case: Case) {
-  detours = case.outcome().detours
+test "each run saves one more winding, and is within reach" (case: Case) {
+  runs = case.outcome().runs
   var taken = List<List<NailId>>()
-  for passes in detours.chunks_by(path => copy path) {
+  for passes in runs.chunks_by(path => copy path) {
     before = winding.link(nail_count, case.chords(), taken, ties: []).size
     taken.extend(passes)
     expect winding.link(nail_count, case.chords(), taken, ties: []).size == before - 1
@@ -63,7 +63,7 @@ test "each detour saves one more winding, and is within reach" (case: Case) {
 // A count that's too high would refuse hops for no reason, which no other check would notice.
 test "the wraps that were counted are the wraps that are wound" (case: Case, limit: Few) {
   outcome = Case { ..case, limit }.outcome()
-  windings = winding.link(nail_count, case.chords(), outcome.detours, outcome.figures.ties())
+  windings = winding.link(nail_count, case.chords(), outcome.runs, outcome.figures.ties())
   wrapped = windings.flat_map(each => each.nails())
   expect outcome.figures.winding_count() == windings.size
   for nail in 0..nail_count {

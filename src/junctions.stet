@@ -1,13 +1,13 @@
-// A detour is wound in one go, past the nails between its ends. Where one of those nails is the way
+// A run is wound in one go, past the nails between its ends. Where one of those nails is the way
 // into a loop, the thread has to turn off there, or the loop would take a winding of its own.
 import ./board { NailId }
 import ./figures { Figures }
 
-// Cuts the detours at such nails, and nowhere else. `figures` has just the chords.
-pub fn split(figures: Figures, detours: [List<NailId>]) -> List<List<NailId>> {
-  junctions = find_junctions(figures, detours)
+// Cuts the runs at such nails, and nowhere else. `figures` has just the chords.
+pub fn split(figures: Figures, runs: [List<NailId>]) -> List<List<NailId>> {
+  junctions = find_junctions(figures, runs)
   var pieces = List<List<NailId>>()
-  for path in detours {
+  for path in runs {
     var start = 0
     for end in 1..path.size {
       if end == path.size - 1 or junctions.has(path[end]) {
@@ -20,9 +20,9 @@ pub fn split(figures: Figures, detours: [List<NailId>]) -> List<List<NailId>> {
   pieces
 }
 
-fn find_junctions(figures: Figures, detours: [List<NailId>]) -> Set<NailId> {
+fn find_junctions(figures: Figures, runs: [List<NailId>]) -> Set<NailId> {
   var connected = figures.connected, degrees = figures.degrees
-  for path in detours {
+  for path in runs {
     (first, last) = (path[0], path[path.size - 1])
     _ = connected.union(first, last)
     degrees[first] += 1
@@ -36,7 +36,7 @@ fn find_junctions(figures: Figures, detours: [List<NailId>]) -> Set<NailId> {
   }
 
   var junctions = Set<NailId>()
-  for path in detours {
+  for path in runs {
     for nail in path[1..path.size - 1] {
       if connected.union(path[0], nail) and degrees[nail] > 0 { junctions.add(nail) }
       degrees[nail] += 2

@@ -167,27 +167,27 @@ test "further runs keep the rules, and only change a color to save it a knot" (s
     expect_no_run_would_save(design, after)
     for index, layer in after.layers {
       expect layer.windings == before[index] or layer.windings.size < before[index].size
-      expect routes[index].detours.all(path => path.size - 1 <= design.reach)
+      expect routes[index].runs.all(path => path.size - 1 <= design.reach)
     }
   }
 }
 
 // Runs along the rows from anywhere, some of them there and back. They tangle far more than the
 // planner's do.
-fn draw_detours(edit rng: random.Rng, board: Board) -> List<List<NailId>> {
-  var detours = List<List<NailId>>()
+fn draw_runs(edit rng: random.Rng, board: Board) -> List<List<NailId>> {
+  var runs = List<List<NailId>>()
   for _ in 0..rng.below(16) {
     row = board.rows[rng.below(board.rows.size)]
     start = rng.below(row.nails.size - 1)
     path = List.filled_by(2 + rng.below(6), steps => start + steps).filter_map(n => row.nail(n))
-    detours.grow_by(1 + rng.below(2), path)
+    runs.grow_by(1 + rng.below(2), path)
   }
 
-  detours
+  runs
 }
 
-fn link(design: Design, detours: [List<NailId>]) -> Layer {
-  windings = winding.link(design.board.nails.size, design.threads[0].chords, detours, ties: [])
+fn link(design: Design, runs: [List<NailId>]) -> Layer {
+  windings = winding.link(design.board.nails.size, design.threads[0].chords, runs, ties: [])
   Layer { windings, knots_saved: 0 }
 }
 
@@ -195,9 +195,9 @@ test "any hops are cut down to ones that each save a knot, and no knot is added"
   var rng = random.new(seed)
   for design in draw_designs(seed) {
     figures = Figures.new(design.board.nails.size, design.threads[0].chords)
-    detours = draw_detours(edit rng, design.board)
-    needed = pruning.needed_parts(design.board, figures, detours)
-    (before, after) = (link(design, detours), link(design, junctions.split(figures, needed)))
+    runs = draw_runs(edit rng, design.board)
+    needed = pruning.needed_parts(design.board, figures, runs)
+    (before, after) = (link(design, runs), link(design, junctions.split(figures, needed)))
 
     expect every_hop_saves_a_knot(after)
     expect after.windings.size == fewest_windings(after.stretches())

@@ -43,7 +43,7 @@ fn contest_for(design: Design, routes: [Route], wraps: Wraps, wishes: [Wish]) ->
   var hop_nails = Set<NailId>(), runs = Set<Run>()
   eased = lifted.eased_since(wraps)
   for color, route in routes {
-    for path in route.detours { hop_nails.extend(path) }
+    for path in route.runs { hop_nails.extend(path) }
 
     own = wishes.find_where(wish => wish.color == color)
     own_knot = own.map(index => wishes[index].from)

@@ -32,7 +32,7 @@ test "a loop is tied where there's room, counting later colors" {
     == "2 1 0 2 | 0 1"
 }
 
-test "a detour goes from nail to nail, and no farther than it may" {
+test "a run goes from nail to nail, and no farther than it may" {
   design = on_a_line([(0, 5), (8, 15)])
   expect wound(design) == "0 5 ~6 ~7 ~8 15"
   expect wound(design + "hops 2") == "0 5 | 8 15"

@@ -1,4 +1,4 @@
-// Leaves out the hops that save no knot. A detour saves one when it's chosen, but later detours may
+// Leaves out the hops that save no knot. A run saves one when it's chosen, but later runs may
 // join the same figures, or cross the same gaps.
 //
 // A color takes a winding for every two loose ends, and one for each loop. So a hop can go if that
@@ -10,7 +10,7 @@ import ./design { Span }
 import ./figures { Figures }
 
 // One color's threads, as its hops are taken out.
-type Web {
+type Pruner {
   board: read Board,
   figures: read Figures,           // just the chords
   degrees: List<Int>,              // of chords and hops together
@@ -21,24 +21,24 @@ type Web {
 // a loose end too, these hops could be a winding by themselves.
 data Tail { nails: List<NailId>, is_loose_at_both_ends: Bool }
 
-// Returns the parts of the detours that are needed, in order. `figures` has just the chords.
-pub fn needed_parts(board: Board, figures: Figures, detours: [List<NailId>]) -> List<List<NailId>> {
-  var web = Web { board, figures, degrees: figures.degrees }
-  for path in detours { web.add_path(path) }
+// Returns the parts of the runs that are needed, in order. `figures` has just the chords.
+pub fn needed_parts(board: Board, figures: Figures, runs: [List<NailId>]) -> List<List<NailId>> {
+  var pruner = Pruner { board, figures, degrees: figures.degrees }
+  for path in runs { pruner.add_path(path) }
 
   // Losing one hop can make another needless.
   loop {
-    count_before = web.hop_count()
-    web.drop_round_trips()
-    web.trim_ends()
-    if web.hop_count() == count_before { break }
+    count_before = pruner.hop_count()
+    pruner.drop_round_trips()
+    pruner.trim_ends()
+    if pruner.hop_count() == count_before { break }
   }
 
   var parts = List<List<NailId>>()
-  for path in detours {
+  for path in runs {
     var start = 0
     for end in 1..=path.size {
-      if end < path.size and web.take_hop(path[end - 1], path[end]) { continue }
+      if end < path.size and pruner.take_hop(path[end - 1], path[end]) { continue }
       if end - start > 1 { parts.push(copy path[start..end]) }
       start = end
     }
@@ -47,24 +47,26 @@ pub fn needed_parts(board: Board, figures: Figures, detours: [List<NailId>]) -> 
   parts
 }
 
-fn Web.hop_count(self) -> Int { @passes.values().sum() }
+fn Pruner.hop_count(self) -> Int { @passes.values().sum() }
 
-fn Web.is_loose(self, nail: NailId) -> Bool { @degrees[nail] % 2 == 1 }
+fn Pruner.is_loose(self, nail: NailId) -> Bool { @degrees[nail] % 2 == 1 }
 
-fn Web.add(edit self, gap: Span, count: Int) {
+fn Pruner.add(edit self, gap: Span, count: Int) {
   @passes.get_or_insert(gap, 0) += count
   @degrees[gap.low] += count
   @degrees[gap.high] += count
 }
 
-fn Web.add_path(edit self, path: [NailId]) {
+fn Pruner.add_path(edit self, path: [NailId]) {
   for i in 1..path.size { @add(Span.between(path[i - 1], path[i]), 1) }
 }
 
-fn Web.passes_between(self, a: NailId, b: NailId) -> Int { @passes.get(Span.between(a, b)) else 0 }
+fn Pruner.passes_between(self, a: NailId, b: NailId) -> Int {
+  @passes.get(Span.between(a, b)) else 0
+}
 
 // Takes out one hop between two nails. Returns false if there's none.
-fn Web.take_hop(edit self, a: NailId, b: NailId) -> Bool {
+fn Pruner.take_hop(edit self, a: NailId, b: NailId) -> Bool {
   if @passes_between(a, b) == 0 { return false }
 
   @add(Span.between(a, b), -1)
@@ -72,7 +74,7 @@ fn Web.take_hop(edit self, a: NailId, b: NailId) -> Bool {
 }
 
 // Returns a nail that's joined to this one by a hop, other than across the gaps in `except`.
-fn Web.next_by_hop(self, nail: NailId, except: Set<Span> = Set()) -> NailId? {
+fn Pruner.next_by_hop(self, nail: NailId, except: Set<Span> = Set()) -> NailId? {
   for place in @board.nails[nail].places {
     for direction in [1, -1] {
       next = @board.rows[place.row].nail(place.number + direction) else continue
@@ -85,7 +87,7 @@ fn Web.next_by_hop(self, nail: NailId, except: Set<Span> = Set()) -> NailId? {
   none
 }
 
-fn Web.connections(self) -> UnionFind {
+fn Pruner.connections(self) -> UnionFind {
   var connected = @figures.connected
   for gap, count in @passes {
     if count > 0 { _ = connected.union(gap.low, gap.high) }
@@ -95,7 +97,7 @@ fn Web.connections(self) -> UnionFind {
 }
 
 // Two passes across a gap move no loose end, so they're only needed as the way to a loop.
-fn Web.drop_round_trips(edit self) {
+fn Pruner.drop_round_trips(edit self) {
   var round_trips = List<Span>()
   for gap, count in copy @passes {
     if count < 2 { continue }
@@ -124,7 +126,7 @@ fn Web.drop_round_trips(edit self) {
 }
 
 // Takes back a round trip that turns around at a bare nail.
-fn Web.drop_dead_end(edit self, end: NailId) {
+fn Pruner.drop_dead_end(edit self, end: NailId) {
   var nail = end
   while @degrees[nail] == 2
       and @next_by_hop(nail) is some(next)
@@ -135,7 +137,7 @@ fn Web.drop_dead_end(edit self, end: NailId) {
 }
 
 // A winding needn't begin or end with a hop, unless that's all that keeps a loop on it.
-fn Web.trim_ends(edit self) {
+fn Pruner.trim_ends(edit self) {
   var tails = List<Tail>(), crossed = Set<Span>()
   for nail in 0..@degrees.size {
     if @is_loose(nail) and @next_by_hop(nail, crossed) is not none {
@@ -169,7 +171,7 @@ fn Web.trim_ends(edit self) {
 
 // Takes out hops from a loose end onward, as far as they go or to another loose end. No gap is
 // crossed twice, so that a tail follows a long round trip to its end, and doesn't turn back.
-fn Web.take_tail(edit self, end: NailId, edit crossed: Set<Span>) -> Tail {
+fn Pruner.take_tail(edit self, end: NailId, edit crossed: Set<Span>) -> Tail {
   var nails: List<NailId> = [end], nail = end
   while @is_loose(nail) and @next_by_hop(nail, crossed) is some(next) {
     @add(Span.between(nail, next), -1)
@@ -182,7 +184,7 @@ fn Web.take_tail(edit self, end: NailId, edit crossed: Set<Span>) -> Tail {
 }
 
 // Returns the tail from its first nail that a loop depends on, or else just its last nail.
-fn Web.trimmed(edit self, tail: [NailId], edit holds: Holds) -> List<NailId> {
+fn Pruner.trimmed(edit self, tail: [NailId], edit holds: Holds) -> List<NailId> {
   for index, nail in tail[..tail.size - 1] {
     if @degrees[nail] > 0 and holds.count(nail) == 1 {
       // The winding ends by going around this loop, so it can stop short of a last hop in it.

@@ -12,7 +12,7 @@ import ./wraps { Wraps }
 pub type Route {
   pub readonly chords: read Set<Span>,
   pub readonly figures: Figures,  // just the chords
-  pub readonly detours: List<List<NailId>> = [],
+  pub readonly runs: List<List<NailId>> = [],
   pub readonly ties: List<NailId>,
 }
 
@@ -27,12 +27,12 @@ pub fn Route.new(chords: Set<Span>, take figures: Figures, edit wraps: Wraps) ->
 pub fn Route.choose_hops(edit self, design: Design, edit wraps: Wraps) {
   @keep_only([], edit wraps)
   var joined = copy @figures
-  @detours = hops.choose(design.board, @chords, design.reach, edit joined, edit wraps)
+  @runs = hops.choose(design.board, @chords, design.reach, edit joined, edit wraps)
   @ties = joined.ties()
 }
 
 pub fn Route.drop_needless_hops(edit self, board: Board, edit wraps: Wraps) {
-  @keep_only(pruning.needed_parts(board, @figures, @detours), edit wraps)
+  @keep_only(pruning.needed_parts(board, @figures, @runs), edit wraps)
 }
 
 // Chooses again, and keeps the new hops only if they save a knot. The search is a heuristic, so it
@@ -50,11 +50,11 @@ pub fn Route.try_other_hops(edit self, design: Design, edit wraps: Wraps) {
   }
 }
 
-// Takes in detours whose wraps are counted already, as are the knots that they save, and leaves out
+// Takes in runs whose wraps are counted already, as are the knots that they save, and leaves out
 // the hops that they make needless.
-pub fn Route.add_detours(edit self, board: Board, detours: [List<NailId>], edit wraps: Wraps) {
-  @detours.extend(detours)
-  @ties = @figures.retie_loops(@ties, @detours, wraps)
+pub fn Route.add_runs(edit self, board: Board, runs: [List<NailId>], edit wraps: Wraps) {
+  @runs.extend(runs)
+  @ties = @figures.retie_loops(@ties, @runs, wraps)
   @drop_needless_hops(board, edit wraps)
 }
 
@@ -70,12 +70,12 @@ pub fn Route.move_tie(edit self, index: Size, to: NailId, edit wraps: Wraps) {
   @figures.tie_at(to)
 }
 
-// `detours` has some of the route's hops. A loop that they meet loses its tie. One that they no
+// `runs` has some of the route's hops. A loop that they meet loses its tie. One that they no
 // longer meet is tied again, and has room for that where a hop was.
-fn Route.keep_only(edit self, take detours: List<List<NailId>>, edit wraps: Wraps) {
+fn Route.keep_only(edit self, take runs: List<List<NailId>>, edit wraps: Wraps) {
   @count_wraps(-1, edit wraps)
-  @detours = detours
-  @ties = @figures.retie_loops(@ties, @detours, wraps)
+  @runs = runs
+  @ties = @figures.retie_loops(@ties, @runs, wraps)
   @count_wraps(1, edit wraps)
 }
 
@@ -83,9 +83,9 @@ fn Route.keep_only(edit self, take detours: List<List<NailId>>, edit wraps: Wrap
 fn Route.count_wraps(self, sign: Int, edit wraps: Wraps) {
   for tie in @ties { wraps.add(tie, sign) }
 
-  // A detour that ends at a loose end uses the wrap of its knot.
+  // A run that ends at a loose end uses the wrap of its knot.
   var degrees = copy @figures.degrees
-  for path in @detours {
+  for path in @runs {
     for nail in path[1..path.size - 1] { wraps.add(nail, sign) }
     for end in [path[0], path[path.size - 1]] {
       if degrees[end] % 2 == 0 { wraps.add(end, sign) }
@@ -95,7 +95,7 @@ fn Route.count_wraps(self, sign: Int, edit wraps: Wraps) {
 }
 
 pub fn Route.windings(self) -> List<Winding> {
-  winding.link(@figures.degrees.size, @chords, junctions.split(@figures, @detours), @ties)
+  winding.link(@figures.degrees.size, @chords, junctions.split(@figures, @runs), @ties)
 }
 
 pub fn Route.winding_count_without_hops(self) -> Int { @figures.winding_count() }

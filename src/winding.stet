@@ -1,4 +1,4 @@
-// Links chords and detours into continuous windings.
+// Links chords and runs into continuous windings.
 import ./board { NailId }
 import ./design { Span }
 import ./plan { wound_by }
@@ -46,19 +46,19 @@ pub fn Winding.turned(self, count: Size) -> Winding {
 }
 
 // A graph whose edges are used up as they're walked.
-type Web { edges: List<Span> = [], is_walked: List<Bool> = [], edges_at: List<List<Size>> }
+type Graph { edges: List<Span> = [], is_walked: List<Bool> = [], edges_at: List<List<Size>> }
 
 // The node that a walk reaches, and the edge that it came by.
 data Arrival { node: Size, edge: Size }
 
-fn Web.add(edit self, a: Size, b: Size) {
+fn Graph.add(edit self, a: Size, b: Size) {
   @edges_at[a].push(@edges.size)
   @edges_at[b].push(@edges.size)
   @edges.push(Span.between(a, b))
   @is_walked.push(false)
 }
 
-fn Web.leave(edit self, node: Size) -> Arrival? {
+fn Graph.leave(edit self, node: Size) -> Arrival? {
   loop {
     edge = try @edges_at[node].pop()
     if replace(edit @is_walked[edge], true) { continue }
@@ -70,7 +70,7 @@ fn Web.leave(edit self, node: Size) -> Arrival? {
 
 // Walks every edge that can be reached from `start`, and ends there again. This is Hierholzer's
 // algorithm, which needs an even number of edges at each node.
-fn Web.circuit(edit self, start: Size) -> List<Arrival> {
+fn Graph.circuit(edit self, start: Size) -> List<Arrival> {
   var trail = List<Arrival>(), circuit = List<Arrival>()
   loop {
     if @leave(trail.last()?.node else start) is some(next) {
@@ -84,48 +84,48 @@ fn Web.circuit(edit self, start: Size) -> List<Arrival> {
   circuit
 }
 
-// Returns the fewest windings that take in each chord and each detour once. A closed loop starts at
+// Returns the fewest windings that take in each chord and each run once. A closed loop starts at
 // its nail in `ties`, if it has one.
 pub fn link(
   nail_count: Size,
   chords: Set<Span>,
-  detours: [List<NailId>],
+  runs: [List<NailId>],
   ties: [NailId],
 ) -> List<Winding> {
   // A winding has to end at each nail that has an odd number of those. Joining those nails to an
   // imaginary one lets a single circuit take in all such windings, with a visit to it between each.
   spool = nail_count
-  var web = Web { edges_at: List.filled(nail_count + 1, []) }
+  var graph = Graph { edges_at: List.filled(nail_count + 1, []) }
 
-  // The detours come first, so that each one's edge has the same index as it does.
-  for path in detours { web.add(path[0], path[path.size - 1]) }
-  for chord in chords { web.add(chord.low, chord.high) }
+  // The runs come first, so that each one's edge has the same index as it does.
+  for path in runs { graph.add(path[0], path[path.size - 1]) }
+  for chord in chords { graph.add(chord.low, chord.high) }
   for nail in 0..nail_count {
-    if web.edges_at[nail].size % 2 == 1 { web.add(nail, spool) }
+    if graph.edges_at[nail].size % 2 == 1 { graph.add(nail, spool) }
   }
 
   // Edges are taken from the end of each list, and this keeps windings close to the rules' order.
-  for edit edges in web.edges_at { edges.reverse() }
+  for edit edges in graph.edges_at { edges.reverse() }
 
   var windings = List<Winding>()
-  open = web.circuit(spool)
-  for run in open.split_where(arrival => arrival.node == spool) {
-    if run.first() is some(first) { windings.push(winding_along(first.node, run[1..], detours)) }
+  open = graph.circuit(spool)
+  for walk in open.split_where(arrival => arrival.node == spool) {
+    if walk.first() is some(first) { windings.push(winding_along(first.node, walk[1..], runs)) }
   }
 
   // What's left is closed loops.
   for nail in ties + List.filled_by(nail_count, nail => nail) {
-    circuit = web.circuit(nail)
-    if not circuit.is_empty() { windings.push(winding_along(nail, circuit, detours)) }
+    circuit = graph.circuit(nail)
+    if not circuit.is_empty() { windings.push(winding_along(nail, circuit, runs)) }
   }
 
   windings
 }
 
-fn winding_along(start: NailId, arrivals: [Arrival], detours: [List<NailId>]) -> Winding {
+fn winding_along(start: NailId, arrivals: [Arrival], runs: [List<NailId>]) -> Winding {
   var steps = List<Step>()
   for arrival in arrivals {
-    if detours.get(arrival.edge) is some(path) {
+    if runs.get(arrival.edge) is some(path) {
       nails = if path[0] == arrival.node { path.reversed() } else { copy path }
       for nail in nails[1..] { steps.push(Step { to: nail, is_hop: true }) }
     } else {

@@ -8,7 +8,7 @@ fn chords_of(pairs: [(FewNails, FewNails)]) -> Set<Span> {
 }
 
 fn linked(pairs: [(FewNails, FewNails)]) -> List<List<NailId>> {
-  link(9, chords_of(pairs), detours: [], ties: []).map(winding => winding.nails())
+  link(9, chords_of(pairs), runs: [], ties: []).map(winding => winding.nails())
 }
 
 test "a path, a loop and a fork" {

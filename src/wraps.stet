@@ -2,7 +2,7 @@
 // meets it, so a knot is a wrap too.
 import ./board { Board, NailId }
 
-// A detour passes a nail at most twice, so room beyond this opens no other.
+// A run passes a nail at most twice, so room beyond this opens no other.
 pub const most_passes = 2
 
 pub type Wraps { counts: List<Int>, limits: List<Int?> }
@@ -19,7 +19,7 @@ pub fn Wraps.room(self, nail: NailId) -> Int {
   if @limits[nail] is some(limit) { limit - @counts[nail] } else { Int.max_value() }
 }
 
-// The nails that have more room now, and were too full for a detour to pass there and back.
+// The nails that have more room now, and were too full for a run to pass there and back.
 pub fn Wraps.eased_since(self, before: Wraps) -> List<NailId> {
   var eased = List<NailId>()
   for nail in 0..@counts.size {
