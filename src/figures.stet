@@ -1,12 +1,12 @@
 // Sorts one color's chords into figures, which are the sets of chords that are connected.
 //
-// A nail where an odd number of threads meet is a loose end, and a winding has to start or stop
-// there. So a figure takes one winding for every two loose ends. One that has none is a loop, which
-// takes one winding, tied on and off at any one of its nails.
+// A figure takes one winding for every two loose ends. One that has none is a loop, which takes one
+// winding, tied on and off at any one of its nails.
 import graph { UnionFind }
 import ./board { NailId }
+import ./degrees { Degrees }
 import ./design { Span }
-import ./wraps { Wraps }
+import ./wraps { Wraps, unlimited }
 
 pub data Loop { nails: List<NailId>, tie: NailId }
 
@@ -21,7 +21,7 @@ pub table Purpose | rank: Int | passes: Size {
 }
 
 pub type Figures {
-  pub readonly degrees: List<Int>,
+  pub readonly degrees: Degrees,
   pub readonly connected: UnionFind,
 
   // Each figure is in one of these, by its root in `connected`.
@@ -30,38 +30,27 @@ pub type Figures {
 }
 
 pub fn Figures.new(nail_count: Size, chords: Set<Span>) -> Figures {
-  var figures = Figures { degrees: List.filled(nail_count, 0), connected: UnionFind.new() }
+  var figures = Figures { degrees: Degrees.new(nail_count), connected: UnionFind.new() }
   for chord in chords {
-    figures.degrees[chord.low] += 1
-    figures.degrees[chord.high] += 1
+    figures.degrees.add_between(chord.low, chord.high)
     _ = figures.connected.union(chord.low, chord.high)
   }
 
   var members = Map<Size, List<NailId>>()
   for nail in 0..nail_count {
-    if figures.has(nail) {
+    if figures.degrees.has(nail) {
       members.get_or_insert(figures.connected.find(nail), []).push(nail)
     }
   }
 
   for root, nails in members {
-    match nails.count(nail => figures.is_loose(nail)) {
+    match nails.count(nail => figures.degrees.is_loose(nail)) {
       0 => figures.loops[root] = Loop { nails, tie: nails[0] }
       count => figures.loose_end_counts[root] = count
     }
   }
 
   figures
-}
-
-pub fn Figures.has(self, nail: NailId) -> Bool { @degrees[nail] > 0 }
-
-pub fn Figures.is_loose(self, nail: NailId) -> Bool { @degrees[nail] % 2 == 1 }
-
-// Counts the wraps that the chords need wherever the loops are tied. Each takes in two chords, or
-// one chord and a knot.
-pub fn Figures.count_wraps(self, edit wraps: Wraps) {
-  for nail, degree in @degrees { wraps.add(nail, degree.ceil_div(2)) }
 }
 
 // A loop comes back to its first nail for one more wrap, so this picks the one with the most room.
@@ -86,7 +75,7 @@ pub fn Figures.retie_loops(
   runs: [List<NailId>],
   wraps: Wraps,
 ) -> List<NailId> {
-  var is_settled = List.filled(@degrees.size, false), kept = List<NailId>()
+  var is_settled = List.filled(@degrees.nail_count(), false), kept = List<NailId>()
   for path in runs {
     for nail in path { is_settled[@connected.find(nail)] = true }
   }
@@ -123,10 +112,10 @@ pub fn Figures.winding_count(self) -> Int { @loops.size + @loose_end_counts.valu
 
 // Returns how a run between these nails would save a winding, or none if it wouldn't.
 pub fn Figures.purpose(edit self, a: NailId, b: NailId) -> Purpose? {
-  if not (@has(a) and @has(b)) { return none }
+  if not (@degrees.has(a) and @degrees.has(b)) { return none }
 
   (root_a, root_b) = (@connected.find(a), @connected.find(b))
-  if @is_loose(a) and @is_loose(b) {
+  if @degrees.is_loose(a) and @degrees.is_loose(b) {
     // Pairing a figure's last two ends would only close it into a loop.
     return if root_a == root_b and @loose_end_counts.get(root_a) == 2 { none } else { :pair_ends }
   }
@@ -136,15 +125,18 @@ pub fn Figures.purpose(edit self, a: NailId, b: NailId) -> Purpose? {
   match (@loops.has(root_a), @loops.has(root_b)) {
     (false, false) => none
     (true, true) => :join_loops
-    else => if @is_loose(a) or @is_loose(b) { :end_in_loop } else { :visit_loop }
+    else => if @degrees.is_loose(a) or @degrees.is_loose(b) { :end_in_loop } else { :visit_loop }
   }
 }
 
-// Where there was going to be a knot, the run uses its wrap. Anywhere else it needs a new one.
+// The wraps that a run could add to a nail. If it comes to a loop's knot, it does away with that.
+pub fn Figures.room(edit self, nail: NailId, wraps: Wraps) -> Int {
+  room = wraps.room(nail)
+  if room < unlimited and @loops.get(@connected.find(nail))?.tie == nail { room + 1 } else { room }
+}
+
 pub fn Figures.can_end_run(edit self, nail: NailId, wraps: Wraps) -> Bool {
-  root = @connected.find(nail)
-  has_knot = @is_loose(nail) or @loops.get(root)?.tie == nail
-  wraps.room(nail) >= if has_knot { 0 } else { 1 }
+  @room(nail, wraps) >= @degrees.wraps_to_end_at(nail)
 }
 
 // Joins the figures at the ends of `path`, and counts the wraps that this adds and frees. Returns
@@ -165,13 +157,15 @@ pub fn Figures.add_run(
       changed.extend(opened.nails)
     }
 
-    if @is_loose(end) { loose_ends -= 1 } else { wraps.add(end, 1) }
-    @degrees[end] += purpose.passes
-    if @is_loose(end) { loose_ends += 1 }
+    if @degrees.is_loose(end) { loose_ends -= 1 }
   }
 
-  for nail in path[1..path.size - 1] { wraps.add(nail, purpose.passes) }
+  for _ in 0..purpose.passes {
+    @degrees.count_pass(path, 1, edit wraps)
+    @degrees.add_between(first, last)
+  }
 
+  loose_ends += [first, last].count(end => @degrees.is_loose(end))
   _ = @connected.union(first, last)
   root = @connected.find(first)
   @loose_end_counts[root] = loose_ends

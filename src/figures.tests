@@ -7,7 +7,7 @@ test "a loop that's tied again doesn't go back to a nail that has filled up" {
       join r[2n] to r[2n + 2]
     """)
   var figures = Figures.new(6, design.threads[0].chords), wraps = Wraps.new(design.board)
-  figures.count_wraps(edit wraps)
+  figures.degrees.count_wraps(edit wraps)
   figures.tie_loops(edit wraps)
   expect figures.ties() == [0]
   expect figures.retie_loops(ties: [0], runs: [], wraps) == [0]

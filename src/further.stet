@@ -3,10 +3,11 @@
 // the thread can turn off into any of them, and it takes a color's hops as part of its figures.
 import graph { UnionFind }
 import ./board { NailId, Place }
+import ./degrees { Degrees }
 import ./design { Design, Span }
 import ./hops
 import ./route { Route }
-import ./wraps { Wraps, most_passes }
+import ./wraps { Wraps, most_passes, unlimited }
 
 // One color's threads, as runs are added.
 type Web {
@@ -14,7 +15,7 @@ type Web {
   has_chord: List<Bool>,
 
   // Of chords and hops together. A figure is known by its root in `connected`.
-  degrees: List<Int>,
+  degrees: Degrees,
   connected: UnionFind,
   loose_end_counts: List<Int>,
   ties: Map<Size, NailId> = Map(),
@@ -102,7 +103,7 @@ pub fn runs_opened(
 fn Web.spares_along(edit self, run: Run, wraps: Wraps) -> List<Spare> {
   var spares = List<Spare>()
   for index, nail in run.path {
-    needed = if 0 < index < run.path.size - 1 { run.passes } else { @wraps_to_end_at(nail) }
+    needed = if 0 < index < run.path.size - 1 { run.passes } else { @degrees.wraps_to_end_at(nail) }
     spares.push(Spare { nail, wraps: @room(nail, wraps) - needed })
   }
 
@@ -113,13 +114,13 @@ fn Web.new(design: Design, route: Route) -> Web {
   degrees = route.figures.degrees
   var web = Web {
     closed_gaps: hops.chords_along_rows(design.board, route.chords),
-    has_chord: degrees.map(degree => degree > 0),
+    has_chord: List.filled_by(degrees.nail_count(), nail => degrees.has(nail)),
     degrees,
     connected: route.figures.connected,
-    loose_end_counts: List.filled(degrees.size, 0),
+    loose_end_counts: List.filled(degrees.nail_count(), 0),
   }
 
-  for nail in 0..degrees.size { web.count_loose_end(nail, 1) }
+  for nail in 0..degrees.nail_count() { web.count_loose_end(nail, 1) }
   for path in route.runs { web.join_along(path) }
   for tie in route.ties { web.ties[web.connected.find(tie)] = tie }
 
@@ -134,10 +135,8 @@ fn Web.new(design: Design, route: Route) -> Web {
   web
 }
 
-fn Web.is_loose(self, nail: NailId) -> Bool { @degrees[nail] % 2 == 1 }
-
 fn Web.count_loose_end(edit self, nail: NailId, sign: Int) {
-  if @is_loose(nail) { @loose_end_counts[@connected.find(nail)] += sign }
+  if @degrees.is_loose(nail) { @loose_end_counts[@connected.find(nail)] += sign }
 }
 
 fn Web.join_along(edit self, path: [NailId]) {
@@ -148,8 +147,10 @@ fn Web.join_along(edit self, path: [NailId]) {
   for nail in path {
     count += replace(edit @loose_end_counts[@connected.find(nail)], 0)
     _ = @connected.union(path[0], nail)
-    @degrees[nail] += if ends.has(nail) { 1 } else { 2 }
   }
+
+  @degrees.add_between(ends[0], ends[1])
+  for nail in path[1..path.size - 1] { @degrees.add_passing(nail) }
 
   @loose_end_counts[@connected.find(path[0])] = count
   for end in ends { @count_loose_end(end, 1) }
@@ -159,17 +160,11 @@ fn Web.join_along(edit self, path: [NailId]) {
 fn Web.room(edit self, nail: NailId, wraps: Wraps) -> Int {
   root = @connected.find(nail)
   room = wraps.room(nail)
-  if room < Int.max_value() and @ties.get(root) == nail { room + 1 } else { room }
-}
-
-// A run uses the wrap of the knot at a loose end. At any other end it adds one, even there and
-// back.
-fn Web.wraps_to_end_at(self, nail: NailId) -> Int {
-  if @is_loose(nail) { 0 } else { 1 }
+  if room < unlimited and @ties.get(root) == nail { room + 1 } else { room }
 }
 
 fn Web.can_end_run(edit self, nail: NailId, wraps: Wraps) -> Bool {
-  @has_chord[nail] and @room(nail, wraps) >= @wraps_to_end_at(nail)
+  @has_chord[nail] and @room(nail, wraps) >= @degrees.wraps_to_end_at(nail)
 }
 
 // Counts the wraps that the run adds and frees. Returns the knots that it saves on nails that were
@@ -184,8 +179,7 @@ fn Web.add(edit self, run: Run, edit wraps: Wraps) -> List<NailId> {
   }
 
   for _ in 0..passes {
-    for end in [path[0], path[path.size - 1]] { wraps.add(end, @wraps_to_end_at(end)) }
-    for nail in path[1..path.size - 1] { wraps.add(nail, 1) }
+    @degrees.count_pass(path, 1, edit wraps)
     @join_along(path)
     @added.push(path)
   }
@@ -228,7 +222,7 @@ fn Web.shortest_run(
   start = row.nails[from.number]
   if not @can_end_run(start, wraps) { return none }
 
-  var met = Met {}, path: List<NailId> = [start], room_between = Int.max_value()
+  var met = Met {}, path: List<NailId> = [start], room_between = unlimited
   @meet(start, edit met)
   for length in 1..=min(design.reach, row.nails.size - 1) {
     nail = row.nail(from.number + length) else break
@@ -236,7 +230,7 @@ fn Web.shortest_run(
 
     path.push(nail)
     @meet(nail, edit met)
-    if met.passes_to_save(@is_loose(start), @is_loose(nail)) is some(passes)
+    if met.passes_to_save(@degrees.is_loose(start), @degrees.is_loose(nail)) is some(passes)
         and passes <= min(room_between, pass_limit)
         and @can_end_run(nail, wraps) {
       return Run { path, passes }
@@ -249,7 +243,7 @@ fn Web.shortest_run(
 }
 
 fn Web.meet(edit self, nail: NailId, edit met: Met) {
-  if @degrees[nail] == 0 { return }
+  if not @degrees.has(nail) { return }
 
   root = @connected.find(nail)
   if @loose_end_counts[root] == 0 {

@@ -4,7 +4,7 @@ import ./board { Board, NailId, Place }
 import ./design { Span }
 import ./figures { Figures, Purpose }
 import ./pairing
-import ./wraps { Wraps }
+import ./wraps { Wraps, unlimited }
 
 // Where the thread can go. A hop along one of the color's chords would wind that chord twice, so
 // those gaps are closed.
@@ -70,7 +70,7 @@ fn Ground.pair_along(
 ) -> List<List<NailId>> {
   var ends = List<Place>()
   for number, nail in @board.rows[row].nails {
-    if figures.is_loose(nail) { ends.push(Place { row, number }) }
+    if figures.degrees.is_loose(nail) { ends.push(Place { row, number }) }
   }
 
   var gaps = List<Size?>()
@@ -94,7 +94,7 @@ fn Ground.pair_along(
 fn Ground.pairing_from(self, end: Place, edit figures: Figures, wraps: Wraps) -> Candidate? {
   candidate = try @best_along(end, 1, edit figures, wraps)
   between = @path(candidate)[1..candidate.length]
-  if candidate.purpose is :pair_ends and not between.any(nail => figures.is_loose(nail)) {
+  if candidate.purpose is :pair_ends and not between.any(nail => figures.degrees.is_loose(nail)) {
     candidate
   } else {
     none
@@ -109,7 +109,7 @@ fn Ground.take_cheapest(self, edit figures: Figures, edit wraps: Wraps) -> List<
   unknown: Cost = (0, 0)
   var queue = Heap<(Cost, NailId)>()
   for nail in 0..@board.nails.size {
-    if figures.has(nail) and @best_from(nail, edit figures, wraps) is some(candidate) {
+    if figures.degrees.has(nail) and @best_from(nail, edit figures, wraps) is some(candidate) {
       queue.push((candidate.cost(), nail), (a, b) => a < b)
     }
   }
@@ -156,7 +156,7 @@ fn Ground.best_along(
   start = row.nails[from.number]
   if not figures.can_end_run(start, wraps) { return none }
 
-  var best: Candidate? = none, previous = start, room_between = Int.max_value()
+  var best: Candidate? = none, previous = start, room_between = unlimited
   for length in 1..=min(@reach, row.nails.size - 1) {
     nail = row.nail(from.number + direction * length) else break
     if room_between < 1 or @closed_gaps.has(Span.between(previous, nail)) { break }

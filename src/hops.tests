@@ -43,7 +43,7 @@ data Outcome { runs: List<List<NailId>>, figures: Figures, wraps: Wraps }
 
 fn Case.outcome(self) -> Outcome {
   var figures = Figures.new(nail_count, @chords()), wraps = Wraps.new(@board())
-  figures.count_wraps(edit wraps)
+  figures.degrees.count_wraps(edit wraps)
   figures.tie_loops(edit wraps)
   runs = choose(@board(), @chords(), @reach, edit figures, edit wraps)
   Outcome { runs, figures, wraps }

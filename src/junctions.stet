@@ -25,21 +25,16 @@ fn find_junctions(figures: Figures, runs: [List<NailId>]) -> Set<NailId> {
   for path in runs {
     (first, last) = (path[0], path[path.size - 1])
     _ = connected.union(first, last)
-    degrees[first] += 1
-    degrees[last] += 1
+    degrees.add_between(first, last)
   }
 
-  // Joining two figures that both have loose ends saves nothing, so they count as joined already.
-  spool = degrees.size
-  for nail, degree in degrees {
-    if degree % 2 == 1 { _ = connected.union(nail, spool) }
-  }
+  degrees.connect_loose_ends(edit connected)
 
   var junctions = Set<NailId>()
   for path in runs {
     for nail in path[1..path.size - 1] {
-      if connected.union(path[0], nail) and degrees[nail] > 0 { junctions.add(nail) }
-      degrees[nail] += 2
+      if connected.union(path[0], nail) and degrees.has(nail) { junctions.add(nail) }
+      degrees.add_passing(nail)
     }
   }
 

@@ -101,7 +101,7 @@ test "no open run would save a knot in layered times tables" (size: RingSize, se
 // Returns each color's route as it's first chosen, with any needless hops.
 fn first_choices(design: Design, edit wraps: Wraps) -> List<Route> {
   colors = design.threads.map(thread => Figures.new(design.board.nails.size, thread.chords))
-  for figures in colors { figures.count_wraps(edit wraps) }
+  for figures in colors { figures.degrees.count_wraps(edit wraps) }
 
   var routes = List<Route>()
   for index, figures in colors {

@@ -52,7 +52,7 @@ fn search(design: Design) -> Found {
 
   // Every color's chords get their room on the nails first, since they can't be refused.
   var wraps = Wraps.new(design.board), routes = List<Route>()
-  for figures in colors { figures.count_wraps(edit wraps) }
+  for figures in colors { figures.degrees.count_wraps(edit wraps) }
   for index, figures in take colors {
     routes.push(Route.new(design.threads[index].chords, figures, edit wraps))
   }

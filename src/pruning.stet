@@ -6,6 +6,7 @@
 // board for each, so this takes out many at once, and puts back the ones that a loop needs.
 import graph { UnionFind }
 import ./board { Board, NailId }
+import ./degrees { Degrees }
 import ./design { Span }
 import ./figures { Figures }
 
@@ -13,7 +14,7 @@ import ./figures { Figures }
 type Pruner {
   board: read Board,
   figures: read Figures,           // just the chords
-  degrees: List<Int>,              // of chords and hops together
+  degrees: Degrees,                // of chords and hops together
   passes: Map<Span, Int> = Map(),  // how many hops cross each gap
 }
 
@@ -49,12 +50,9 @@ pub fn needed_parts(board: Board, figures: Figures, runs: [List<NailId>]) -> Lis
 
 fn Pruner.hop_count(self) -> Int { @passes.values().sum() }
 
-fn Pruner.is_loose(self, nail: NailId) -> Bool { @degrees[nail] % 2 == 1 }
-
 fn Pruner.add(edit self, gap: Span, count: Int) {
   @passes.get_or_insert(gap, 0) += count
-  @degrees[gap.low] += count
-  @degrees[gap.high] += count
+  @degrees.add_between(gap.low, gap.high, count)
 }
 
 fn Pruner.add_path(edit self, path: [NailId]) {
@@ -108,13 +106,8 @@ fn Pruner.drop_round_trips(edit self) {
 
   if round_trips.is_empty() { return }
 
-  // Joining two figures that both have loose ends saves nothing, so they count as joined already.
   var connected = @connections()
-  spool = @degrees.size
-  for nail in 0..spool {
-    if @is_loose(nail) { _ = connected.union(nail, spool) }
-  }
-
+  @degrees.connect_loose_ends(edit connected)
   for gap in round_trips {
     if connected.union(gap.low, gap.high) { @add(gap, 2) }
   }
@@ -128,7 +121,7 @@ fn Pruner.drop_round_trips(edit self) {
 // Takes back a round trip that turns around at a bare nail.
 fn Pruner.drop_dead_end(edit self, end: NailId) {
   var nail = end
-  while @degrees[nail] == 2
+  while @degrees.at(nail) == 2
       and @next_by_hop(nail) is some(next)
       and @passes_between(nail, next) == 2 {
     @add(Span.between(nail, next), -2)
@@ -139,15 +132,15 @@ fn Pruner.drop_dead_end(edit self, end: NailId) {
 // A winding needn't begin or end with a hop, unless that's all that keeps a loop on it.
 fn Pruner.trim_ends(edit self) {
   var tails = List<Tail>(), crossed = Set<Span>()
-  for nail in 0..@degrees.size {
-    if @is_loose(nail) and @next_by_hop(nail, crossed) is not none {
+  for nail in 0..@degrees.nail_count() {
+    if @degrees.is_loose(nail) and @next_by_hop(nail, crossed) is not none {
       tails.push(@take_tail(nail, edit crossed))
     }
   }
 
-  var holds = Holds { connected: @connections(), counts: List.filled(@degrees.size, 0) }
-  for nail in 0..@degrees.size {
-    if @is_loose(nail) { holds.add(nail, 1) }
+  var holds = Holds { connected: @connections(), counts: List.filled(@degrees.nail_count(), 0) }
+  for nail in 0..@degrees.nail_count() {
+    if @degrees.is_loose(nail) { holds.add(nail, 1) }
   }
 
   for tail in tails {
@@ -173,20 +166,20 @@ fn Pruner.trim_ends(edit self) {
 // crossed twice, so that a tail follows a long round trip to its end, and doesn't turn back.
 fn Pruner.take_tail(edit self, end: NailId, edit crossed: Set<Span>) -> Tail {
   var nails: List<NailId> = [end], nail = end
-  while @is_loose(nail) and @next_by_hop(nail, crossed) is some(next) {
+  while @degrees.is_loose(nail) and @next_by_hop(nail, crossed) is some(next) {
     @add(Span.between(nail, next), -1)
     crossed.add(Span.between(nail, next))
     nails.push(next)
     nail = next
   }
 
-  Tail { nails, is_loose_at_both_ends: not @is_loose(nail) }
+  Tail { nails, is_loose_at_both_ends: not @degrees.is_loose(nail) }
 }
 
 // Returns the tail from its first nail that a loop depends on, or else just its last nail.
 fn Pruner.trimmed(edit self, tail: [NailId], edit holds: Holds) -> List<NailId> {
   for index, nail in tail[..tail.size - 1] {
-    if @degrees[nail] > 0 and holds.count(nail) == 1 {
+    if @degrees.has(nail) and holds.count(nail) == 1 {
       // The winding ends by going around this loop, so it can stop short of a last hop in it.
       if @next_by_hop(nail) is some(next) { @add(Span.between(nail, next), -1) }
       return copy tail[index..]

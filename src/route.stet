@@ -83,19 +83,15 @@ fn Route.keep_only(edit self, take runs: List<List<NailId>>, edit wraps: Wraps) 
 fn Route.count_wraps(self, sign: Int, edit wraps: Wraps) {
   for tie in @ties { wraps.add(tie, sign) }
 
-  // A run that ends at a loose end uses the wrap of its knot.
   var degrees = copy @figures.degrees
   for path in @runs {
-    for nail in path[1..path.size - 1] { wraps.add(nail, sign) }
-    for end in [path[0], path[path.size - 1]] {
-      if degrees[end] % 2 == 0 { wraps.add(end, sign) }
-      degrees[end] += 1
-    }
+    degrees.count_pass(path, sign, edit wraps)
+    degrees.add_between(path[0], path[path.size - 1])
   }
 }
 
 pub fn Route.windings(self) -> List<Winding> {
-  winding.link(@figures.degrees.size, @chords, junctions.split(@figures, @runs), @ties)
+  winding.link(@figures.degrees.nail_count(), @chords, junctions.split(@figures, @runs), @ties)
 }
 
 pub fn Route.winding_count_without_hops(self) -> Int { @figures.winding_count() }

@@ -5,6 +5,9 @@ import ./board { Board, NailId }
 // A run passes a nail at most twice, so room beyond this opens no other.
 pub const most_passes = 2
 
+// The room on a nail that has no limit.
+pub const unlimited = Int.max_value()
+
 pub type Wraps { counts: List<Int>, limits: List<Int?> }
 
 pub fn Wraps.new(board: Board) -> Wraps {
@@ -16,7 +19,7 @@ pub fn Wraps.new(board: Board) -> Wraps {
 
 // How many more wraps a nail can take. It's negative if the nail is already over its limit.
 pub fn Wraps.room(self, nail: NailId) -> Int {
-  if @limits[nail] is some(limit) { limit - @counts[nail] } else { Int.max_value() }
+  if @limits[nail] is some(limit) { limit - @counts[nail] } else { unlimited }
 }
 
 // The nails that have more room now, and were too full for a run to pass there and back.
