@@ -4,9 +4,12 @@ import graph { UnionFind }
 import ./board { NailId }
 import ./wraps { Wraps }
 
-pub type Degrees { counts: List<Int> }
+// Each color keeps a count for every nail of the board, so the counts are kept small.
+pub type Degrees { counts: List<i32> }
 
-pub fn Degrees.new(nail_count: Size) -> Degrees { Degrees { counts: List.filled(nail_count, 0) } }
+pub fn Degrees.new(nail_count: Size) -> Degrees {
+  Degrees { counts: List.filled(nail_count, i32(0)) }
+}
 
 pub fn Degrees.nail_count(self) -> Size { @counts.size }
 
@@ -14,10 +17,10 @@ pub fn Degrees.at(self, nail: NailId) -> Int { @counts[nail] }
 
 pub fn Degrees.has(self, nail: NailId) -> Bool { @counts[nail] > 0 }
 
-pub fn Degrees.is_loose(self, nail: NailId) -> Bool { @counts[nail] % 2 == 1 }
+pub fn Degrees.is_loose(self, nail: NailId) -> Bool { @counts[nail] % 2 != 0 }
 
 // Adds threads between two nails, or takes them out if `count` is negative.
-pub fn Degrees.add_between(edit self, a: NailId, b: NailId, count: Int = 1) {
+pub fn Degrees.add_between(edit self, a: NailId, b: NailId, count: i32 = 1) {
   @counts[a] += count
   @counts[b] += count
 }
@@ -28,7 +31,7 @@ pub fn Degrees.add_passing(edit self, nail: NailId) { @counts[nail] += 2 }
 // Counts the wraps that these threads need wherever the loops are tied. Each takes in two threads,
 // or one thread and a knot.
 pub fn Degrees.count_wraps(self, edit wraps: Wraps) {
-  for nail, count in @counts { wraps.add(nail, count.ceil_div(2)) }
+  for nail, count in @counts { wraps.add(nail, Int(count).ceil_div(2)) }
 }
 
 // A run that ends at a loose end uses the wrap of the knot there. Anywhere else it needs a new one.

@@ -1,4 +1,4 @@
-// Sorts one color's chords into figures, which are the sets of chords that are connected.
+// Sorts one color's threads into figures, which are the sets of threads that are connected.
 //
 // A figure takes one winding for every two loose ends. One that has none is a loop, which takes one
 // winding, tied on and off at any one of its nails.
@@ -10,47 +10,53 @@ import ./wraps { Wraps, unlimited }
 
 pub data Loop { nails: List<NailId>, tie: NailId }
 
-// The ways in which a run between two nails saves a winding. `passes` is how often the thread
-// goes along it. Joining two loops ranks last, because it makes two loose ends that may never be
-// paired, while a loop that's joined to any other figure makes none.
-pub table Purpose | rank: Int | passes: Size {
-  pair_ends       | 0         | 1  // from a loose end to another
-  end_in_loop     | 1         | 1  // from a loose end to a loop, where the end then is
-  visit_loop      | 1         | 2  // from the middle of a winding to a loop, around it, and back
-  join_loops      | 2         | 1  // from a loop to another
-}
+// The nails along a run of hops, and how often the thread goes along it.
+pub data Run { path: List<NailId>, passes: Size }
 
+pub fn Run.ends(self) -> [NailId; 2] { [@path[0], @path[@path.size - 1]] }
+
+// A figure is known by its root in `connected`.
 pub type Figures {
   pub readonly degrees: Degrees,
   pub readonly connected: UnionFind,
-
-  // Each figure is in one of these, by its root in `connected`.
+  loose_end_counts: List<i32>,
   loops: Map<Size, Loop> = Map(),
-  loose_end_counts: Map<Size, Int> = Map(),
 }
 
 pub fn Figures.new(nail_count: Size, chords: Set<Span>) -> Figures {
-  var figures = Figures { degrees: Degrees.new(nail_count), connected: UnionFind.new() }
+  var degrees = Degrees.new(nail_count), connected = UnionFind.new()
   for chord in chords {
-    figures.degrees.add_between(chord.low, chord.high)
-    _ = figures.connected.union(chord.low, chord.high)
+    degrees.add_between(chord.low, chord.high)
+    _ = connected.union(chord.low, chord.high)
   }
 
-  var members = Map<Size, List<NailId>>()
+  var loose_end_counts = List.filled(nail_count, i32(0)), loops = Map<Size, Loop>()
   for nail in 0..nail_count {
-    if figures.degrees.has(nail) {
-      members.get_or_insert(figures.connected.find(nail), []).push(nail)
+    if degrees.is_loose(nail) { loose_end_counts[connected.find(nail)] += 1 }
+  }
+
+  for nail in 0..nail_count {
+    if not degrees.has(nail) { continue }
+
+    root = connected.find(nail)
+    if loose_end_counts[root] == 0 {
+      loops.get_or_insert(root, Loop { nails: [], tie: nail }).nails.push(nail)
     }
   }
 
-  for root, nails in members {
-    match nails.count(nail => figures.degrees.is_loose(nail)) {
-      0 => figures.loops[root] = Loop { nails, tie: nails[0] }
-      count => figures.loose_end_counts[root] = count
-    }
-  }
+  Figures { degrees, connected, loose_end_counts, loops }
+}
 
-  figures
+// The figure that a nail is in, and how many loose ends that has.
+pub data Figure { root: Size, loose_end_count: Int }
+
+pub fn Figure.is_loop(self) -> Bool { @loose_end_count == 0 }
+
+pub fn Figures.at(edit self, nail: NailId) -> Figure? {
+  if not @degrees.has(nail) { return none }
+
+  root = @connected.find(nail)
+  Figure { root, loose_end_count: @loose_end_counts[root] }
 }
 
 // A loop comes back to its first nail for one more wrap, so this picks the one with the most room.
@@ -108,66 +114,54 @@ pub fn Figures.tie_at(edit self, nail: NailId) {
 
 pub fn Figures.ties(self) -> List<NailId> { @loops.map((_, figure) => figure.tie) }
 
-pub fn Figures.winding_count(self) -> Int { @loops.size + @loose_end_counts.values().sum() / 2 }
+// Where the loop that this nail is in is tied.
+pub fn Figures.tie_of(edit self, nail: NailId) -> NailId? { @loops.get(@connected.find(nail))?.tie }
 
-// Returns how a run between these nails would save a winding, or none if it wouldn't.
-pub fn Figures.purpose(edit self, a: NailId, b: NailId) -> Purpose? {
-  if not (@degrees.has(a) and @degrees.has(b)) { return none }
+// Takes this nail's loop to have no knot, as when that's on its way to another nail.
+pub fn Figures.untie(edit self, nail: NailId) { _ = @loops.swap_remove(@connected.find(nail)) }
 
-  (root_a, root_b) = (@connected.find(a), @connected.find(b))
-  if @degrees.is_loose(a) and @degrees.is_loose(b) {
-    // Pairing a figure's last two ends would only close it into a loop.
-    return if root_a == root_b and @loose_end_counts.get(root_a) == 2 { none } else { :pair_ends }
-  }
-
-  if root_a == root_b { return none }
-
-  match (@loops.has(root_a), @loops.has(root_b)) {
-    (false, false) => none
-    (true, true) => :join_loops
-    else => if @degrees.is_loose(a) or @degrees.is_loose(b) { :end_in_loop } else { :visit_loop }
-  }
-}
+pub fn Figures.winding_count(self) -> Int { @loops.size + Int(@loose_end_counts.sum()) / 2 }
 
 // The wraps that a run could add to a nail. If it comes to a loop's knot, it does away with that.
 pub fn Figures.room(edit self, nail: NailId, wraps: Wraps) -> Int {
   room = wraps.room(nail)
-  if room < unlimited and @loops.get(@connected.find(nail))?.tie == nail { room + 1 } else { room }
+  if room < unlimited and @tie_of(nail) == nail { room + 1 } else { room }
 }
 
 pub fn Figures.can_end_run(edit self, nail: NailId, wraps: Wraps) -> Bool {
   @room(nail, wraps) >= @degrees.wraps_to_end_at(nail)
 }
 
-// Joins the figures at the ends of `path`, and counts the wraps that this adds and frees. Returns
-// the nails that may now have a better run than before.
-pub fn Figures.add_run(
-  edit self,
-  path: [NailId],
-  purpose: Purpose,
-  edit wraps: Wraps,
-) -> List<NailId> {
-  (first, last) = (path[0], path[path.size - 1])
-  var changed: List<NailId> = [first, last], loose_ends = 0
+// Adds a thread through these nails, which makes their figures one. Returns the loops among those.
+pub fn Figures.join(edit self, nails: [NailId]) -> List<Loop> {
+  (first, last) = (nails[0], nails[nails.size - 1])
+  var opened = List<Loop>(), loose_ends = i32(0)
+  for nail in nails {
+    root = @connected.find(nail)
+    if @loops.swap_remove(root) is some(figure) { opened.push(figure) }
+    loose_ends += replace(edit @loose_end_counts[root], 0)
+    _ = @connected.union(first, nail)
+  }
+
+  @degrees.add_between(first, last)
+  for nail in nails[1..nails.size - 1] { @degrees.add_passing(nail) }
   for end in [first, last] {
-    root = @connected.find(end)
-    if @loose_end_counts.swap_remove(root) is some(count) { loose_ends += count }
-    if @loops.swap_remove(root) is some(opened) {
-      wraps.add(opened.tie, -1)
-      changed.extend(opened.nails)
-    }
-
-    if @degrees.is_loose(end) { loose_ends -= 1 }
+    loose_ends += if @degrees.is_loose(end) { 1 } else { -1 }
   }
 
-  for _ in 0..purpose.passes {
-    @degrees.count_pass(path, 1, edit wraps)
-    @degrees.add_between(first, last)
+  @loose_end_counts[@connected.find(first)] = loose_ends
+  opened
+}
+
+// Joins the figures at the nails in `stops`, which are the run's ends and may be those between.
+// Counts the wraps that this adds and frees, and returns the loops that lose their knots.
+pub fn Figures.add_run(edit self, run: Run, stops: [NailId], edit wraps: Wraps) -> List<Loop> {
+  var opened = List<Loop>()
+  for _ in 0..run.passes {
+    @degrees.count_pass(run.path, 1, edit wraps)
+    opened.append(@join(stops))
   }
 
-  loose_ends += [first, last].count(end => @degrees.is_loose(end))
-  _ = @connected.union(first, last)
-  root = @connected.find(first)
-  @loose_end_counts[root] = loose_ends
-  changed
+  for figure in opened { wraps.add(figure.tie, -1) }
+  opened
 }

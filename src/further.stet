@@ -1,10 +1,9 @@
 // Adds further runs of hops, until no open run would save any color a winding. The first search
 // judges a run by the figures at its ends. This one counts every figure that a run meets, since
 // the thread can turn off into any of them, and it takes a color's hops as part of its figures.
-import graph { UnionFind }
 import ./board { NailId, Place }
-import ./degrees { Degrees }
 import ./design { Design, Span }
+import ./figures { Figure, Figures, Run }
 import ./hops
 import ./route { Route }
 import ./wraps { Wraps, most_passes, unlimited }
@@ -13,19 +12,11 @@ import ./wraps { Wraps, most_passes, unlimited }
 type Web {
   closed_gaps: Set<Span>,
   has_chord: List<Bool>,
-
-  // Of chords and hops together. A figure is known by its root in `connected`.
-  degrees: Degrees,
-  connected: UnionFind,
-  loose_end_counts: List<Int>,
-  ties: Map<Size, NailId> = Map(),
+  figures: Figures,  // of chords and hops together
 
   due: Deque<Place> = Deque(),     // where a run that saves a winding may start
   added: List<List<NailId>> = [],  // as in a route's runs
 }
-
-// The nails along a run, and how often the thread goes along it.
-data Run { path: List<NailId>, passes: Size }
 
 // The figures that a run meets. Only the first of each kind is kept, since a second settles it.
 type Met {
@@ -83,7 +74,7 @@ pub fn runs_opened(
   var web = Web.new(design, route), runs = List<List<Spare>>()
   if web.due.is_empty() { return runs }
 
-  if lifted is some(nail) { _ = web.ties.swap_remove(web.connected.find(nail)) }
+  if lifted is some(nail) { web.figures.untie(nail) }
 
   web.due.clear()
   for nail in eased { web.look_again_at(design, nail, wraps) }
@@ -103,8 +94,13 @@ pub fn runs_opened(
 fn Web.spares_along(edit self, run: Run, wraps: Wraps) -> List<Spare> {
   var spares = List<Spare>()
   for index, nail in run.path {
-    needed = if 0 < index < run.path.size - 1 { run.passes } else { @degrees.wraps_to_end_at(nail) }
-    spares.push(Spare { nail, wraps: @room(nail, wraps) - needed })
+    needed = if 0 < index < run.path.size - 1 {
+      run.passes
+    } else {
+      @figures.degrees.wraps_to_end_at(nail)
+    }
+
+    spares.push(Spare { nail, wraps: @figures.room(nail, wraps) - needed })
   }
 
   spares
@@ -115,16 +111,12 @@ fn Web.new(design: Design, route: Route) -> Web {
   var web = Web {
     closed_gaps: hops.chords_along_rows(design.board, route.chords),
     has_chord: List.filled_by(degrees.nail_count(), nail => degrees.has(nail)),
-    degrees,
-    connected: route.figures.connected,
-    loose_end_counts: List.filled(degrees.nail_count(), 0),
+    figures: route.figures,
   }
 
-  for nail in 0..degrees.nail_count() { web.count_loose_end(nail, 1) }
-  for path in route.runs { web.join_along(path) }
-  for tie in route.ties { web.ties[web.connected.find(tie)] = tie }
+  for path in route.runs { _ = web.figures.join(path) }
 
-  if web.ties.size + web.loose_end_counts.sum() / 2 > 1 {
+  if web.figures.winding_count() > 1 {
     for index, row in design.board.rows {
       for number, nail in row.nails {
         if web.has_chord[nail] { web.due.push_back(Place { row: index, number }) }
@@ -135,55 +127,22 @@ fn Web.new(design: Design, route: Route) -> Web {
   web
 }
 
-fn Web.count_loose_end(edit self, nail: NailId, sign: Int) {
-  if @degrees.is_loose(nail) { @loose_end_counts[@connected.find(nail)] += sign }
-}
-
-fn Web.join_along(edit self, path: [NailId]) {
-  ends = [path[0], path[path.size - 1]]
-  for end in ends { @count_loose_end(end, -1) }
-
-  var count = 0
-  for nail in path {
-    count += replace(edit @loose_end_counts[@connected.find(nail)], 0)
-    _ = @connected.union(path[0], nail)
-  }
-
-  @degrees.add_between(ends[0], ends[1])
-  for nail in path[1..path.size - 1] { @degrees.add_passing(nail) }
-
-  @loose_end_counts[@connected.find(path[0])] = count
-  for end in ends { @count_loose_end(end, 1) }
-}
-
-// A run that comes to a loop's knot does away with it, and can use its wrap.
-fn Web.room(edit self, nail: NailId, wraps: Wraps) -> Int {
-  root = @connected.find(nail)
-  room = wraps.room(nail)
-  if room < unlimited and @ties.get(root) == nail { room + 1 } else { room }
-}
-
 fn Web.can_end_run(edit self, nail: NailId, wraps: Wraps) -> Bool {
-  @has_chord[nail] and @room(nail, wraps) >= @degrees.wraps_to_end_at(nail)
+  @has_chord[nail] and @figures.can_end_run(nail, wraps)
 }
 
 // Counts the wraps that the run adds and frees. Returns the knots that it saves on nails that were
 // too full for a run to pass there and back.
 fn Web.add(edit self, run: Run, edit wraps: Wraps) -> List<NailId> {
-  Run { path, passes } = run
   var eased = List<NailId>()
-  for nail in path {
-    tie = @ties.swap_remove(@connected.find(nail)) else continue
-    if wraps.room(tie) < most_passes { eased.push(tie) }
-    wraps.add(tie, -1)
+  for nail in run.path {
+    if @figures.tie_of(nail) is some(tie) and wraps.room(tie) < most_passes {
+      eased.push_unique(tie)
+    }
   }
 
-  for _ in 0..passes {
-    @degrees.count_pass(path, 1, edit wraps)
-    @join_along(path)
-    @added.push(path)
-  }
-
+  _ = @figures.add_run(run, stops: run.path, edit wraps)
+  @added.grow_by(run.passes, run.path)
   eased
 }
 
@@ -194,7 +153,7 @@ fn Web.look_again_at(edit self, design: Design, nail: NailId, wraps: Wraps) {
     for steps in 0..=min(design.reach, row.nails.size - 1) {
       start = row.nail(place.number - steps) else break
       @due.push_back(Place { ..place, number: (place.number - steps).floor_mod(row.nails.size) })
-      if steps > 0 and @room(start, wraps) < 1 { break }
+      if steps > 0 and @figures.room(start, wraps) < 1 { break }
     }
   }
 }
@@ -223,35 +182,33 @@ fn Web.shortest_run(
   if not @can_end_run(start, wraps) { return none }
 
   var met = Met {}, path: List<NailId> = [start], room_between = unlimited
-  @meet(start, edit met)
+  if @figures.at(start) is some(figure) { met.add(figure) }
   for length in 1..=min(design.reach, row.nails.size - 1) {
     nail = row.nail(from.number + length) else break
     if room_between < 1 or @closed_gaps.has(Span.between(path[length - 1], nail)) { break }
 
     path.push(nail)
-    @meet(nail, edit met)
-    if met.passes_to_save(@degrees.is_loose(start), @degrees.is_loose(nail)) is some(passes)
+    if @figures.at(nail) is some(figure) { met.add(figure) }
+    if met.passes_to_save(@figures.degrees.is_loose(start), @figures.degrees.is_loose(nail))
+          is some(passes)
         and passes <= min(room_between, pass_limit)
         and @can_end_run(nail, wraps) {
       return Run { path, passes }
     }
 
-    room_between = min(room_between, @room(nail, wraps))
+    room_between = min(room_between, @figures.room(nail, wraps))
   }
 
   none
 }
 
-fn Web.meet(edit self, nail: NailId, edit met: Met) {
-  if not @degrees.has(nail) { return }
-
-  root = @connected.find(nail)
-  if @loose_end_counts[root] == 0 {
-    if met.first_loop is none { met.first_loop = root }
-    if met.first_loop != root { met.has_two_loops = true }
+fn Met.add(edit self, figure: Figure) {
+  if figure.is_loop() {
+    if @first_loop is none { @first_loop = figure.root }
+    if @first_loop != figure.root { @has_two_loops = true }
   } else {
-    if met.first_open is none { met.first_open = root }
-    if met.first_open != root or @loose_end_counts[root] > 2 { met.has_four_ends = true }
+    if @first_open is none { @first_open = figure.root }
+    if @first_open != figure.root or figure.loose_end_count > 2 { @has_four_ends = true }
   }
 }
 

@@ -2,13 +2,26 @@
 // another, and each one that's taken saves a winding.
 import ./board { Board, NailId, Place }
 import ./design { Span }
-import ./figures { Figures, Purpose }
+import ./figures { Figure, Figures, Run }
 import ./pairing
 import ./wraps { Wraps, unlimited }
 
 // Where the thread can go. A hop along one of the color's chords would wind that chord twice, so
 // those gaps are closed.
 data Ground { board: read Board, closed_gaps: Set<Span>, reach: Int }
+
+// The ways in which a run between two nails saves a winding. `passes` is how often the thread
+// goes along it. Joining two loops ranks last, because it makes two loose ends that may never be
+// paired, while a loop that's joined to any other figure makes none.
+table Purpose | rank: Int | passes: Size {
+  pair_ends   | 0         | 1  // from a loose end to another
+  end_in_loop | 1         | 1  // from a loose end to a loop, where the end then is
+  visit_loop  | 1         | 2  // from the middle of a winding to a loop, around it, and back
+  join_loops  | 2         | 1  // from a loop to another
+}
+
+// A nail where a run could end.
+data End { figure: Figure, is_loose: Bool }
 
 // A run that could be taken. `direction` is 1 or -1.
 data Candidate { from: Place, direction: Int, length: Size, purpose: Purpose }
@@ -81,9 +94,9 @@ fn Ground.pair_along(
       .sorted_by(index => gaps[index] else panic("a gap that is crossed is open")) {
     // After the pairs before it, this one might only close a loop.
     candidate = @pairing_from(ends[index], edit figures, wraps) else continue
-    path = @path(candidate)
-    _ = figures.add_run(path, candidate.purpose, edit wraps)
-    paths.push(path)
+    run = @run(candidate)
+    _ = figures.add_run(run, stops: run.ends(), edit wraps)
+    paths.push(run.path)
   }
 
   paths
@@ -93,7 +106,7 @@ fn Ground.pair_along(
 // winding.
 fn Ground.pairing_from(self, end: Place, edit figures: Figures, wraps: Wraps) -> Candidate? {
   candidate = try @best_along(end, 1, edit figures, wraps)
-  between = @path(candidate)[1..candidate.length]
+  between = @run(candidate).path[1..candidate.length]
   if candidate.purpose is :pair_ends and not between.any(nail => figures.degrees.is_loose(nail)) {
     candidate
   } else {
@@ -121,12 +134,14 @@ fn Ground.take_cheapest(self, edit figures: Figures, edit wraps: Wraps) -> List<
       continue
     }
 
-    path = @path(candidate)
-    for changed in figures.add_run(path, candidate.purpose, edit wraps) {
-      queue.push((unknown, changed), (a, b) => a < b)
+    // Its ends, and the nails of any loop that it opens, may now have better runs than before.
+    run = @run(candidate)
+    for end in run.ends() { queue.push((unknown, end), (a, b) => a < b) }
+    for opened in figures.add_run(run, stops: run.ends(), edit wraps) {
+      for changed in opened.nails { queue.push((unknown, changed), (a, b) => a < b) }
     }
 
-    paths.grow_by(candidate.purpose.passes, path)
+    paths.grow_by(run.passes, run.path)
   }
 
   paths
@@ -154,6 +169,7 @@ fn Ground.best_along(
 ) -> Candidate? {
   row = @board.rows[from.row]
   start = row.nails[from.number]
+  first = try end_at(edit figures, start)
   if not figures.can_end_run(start, wraps) { return none }
 
   var best: Candidate? = none, previous = start, room_between = unlimited
@@ -161,7 +177,8 @@ fn Ground.best_along(
     nail = row.nail(from.number + direction * length) else break
     if room_between < 1 or @closed_gaps.has(Span.between(previous, nail)) { break }
 
-    if figures.purpose(start, nail) is some(purpose)
+    if end_at(edit figures, nail) is some(last)
+        and purpose_of(first, last) is some(purpose)
         and room_between >= purpose.passes
         and figures.can_end_run(nail, wraps) {
       candidate = Candidate { from, direction, length, purpose }
@@ -176,9 +193,33 @@ fn Ground.best_along(
   best
 }
 
-fn Ground.path(self, candidate: Candidate) -> List<NailId> {
-  List.filled_by(candidate.length + 1, steps => {
+// Returns none for a nail that has none of the color's threads.
+fn end_at(edit figures: Figures, nail: NailId) -> End? {
+  End { figure: try figures.at(nail), is_loose: figures.degrees.is_loose(nail) }
+}
+
+// Returns how a run with these ends would save a winding, or none if it wouldn't.
+fn purpose_of(a: End, b: End) -> Purpose? {
+  is_one_figure = a.figure.root == b.figure.root
+  if a.is_loose and b.is_loose {
+    // Pairing a figure's last two ends would only close it into a loop.
+    return if is_one_figure and a.figure.loose_end_count == 2 { none } else { :pair_ends }
+  }
+
+  if is_one_figure { return none }
+
+  match (a.figure.is_loop(), b.figure.is_loop()) {
+    (false, false) => none
+    (true, true) => :join_loops
+    else => if a.is_loose or b.is_loose { :end_in_loop } else { :visit_loop }
+  }
+}
+
+fn Ground.run(self, candidate: Candidate) -> Run {
+  path = List.filled_by(candidate.length + 1, steps => {
     number = candidate.from.number + candidate.direction * steps
     @board.rows[candidate.from.row].nail(number) else panic("a run stays on its row")
   })
+
+  Run { path, passes: candidate.purpose.passes }
 }

@@ -52,7 +52,7 @@ fn Pruner.hop_count(self) -> Int { @passes.values().sum() }
 
 fn Pruner.add(edit self, gap: Span, count: Int) {
   @passes.get_or_insert(gap, 0) += count
-  @degrees.add_between(gap.low, gap.high, count)
+  @degrees.add_between(gap.low, gap.high, i32(count))
 }
 
 fn Pruner.add_path(edit self, path: [NailId]) {
