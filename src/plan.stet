@@ -5,7 +5,7 @@ import ./design { Design, Span, Thread }
 import ./figures { Figures }
 import ./further
 import ./route { Route }
-import ./starts
+import ./starts/starts
 import ./ties
 import ./winding { Winding }
 import ./wraps { Wraps }

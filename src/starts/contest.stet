@@ -10,18 +10,18 @@ pub data Move { from: Size, to: Size }
 // This many knots on this nail leave no room for a run.
 pub data Block { nail: Size, knot_count: Int }
 
-// A run of hops that has to stay blocked, on any one of its nails. `own` is the move of the run's
-// own color, whose knot is never in its way.
-pub data Run { blocks: List<Block>, own: Size? }
+// The ways to keep a run of hops from opening, any one of which is enough. `own` is the move of the
+// run's own color, whose knot is never in its way.
+pub data Blockade { blocks: List<Block>, own: Size? }
 
 // `room` is the most knots that each nail may have. With no move made, each has room for its knots,
-// and every run is blocked.
-pub data Contest { moves: List<Move>, room: List<Int>, runs: List<Run> }
+// and every blockade holds.
+pub data Contest { moves: List<Move>, room: List<Int>, blockades: List<Blockade> }
 
 type Search {
   moves: List<Move>,
   moves_at: List<List<Size>>,
-  runs_at: List<List<Run>>,
+  blockades_at: List<List<Blockade>>,
 
   is_made: List<Bool>,
   knot_counts: List<Int>,
@@ -61,11 +61,11 @@ pub fn choose(contest: Contest, most_tries: Int) -> List<Bool> {
 }
 
 fn Search.new(contest: Contest) -> Search {
-  Contest { moves, room, runs } = contest
+  Contest { moves, room, blockades } = contest
   var search = Search {
     moves,
     moves_at: List.filled(room.size, []),
-    runs_at: List.filled(room.size, []),
+    blockades_at: List.filled(room.size, []),
     is_made: List.filled(moves.size, false),
     knot_counts: List.filled(room.size, 0),
     is_settled: List.filled(moves.size, false),
@@ -79,11 +79,11 @@ fn Search.new(contest: Contest) -> Search {
   }
 
   // A run that just one nail can block leaves no choice, and so takes no tries.
-  for run in runs {
-    if run.own is none and run.blocks is [block] {
+  for blockade in blockades {
+    if blockade.own is none and blockade.blocks is [block] {
       search.least[block.nail] = max(search.least[block.nail], block.knot_count)
     } else {
-      for block in run.blocks { search.runs_at[block.nail].push(run) }
+      for block in blockade.blocks { search.blockades_at[block.nail].push(blockade) }
     }
   }
 
@@ -142,9 +142,9 @@ fn Search.block_runs(edit self, checked: Size) -> Bool {
   for position in checked..@switched.size {
     move = @moves[@switched[position]]
     for nail in [move.from, move.to] {
-      run = @runs_at[nail].first_where(each => @is_open(each)) else continue
+      blockade = @blockades_at[nail].first_where(each => @is_open(each)) else continue
       @tries_left -= 1
-      return @block(copy run, checked: position)
+      return @block(copy blockade, checked: position)
     }
   }
 
@@ -153,14 +153,14 @@ fn Search.block_runs(edit self, checked: Size) -> Bool {
 
 // Either the run's own knot changes places, or it stays and one of the nails fills up. Each way
 // that fails is ruled out for the ones after it.
-fn Search.block(edit self, run: Run, checked: Size) -> Bool {
-  own = if run.own is some(index) and not @is_settled[index] { run.own } else { none }
-  most = run.blocks.map(block => @most[block.nail])
+fn Search.block(edit self, blockade: Blockade, checked: Size) -> Bool {
+  own = if blockade.own is some(index) and not @is_settled[index] { blockade.own } else { none }
+  most = blockade.blocks.map(block => @most[block.nail])
   var is_done = own is some(index) and @tries_left > 0 and @try_switching([index], checked)
-  for block in run.blocks {
+  for block in blockade.blocks {
     if is_done or @tries_left <= 0 { break }
 
-    needed = @knots_to_block(run, block)
+    needed = @knots_to_block(blockade, block)
     if needed <= @most[block.nail] {
       is_done = @try_filling(block.nail, needed, checked)
       @most[block.nail] = needed - 1
@@ -168,17 +168,17 @@ fn Search.block(edit self, run: Run, checked: Size) -> Bool {
   }
 
   if own is some(index) { @is_settled[index] = false }
-  for i, block in run.blocks { @most[block.nail] = most[i] }
+  for i, block in blockade.blocks { @most[block.nail] = most[i] }
   is_done
 }
 
-fn Search.is_open(self, run: Run) -> Bool {
-  run.blocks.all(block => @knot_counts[block.nail] < @knots_to_block(run, block))
+fn Search.is_open(self, blockade: Blockade) -> Bool {
+  blockade.blocks.all(block => @knot_counts[block.nail] < @knots_to_block(blockade, block))
 }
 
 // It counts the run's own knot too, if that's on the nail.
-fn Search.knots_to_block(self, run: Run, block: Block) -> Int {
-  block.knot_count + Int(run.own is some(index) and @knot_of(index) == block.nail)
+fn Search.knots_to_block(self, blockade: Blockade, block: Block) -> Int {
+  block.knot_count + Int(blockade.own is some(index) and @knot_of(index) == block.nail)
 }
 
 // Brings a nail within its bounds, and takes no other out of its own.

@@ -1,6 +1,6 @@
 import server/scenarios { run_command }
-import ./command { expect_instructions, heart, legend, with_tool }
-import ./helpers { read_layer }
+import ../command { expect_instructions, heart, legend, with_tool }
+import ../helpers { read_layer }
 
 fn expect_begun(windings: Str, nail: NailId, expected: Str) {
   var layer = read_layer(windings)

@@ -11,8 +11,10 @@ fn knots_on(contest: Contest, is_made: [Bool], nail: Size, except: Size? = none)
   count
 }
 
-fn is_blocked(contest: Contest, is_made: [Bool], run: Run) -> Bool {
-  run.blocks.any(block => knots_on(contest, is_made, block.nail, run.own) >= block.knot_count)
+fn is_blocked(contest: Contest, is_made: [Bool], blockade: Blockade) -> Bool {
+  blockade.blocks.any(
+    block => knots_on(contest, is_made, block.nail, blockade.own) >= block.knot_count
+  )
 }
 
 fn is_allowed(contest: Contest, is_made: [Bool]) -> Bool {
@@ -20,7 +22,7 @@ fn is_allowed(contest: Contest, is_made: [Bool]) -> Bool {
     if knots_on(contest, is_made, nail) > room { return false }
   }
 
-  contest.runs.all(run => is_blocked(contest, is_made, run))
+  contest.blockades.all(blockade => is_blocked(contest, is_made, blockade))
 }
 
 // The first choice that's allowed and begins this way, with each move made before it's left unmade.
@@ -35,7 +37,7 @@ fn best_choice(contest: Contest, beginning: List<Bool> = []) -> List<Bool>? {
 // `has_choices` says whether a run may have several blocks, or a knot of its own.
 fn draw_contest(edit rng: random.Rng, has_choices: Bool) -> Contest {
   nails: List<Size> = List.filled_by(rng.between(3, 7), nail => nail)
-  var contest = Contest { moves: [], room: [], runs: [] }
+  var contest = Contest { moves: [], room: [], blockades: [] }
   for _ in 0..rng.between(2, 9) {
     ends = rng.sample(nails, 2)
     contest.moves.push(Move { from: ends[0], to: ends[1] })
@@ -44,14 +46,14 @@ fn draw_contest(edit rng: random.Rng, has_choices: Bool) -> Contest {
   unmade = List.filled(contest.moves.size, false)
   contest.room = nails.map(nail => knots_on(contest, unmade, nail) + [0, 0, 1, 9][rng.below(4)])
   for _ in 0..rng.below(10) {
-    var run = Run { blocks: [], own: none }
-    if has_choices and rng.chance(0.4) { run.own = rng.below(contest.moves.size) }
+    var blockade = Blockade { blocks: [], own: none }
+    if has_choices and rng.chance(0.4) { blockade.own = rng.below(contest.moves.size) }
     for nail in rng.sample(nails, if has_choices { rng.between(1, 3) } else { 1 }) {
-      knot_count = knots_on(contest, unmade, nail, run.own) + rng.below(2)
-      run.blocks.push(Block { nail, knot_count })
+      knot_count = knots_on(contest, unmade, nail, blockade.own) + rng.below(2)
+      blockade.blocks.push(Block { nail, knot_count })
     }
 
-    if is_blocked(contest, unmade, run) { contest.runs.push(run) }
+    if is_blocked(contest, unmade, blockade) { contest.blockades.push(blockade) }
   }
 
   contest
@@ -94,19 +96,19 @@ test "a search that gives up still keeps the rules, and makes any move that fits
 // The first move opens 41 runs. Forty can each be blocked in two ways, and the last can't be at
 // all.
 test "a move is given up where there are too many choices to try" {
-  var contest = Contest { moves: [Move { from: 0, to: 1 }], room: [1, 1, 0, 80], runs: [] }
+  var contest = Contest { moves: [Move { from: 0, to: 1 }], room: [1, 1, 0, 80], blockades: [] }
   first = Block { nail: 0, knot_count: 1 }
   for _ in 0..40 {
-    var run = Run { blocks: [first], own: none }
+    var blockade = Blockade { blocks: [first], own: none }
     for _ in 0..2 {
-      run.blocks.push(Block { nail: contest.room.size, knot_count: 1 })
+      blockade.blocks.push(Block { nail: contest.room.size, knot_count: 1 })
       contest.moves.push(Move { from: 3, to: contest.room.size })
       contest.room.push(1)
     }
 
-    contest.runs.push(run)
+    contest.blockades.push(blockade)
   }
 
-  contest.runs.push(Run { blocks: [first, Block { nail: 2, knot_count: 1 }], own: none })
+  contest.blockades.push(Blockade { blocks: [first, Block { nail: 2, knot_count: 1 }], own: none })
   expect choose(contest, most_tries: 1024) == [false] + List.filled(80, true)
 }

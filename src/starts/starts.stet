@@ -1,13 +1,17 @@
 // Has each color begin at the nail that its `start` names. This comes after the search, and only
 // changes the order in which a color's stretches are wound.
-import ./board { NailId }
-import ./design { Design }
-import ./leeway { Wish }
-import ./length { enough_centimeters }
-import ./plan { Plan, wound_by }
-import ./route { Route }
-import ./winding { Winding }
-import ./wraps { Wraps }
+//
+// A winding with two ends can always be wound from either. A loop's knot has to move to the start,
+// and that changes the wraps on two nails. hop_rules.stet works out what the rules about hops ask
+// of those knots, and contest.stet chooses which of them move.
+import ../board { NailId }
+import ../design { Design }
+import ../length { enough_centimeters }
+import ../plan { Plan, wound_by }
+import ../route { Route }
+import ../winding { Winding }
+import ../wraps { Wraps }
+import ./hop_rules { Wish }
 
 // A color's winding, by its index, as it's wound from the color's start.
 data Opening { index: Size, winding: Winding }
@@ -28,7 +32,7 @@ pub fn apply(design: Design, routes: [Route], wraps: Wraps, edit plan: Plan) {
       and if design.threads.get(color)?.start() is none { layer == usual }
   }
 
-  refused = leeway.refused_colors(design, routes, wraps, knot_wishes(design, plan))
+  refused = hop_rules.refused_colors(design, routes, wraps, knot_wishes(design, plan))
   for color, thread in design.threads {
     if thread.start() is some(nail) and not refused.has(color) {
       begin_at(edit plan.layers[color].windings, nail)

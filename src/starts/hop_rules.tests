@@ -1,10 +1,10 @@
 // Gives drawn designs starts, and compares their plans with a model that works from the windings
 // that they have without any. The boards are small and nearly full, so that knots and hops meet.
 import random
-import ./design_file
-import ./helpers { draw_tight_ring, runs_that_would_save }
-import ./plan { Layer, Plan }
-import ./winding { Step, Winding }
+import ../design_file
+import ../helpers { draw_tight_ring, runs_that_would_save }
+import ../plan { Layer, Plan }
+import ../winding { Step, Winding }
 
 // Each color has a few chords and triangles. A nail has room for those, and for little more.
 fn draw_design(edit rng: random.Rng) -> Design {

@@ -2,12 +2,12 @@
 // overload a nail that a hop touches, or open a run that would save another color a knot. The other
 // colors can't change to allow for either, so such a knot has to stay, unless other starts make up
 // for it.
-import ./board { NailId }
-import ./design { Design }
-import ./further { Spare }
-import ./moves { Block, Contest, Run }
-import ./route { Route }
-import ./wraps { Wraps }
+import ../board { NailId }
+import ../design { Design }
+import ../further { Spare }
+import ../route { Route }
+import ../wraps { Wraps }
+import ./contest { Block, Contest, Blockade }
 
 // This is enough for every choice among ten later starts. README.md gives the limit.
 const most_tries = 1024
@@ -23,7 +23,7 @@ pub fn refused_colors(design: Design, routes: [Route], wraps: Wraps, wishes: [Wi
   var refused = Set<Size>()
   if wishes.is_empty() { return refused }
 
-  for index, is_made in moves.choose(contest_for(design, routes, wraps, wishes), most_tries) {
+  for index, is_made in contest.choose(contest_for(design, routes, wraps, wishes), most_tries) {
     if not is_made { refused.add(wishes[index].color) }
   }
 
@@ -40,7 +40,7 @@ fn contest_for(design: Design, routes: [Route], wraps: Wraps, wishes: [Wish]) ->
     }
   }
 
-  var hop_nails = Set<NailId>(), runs = Set<Run>()
+  var hop_nails = Set<NailId>(), blockades = Set<Blockade>()
   eased = lifted.eased_since(wraps)
   for color, route in routes {
     for path in route.runs { hop_nails.extend(path) }
@@ -48,31 +48,31 @@ fn contest_for(design: Design, routes: [Route], wraps: Wraps, wishes: [Wish]) ->
     own = wishes.find_where(wish => wish.color == color)
     own_knot = own.map(index => wishes[index].from)
     for spares in further.runs_opened(design, route, lifted, eased, own_knot) {
-      runs.add(run_to_block(spares, nails, own))
+      blockades.add(run_to_block(spares, nails, own))
     }
   }
 
   Contest {
-    moves: wishes.map(wish => moves.Move {
+    moves: wishes.map(wish => contest.Move {
       from: nails[wish.from].number,
       to: nails[wish.to].number,
     }),
     room: nails.map((nail, _) => if hop_nails.has(nail) { lifted.room(nail) } else { wishes.size }),
-    runs: runs.keys(),
+    blockades: blockades.keys(),
   }
 }
 
 // Keeps just the nails that other colors' knots could fill, and `own` only if it could be on one.
-fn run_to_block(spares: [Spare], nails: Map<NailId, Contested>, own: Size?) -> Run {
-  var run = Run { blocks: [], own: none }
+fn run_to_block(spares: [Spare], nails: Map<NailId, Contested>, own: Size?) -> Blockade {
+  var blockade = Blockade { blocks: [], own: none }
   for spare in spares {
     Contested { number, wishes } = nails.get(spare.nail) else continue
     has_own = own is some(index) and wishes.has(index)
     if wishes.size - Int(has_own) > spare.wraps {
-      run.blocks.push(Block { nail: number, knot_count: spare.wraps + 1 })
-      if has_own { run.own = own }
+      blockade.blocks.push(Block { nail: number, knot_count: spare.wraps + 1 })
+      if has_own { blockade.own = own }
     }
   }
 
-  run
+  blockade
 }
