@@ -2,12 +2,13 @@
 // overload a nail that a hop touches, or open a run that would save another color a knot. The other
 // colors can't change to allow for either, so such a knot has to stay, unless other starts make up
 // for it.
-import ../board { NailId }
+import ../board { NailId, Place }
 import ../design { Design }
-import ../further { Spare }
+import ../figures { Figures, Run }
+import ../finder { Finder }
 import ../route { Route }
 import ../wraps { Wraps }
-import ./contest { Block, Contest, Blockade }
+import ./contest { Block, Blockade, Contest }
 
 // This is enough for every choice among ten later starts. README.md gives the limit.
 const most_tries = 1024
@@ -45,10 +46,13 @@ fn contest_for(design: Design, routes: [Route], wraps: Wraps, wishes: [Wish]) ->
   for color, route in routes {
     for path in route.runs { hop_nails.extend(path) }
 
+    var finder = Finder.new(design, route)
+    if not finder.has_winding_to_save() { continue }
+
     own = wishes.find_where(wish => wish.color == color)
-    own_knot = own.map(index => wishes[index].from)
-    for spares in further.runs_opened(design, route, lifted, eased, own_knot) {
-      blockades.add(run_to_block(spares, nails, own))
+    if own is some(index) { finder.figures.untie(wishes[index].from) }
+    for run in runs_opened(design, edit finder, eased, lifted) {
+      blockades.add(blockade_of(run, edit finder.figures, lifted, nails, own))
     }
   }
 
@@ -62,14 +66,44 @@ fn contest_for(design: Design, routes: [Route], wraps: Wraps, wishes: [Wish]) ->
   }
 }
 
+// Lists the runs that would save a color a winding, now that knots are lifted off the `eased`
+// nails. The search left no others. Whatever blocks all of these runs blocks the longer ones too.
+fn runs_opened(design: Design, edit finder: Finder, eased: [NailId], lifted: Wraps) -> List<Run> {
+  var origins = Set<Place>(), runs = List<Run>()
+  for nail in eased {
+    finder.each_origin_near(design, nail, lifted, place => { origins.add(place) })
+  }
+
+  for origin in origins {
+    run = finder.shortest_run(design, origin, lifted) else continue
+    passes = run.passes
+    runs.push(run)
+
+    // A longer run may need less room, if it's only made once.
+    if passes > 1 and finder.shortest_run(design, origin, lifted, pass_limit: 1) is some(once) {
+      runs.push(once)
+    }
+  }
+
+  runs
+}
+
 // Keeps just the nails that other colors' knots could fill, and `own` only if it could be on one.
-fn run_to_block(spares: [Spare], nails: Map<NailId, Contested>, own: Size?) -> Blockade {
+fn blockade_of(
+  run: Run,
+  edit figures: Figures,
+  lifted: Wraps,
+  nails: Map<NailId, Contested>,
+  own: Size?,
+) -> Blockade {
   var blockade = Blockade { blocks: [], own: none }
-  for spare in spares {
-    Contested { number, wishes } = nails.get(spare.nail) else continue
+  for nail in run.path {
+    Contested { number, wishes } = nails.get(nail) else continue
+    needed = if run.ends().has(nail) { figures.degrees.wraps_to_end_at(nail) } else { run.passes }
+    room_left = figures.room(nail, lifted) - needed
     has_own = own is some(index) and wishes.has(index)
-    if wishes.size - Int(has_own) > spare.wraps {
-      blockade.blocks.push(Block { nail: number, knot_count: spare.wraps + 1 })
+    if wishes.size - Int(has_own) > room_left {
+      blockade.blocks.push(Block { nail: number, knot_count: room_left + 1 })
       if has_own { blockade.own = own }
     }
   }
