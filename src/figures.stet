@@ -107,9 +107,10 @@ pub fn Figures.loop_nails(edit self, nail: NailId) -> List<NailId> {
 }
 
 // Moves the tie of this nail's loop to it.
-pub fn Figures.tie_at(edit self, nail: NailId) {
+pub fn Figures.move_tie(edit self, nail: NailId, edit wraps: Wraps) {
   root = @connected.find(nail)
-  @loops[root].tie = nail
+  wraps.add(replace(edit @loops[root].tie, nail), -1)
+  wraps.add(nail, 1)
 }
 
 pub fn Figures.ties(self) -> List<NailId> { @loops.map((_, figure) => figure.tie) }

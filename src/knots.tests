@@ -100,15 +100,16 @@ test "no open run would save a knot in layered times tables" (size: RingSize, se
 
 // Returns each color's route as it's first chosen, with any needless hops.
 fn first_choices(design: Design, edit wraps: Wraps) -> List<Route> {
-  colors = design.threads.map(thread => Figures.new(design.board.nails.size, thread.chords))
+  var colors = design.threads.map(thread => Figures.new(design.board.nails.size, thread.chords))
   for figures in colors { figures.degrees.count_wraps(edit wraps) }
+  for edit figures in colors { figures.tie_loops(edit wraps) }
+  ties.make_room(edit colors, edit wraps)
 
   var routes = List<Route>()
   for index, figures in colors {
-    routes.push(Route.new(design.threads[index].chords, figures, edit wraps))
+    routes.push(Route.new(design.threads[index].chords, figures))
   }
 
-  ties.make_room(edit routes, edit wraps)
   for edit route in routes { route.choose_hops(design, edit wraps) }
 
   routes

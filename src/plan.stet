@@ -48,16 +48,18 @@ fn search(design: Design) -> Found {
   claim never uses Thread.start
 
   nail_count = design.board.nails.size
-  colors = design.threads.map(thread => Figures.new(nail_count, thread.chords))
+  var colors = design.threads.map(thread => Figures.new(nail_count, thread.chords))
 
   // Every color's chords get their room on the nails first, since they can't be refused.
   var wraps = Wraps.new(design.board), routes = List<Route>()
   for figures in colors { figures.degrees.count_wraps(edit wraps) }
+  for edit figures in colors { figures.tie_loops(edit wraps) }
+  ties.make_room(edit colors, edit wraps)
+
   for index, figures in take colors {
-    routes.push(Route.new(design.threads[index].chords, figures, edit wraps))
+    routes.push(Route.new(design.threads[index].chords, figures))
   }
 
-  ties.make_room(edit routes, edit wraps)
   for edit route in routes { route.choose_hops(design, edit wraps) }
 
   // The room that one color frees is offered to the later ones. That waits until all have chosen,

@@ -16,9 +16,8 @@ pub type Route {
   pub readonly ties: List<NailId>,
 }
 
-// Starts with no hops, and ties every loop. The chords' own wraps are counted already.
-pub fn Route.new(chords: Set<Span>, take figures: Figures, edit wraps: Wraps) -> Route {
-  figures.tie_loops(edit wraps)
+// It has no hops yet. The wraps of the chords and of the loops' ties are counted already.
+pub fn Route.new(chords: Set<Span>, take figures: Figures) -> Route {
   ties = figures.ties()
   Route { chords, figures, ties }
 }
@@ -56,18 +55,6 @@ pub fn Route.add_runs(edit self, board: Board, runs: [List<NailId>], edit wraps:
   @runs.extend(runs)
   @ties = @figures.retie_loops(@ties, @runs, wraps)
   @drop_needless_hops(board, edit wraps)
-}
-
-// The nails of the loop that has this index in `ties`.
-pub fn Route.loop_nails(edit self, index: Size) -> List<NailId> {
-  @figures.loop_nails(@ties[index])
-}
-
-// Ties that loop on another of its nails.
-pub fn Route.move_tie(edit self, index: Size, to: NailId, edit wraps: Wraps) {
-  wraps.add(replace(edit @ties[index], to), -1)
-  wraps.add(to, 1)
-  @figures.tie_at(to)
 }
 
 // `runs` has some of the route's hops. A loop that they meet loses its tie. One that they no

@@ -4,8 +4,7 @@
 // Keeping each nail's knots between two bounds is a flow problem, and is solved exactly. A run that
 // any of several nails could block is a choice, and trying all such choices can take exponential
 // time. So that part of the search has a limit.
-
-pub data Move { from: Size, to: Size }
+import ../moves { Chains, Move }
 
 // This many knots on this nail leave no room for a run.
 pub data Block { nail: Size, knot_count: Int }
@@ -94,8 +93,8 @@ fn Search.knot_of(self, index: Size) -> Size {
   if @is_made[index] { @moves[index].to } else { @moves[index].from }
 }
 
-fn Move.other_end(self, nail: Size) -> Size {
-  if nail == @from { @to } else { @from }
+fn other_end(move: Move, nail: Size) -> Size {
+  if nail == move.from { move.to } else { move.from }
 }
 
 // Makes the move, or undoes it.
@@ -192,35 +191,21 @@ fn Search.balance(edit self, nail: Size) -> Bool {
 
 // The fewest moves to switch that take a knot off a nail with too many, or bring one to a nail with
 // too few. Each knot takes the place of another, so only the far end's nail gains or loses one.
-fn Search.chain_from(self, start: Size) -> List<Size>? {
-  is_leaving = @knot_counts[start] > @most[start]
-  var reached_by = Map<Size, Size>(), queue = Deque<Size>()
-  queue.push_back(start)
-  while queue.pop_front() is some(nail) {
+fn Search.chain_from(self, origin: Size) -> List<Size>? {
+  is_leaving = @knot_counts[origin] > @most[origin]
+  var chains = Chains<Size>.new(origin)
+  while chains.next_nail() is some(nail) {
     for index in @moves_at[nail] {
       if @is_settled[index] or (@knot_of(index) == nail) != is_leaving { continue }
 
-      next = @moves[index].other_end(nail)
-      if next == start or reached_by.has(next) { continue }
+      next = other_end(@moves[index], nail)
+      if not chains.reach(nail, index, next) { continue }
 
-      reached_by[next] = index
       count = @knot_counts[next]
       can_end = if is_leaving { count < @most[next] } else { count > @least[next] }
-      if can_end { return @chain_to(next, reached_by) }
-
-      queue.push_back(next)
+      if can_end { return chains.steps_to(next) }
     }
   }
 
   none
-}
-
-fn Search.chain_to(self, end: Size, reached_by: Map<Size, Size>) -> List<Size> {
-  var chain = List<Size>(), nail = end
-  while reached_by.get(nail) is some(index) {
-    chain.push(index)
-    nail = @moves[index].other_end(nail)
-  }
-
-  chain
 }

@@ -38,9 +38,9 @@ fn best_choice(contest: Contest, beginning: List<Bool> = []) -> List<Bool>? {
 fn draw_contest(edit rng: random.Rng, has_choices: Bool) -> Contest {
   nails: List<Size> = List.filled_by(rng.between(3, 7), nail => nail)
   var contest = Contest { moves: [], room: [], blockades: [] }
-  for _ in 0..rng.between(2, 9) {
+  for color in 0..rng.between(2, 9) {
     ends = rng.sample(nails, 2)
-    contest.moves.push(Move { from: ends[0], to: ends[1] })
+    contest.moves.push(Move { color, from: ends[0], to: ends[1] })
   }
 
   unmade = List.filled(contest.moves.size, false)
@@ -96,13 +96,18 @@ test "a search that gives up still keeps the rules, and makes any move that fits
 // The first move opens 41 runs. Forty can each be blocked in two ways, and the last can't be at
 // all.
 test "a move is given up where there are too many choices to try" {
-  var contest = Contest { moves: [Move { from: 0, to: 1 }], room: [1, 1, 0, 80], blockades: [] }
+  var contest = Contest {
+    moves: [Move { color: 0, from: 0, to: 1 }],
+    room: [1, 1, 0, 80],
+    blockades: [],
+  }
+
   first = Block { nail: 0, knot_count: 1 }
   for _ in 0..40 {
     var blockade = Blockade { blocks: [first], own: none }
     for _ in 0..2 {
       blockade.blocks.push(Block { nail: contest.room.size, knot_count: 1 })
-      contest.moves.push(Move { from: 3, to: contest.room.size })
+      contest.moves.push(Move { color: contest.moves.size, from: 3, to: contest.room.size })
       contest.room.push(1)
     }
 

@@ -6,38 +6,37 @@ import ../board { NailId, Place }
 import ../design { Design }
 import ../figures { Figures, Run }
 import ../finder { Finder }
+import ../moves { Move }
 import ../route { Route }
-import ../wraps { Wraps }
+import ../wraps { Wraps, unlimited }
 import ./contest { Block, Blockade, Contest }
 
 // This is enough for every choice among ten later starts. README.md gives the limit.
 const most_tries = 1024
 
-// A color's loop is tied at `from`, and its start is `to`.
-pub data Wish { color: Size, from: NailId, to: NailId }
+// A nail that knots could be on: its number in the contest, and the indexes of their moves.
+data Contested { number: Size, moves: List<Size> = [] }
 
-// A nail that knots could be on: its number in the contest, and the indexes of their wishes.
-data Contested { number: Size, wishes: List<Size> = [] }
-
-// Returns the colors whose knots have to stay. `wishes` is in the order of the colors.
-pub fn refused_colors(design: Design, routes: [Route], wraps: Wraps, wishes: [Wish]) -> Set<Size> {
+// Returns the colors whose knots have to stay. `moves` takes each knot to its start, in the order
+// of the colors.
+pub fn refused_colors(design: Design, routes: [Route], wraps: Wraps, moves: [Move]) -> Set<Size> {
   var refused = Set<Size>()
-  if wishes.is_empty() { return refused }
+  if moves.is_empty() { return refused }
 
-  for index, is_made in contest.choose(contest_for(design, routes, wraps, wishes), most_tries) {
-    if not is_made { refused.add(wishes[index].color) }
+  for index, is_made in contest.choose(contest_for(design, routes, wraps, moves), most_tries) {
+    if not is_made { refused.add(moves[index].color) }
   }
 
   refused
 }
 
 // Says what the rules about hops ask of these knots, by looking at the board with them lifted off.
-fn contest_for(design: Design, routes: [Route], wraps: Wraps, wishes: [Wish]) -> Contest {
+fn contest_for(design: Design, routes: [Route], wraps: Wraps, moves: [Move]) -> Contest {
   var lifted = copy wraps, nails = Map<NailId, Contested>()
-  for index, wish in wishes {
-    lifted.add(wish.from, -1)
-    for nail in [wish.from, wish.to] {
-      nails.get_or_insert(nail, Contested { number: nails.size }).wishes.push(index)
+  for index, move in moves {
+    lifted.add(move.from, -1)
+    for nail in [move.from, move.to] {
+      nails.get_or_insert(nail, Contested { number: nails.size }).moves.push(index)
     }
   }
 
@@ -49,21 +48,18 @@ fn contest_for(design: Design, routes: [Route], wraps: Wraps, wishes: [Wish]) ->
     var finder = Finder.new(design, route)
     if not finder.has_winding_to_save() { continue }
 
-    own = wishes.find_where(wish => wish.color == color)
-    if own is some(index) { finder.figures.untie(wishes[index].from) }
+    own = moves.find_where(move => move.color == color)
+    if own is some(index) { finder.figures.untie(moves[index].from) }
     for run in runs_opened(design, edit finder, eased, lifted) {
       blockades.add(blockade_of(run, edit finder.figures, lifted, nails, own))
     }
   }
 
-  Contest {
-    moves: wishes.map(wish => contest.Move {
-      from: nails[wish.from].number,
-      to: nails[wish.to].number,
-    }),
-    room: nails.map((nail, _) => if hop_nails.has(nail) { lifted.room(nail) } else { wishes.size }),
-    blockades: blockades.keys(),
-  }
+  // These rules let a start overload a nail that no hop touches.
+  room = nails.map((nail, _) => if hop_nails.has(nail) { lifted.room(nail) } else { unlimited })
+  renumbered =
+    moves.map(move => Move { ..move, from: nails[move.from].number, to: nails[move.to].number })
+  Contest { moves: renumbered, room, blockades: blockades.keys() }
 }
 
 // Lists the runs that would save a color a winding, now that knots are lifted off the `eased`
@@ -98,11 +94,11 @@ fn blockade_of(
 ) -> Blockade {
   var blockade = Blockade { blocks: [], own: none }
   for nail in run.path {
-    Contested { number, wishes } = nails.get(nail) else continue
+    Contested { number, moves } = nails.get(nail) else continue
     needed = if run.ends().has(nail) { figures.degrees.wraps_to_end_at(nail) } else { run.passes }
     room_left = figures.room(nail, lifted) - needed
-    has_own = own is some(index) and wishes.has(index)
-    if wishes.size - Int(has_own) > room_left {
+    has_own = own is some(index) and moves.has(index)
+    if moves.size - Int(has_own) > room_left {
       blockade.blocks.push(Block { nail: number, knot_count: room_left + 1 })
       if has_own { blockade.own = own }
     }

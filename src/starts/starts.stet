@@ -7,11 +7,12 @@
 import ../board { NailId }
 import ../design { Design }
 import ../length { enough_centimeters }
+import ../moves { Move }
 import ../plan { Plan, wound_by }
 import ../route { Route }
 import ../winding { Winding }
 import ../wraps { Wraps }
-import ./hop_rules { Wish }
+import ./hop_rules
 
 // A color's winding, by its index, as it's wound from the color's start.
 data Opening { index: Size, winding: Winding }
@@ -32,7 +33,7 @@ pub fn apply(design: Design, routes: [Route], wraps: Wraps, edit plan: Plan) {
       and if design.threads.get(color)?.start() is none { layer == usual }
   }
 
-  refused = hop_rules.refused_colors(design, routes, wraps, knot_wishes(design, plan))
+  refused = hop_rules.refused_colors(design, routes, wraps, knot_moves(design, plan))
   for color, thread in design.threads {
     if thread.start() is some(nail) and not refused.has(color) {
       begin_at(edit plan.layers[color].windings, nail)
@@ -41,18 +42,18 @@ pub fn apply(design: Design, routes: [Route], wraps: Wraps, edit plan: Plan) {
 }
 
 // The loops' knots that the starts would put on other nails.
-fn knot_wishes(design: Design, plan: Plan) -> List<Wish> {
-  var wishes = List<Wish>()
+fn knot_moves(design: Design, plan: Plan) -> List<Move> {
+  var moves = List<Move>()
   for color, thread in design.threads {
     nail = thread.start() else continue
     windings = plan.layers[color].windings
     found = windings[(opening_at(windings, nail) else continue).index]
     if nail != found.start and nail != found.end() {
-      wishes.push(Wish { color, from: found.start, to: nail })
+      moves.push(Move { color, from: found.start, to: nail })
     }
   }
 
-  wishes
+  moves
 }
 
 // Leaves the windings as they are if none of them can begin there.
