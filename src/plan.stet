@@ -1,4 +1,5 @@
-// Works out how to wind a whole design.
+// Works out how to wind a whole design. `search` finds the hops and the windings, starts/ then has
+// each color begin where it's asked to, and audit.stet checks the result.
 import ./audit
 import ./board { NailId }
 import ./design { Design, Span, Thread }
@@ -44,38 +45,61 @@ fn propose(design: Design) -> Plan {
   found.plan
 }
 
+// Each pass works on all of the colors, in order, and keeps the count of wraps in step.
 fn search(design: Design) -> Found {
   claim never uses Thread.start
 
-  nail_count = design.board.nails.size
-  var colors = design.threads.map(thread => Figures.new(nail_count, thread.chords))
+  var wraps = Wraps.new(design.board)
 
-  // Every color's chords get their room on the nails first, since they can't be refused.
-  var wraps = Wraps.new(design.board), routes = List<Route>()
+  // 1. The chords and the loops' knots get their room on the nails, since they can't be refused.
+  var routes = routes_without_hops(design, edit wraps)
+
+  // 2. Each color takes the cheapest runs that save it a winding, judging each by its two ends.
+  //    This
+  // is quick and finds most of them, but a later run can make an earlier one needless.
+  for edit route in routes { route.choose_hops(design, edit wraps) }
+
+  // 3. The hops that save no knot are left out.
+  offered = drop_needless_hops(design, edit routes, edit wraps)
+
+  // 4. A color that now has more room chooses again. That waits until all have chosen once, so that
+  // it can't leave any of them with more knots.
+  for color in offered { routes[color].try_other_hops(design, edit wraps) }
+
+  // 5. Any open run that would still save a winding is added, counting all that it passes.
+  further.add_runs(design, edit routes, edit wraps)
+
+  // 6. Each color's chords and runs are linked into the fewest windings.
+  plan = Plan { layers: routes.map(layer_of) }
+  Found { plan, routes, wraps }
+}
+
+fn routes_without_hops(design: Design, edit wraps: Wraps) -> List<Route> {
+  from design
+
+  var colors = design.threads.map(thread => Figures.new(design.board.nails.size, thread.chords))
   for figures in colors { figures.degrees.count_wraps(edit wraps) }
   for edit figures in colors { figures.tie_loops(edit wraps) }
   ties.make_room(edit colors, edit wraps)
 
-  for index, figures in take colors {
-    routes.push(Route.new(design.threads[index].chords, figures))
+  var routes = List<Route>()
+  for color, figures in take colors {
+    routes.push(Route.new(design.threads[color].chords, figures))
   }
 
-  for edit route in routes { route.choose_hops(design, edit wraps) }
+  routes
+}
 
-  // The room that one color frees is offered to the later ones. That waits until all have chosen,
-  // so that it can't leave any of them with more knots.
+// Returns the colors that come after one that freed some room.
+fn drop_needless_hops(design: Design, edit routes: [Route], edit wraps: Wraps) -> List<Size> {
   as_chosen = copy wraps
   var offered = List<Size>()
-  for index, edit route in routes {
-    if not wraps.eased_since(as_chosen).is_empty() { offered.push(index) }
+  for color, edit route in routes {
+    if not wraps.eased_since(as_chosen).is_empty() { offered.push(color) }
     route.drop_needless_hops(design.board, edit wraps)
   }
 
-  for index in offered { routes[index].try_other_hops(design, edit wraps) }
-  further.add_runs(design, edit routes, edit wraps)
-
-  plan = Plan { layers: routes.map(layer_of) }
-  Found { plan, routes, wraps }
+  offered
 }
 
 fn layer_of(route: Route) -> Layer {
