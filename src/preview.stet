@@ -3,23 +3,14 @@ import markup
 import vectors { vec2 }
 import ./board { Board, NailId, Point }
 import ./design { Color, Design, Thread }
-import ./labels { Label }
+import ./drawing { Frame, font_size, number }
+import ./labels/labels
 import ./plan { Layer, Plan }
 import ./winding { Winding }
 
-// The part of the board that's shown. Sizes are multiples of `unit`, so that a small board and a
-// large one look alike on a screen.
-pub data Frame {
-  corner: Point,
-  size: Point,
-  unit: F64,
-  mark_radius: F64 = nail_radius,  // of what's drawn for a nail
-  padding: F64 = halo_width,       // the least room between two labels
-}
-
-pub const font_size = 14.0
 const halo_width = 3.0  // of the outline that sets a label off from the threads
 const nail_radius = 2.2
+const margin_width = 60.0  // around the nails, for their labels
 
 // A coordinate as it's written, to a thousandth of a millimeter.
 spec fn written(x: F64) -> [u8] { "{(x * 1000).round() / 1000 + 0}".bytes.html_escaped() }
@@ -123,6 +114,7 @@ fn draw_nails_and_labels(design: Design, frame: Frame) -> Html {
     """
 }
 
+// Its unit goes by the board's size, so that a small board and a large one look alike on a screen.
 fn frame_around(board: Board) -> Frame {
   var low = board.nails[0].at, high = low
   for nail in board.nails {
@@ -131,8 +123,14 @@ fn frame_around(board: Board) -> Frame {
   }
 
   unit = (high - low).max_abs_component() / 1000
-  margin = vec2(1.0, 1.0).scale(60 * unit)
-  Frame { corner: low - margin, size: high - low + margin.scale(2), unit }
+  margin = vec2(1.0, 1.0).scale(margin_width * unit)
+  Frame {
+    corner: low - margin,
+    size: high - low + margin.scale(2),
+    unit,
+    mark_radius: nail_radius,
+    padding: halo_width,
+  }
 }
 
 fn draw_layers(design: Design, plan: Plan, unit: F64) -> List<Html> {
@@ -253,38 +251,7 @@ fn draw_nails(board: Board, unit: F64) -> List<Html> {
 }
 
 fn draw_numbers(board: Board, frame: Frame) -> List<Html> {
-  labels.choose(board, frame, :preview).map(label => draw_label(board, label, frame, Point.zero()))
-}
-
-// `origin` is the point of the board that's drawn at 0,0.
-pub fn draw_label(board: Board, label: Label, frame: Frame, origin: Point) -> Html {
-  (at, text) = (label.at(board, frame) - origin, label.text(board))
-  (x, y) = (number(at.x), number(at.y))
-  if label.stance.is_pointer { return draw_pointer(label, x, y, text) }
-  if not label.has_name { return "<text x=\"{x}\" y=\"{y}\">{text}</text>\n" }
-
-  turn = "rotate({number(upright_angle(label.side))} {x} {y})"
-  "<text x=\"{x}\" y=\"{y}\" transform=\"{turn}\">{text}</text>\n"
-}
-
-// It ends at its nail if it would be upside down starting there.
-fn draw_pointer(label: Label, x: Str, y: Str, text: Str) -> Html {
-  way = label.direction()
-  (anchor, along) = if way.x < 0 { ("end", way.scale(-1)) } else { ("start", way) }
-  turn = "rotate({number(along.y.atan2(along.x).to_degrees())} {x} {y})"
-  length = label.squeezed_to
-    else return "<text x=\"{x}\" y=\"{y}\" transform=\"{turn}\" text-anchor=\"{anchor}\">{text}</text>\n"
-
-  """
-    <text x="{x}" y="{y}" transform="{turn}" text-anchor="{anchor}" textLength="{number(length)}" lengthAdjust="spacingAndGlyphs">{text}</text>
-
-    """
-}
-
-// The angle in degrees at which text on this side of a row runs along it, and isn't upside down.
-fn upright_angle(side: Point) -> F64 {
-  up = if side.y > 0 { side.scale(-1) } else { side }
-  up.x.atan2(-up.y).to_degrees()
+  labels.choose(board, frame, :preview).map(label => label.draw(board, frame, Point.zero()))
 }
 
 // It starts at the same nail whichever way it's wound. Otherwise a hop there and back would fill
@@ -299,9 +266,6 @@ fn line(board: Board, from: NailId, to: NailId) -> Html {
 fn circle(at: Point, radius: F64) -> Html {
   "<circle cx=\"{number(at.x)}\" cy=\"{number(at.y)}\" r=\"{number(radius)}\"/>\n"
 }
-
-// Adding zero turns -0 into 0.
-fn number(x: F64) -> Text { "{(x * 1000).round() / 1000 + 0}" }
 
 fn hex(color: Color) -> Text { "#{color.hex(6)}" }
 

@@ -1,9 +1,10 @@
 // Draws the nail template, as full-size sheets to tape together, and says what's on them.
 import markup
 import ./board { Board }
-import ./labels { Label }
+import ./drawing { Frame, font_size }
+import ./labels/label { Label }
+import ./labels/labels
 import ./plan { Plan }
-import ./preview { Frame, draw_label, font_size }
 import ./tiles { Area, Grid, Microns, Spot, Tile, margin }
 
 // A cross's arms end this far from its nail each way, and a ring has this radius.
@@ -161,7 +162,7 @@ fn Template.draw_labels(self, tile: Tile) -> Html {
   """
     </g>
     <g fill="#000000" font-family="sans-serif" font-size="{type_size}" text-anchor="middle" dominant-baseline="central">
-    {shown.map(((label, _)) => draw_label(@board, label, frame, origin))}</g>
+    {shown.map(((label, _)) => label.draw(@board, frame, origin))}</g>
     </svg>
 
     """

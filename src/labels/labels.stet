@@ -1,77 +1,11 @@
 // Chooses which nails are numbered, in the preview or on a template's sheets, and where their
 // labels stand.
 import vectors { vec2 }
-import ./board { Board, NailId, Point, Row, Shape, same_hole }
-import ./preview { Frame, font_size }
-import ./tiles { Area, Grid, Spot, Tile, measure }
-
-// `gap` is how far a label's middle is from its nail, in the frame's units. A negative one is on
-// the row's other side. A pointer has its near end there instead, and runs straight away from the
-// nail, unless its label has a heading.
-pub data Stance { gap: F64, is_pointer: Bool = false }
-
-// The best comes first.
-const stances: List<Stance> = [24.0, -24.0, 16.0, -16.0].map(gap => Stance { gap })
-
-// A sheet has more numbers and less room at its edges, so it tries these too.
-const pointers: List<Stance> = [10.0, -10.0].map(gap => Stance { gap, is_pointer: true })
-
-// A label's text and position both come from its nail, so the two can't disagree. Unless it's a
-// pointer, one that has its row's name runs along the row, and a number alone is level.
-pub data Label {
-  nail: NailId,
-  side: Point,
-  stance: Stance,
-  has_name: Bool,
-  heading: Point? = none,
-  squeezed_to: F64? = none,  // its length in millimeters, if the picture is too small for it
-}
-
-// The way that a pointer runs from its near end.
-pub fn Label.direction(self) -> Point {
-  @heading else (if @stance.gap < 0 { @side.scale(-1) } else { @side })
-}
-
-pub fn Label.at(self, board: Board, frame: Frame) -> Point {
-  board.nails[@nail].at + @side.scale(@stance.gap * frame.unit)
-}
-
-pub fn Label.text(self, board: Board) -> Text {
-  // It's the nail's name in the instructions, or all of that after the dot.
-  spec name = board.name_of(@nail)
-  claim if @has_name { result == name } else { name.ends_with("." + result.bytes) }
-
-  if @has_name { board.nail_name(@nail) } else { "{board.nails[@nail].places[0].number}" }
-}
-
-// In millimeters. The viewer chooses the font, so this allows for a wide one.
-fn Label.length(self, board: Board, frame: Frame) -> F64 {
-  ems = @text(board).bytes.sum(byte => if byte is 'm' | 'w' | 'A'..='Z' { 1.0 } else { 0.65 })
-  @squeezed_to else (ems * font_size * frame.unit)
-}
-
-fn Label.patch(self, board: Board, frame: Frame) -> Patch {
-  (at, length, padding) = (@at(board, frame), @length(board, frame), frame.padding * frame.unit)
-  half_size = vec2(length + padding, font_size * frame.unit + padding).scale(0.5)
-  if @stance.is_pointer {
-    return Patch { center: at + @direction().scale(length / 2), along: @direction(), half_size }
-  }
-
-  Patch {
-    center: at,
-    along: if @has_name { @side.perpendicular() } else { vec2(1.0, 0.0) },
-    half_size,
-  }
-}
-
-// It takes in the label and its nail.
-pub fn Label.area(self, board: Board, frame: Frame) -> Area {
-  (patch, nail) = (@patch(board, frame), board.nails[@nail].at)
-  Area {
-    low: Spot.of(nail.min(patch.center - patch.reach())),
-    high: Spot.of(nail.max(patch.center + patch.reach())),
-  }
-}
+import ../board { Board, NailId, Point, Row, Shape, same_hole }
+import ../drawing { Frame, font_size }
+import ../tiles { Grid, Spot, Tile, measure }
+import ./label { Label, Stance, pointers, stances }
+import ./patch { Patch }
 
 // A template's sheets share one layout, so that a label across a cut joins up.
 pub type Picture = preview | sheets(Grid)
@@ -325,23 +259,6 @@ fn lie_along(a: Shape, b: Shape, frame: Frame) -> Bool {
 fn distance_to_line(at: Point, from: Point, to: Point) -> F64 {
   part = (at - from).dot(to - from) / (to - from).length_squared()
   (at - from.mix(to, part.clamp(0, 1))).length()
-}
-
-// The rectangle that a label or a nail covers. `half_size.x` is measured in the direction `along`.
-data Patch { center: Point, along: Point, half_size: Point }
-
-// How far it extends from its center in this direction.
-fn Patch.extent(self, axis: Point) -> F64 {
-  @half_size.dot(vec2(@along.dot(axis), @along.cross(axis)).abs())
-}
-
-// Half the size of the level rectangle around it.
-fn Patch.reach(self) -> Point { vec2(@extent(vec2(1.0, 0.0)), @extent(vec2(0.0, 1.0))) }
-
-fn Patch.overlaps(self, other: Patch) -> Bool {
-  [@along, @along.perpendicular(), other.along, other.along.perpendicular()].all(axis => {
-    (other.center - @center).dot(axis).abs() < @extent(axis) + other.extent(axis)
-  })
 }
 
 // What's in the picture so far.
