@@ -251,7 +251,7 @@ fn draw_nails(board: Board, unit: F64) -> List<Html> {
 }
 
 fn draw_numbers(board: Board, frame: Frame) -> List<Html> {
-  labels.choose(board, frame, :preview).map(label => label.draw(board, frame, Point.zero()))
+  labels.choose(board, frame, :preview).map(label => label.draw(board, Point.zero()))
 }
 
 // It starts at the same nail whichever way it's wound. Otherwise a hop there and back would fill

@@ -157,12 +157,12 @@ fn Template.draw_marks(self, tile: Tile) -> Text {
 // Ends the marks, draws the labels and closes the sheet. They have no halo, which could hide a
 // cross.
 fn Template.draw_labels(self, tile: Tile) -> Html {
-  (frame, origin) = (frame_of(@grid), @grid.paper_corner(tile).point())
+  origin = @grid.paper_corner(tile).point()
   shown = @labels.filter(((_, area)) => @grid.shows_all(tile, area))
   """
     </g>
     <g fill="#000000" font-family="sans-serif" font-size="{type_size}" text-anchor="middle" dominant-baseline="central">
-    {shown.map(((label, _)) => label.draw(@board, frame, origin))}</g>
+    {shown.map(((label, _)) => label.draw(@board, origin))}</g>
     </svg>
 
     """

@@ -87,6 +87,6 @@ test "a name runs along its row if any numbered nail in the tile has room for th
     design_file.read_design("line a-long-name 35 from 0,0 to 340,0\nline b 2 from 5,99 to 9,99")
   template = Template(design.board, plan.make_plan(design), Grid.around(design.board, :a4))
   names = template.labels.map(((label, _)) => label).filter(label => label.has_name)
-  expect names[..2].map(label => (label.text(design.board), label.stance.is_pointer))
+  expect names[..2].map(label => (label.text(design.board), label.is_pointer))
     == [("a-long-name.1", false), ("a-long-name.19", false)]
 }

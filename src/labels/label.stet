@@ -6,36 +6,46 @@ import ../drawing { Frame, font_size, number }
 import ../tiles { Area, Spot }
 import ./patch { Patch }
 
-// `gap` is how far a label's middle is from its nail, in the frame's units. A negative one is on
-// the row's other side. A pointer has its near end there instead, and runs straight away from the
-// nail, unless its label has a heading.
-pub data Stance { gap: F64, is_pointer: Bool = false }
-
-// The best comes first.
-pub const stances: List<Stance> = [24.0, -24.0, 16.0, -16.0].map(gap => Stance { gap })
-
-// A sheet has more numbers and less room at its edges, so it tries these too.
-pub const pointers: List<Stance> = [10.0, -10.0].map(gap => Stance { gap, is_pointer: true })
-
-// A label's text and position both come from its nail, so the two can't disagree. Unless it's a
-// pointer, one that has its row's name runs along the row, and a number alone is level.
+// A label's text and position both come from its nail, so the two can't disagree. Its anchor is its
+// middle, or a pointer's near end.
 pub data Label {
   nail: NailId,
-  side: Point,
-  stance: Stance,
   has_name: Bool,
-  heading: Point? = none,
+  offset: Point,   // from the nail to the anchor, in millimeters
+  heading: Point,  // the way that it runs, with a length of 1
+  is_pointer: Bool,
   squeezed_to: F64? = none,  // its length in millimeters, if the picture is too small for it
 }
 
-// The way that a pointer runs from its near end.
-pub fn Label.direction(self) -> Point {
-  @heading else (if @stance.gap < 0 { @side.scale(-1) } else { @side })
+// A way to put a label beside a nail. `gap` is from the nail to the anchor, in the frame's units.
+pub data Stance { is_opposite: Bool, gap: F64, is_pointer: Bool }
+
+pub const usual_gap = 24.0
+
+// In each of these, the best comes first.
+pub const centered: List<Stance> = on_both_sides(usual_gap, false) + on_both_sides(16, false)
+pub const pointing: List<Stance> = on_both_sides(10, true)
+
+fn on_both_sides(gap: F64, is_pointer: Bool) -> List<Stance> {
+  [false, true].map(is_opposite => Stance { is_opposite, gap, is_pointer })
 }
 
-pub fn Label.at(self, board: Board, frame: Frame) -> Point {
-  board.nails[@nail].at + @side.scale(@stance.gap * frame.unit)
+// `side` goes straight across the nail's row. A pointer runs away from the nail, any other label
+// that has the row's name runs along the row, and a number alone is level.
+pub fn Stance.label(self, nail: NailId, has_name: Bool, side: Point, frame: Frame) -> Label {
+  away = if @is_opposite { side.scale(-1) } else { side }
+  heading = if @is_pointer {
+    away
+  } else if has_name {
+    side.perpendicular()
+  } else {
+    vec2(1.0, 0.0)
+  }
+
+  Label { nail, has_name, offset: away.scale(@gap * frame.unit), heading, is_pointer: @is_pointer }
 }
+
+pub fn Label.anchor(self, board: Board) -> Point { board.nails[@nail].at + @offset }
 
 pub fn Label.text(self, board: Board) -> Text {
   // It's the nail's name in the instructions, or all of that after the dot.
@@ -51,17 +61,17 @@ pub fn Label.length(self, board: Board, frame: Frame) -> F64 {
   @squeezed_to else (ems * font_size * frame.unit)
 }
 
-pub fn Label.patch(self, board: Board, frame: Frame) -> Patch {
-  (at, length, padding) = (@at(board, frame), @length(board, frame), frame.padding * frame.unit)
-  half_size = vec2(length + padding, font_size * frame.unit + padding).scale(0.5)
-  if @stance.is_pointer {
-    return Patch { center: at + @direction().scale(length / 2), along: @direction(), half_size }
-  }
+// Shortens a pointer that's longer than `room`.
+pub fn Label.squeezed_into(self, room: F64, board: Board, frame: Frame) -> Label {
+  if @length(board, frame) <= room { self } else { Label { ..self, squeezed_to: room } }
+}
 
+pub fn Label.patch(self, board: Board, frame: Frame) -> Patch {
+  (at, length, padding) = (@anchor(board), @length(board, frame), frame.padding * frame.unit)
   Patch {
-    center: at,
-    along: if @has_name { @side.perpendicular() } else { vec2(1.0, 0.0) },
-    half_size,
+    center: if @is_pointer { at + @heading.scale(length / 2) } else { at },
+    along: @heading,
+    half_size: vec2(length + padding, font_size * frame.unit + padding).scale(0.5),
   }
 }
 
@@ -75,21 +85,18 @@ pub fn Label.area(self, board: Board, frame: Frame) -> Area {
 }
 
 // `origin` is the point of the board that's drawn at 0,0.
-pub fn Label.draw(self, board: Board, frame: Frame, origin: Point) -> Html {
-  (at, text) = (@at(board, frame) - origin, @text(board))
+pub fn Label.draw(self, board: Board, origin: Point) -> Html {
+  (at, text) = (@anchor(board) - origin, @text(board))
   (x, y) = (number(at.x), number(at.y))
-  if @stance.is_pointer { return @draw_pointer(x, y, text) }
-  if not @has_name { return "<text x=\"{x}\" y=\"{y}\">{text}</text>\n" }
+  if not (@is_pointer or @has_name) { return "<text x=\"{x}\" y=\"{y}\">{text}</text>\n" }
 
-  turn = "rotate({number(upright_angle(@side))} {x} {y})"
-  "<text x=\"{x}\" y=\"{y}\" transform=\"{turn}\">{text}</text>\n"
-}
-
-// It ends at its nail if it would be upside down starting there.
-fn Label.draw_pointer(self, x: Str, y: Str, text: Str) -> Html {
-  way = @direction()
-  (anchor, along) = if way.x < 0 { ("end", way.scale(-1)) } else { ("start", way) }
+  // One that would be upside down is turned around, and a pointer then ends at its nail.
+  (anchor, along) = if @heading.x < 0 { ("end", @heading.scale(-1)) } else { ("start", @heading) }
   turn = "rotate({number(along.y.atan2(along.x).to_degrees())} {x} {y})"
+  if not @is_pointer {
+    return "<text x=\"{x}\" y=\"{y}\" transform=\"{turn}\">{text}</text>\n"
+  }
+
   length = @squeezed_to
     else return "<text x=\"{x}\" y=\"{y}\" transform=\"{turn}\" text-anchor=\"{anchor}\">{text}</text>\n"
 
@@ -97,10 +104,4 @@ fn Label.draw_pointer(self, x: Str, y: Str, text: Str) -> Html {
     <text x="{x}" y="{y}" transform="{turn}" text-anchor="{anchor}" textLength="{number(length)}" lengthAdjust="spacingAndGlyphs">{text}</text>
 
     """
-}
-
-// The angle in degrees at which text on this side of a row runs along it, and isn't upside down.
-fn upright_angle(side: Point) -> F64 {
-  up = if side.y > 0 { side.scale(-1) } else { side }
-  up.x.atan2(-up.y).to_degrees()
 }

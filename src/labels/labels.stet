@@ -4,14 +4,14 @@ import vectors { vec2 }
 import ../board { Board, NailId, Point, Row, Shape, same_hole }
 import ../drawing { Frame, font_size }
 import ../tiles { Grid, Spot, Tile, measure }
-import ./label { Label, Stance, pointers, stances }
+import ./label { Label, Stance, centered, pointing, usual_gap }
 import ./patch { Patch }
 
 // A template's sheets share one layout, so that a label across a cut joins up.
 pub type Picture = preview | sheets(Grid)
 
 fn Picture.pointers(self) -> List<Stance> {
-  if self is :preview { [] } else { pointers }
+  if self is :preview { [] } else { pointing }
 }
 
 // A row that's the first of some nail's rows, and so gives that nail its name. On sheets, it's the
@@ -58,7 +58,7 @@ pub fn choose(board: Board, frame: Frame, picture: Picture) -> List<Label> {
 
   // The names go in first, so that no row's numbers crowd out another's name.
   for edit each in rows { each.add(each.name_label(space), edit space) }
-  for stance in stances + picture.pointers() {
+  for stance in centered + picture.pointers() {
     for edit each in rows { each.add_numbers(stance, edit space) }
   }
 
@@ -84,7 +84,7 @@ fn take_sides(edit rows: [Numbering], lines_along: [List<Size>], space: Space) {
 }
 
 fn Numbering.usual_side(self, space: Space) -> Point {
-  @label(space, @nails[0], stances[0], has_name: true).direction()
+  @label(space, @nails[0], pointing[0], has_name: true).heading
 }
 
 // A row's own nails are numbered at its round numbers. If other rows name all of those, it's
@@ -130,8 +130,9 @@ fn next_round_number(n: Int) -> Int {
 
 fn Numbering.label(self, space: Space, nail: NailId, stance: Stance, has_name: Bool) -> Label {
   side = outward(space.board.rows[@row], space.board.nails[nail].at, space.frame)
-  gap = if @is_flipped { -stance.gap } else { stance.gap }
-  Label { nail, side, stance: Stance { ..stance, gap }, has_name }
+  Stance { ..stance, is_opposite: stance.is_opposite != @is_flipped }.label(
+    nail, has_name, side, space.frame,
+  )
 }
 
 fn Numbering.add(edit self, label: Label, edit space: Space) {
@@ -142,15 +143,15 @@ fn Numbering.add(edit self, label: Label, edit space: Space) {
 // A row is named even where every place would hide something. That name is still whole.
 fn Numbering.name_label(self, space: Space) -> Label {
   nails = @nails + @spares
-  first = @label(space, nails[0], stances[0], has_name: true)
+  first = @label(space, nails[0], centered[0], has_name: true)
 
   // Along the row, a long name would crowd out several numbers.
   row = space.board.rows[@row]
   is_long = first.length(space.board, space.frame) > 3 * row.spacing(space.step(row))
   kinds = if is_long {
-    [space.picture.pointers(), stances]
+    [space.picture.pointers(), centered]
   } else {
-    [stances, space.picture.pointers()]
+    [centered, space.picture.pointers()]
   }
 
   for some_nails in [@nails, @spares] {
@@ -165,14 +166,14 @@ fn Numbering.name_label(self, space: Space) -> Label {
   }
 
   for nail in nails {
-    label = space.moved_in(@label(space, nail, stances[0], has_name: true))
+    label = space.moved_in(@label(space, nail, centered[0], has_name: true))
     if space.contains(label) { return label }
   }
 
   // It's too long to run along the row, so it points into the tile, across the row if it can.
   at = space.board.nails[first.nail].at
   to_corner = grid.far_corner(Spot.of(at)).point() - at
-  to_edge = if first.side.x.abs() > first.side.y.abs() {
+  to_edge = if first.heading.y.abs() > first.heading.x.abs() {
     vec2(to_corner.x, 0.0)
   } else {
     vec2(0.0, to_corner.y)
@@ -187,11 +188,11 @@ fn Numbering.name_label(self, space: Space) -> Label {
 fn Numbering.name_inside_preview(self, space: Space) -> Label {
   var choices = List<Label>()
   for nail in @nails + @spares {
-    for stance in pointers { choices.push(@label(space, nail, stance, has_name: true)) }
-    for stance in stances {
+    for stance in pointing { choices.push(@label(space, nail, stance, has_name: true)) }
+    for stance in centered {
       beside = @label(space, nail, Stance { ..stance, is_pointer: true }, has_name: true)
       for heading in [vec2(1.0, 0.0), vec2(-1.0, 0.0), vec2(0.0, 1.0), vec2(0.0, -1.0)] {
-        if heading.dot(beside.direction()) >= 0 { choices.push(Label { ..beside, heading }) }
+        if heading.dot(beside.heading) >= 0 { choices.push(Label { ..beside, heading }) }
       }
     }
   }
@@ -239,7 +240,7 @@ fn outward(row: Row, at: Point, frame: Frame) -> Point {
 // Whether two rows run so close together that a number alone could be of either. Lines do if the
 // ends of each that are on the other mark out a stretch, and not just a corner.
 fn lie_along(a: Shape, b: Shape, frame: Frame) -> Bool {
-  near = max(stances[0].gap / 2 * frame.unit, same_hole)
+  near = max(usual_gap / 2 * frame.unit, same_hole)
   match (a, b) {
     (:ring(center_a, radius_a, _), :ring(center_b, radius_b, _)) =>
       (center_a - center_b).length() + (radius_a - radius_b).abs() < near
@@ -349,28 +350,27 @@ fn Space.is_nearest(self, nail: NailId, at: Point) -> Bool {
 
 // Moves a label in until no other nail is as near to it as its own.
 fn Space.moved_in(self, take label: Label) -> Label {
-  while not @is_nearest(label.nail, label.at(@board, @frame)) { label.stance.gap /= 2 }
+  while not @is_nearest(label.nail, label.anchor(@board)) { label.offset = label.offset.scale(0.5) }
   label
 }
 
 // A nail's name that runs from it this way, and stops short of the end.
 fn Space.pointer(self, nail: NailId, way: Point) -> Label {
-  label =
-    @moved_in(Label { nail, side: way.normalize_or_zero(), stance: pointers[0], has_name: true })
+  label = @moved_in(pointing[0].label(nail, has_name: true, way.normalize_or_zero(), @frame))
   room = 0.9 * way.length()
-  if label.length(@board, @frame) <= room { label } else { Label { ..label, squeezed_to: room } }
+  label.squeezed_into(room, @board, @frame)
 }
 
 // Shortens a pointer that would leave the frame.
 fn Space.squeezed_in(self, label: Label) -> Label {
-  (way, half_frame) = (label.direction(), @frame.size.scale(0.5))
-  from_middle = label.at(@board, @frame) - @frame.corner - half_frame
+  (way, half_frame) = (label.heading, @frame.size.scale(0.5))
+  from_middle = label.anchor(@board) - @frame.corner - half_frame
   margin = (font_size / 2 + @frame.padding) * @frame.unit
   room = min(
     distance_to_edge(from_middle.x, way.x, half_frame.x - margin),
     distance_to_edge(from_middle.y, way.y, half_frame.y - margin),
   )
-  if label.length(@board, @frame) <= room { label } else { Label { ..label, squeezed_to: room } }
+  label.squeezed_into(room, @board, @frame)
 }
 
 // How far it is from `at` to `edge` or `-edge`, going at this slant to the axis that they're on.
