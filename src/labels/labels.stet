@@ -1,11 +1,12 @@
 // Chooses which nails are numbered, in the preview or on a template's sheets, and where their
 // labels stand.
 import vectors { vec2 }
-import ../board { Board, NailId, Point, Row, Shape, same_hole }
+import ../board { Board, NailId, Point, Row }
 import ../drawing { Frame, font_size }
 import ../tiles { Grid, Spot, Tile, measure }
-import ./label { Label, Stance, centered, pointing, usual_gap }
+import ./label { Label, Stance, centered, pointing }
 import ./patch { Patch }
+import ./sides { Side }
 
 // A template's sheets share one layout, so that a label across a cut joins up.
 pub type Picture = preview | sheets(Grid)
@@ -20,8 +21,7 @@ type Numbering {
   row: Size,
   nails: List<NailId>,   // the ones to number
   spares: List<NailId>,  // others that may carry the row's name
-  names_all: Bool = false,
-  is_flipped: Bool = false,
+  side: Side = Side {},
   labels: List<Label> = [],
 }
 
@@ -33,26 +33,9 @@ pub fn choose(board: Board, frame: Frame, picture: Picture) -> List<Label> {
     if Numbering.of(space, index) is some(numbering) { rows.push(numbering) }
   }
 
-  // Two rows that lie along each other are numbered on opposite sides.
-  var lines_along = List.filled(rows.size, List<Size>())
-  for later in 0..rows.size {
-    shape = board.rows[rows[later].row].shape
-    for earlier in 0..later {
-      if not lie_along(board.rows[rows[earlier].row].shape, shape, frame) { continue }
-
-      rows[earlier].names_all = true
-      rows[later].names_all = true
-      match shape {
-        :ring(_, _, _) => rows[later].is_flipped = true
-        :line(_, _) => {
-          lines_along[earlier].push(later)
-          lines_along[later].push(earlier)
-        }
-      }
-    }
+  for index, side in sides.choose(rows.map(each => board.rows[each.row].shape), frame) {
+    rows[index].side = side
   }
-
-  take_sides(edit rows, lines_along, space)
 
   if picture is :sheets(grid) { rows = rows.flat_map(each => each.by_tile(board, grid)) }
 
@@ -63,28 +46,6 @@ pub fn choose(board: Board, frame: Frame, picture: Picture) -> List<Label> {
   }
 
   rows.flat_map(each => copy each.labels)
-}
-
-// The first of a group of lines keeps its outward side, and each other takes the side opposite to
-// one that it lies along. Near the board's middle, their outward sides needn't be the same.
-fn take_sides(edit rows: [Numbering], lines_along: [List<Size>], space: Space) {
-  var placed = Set<Size>(), queue = Deque<Size>()
-  for first in 0..rows.size {
-    if placed.add(first) { queue.push_back(first) }
-    while queue.pop_front() is some(index) {
-      taken = rows[index].usual_side(space)
-      for other in lines_along[index] {
-        if not placed.add(other) { continue }
-
-        rows[other].is_flipped = rows[other].usual_side(space).dot(taken) > 0
-        queue.push_back(other)
-      }
-    }
-  }
-}
-
-fn Numbering.usual_side(self, space: Space) -> Point {
-  @label(space, @nails[0], pointing[0], has_name: true).heading
 }
 
 // A row's own nails are numbered at its round numbers. If other rows name all of those, it's
@@ -129,8 +90,8 @@ fn next_round_number(n: Int) -> Int {
 }
 
 fn Numbering.label(self, space: Space, nail: NailId, stance: Stance, has_name: Bool) -> Label {
-  side = outward(space.board.rows[@row], space.board.nails[nail].at, space.frame)
-  Stance { ..stance, is_opposite: stance.is_opposite != @is_flipped }.label(
+  side = sides.outward(space.board.rows[@row].shape, space.board.nails[nail].at, space.frame)
+  Stance { ..stance, is_opposite: stance.is_opposite != @side.is_flipped }.label(
     nail, has_name, side, space.frame,
   )
 }
@@ -220,46 +181,9 @@ fn Numbering.add_numbers(edit self, stance: Stance, edit space: Space) {
   for nail in copy @nails {
     if @labels.any(label => label.nail == nail) { continue }
 
-    label = @label(space, nail, stance, has_name: @names_all)
+    label = @label(space, nail, stance, has_name: @side.lies_along_another)
     if space.has_room_for(label) { @add(label, edit space) }
   }
-}
-
-// The side of a row that faces the board's edge.
-fn outward(row: Row, at: Point, frame: Frame) -> Point {
-  match row.shape {
-    :ring(center, _, _) => (at - center).normalize_or_zero()
-    :line(from, to) => {
-      side = (to - from).perpendicular().normalize_or_zero()
-      from_middle = from.mix(to, 0.5) - (frame.corner + frame.size.scale(0.5))
-      side.scale(if side.dot(from_middle) < -frame.unit { -1 } else { 1 })
-    }
-  }
-}
-
-// Whether two rows run so close together that a number alone could be of either. Lines do if the
-// ends of each that are on the other mark out a stretch, and not just a corner.
-fn lie_along(a: Shape, b: Shape, frame: Frame) -> Bool {
-  near = max(usual_gap / 2 * frame.unit, same_hole)
-  match (a, b) {
-    (:ring(center_a, radius_a, _), :ring(center_b, radius_b, _)) =>
-      (center_a - center_b).length() + (radius_a - radius_b).abs() < near
-    (:line(from_a, to_a), :line(from_b, to_b)) => {
-      // Most pairs are far apart, and this is a quick way to tell.
-      apart = (from_a.min(to_a) - from_b.max(to_b)).max(from_b.min(to_b) - from_a.max(to_a))
-      if apart.x > near or apart.y > near { return false }
-
-      ends = [from_a, to_a].filter(end => distance_to_line(end, from_b, to_b) < near)
-        + [from_b, to_b].filter(end => distance_to_line(end, from_a, to_a) < near)
-      ends.any(end => ends.any(other => (end - other).length() > 2 * near))
-    }
-    else => false
-  }
-}
-
-fn distance_to_line(at: Point, from: Point, to: Point) -> F64 {
-  part = (at - from).dot(to - from) / (to - from).length_squared()
-  (at - from.mix(to, part.clamp(0, 1))).length()
 }
 
 // What's in the picture so far.
