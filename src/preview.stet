@@ -4,6 +4,7 @@ import vectors { vec2 }
 import ./board { Board, NailId, Point }
 import ./design { Color, Design, Thread }
 import ./drawing { Frame, font_size, number }
+import ./labels/in_preview { InPreview }
 import ./labels/labels
 import ./plan { Layer, Plan }
 import ./winding { Winding }
@@ -251,7 +252,7 @@ fn draw_nails(board: Board, unit: F64) -> List<Html> {
 }
 
 fn draw_numbers(board: Board, frame: Frame) -> List<Html> {
-  labels.choose(board, frame, :preview).map(label => label.draw(board, Point.zero()))
+  labels.choose(board, frame, InPreview {}).map(label => label.draw(board, Point.zero()))
 }
 
 // It starts at the same nail whichever way it's wound. Otherwise a hop there and back would fill

@@ -4,6 +4,7 @@ import ./board { Board }
 import ./drawing { Frame, font_size }
 import ./labels/label { Label }
 import ./labels/labels
+import ./labels/on_sheets { OnSheets }
 import ./plan { Plan }
 import ./tiles { Area, Grid, Microns, Spot, Tile, margin }
 
@@ -27,7 +28,7 @@ pub fn Template.new(board: Board, plan: Plan, grid: Grid) -> Template {
   for nail in plan.wrapped_nails() { marks[nail].is_driven = true }
 
   frame = frame_of(grid)
-  chosen = labels.choose(board, frame, :sheets(grid))
+  chosen = labels.choose(board, frame, OnSheets { grid })
   Template { board, grid, marks, labels: chosen.map(label => (label, label.area(board, frame))) }
 }
 
