@@ -130,7 +130,9 @@ pub fn Figures.room(edit self, nail: NailId, wraps: Wraps) -> Int {
 }
 
 pub fn Figures.can_end_run(edit self, nail: NailId, wraps: Wraps) -> Bool {
-  @room(nail, wraps) >= @degrees.wraps_to_end_at(nail)
+  // Most nails have room as they are, and that's quicker to tell.
+  needed = @degrees.wraps_to_end_at(nail)
+  wraps.room(nail) >= needed or @room(nail, wraps) >= needed
 }
 
 // Adds a thread through these nails, which makes their figures one. Returns the loops among those.
