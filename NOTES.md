@@ -30,7 +30,6 @@ None.
 - A `start` names a nail by any of its names, with a plain number that doesn't count on around a ring. One with no thread above it, or with no such row or nail, is a mistake.
 
 ### The windings
-- A nail has one wrap for each time that it's listed in the instructions, in any color, so a knot is a wrap. Chords that alone put a nail over its limit are still wound, with a warning.
 - Every color's chords get their room on the nails first. The loops' knots come next, even ahead of a hop that would save a knot, and one color's knot moves to make room for another's. Then come the hops, where earlier colors have first choice.
 - Room that's freed by leaving out a needless hop or knot is offered to the later colors, in order. One takes it only where that saves it a knot, and never pushes out another color's hops.
 - The runs that rule 5 calls for are added last, in the room that's left, and move no other color's hops or knots. Each color takes all that it can before the next begins, and room that they free is offered from the first color on.

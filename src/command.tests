@@ -34,11 +34,8 @@ pub const corner_instructions = """
       1:   a.0   b.3   a.3   a.0
   """
 
-pub const heart = """
-  ring rim 12 radius 100 wraps 4
-  thread gold #e8b84a
-    join rim[n] to rim[2n]
-  """
+const heart_file: [u8] = embed "../examples/heart.nails"
+pub const heart = heart_file.utf8_lossy()
 
 // The machine starts with one file, named corner.
 pub fn with_tool(scene: fn()) {

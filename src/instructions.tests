@@ -1,7 +1,20 @@
 // Runs the whole command, for the totals, the lengths and the warnings that it prints.
 import server/scenarios { read_file, run_command, write_file }
 import ./command {
-  corner, corner_instructions, expect_instructions, expect_printed, legend, with_tool,
+  corner, corner_instructions, expect_instructions, expect_printed, heart, legend, with_tool,
+}
+
+test "README.md's first design prints what it shows" with scenarios {
+  totals = """
+    color  length  chords  merged  hops  knots  knots saved
+    gold   1.83 m      10       1     4      2            8
+    """
+  windings = """
+    gold, winding 1 of 1: cut 1.83 m
+        1:   rim.7   rim.2  ~rim.3   rim.6   ~rim.5    rim.10  ~rim.9   rim.6   rim.0  ~rim.1
+       11:   rim.2   rim.4   rim.8   rim.10   rim.11
+    """
+  expect_instructions(heart, [totals, legend, windings])
 }
 
 test "the allowances count toward the length" with scenarios {
