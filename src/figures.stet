@@ -116,7 +116,9 @@ pub fn Figures.move_tie(edit self, nail: NailId, edit wraps: Wraps) {
 pub fn Figures.ties(self) -> List<NailId> { @loops.map((_, figure) => figure.tie) }
 
 // Where the loop that this nail is in is tied.
-pub fn Figures.tie_of(edit self, nail: NailId) -> NailId? { @loops.get(@connected.find(nail))?.tie }
+pub inline fn Figures.tie_of(edit self, nail: NailId) -> NailId? {
+  @loops.get(@connected.find(nail))?.tie
+}
 
 // Takes this nail's loop to have no knot, as when that's on its way to another nail.
 pub fn Figures.untie(edit self, nail: NailId) { _ = @loops.swap_remove(@connected.find(nail)) }
@@ -124,12 +126,13 @@ pub fn Figures.untie(edit self, nail: NailId) { _ = @loops.swap_remove(@connecte
 pub fn Figures.winding_count(self) -> Int { @loops.size + Int(@loose_end_counts.sum()) / 2 }
 
 // The wraps that a run could add to a nail. If it comes to a loop's knot, it does away with that.
-pub fn Figures.room(edit self, nail: NailId, wraps: Wraps) -> Int {
+pub inline fn Figures.room(edit self, nail: NailId, wraps: Wraps) -> Int {
   room = wraps.room(nail)
   if room < unlimited and @tie_of(nail) == nail { room + 1 } else { room }
 }
 
-pub fn Figures.can_end_run(edit self, nail: NailId, wraps: Wraps) -> Bool {
+// The searches ask this at every nail, so it and what it calls are inline.
+pub inline fn Figures.can_end_run(edit self, nail: NailId, wraps: Wraps) -> Bool {
   // Most nails have room as they are, and that's quicker to tell.
   needed = @degrees.wraps_to_end_at(nail)
   wraps.room(nail) >= needed or @room(nail, wraps) >= needed

@@ -169,9 +169,9 @@ fn Ground.best_along(
 ) -> Candidate? {
   row = @board.rows[from.row]
   start = row.nails[from.number]
-  first = try end_at(edit figures, start)
   if not figures.can_end_run(start, wraps) { return none }
 
+  first = try end_at(edit figures, start)
   var best: Candidate? = none, previous = start, room_between = unlimited
   for length in 1..=min(@reach, row.nails.size - 1) {
     nail = row.nail(from.number + direction * length) else break
