@@ -48,8 +48,7 @@ pub fn Degrees.count_pass(self, path: [NailId], sign: Int, edit wraps: Wraps) {
 }
 
 // Joining two figures that both have loose ends saves no winding. So this joins every loose end to
-// an imaginary nail, and then a hop only connects anything new if it brings in a loop or a bare
-// nail.
+// an imaginary nail, which makes all such figures count as joined already.
 pub fn Degrees.connect_loose_ends(self, edit connected: UnionFind) {
   spool = @counts.size
   for nail in 0..spool {

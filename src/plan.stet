@@ -55,8 +55,7 @@ fn search(design: Design) -> Found {
   var routes = routes_without_hops(design, edit wraps)
 
   // 2. Each color takes the cheapest runs that save it a winding, judging each by its two ends.
-  //    This
-  // is quick and finds most of them, but a later run can make an earlier one needless.
+  // That's quick and finds most of them, but a later run can make an earlier one needless.
   for edit route in routes { route.choose_hops(design, edit wraps) }
 
   // 3. The hops that save no knot are left out.

@@ -13,7 +13,7 @@ pub type Route {
   pub readonly chords: read Set<Span>,
   pub readonly figures: Figures,  // just the chords
   pub readonly runs: List<List<NailId>> = [],
-  pub readonly ties: List<NailId>,
+  ties: List<NailId>,
 }
 
 // It has no hops yet. The wraps of the chords and of the loops' ties are counted already.
